@@ -1,0 +1,49 @@
+# Notes
+
+## Open questions
+- **What does striking out a reading take away?** If a reading with a mistyped figure vanished whole, the reset that it noted would count as drift. So the restorer says which it is: only the figures are wrong, and the work that it notes stands, or none of it counts.
+- **May a rate pool the days before a stoppage with those after it?** We say no. The chart goes back to the last adjustment, but the rate starts afresh at a stoppage too.
+- **When does a clock "only look right"?** The brief gives no numbers. Ours are under "Verdicts" below.
+- **May keepers see each other's clocks?** We say no, since a clock's instructions may say where the tower's key is kept.
+- **Should the page be in Czech?** It's in English, as the brief is.
+
+## Rules that always hold
+Who may do what:
+- The restorer sees every clock and may report on any. Only the restorer adds, edits or retires a clock, chooses its keeper, and invites people.
+- A keeper sees only the clocks that they keep now, and reports only on those.
+- Someone who isn't signed in sees nothing, and nobody joins without an invitation.
+- Only the restorer can strike out a reading.
+
+The log:
+- A reading is never changed or removed. One that's struck out stays visible, with who struck it and why.
+- A strike is never changed or taken back. To put a reading right, enter it again.
+- Nobody reports in someone else's name, for a time that hasn't come, or on a retired clock.
+- A clock is never deleted, so its log is never lost.
+
+The figures:
+- Resetting the hands never counts as drift.
+- No rate is calculated across a stoppage or a pendulum adjustment.
+- A figure that's struck out is never used.
+
+## Other rules that a user would notice
+Readings:
+- All dates and times are Czech, wherever the reader is.
+- A reading may be entered up to 365 days late, and takes its place by when it was made. A typed time is refused if a reading that isn't struck out already has it, or if summer time skipped it. In the hour that autumn repeats, it means the first.
+- A clock can be up to six hours fast or slow, which is all that a twelve-hour dial can show.
+- A stopped clock counts as going again once someone sets its hands or reads a time from it.
+
+Rates:
+- Drift is measured from how one visit left the hands to how the next time check found them. A run's rate is all of its measured drift over all of its measured time, to a tenth of a second a day.
+- Two checks under six hours apart aren't compared, since a second's misreading would swamp the rate.
+- Nor are two that differ by half an hour or more across a change to or from summer time, since that hour isn't drift.
+
+Verdicts:
+- A clock is keeping time if its rate is within its tolerance, which the restorer sets for each clock.
+- Otherwise it only looks right if it was last left within a minute of the time, though in this run it has drifted by more than a minute and been reset at least twice. Any other is gaining or losing.
+
+Winding:
+- Winding is due a set number of days after the day it was last wound, and is overdue from the day after that. Until a winding is reported, the days count from when the clock was added.
+
+People:
+- A clock has one keeper or none. A new keeper sees its whole log, and the old one no longer does.
+- Disabling someone, or withdrawing their invitation, leaves their clocks with no keeper. Their readings keep their name.
