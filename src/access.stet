@@ -2,17 +2,17 @@
 // as the claim in main.stet shows. What only the restorer may do takes `Staff` instead of `User`.
 import calls
 import server/backend { User }
-import server/private_rows { Reader }
+import server/private_rows { Private, Reader }
 import ./roles
-import ./state { State, TowerClock }
+import ./state { Reading, State, TowerClock }
 
 // Someone's way in to one clock. It's only given to those who may both see it and report on it.
 pub check Tower { pub readonly id: Text, pub readonly clock: TowerClock, reader: Reader }
 
 pub fn find_tower(db: State, user: User, id: Str) -> Tower? {
-  claim if result is some(tower) {
-    tower.id == id
-      and tower.reader.owner == id
+  claim if result is some(found) {
+    found.id == id
+      and found.reader.owner == id
       and (roles.is_restorer(user.role) or db.keepers.row(id) == user.id)
   }
 
@@ -25,4 +25,26 @@ pub fn find_tower(db: State, user: User, id: Str) -> Tower? {
 
 pub fn towers(db: State, user: User) -> List<Tower> {
   db.clocks.all().keys().filter_map(id => find_tower(db, user, id))
+}
+
+// Someone else's clock gets the same answer as one that doesn't exist.
+pub fn tower(db: State, user: User, id: Str) -> Tower {
+  find_tower(db, user, id) else fail calls.not_found("That isn't one of your clocks.")
+}
+
+pub data Entry { number: Int, reading: Reading }
+
+// The clock's whole log, in the order that the readings were made.
+pub fn Tower.entries(self, db: State) -> List<Entry> {
+  var entries = List<Entry>()
+  for row in db.readings.all().under(@id) {
+    entries.push(Entry { number: row.key().1, reading: @open(row.value()) })
+  }
+
+  entries.sort_by(entry => entry.reading.made_at)
+  entries
+}
+
+fn Tower.open<T: Copy + Owned>(self, stored: Private<T>) -> T {
+  stored.read(@reader) else panic("a row is saved under the clock that owns it")
 }

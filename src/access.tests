@@ -1,10 +1,12 @@
 import server/access_test { Customer }
 import server/scenarios { anonymous }
 import server/two_worlds
+import ../share/report { Report }
 import ./account { joined, signed_in }
 import ./clocks { town_hall }
 import ./main { play }
 import ./people { invited }
+import ./readings
 
 // This fails if a keeper can see or change what's another's, or use what's only for the restorer.
 // It finds each export by itself.
@@ -35,7 +37,9 @@ test "only the restorer can tell what a keeper's email address is" with scenario
 // prints a line to add here, and a release waits for that.
 fn set_up_users(name: Str) -> Customer {
   (restorer, (keeper, keeper_id)) = (signed_in("restorer"), invited(name))
-  _ = restorer.send(Server.clocks.add(town_hall("Town of {name}", keeper_id)))
+  id = restorer.send(Server.clocks.add(town_hall("Town of {name}", keeper_id)))
+  report = Report { finding: :running(12), note: "Seen by {name}" }
+  keeper.send(Server.readings.check_in(id, report, none))
 
   (signed_out, (leaver, leaver_id)) = (joined("old-{name}"), invited("left-{name}", :restorer))
   expect signed_out.post("/_calls/sign_out", "").status() == 204

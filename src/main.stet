@@ -17,8 +17,8 @@ import ./people
 import ./routes
 import ./state { database }
 
-// Only a Tower from access.find_tower can look inside a clock's rows. This doesn't cover a copy.
-claim never uses private_rows.read_as except [access.find_tower]
+// Apart from the rules, only a Tower can look inside a clock's rows. This doesn't cover a copy.
+claim never uses private_rows.read_as except [access.find_tower, state.State.rules]
 
 fn main() {
   system.private_file_modes()  // so that this machine's other users can't read what it saves

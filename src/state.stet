@@ -5,6 +5,7 @@ import server/private_rows { Private }
 import server/saved_state
 import server/store
 import ../share/clock_details { Details }
+import ../share/report { Report }
 import ./roles { Role }
 
 pub type UserName = Text
@@ -12,12 +13,18 @@ pub type UserName = Text
 
 pub data TowerClock { details: Details, added_at: Moment, is_retired: Bool = false }
 
+pub data Reading { report: Report, made_at: Moment, entered_at: Moment, author_id: Text }
+
+// A clock's id, and a reading's number in that clock's log.
+pub type ReadingKey = (Text, Int)
+
 // Each private row's owner is its clock's id, and access.stet says who may look inside.
 pub type State {
   // By user id. Others are shown these, and not email addresses.
   pub names: store.Table<Text, UserName> = store.Table(),
   pub clocks: store.Table<Text, Private<TowerClock>> = store.Table(),
   pub keepers: store.Table<Text, Text> = store.Table(),  // the keeper's user id, by clock id
+  pub readings: store.Table<ReadingKey, Private<Reading>> = store.Table(),
 }
 
 pub State is store.Tables
@@ -41,7 +48,7 @@ pub State is saved_state.Stored {
   // This runs after every change, and nothing is saved if a rule is broken. Each `proved require`
   // also has `stet prove` show that no mutation can break that rule.
   fn rules(before: State, after: State, edit tx: saved_state.Tx) {
-    State { names, clocks, keepers } = after
+    State { names, clocks, keepers, readings } = after
     is_restorer = roles.is_restorer(tx.role)
 
     only_own_name = names.all_changes(before.names, (member_id, _, _) => member_id == tx.user_id)
@@ -56,5 +63,33 @@ pub State is saved_state.Stored {
     none_deleted = clocks.all_changes(before.clocks, (_, _, clock) => clock is not none)
     kept_clocks = tx.keeps_rule("a clock is never deleted", none_deleted)
     proved require kept_clocks
+
+    own_clocks = readings.all_changes(before.readings, ((clock_id, _), _, _) => {
+      is_restorer or before.keepers.get(clock_id) == tx.user_id
+    })
+
+    kept_own_clocks = tx.keeps_rule("keepers report only on their own clocks", own_clocks)
+    proved require kept_own_clocks
+
+    are_genuine = readings.all_changes(before.readings, ((clock_id, _), _, row) => {
+      stored = row else return true
+      reading = stored.read(private_rows.read_as(clock_id)) else return false
+      reading.author_id == tx.user_id and reading.made_at <= tx.now
+    })
+
+    kept_genuine = tx.keeps_rule("nobody reports in another's name, or ahead of time", are_genuine)
+    proved require kept_genuine
+
+    are_in_service = readings.all_changes(before.readings, ((clock_id, _), _, _) => {
+      stored = clocks.get(clock_id) else return false
+      stored.read(private_rows.read_as(clock_id))?.is_retired == false
+    })
+
+    kept_in_service = tx.keeps_rule("only a clock that's in service takes readings", are_in_service)
+    proved require kept_in_service
+
+    readings_stay = readings.all_old_rows(before.readings, _ => false)
+    kept_readings = tx.keeps_rule("a reading is never changed or removed", readings_stay)
+    proved require kept_readings
   }
 }

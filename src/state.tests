@@ -8,10 +8,19 @@ fn clock(id: Str, is_retired: Bool = false) -> Private<TowerClock> {
   Private(id, TowerClock { details, added_at: now, is_retired })
 }
 
+fn reading(clock_id: Str, author_id: Str, made_at: Moment = now) -> Private<Reading> {
+  report = Report { finding: :running(12) }
+  Private(clock_id, Reading { report, made_at, entered_at: now, author_id })
+}
+
+// Josef keeps Telč, which has one reading, and a clock that has been retired.
 fn starting_state() -> State {
   var db = State {}
   db.clocks.insert("telc", clock("telc"))
   db.keepers.insert("telc", "josef")
+  db.readings.insert(("telc", 1), reading("telc", "josef"))
+  db.clocks.insert("old", clock("old", is_retired: true))
+  db.keepers.insert("old", "josef")
   db
 }
 
@@ -41,4 +50,28 @@ test "only the restorer changes a clock or its keeper" {
 
 test "a clock is never deleted" {
   expect not is_allowed("restorer", db => db.clocks.remove("telc"))
+}
+
+test "keepers report only on their own clocks" {
+  user_id = each("josef", "marie", "restorer")
+  expect is_allowed(user_id, db => db.readings.put(("telc", 2), reading("telc", user_id)))
+    == (user_id != "marie")
+}
+
+test "nobody reports in another's name, or ahead of time" {
+  expect not is_allowed("restorer", db => db.readings.put(("telc", 2), reading("telc", "josef")))
+  too_soon = reading("telc", "josef", made_at: now + 1s)
+  expect not is_allowed("josef", db => db.readings.put(("telc", 2), too_soon))
+}
+
+test "only a clock that's in service takes readings" {
+  id = each("old", "unknown")
+  expect not is_allowed("restorer", db => db.readings.put((id, 1), reading(id, "restorer")))
+}
+
+test "a reading is never changed or removed" {
+  user_id = each("josef", "restorer")
+  changed = reading("telc", user_id, made_at: now - 1h)
+  expect not is_allowed(user_id, db => db.readings.put(("telc", 1), changed))
+  expect not is_allowed(user_id, db => db.readings.remove(("telc", 1)))
 }

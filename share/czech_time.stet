@@ -1,0 +1,13 @@
+// The clocks all show Czech time, so the app does too, wherever its reader or its server is.
+import tzdata
+import zone { LocalTime }
+
+const prague = tzdata.load("Europe/Prague") else panic("Prague is a known zone")
+
+// In the hour that autumn repeats, this takes the first. It's none in the hour that spring skips.
+pub fn moment(local: LocalTime) -> Moment? {
+  match prague.to_moment(local) {
+    :unique(at) | :ambiguous(at, _) => at
+    :skipped(_, _) => none
+  }
+}

@@ -1,0 +1,25 @@
+// What someone reports after a visit to a clock.
+
+// Seconds fast, or slow if it's negative. A twelve-hour dial can't be more than six hours out.
+pub type Offset = Int where -21_600 <= it <= 21_600, "A dial can't be more than six hours out."
+
+pub type Note = Text where it.char_count() <= 500, "Keep the note to 500 characters."
+
+// How the clock was on arrival, before anything was touched.
+pub type Finding = running(Offset) | stopped | not_checked
+
+pub data Report {
+  finding: Finding,
+  hands_set_to: Offset? = none,  // Setting a stopped clock's hands also restarts it.
+  is_adjusted: Bool = false,
+  is_wound: Bool = false,
+  note: Note = "",
+}
+
+pub fn Report.says_nothing(self) -> Bool {
+  @finding is :not_checked
+    and @hands_set_to is none
+    and not @is_adjusted
+    and not @is_wound
+    and @note.is_blank()
+}

@@ -1,0 +1,73 @@
+// Adding to a clock's log, and reading it.
+import calls
+import zone { LocalTime }
+import server/backend { Tx, User }
+import server/private_rows { Private }
+import ../share/czech_time
+import ../share/report { Report }
+import ./access { Tower }
+import ./account
+import ./state { Reading, State }
+
+// An older date is far likelier to be a mistyped year than a late report.
+const max_days_late = 365
+
+pub data LogRow {
+  key number: Int,
+  made_at: Moment,
+  entered_at: Moment,
+  author: Text,
+  report: Report,
+}
+
+// Gives the newest readings first.
+export query log(user: User, db: State, id: Text) -> List<LogRow> {
+  access.tower(db, user, id).entries(db).reversed().map(entry => LogRow {
+    number: entry.number,
+    made_at: entry.reading.made_at,
+    entered_at: entry.reading.entered_at,
+    author: account.name_of(db, entry.reading.author_id),
+    report: entry.reading.report,
+  })
+}
+
+// `earlier` is when the visit was, or none if it was just now.
+export mutation check_in(
+  user: User,
+  edit db: State,
+  edit tx: Tx,
+  id: Text,
+  report: Report,
+  earlier: LocalTime?,
+) {
+  tower = access.tower(db, user, id)
+  if tower.clock.is_retired {
+    fail calls.invalid("This clock has been retired, so it takes no more readings.")
+  }
+
+  if report.says_nothing() { fail calls.invalid("Say what you did, or leave a note.") }
+
+  made_at: Moment = if earlier is some(typed) {
+    past_moment(db, tower, typed, tx.now)
+  } else {
+    tx.now
+  }
+
+  reading = Reading { report, made_at, entered_at: tx.now, author_id: user.id }
+  db.readings.insert((id, db.readings.count_under(id) + 1), Private(id, reading))
+}
+
+fn past_moment(db: State, tower: Tower, typed: LocalTime, now: Moment) -> Moment {
+  at = czech_time.moment(typed) else fail bad_time("That hour was skipped for summer time.")
+  if at > now { fail bad_time("That time hasn't come yet.") }
+  if now - at > 24h * max_days_late { fail bad_time("That's over a year ago. Check the date.") }
+
+  // Nobody could tell which of the two came first, so a reset in one might be taken for drift.
+  if tower.entries(db).any(entry => entry.reading.made_at == at) {
+    fail bad_time("The log already has a reading for that time.")
+  }
+
+  at
+}
+
+fn bad_time(message: Str) -> calls.CallError { calls.invalid(message, field: "earlier") }

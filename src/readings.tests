@@ -1,0 +1,98 @@
+import tasks
+import time
+import server/scenarios { anonymous, kill, start }
+import ./clocks { Cast, cast }
+import ./main { play }
+import ./people { invited }
+
+with scenarios
+
+// Scenes begin on Monday 1 March 2027, just after 10:00 in Czech time.
+pub fn local(text: Str) -> LocalTime { LocalTime.read(text) else panic("that isn't a time") }
+
+const on_time = Report { finding: :running(0) }
+
+test "a late report takes its place in the log by when it was made, in Czech time" {
+  play(() => {
+    Cast { restorer, josef, telc, .. } = cast()
+    josef.send(Server.readings.check_in(telc, on_time, none))
+    restorer.send(Server.readings.check_in(telc, on_time, local("2026-07-01T12:00")))
+    josef.send(Server.readings.check_in(telc, on_time, local("2027-02-01T12:00")))
+
+    lines = josef.send(Server.readings.log(telc))
+    expect lines.map(line => "{line.number} {line.author}") == ["1 Josef", "3 Josef", "2 Restorer"]
+    expect lines[1].made_at == time.parse("2027-02-01T11:00:00Z")
+    expect lines[2].made_at == time.parse("2026-07-01T10:00:00Z")
+  })
+}
+
+test "another keeper or a stranger can neither report on a clock nor read its log" {
+  play(() => {
+    (Cast { josef, telc, .. }, (marie, _)) = (cast(), invited("Marie"))
+    reporting = Server.readings.check_in(telc, on_time, none)
+    expect marie.send(reporting) fails e and e.message == "That isn't one of your clocks."
+    expect marie.send(Server.readings.log(telc)) fails e and e.kind is :not_found
+    expect anonymous().send(reporting) fails e and e.kind is :signed_out
+    expect josef.send(Server.readings.log(telc)).is_empty()
+  })
+}
+
+test "a time that can't be right is refused, with the reason" {
+  play(() => {
+    Cast { josef, telc, .. } = cast()
+    josef.send(Server.readings.check_in(telc, on_time, local("2026-03-01T10:05")))
+    for (typed, reason) in [
+      ("2027-03-01T10:05", "That time hasn't come yet."),
+      ("9999-12-31T23:59", "That time hasn't come yet."),
+      ("2026-03-01T09:55", "That's over a year ago. Check the date."),
+      ("2026-03-29T02:30", "That hour was skipped for summer time."),
+      ("2026-03-01T10:05", "The log already has a reading for that time."),
+    ] {
+      expect josef.send(Server.readings.check_in(telc, on_time, local(typed))) fails e
+        and e.message == reason
+    }
+  })
+}
+
+test "a report has to say something" {
+  play(() => {
+    Cast { josef, telc, .. } = cast()
+    blank = Report { finding: :not_checked, note: " " }
+    expect josef.send(Server.readings.check_in(telc, blank, none)) fails e
+      and e.message == "Say what you did, or leave a note."
+    for report in [
+      Report { ..blank, is_wound: true },
+      Report { ..blank, is_adjusted: true },
+      Report { ..blank, hands_set_to: 0 },
+      Report { ..blank, note: "Pigeons again." },
+    ] {
+      josef.send(Server.readings.check_in(telc, report, none))
+    }
+  })
+}
+
+test "a reading is saved once, even if it's sent again after the server is killed" {
+  play(() => {
+    Cast { josef, telc, .. } = cast()
+    same_call = josef.with_header("idempotency-key", "first")
+    same_call.send(Server.readings.check_in(telc, on_time, none))
+    kill()
+    start([])
+    same_call.send(Server.readings.check_in(telc, on_time, none))
+    expect josef.send(Server.readings.log(telc)).size == 1
+  })
+}
+
+test "when two people enter the same visit at once, it's saved once" {
+  play(() => {
+    Cast { restorer, josef, telc, .. } = cast()
+    (both, visit) = ([restorer, copy josef], local("2027-02-28T09:00"))
+    simulate(only: [], () => {
+      replies =
+        tasks.map_index(2, i => both[i].post_call(Server.readings.check_in(telc, on_time, visit)))
+      expect replies.count(reply => reply.status() == 200) == 1
+    })
+
+    expect josef.send(Server.readings.log(telc)).size == 1
+  })
+}
