@@ -23,3 +23,10 @@ pub fn Report.says_nothing(self) -> Bool {
     and not @is_wound
     and @note.is_blank()
 }
+
+// How much of a reading the restorer has struck out. If only its figures are, the work that it
+// notes still stands, so that a reset beside a mistyped figure isn't taken for drift.
+pub type StrikeScope = figures | everything
+
+pub type StrikeReason = Text
+  where not it.is_blank() and it.char_count() <= 300, "Say why, in up to 300 characters."

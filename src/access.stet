@@ -4,7 +4,7 @@ import calls
 import server/backend { User }
 import server/private_rows { Private, Reader }
 import ./roles
-import ./state { Reading, State, TowerClock }
+import ./state { Reading, State, Strike, TowerClock }
 
 // Someone's way in to one clock. It's only given to those who may both see it and report on it.
 pub check Tower { pub readonly id: Text, pub readonly clock: TowerClock, reader: Reader }
@@ -32,16 +32,19 @@ pub fn tower(db: State, user: User, id: Str) -> Tower {
   find_tower(db, user, id) else fail calls.not_found("That isn't one of your clocks.")
 }
 
-pub data Entry { number: Int, reading: Reading }
+pub data Entry { number: Int, reading: Reading, strike: Strike? }
 
 // The clock's whole log, in the order that the readings were made.
 pub fn Tower.entries(self, db: State) -> List<Entry> {
   var entries = List<Entry>()
   for row in db.readings.all().under(@id) {
-    entries.push(Entry { number: row.key().1, reading: @open(row.value()) })
+    strike = db.strikes.get(row.key()).map(stored => @open(stored))
+    entries.push(Entry { number: row.key().1, reading: @open(row.value()), strike })
   }
 
-  entries.sort_by(entry => entry.reading.made_at)
+  // A correction says how the clock was found, so it goes before any work that still stands from
+  // the reading that it replaces.
+  entries.sort_by(entry => (entry.reading.made_at, entry.strike is not none))
   entries
 }
 

@@ -3,7 +3,7 @@ import server/scenarios { anonymous }
 import server/two_worlds
 import ../share/report { Report }
 import ./account { joined, signed_in }
-import ./clocks { town_hall }
+import ./clocks { Cast, cast, town_hall }
 import ./main { play }
 import ./people { invited }
 import ./readings
@@ -33,6 +33,23 @@ test "only the restorer can tell what a keeper's email address is" with scenario
   })
 }
 
+test "a keeper can't tell what's in another clock's log, or what was struck from it"
+    with scenarios {
+  set_time_limit(5m)
+  two_worlds.run(play, worlds => {
+    (Cast { restorer, josef, telc, .. }, (marie, marie_id)) = (cast(), invited("Marie"))
+    dacice = restorer.send(Server.clocks.add(town_hall("Dačice", marie_id)))
+    report = Report { finding: :stopped, note: "The door was unlocked." }
+    _ = worlds.secretly(owner: josef, outsiders: [copy marie, anonymous()], () => {
+      josef.send(Server.readings.check_in(telc, report, none))
+      restorer.post_call(Server.readings.strike_out(telc, 1, :figures, "Misread"))
+    })
+
+    expect marie.send(Server.readings.check_in(telc, Report { finding: :stopped }, none)) fails _
+    marie.send(Server.readings.check_in(dacice, Report { finding: :stopped }, none))
+  })
+}
+
 // This is called for each of two users, on one server. If the test can't make an export work, it
 // prints a line to add here, and a release waits for that.
 fn set_up_users(name: Str) -> Customer {
@@ -40,13 +57,14 @@ fn set_up_users(name: Str) -> Customer {
   id = restorer.send(Server.clocks.add(town_hall("Town of {name}", keeper_id)))
   report = Report { finding: :running(12), note: "Seen by {name}" }
   keeper.send(Server.readings.check_in(id, report, none))
+  keeper.send(Server.readings.check_in(id, Report { ..report, finding: :not_checked }, none))
 
   (signed_out, (leaver, leaver_id)) = (joined("old-{name}"), invited("left-{name}", :restorer))
   expect signed_out.post("/_calls/sign_out", "").status() == 204
   Customer {
     people: [keeper],
     staff: [copy restorer],
-    staff_only: ["/_calls/people/*", "/_calls/clocks/*"],
+    staff_only: ["/_calls/people/*", "/_calls/clocks/*", "/_calls/readings/strike_out"],
     refused: [(signed_out, "/_calls/account/my_name")],
     leavers: [(leaver, restorer.new_call(Server.people.set_disabled(leaver_id, true)))],
   }

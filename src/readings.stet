@@ -1,16 +1,18 @@
-// Adding to a clock's log, and reading it.
+// A clock's log: reading it, adding to it, and striking from it.
 import calls
 import zone { LocalTime }
-import server/backend { Tx, User }
+import server/backend { Staff, Tx, User }
 import server/private_rows { Private }
 import ../share/czech_time
-import ../share/report { Report }
+import ../share/report { Report, StrikeReason, StrikeScope }
 import ./access { Tower }
 import ./account
-import ./state { Reading, State }
+import ./state { Reading, State, Strike }
 
 // An older date is far likelier to be a mistyped year than a late report.
 const max_days_late = 365
+
+pub data ShownStrike { scope: StrikeScope, reason: Text, restorer: Text, at: Moment }
 
 pub data LogRow {
   key number: Int,
@@ -18,9 +20,10 @@ pub data LogRow {
   entered_at: Moment,
   author: Text,
   report: Report,
+  strike: ShownStrike?,
 }
 
-// Gives the newest readings first.
+// Gives the newest readings first, including those that are struck out.
 export query log(user: User, db: State, id: Text) -> List<LogRow> {
   access.tower(db, user, id).entries(db).reversed().map(entry => LogRow {
     number: entry.number,
@@ -28,7 +31,13 @@ export query log(user: User, db: State, id: Text) -> List<LogRow> {
     entered_at: entry.reading.entered_at,
     author: account.name_of(db, entry.reading.author_id),
     report: entry.reading.report,
+    strike: entry.strike.map(strike => shown(db, strike)),
   })
+}
+
+fn shown(db: State, strike: Strike) -> ShownStrike {
+  Strike { scope, reason, restorer_id, at } = strike
+  ShownStrike { scope, reason, restorer: account.name_of(db, restorer_id), at }
 }
 
 // `earlier` is when the visit was, or none if it was just now.
@@ -63,7 +72,7 @@ fn past_moment(db: State, tower: Tower, typed: LocalTime, now: Moment) -> Moment
   if now - at > 24h * max_days_late { fail bad_time("That's over a year ago. Check the date.") }
 
   // Nobody could tell which of the two came first, so a reset in one might be taken for drift.
-  if tower.entries(db).any(entry => entry.reading.made_at == at) {
+  if tower.entries(db).any(entry => entry.reading.made_at == at and entry.strike is none) {
     fail bad_time("The log already has a reading for that time.")
   }
 
@@ -71,3 +80,20 @@ fn past_moment(db: State, tower: Tower, typed: LocalTime, now: Moment) -> Moment
 }
 
 fn bad_time(message: Str) -> calls.CallError { calls.invalid(message, field: "earlier") }
+
+// A reading never changes, so its number is enough to say what the restorer was looking at.
+export mutation strike_out(
+  staff: Staff,
+  edit db: State,
+  edit tx: Tx,
+  id: Text,
+  number: Int,
+  scope: StrikeScope,
+  reason: StrikeReason,
+) {
+  if not db.readings.has((id, number)) { fail calls.not_found("There's no such reading.") }
+  if db.strikes.has((id, number)) { fail calls.invalid("That reading is already struck out.") }
+
+  strike = Strike { scope, reason, restorer_id: staff.id, at: tx.now }
+  db.strikes.insert((id, number), Private(id, strike))
+}

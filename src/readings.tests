@@ -96,3 +96,35 @@ test "when two people enter the same visit at once, it's saved once" {
     expect josef.send(Server.readings.log(telc)).size == 1
   })
 }
+
+test "only the restorer strikes out a reading, once, and it stays in the log" {
+  play(() => {
+    Cast { restorer, josef, telc, .. } = cast()
+    josef.send(Server.readings.check_in(telc, on_time, none))
+    striking = Server.readings.strike_out(telc, 1, :figures, "Misread")
+    expect josef.send(striking) fails e and e.kind is :forbidden
+    expect anonymous().send(striking) fails e and e.kind is :signed_out
+
+    restorer.send(striking)
+    expect restorer.send(Server.readings.strike_out(telc, 1, :everything, "Again")) fails e
+      and e.message == "That reading is already struck out."
+    expect restorer.send(Server.readings.strike_out(telc, 2, :figures, "Early")) fails e
+      and e.message == "There's no such reading."
+
+    [row] = josef.send(Server.readings.log(telc)) else panic("there's one reading")
+    expect row.report == on_time
+    expect row.strike
+      is some(ShownStrike { scope: :figures, reason: "Misread", restorer: "Restorer", .. })
+  })
+}
+
+test "a reading that's struck out can be entered again for the same time" {
+  play(() => {
+    Cast { restorer, josef, telc, .. } = cast()
+    reporting = Server.readings.check_in(telc, on_time, local("2027-02-28T09:00"))
+    josef.send(reporting)
+    restorer.send(Server.readings.strike_out(telc, 1, each(:figures, :everything), "Misread"))
+    josef.send(reporting)
+    expect josef.send(Server.readings.log(telc)).size == 2
+  })
+}

@@ -5,7 +5,7 @@ import server/private_rows { Private }
 import server/saved_state
 import server/store
 import ../share/clock_details { Details }
-import ../share/report { Report }
+import ../share/report { Report, StrikeReason, StrikeScope }
 import ./roles { Role }
 
 pub type UserName = Text
@@ -14,6 +14,9 @@ pub type UserName = Text
 pub data TowerClock { details: Details, added_at: Moment, is_retired: Bool = false }
 
 pub data Reading { report: Report, made_at: Moment, entered_at: Moment, author_id: Text }
+
+// A strike is saved beside its reading, so that the reading itself never has to change.
+pub data Strike { scope: StrikeScope, reason: StrikeReason, restorer_id: Text, at: Moment }
 
 // A clock's id, and a reading's number in that clock's log.
 pub type ReadingKey = (Text, Int)
@@ -25,6 +28,7 @@ pub type State {
   pub clocks: store.Table<Text, Private<TowerClock>> = store.Table(),
   pub keepers: store.Table<Text, Text> = store.Table(),  // the keeper's user id, by clock id
   pub readings: store.Table<ReadingKey, Private<Reading>> = store.Table(),
+  pub strikes: store.Table<ReadingKey, Private<Strike>> = store.Table(),
 }
 
 pub State is store.Tables
@@ -48,7 +52,7 @@ pub State is saved_state.Stored {
   // This runs after every change, and nothing is saved if a rule is broken. Each `proved require`
   // also has `stet prove` show that no mutation can break that rule.
   fn rules(before: State, after: State, edit tx: saved_state.Tx) {
-    State { names, clocks, keepers, readings } = after
+    State { names, clocks, keepers, readings, strikes } = after
     is_restorer = roles.is_restorer(tx.role)
 
     only_own_name = names.all_changes(before.names, (member_id, _, _) => member_id == tx.user_id)
@@ -91,5 +95,14 @@ pub State is saved_state.Stored {
     readings_stay = readings.all_old_rows(before.readings, _ => false)
     kept_readings = tx.keeps_rule("a reading is never changed or removed", readings_stay)
     proved require kept_readings
+
+    restorer_strikes =
+      strikes.all_changes(before.strikes, (key, _, _) => { is_restorer and readings.has(key) })
+    kept_striker = tx.keeps_rule("only the restorer can strike out a reading", restorer_strikes)
+    proved require kept_striker
+
+    strikes_stay = strikes.all_old_rows(before.strikes, _ => false)
+    kept_strikes = tx.keeps_rule("a strike is never changed or taken back", strikes_stay)
+    proved require kept_strikes
   }
 }

@@ -13,12 +13,18 @@ fn reading(clock_id: Str, author_id: Str, made_at: Moment = now) -> Private<Read
   Private(clock_id, Reading { report, made_at, entered_at: now, author_id })
 }
 
-// Josef keeps Telč, which has one reading, and a clock that has been retired.
+fn strike(reason: StrikeReason) -> Private<Strike> {
+  Private("telc", Strike { scope: :figures, reason, restorer_id: "restorer", at: now })
+}
+
+// Josef keeps Telč and a retired clock. Telč has two readings, of which the second is struck out.
 fn starting_state() -> State {
   var db = State {}
   db.clocks.insert("telc", clock("telc"))
   db.keepers.insert("telc", "josef")
   db.readings.insert(("telc", 1), reading("telc", "josef"))
+  db.readings.insert(("telc", 2), reading("telc", "josef"))
+  db.strikes.insert(("telc", 2), strike("Entered twice"))
   db.clocks.insert("old", clock("old", is_retired: true))
   db.keepers.insert("old", "josef")
   db
@@ -54,14 +60,14 @@ test "a clock is never deleted" {
 
 test "keepers report only on their own clocks" {
   user_id = each("josef", "marie", "restorer")
-  expect is_allowed(user_id, db => db.readings.put(("telc", 2), reading("telc", user_id)))
+  expect is_allowed(user_id, db => db.readings.put(("telc", 3), reading("telc", user_id)))
     == (user_id != "marie")
 }
 
 test "nobody reports in another's name, or ahead of time" {
-  expect not is_allowed("restorer", db => db.readings.put(("telc", 2), reading("telc", "josef")))
+  expect not is_allowed("restorer", db => db.readings.put(("telc", 3), reading("telc", "josef")))
   too_soon = reading("telc", "josef", made_at: now + 1s)
-  expect not is_allowed("josef", db => db.readings.put(("telc", 2), too_soon))
+  expect not is_allowed("josef", db => db.readings.put(("telc", 3), too_soon))
 }
 
 test "only a clock that's in service takes readings" {
@@ -74,4 +80,15 @@ test "a reading is never changed or removed" {
   changed = reading("telc", user_id, made_at: now - 1h)
   expect not is_allowed(user_id, db => db.readings.put(("telc", 1), changed))
   expect not is_allowed(user_id, db => db.readings.remove(("telc", 1)))
+}
+
+test "only the restorer can strike out a reading" {
+  expect is_allowed("restorer", db => db.strikes.put(("telc", 1), strike("Misread")))
+  expect not is_allowed("josef", db => db.strikes.put(("telc", 1), strike("Misread")))
+  expect not is_allowed("restorer", db => db.strikes.put(("telc", 3), strike("Not yet made")))
+}
+
+test "a strike is never changed or taken back" {
+  expect not is_allowed("restorer", db => db.strikes.put(("telc", 2), strike("Misread")))
+  expect not is_allowed("restorer", db => db.strikes.remove(("telc", 2)))
 }
