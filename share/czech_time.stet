@@ -11,3 +11,5 @@ pub fn moment(local: LocalTime) -> Moment? {
     :skipped(_, _) => none
   }
 }
+
+pub fn is_summer_time(at: Moment) -> Bool { prague.offset_at(at).dst }

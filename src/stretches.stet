@@ -1,0 +1,78 @@
+// Measuring drift. A stretch goes from how one visit left the hands to how the next time check
+// found them. A reset is always between two stretches and never inside one, so it can't count as
+// drift.
+import ./visits { Visit }
+
+// Over less than this, misreading the dial by a second would swamp the rate.
+const shortest = 6h
+
+// Across a change of summer time, a jump of this many seconds is the hour and not drift.
+const half_an_hour = 1_800
+
+// `from` and `to` are positions in the log. `gain` is in seconds, and is negative for a loss.
+pub data Stretch { from: Size, to: Size, gain: Int, length: Duration }
+  where from < to and length >= shortest
+
+// Returns the stretch that ends at a visit, if one can be measured.
+pub fn ending_at(log: [Visit], to: Size) -> Stretch? {
+  require to < log.size
+  claim every start in 0..to { is_measurable(log, start, to) == (result?.from == start) }
+  claim if result is some(stretch) {
+    stretch.to == to and stretch.length == log[to].at - log[stretch.from].at
+  }
+
+  found = try log[to].found()
+  from = try log[..to].find_last_where(visit => not is_passed_over(visit))
+  left = try log[from].left()
+  (gain, length) = (Int(found) - left, log[to].at - log[from].at)
+
+  is_hour_change = log[from].is_summer_time != log[to].is_summer_time and gain.abs() >= half_an_hour
+  if length < shortest or is_hour_change { return none }
+  Stretch { from, to, gain, length }
+}
+
+// A visit just to wind the clock doesn't interrupt a stretch.
+fn is_passed_over(visit: Visit) -> Bool {
+  visit.finding is :not_checked and visit.hands is :untouched and not visit.is_adjusted
+}
+
+// ## What's proved
+
+pub spec fn is_measurable(log: [Visit], from: Int, to: Int) -> Bool {
+  0 <= from < to < log.size
+    and log[from].left() is some(left)
+    and log[to].finding is :running(found)
+    and log[to].at - log[from].at >= 6h
+    and (log[from].is_summer_time == log[to].is_summer_time or -1_800 < found - left < 1_800)
+    and every i in from + 1..to {
+      log[i].finding is :not_checked and log[i].hands is :untouched and not log[i].is_adjusted
+    }
+}
+
+// Say that by visit i the movement has really gained `drifted[i]` seconds, and that before it
+// people have pushed the hands on by `pushed[i]` in all. The dial shows only the sum of the two.
+spec fn is_truthful(log: [Visit], drifted: [Int], pushed: [Int]) -> Bool {
+  drifted.size == log.size and pushed.size == log.size + 1 and every i in 0..log.size {
+    (if log[i].finding is :running(found) { found == drifted[i] + pushed[i] })
+      and (if log[i].hands is :set_to(left) { left == drifted[i] + pushed[i + 1] })
+      and (if log[i].hands is :untouched { pushed[i + 1] == pushed[i] })
+  }
+}
+
+// However often and however far the hands were reset, a stretch's gain is the movement's own.
+pub proof fn resets_never_count_as_drift(log: [Visit], drifted: [Int], pushed: [Int], to: Size) {
+  require to < log.size and is_truthful(log, drifted, pushed)
+  claim if ending_at(log, to) is some(stretch) {
+    stretch.gain == drifted[to] - drifted[stretch.from]
+  }
+
+  if ending_at(log, to) is some(stretch) { stays_level(pushed, stretch.from + 1, to) }
+}
+
+proof fn stays_level(values: [Int], from: Int, to: Int) {
+  require 0 <= from <= to < values.size
+  require every i in from..to { values[i + 1] == values[i] }
+  claim values[to] == values[from]
+
+  if from < to { stays_level(values, from, to - 1) }
+}
