@@ -1,4 +1,5 @@
 // The clocks all show Czech time, so the app does too, wherever its reader or its server is.
+import time
 import tzdata
 import zone { LocalTime }
 
@@ -13,3 +14,5 @@ pub fn moment(local: LocalTime) -> Moment? {
 }
 
 pub fn is_summer_time(at: Moment) -> Bool { prague.offset_at(at).dst }
+
+pub fn date(at: Moment) -> time.Date { prague.to_local(at).date }

@@ -1,3 +1,6 @@
+// How fast a clock drifts.
+import ./clock_details { Tolerance }
+
 // Seconds gained in a day, or lost if it's negative.
 pub type Rate = Decimal(1)
 
@@ -10,3 +13,5 @@ pub fn per_day(gain: Int, length: Duration) -> Rate {
 expect per_day(10, 72h) == 3.3
 expect per_day(-3, 12h) == -6.0
 expect per_day(1, 96h) == 0.3 and per_day(-1, 96h) == -0.3
+
+pub fn is_within(rate: Rate, tolerance: Tolerance) -> Bool { rate.units.abs() <= tolerance * 10 }

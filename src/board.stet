@@ -1,22 +1,36 @@
 // How each clock is keeping, for those who may see it.
-import server/backend { User }
+import server/backend { Now, User }
 import ../share/clock_details { Details }
+import ../share/condition { Condition, Winding }
 import ./access { Tower }
 import ./account
-import ./state { State }
+import ./assessment
+import ./state { State, TowerClock }
+import ./visits
 
-pub data Summary { key id: Text, details: Details, keeper: Text?, is_retired: Bool }
-
-// The restorer gets every clock, and a keeper gets their own.
-export query list(user: User, db: State) -> List<Summary> {
-  access.towers(db, user).map(tower => summary(db, tower))
+pub data Summary {
+  key id: Text,
+  details: Details,
+  keeper: Text?,
+  is_retired: Bool,
+  condition: Condition,
+  winding: Winding,
 }
 
-fn summary(db: State, tower: Tower) -> Summary {
+// The restorer gets every clock, and a keeper gets their own.
+export query list(user: User, db: State, now: Now) -> List<Summary> {
+  access.towers(db, user).map(tower => summary(db, tower, now))
+}
+
+fn summary(db: State, tower: Tower, now: Moment) -> Summary {
+  TowerClock { details, added_at, is_retired } = tower.clock
+  log = visits.from_log(tower.entries(db))
   Summary {
     id: tower.id,
-    details: tower.clock.details,
+    details,
     keeper: db.keepers.get(tower.id).map(id => account.name_of(db, id)),
-    is_retired: tower.clock.is_retired,
+    is_retired,
+    condition: assessment.condition(log, details.tolerance),
+    winding: assessment.winding(log, details.winding_days, added_at, now),
   }
 }

@@ -1,0 +1,29 @@
+// How a clock is keeping, as the server works it out and the page shows it.
+import time
+import ./rate { Rate }
+import ./report { Offset }
+
+// The most urgent is first.
+pub table Verdict  | label: Str {
+  stopped          | "Stopped"
+  only_looks_right | "Only looks right"
+  gaining          | "Gaining"
+  losing           | "Losing"
+  unknown          | "No rate yet"
+  keeping_time     | "Keeping time"
+}
+
+// The rate, the gain and the resets are those since the last stoppage or adjustment.
+pub data Condition {
+  verdict: Verdict,
+  rate: Rate?,
+  gain: Int,
+  measured_over: time.Seconds,
+  resets: Int,
+  dial: Offset?,  // how the hands were last left
+  last_checked: Moment?,
+}
+
+pub data Winding { last_wound: time.Date?, due: time.Date, days_left: Int }
+
+pub fn Winding.is_overdue(self) -> Bool { @days_left < 0 }
