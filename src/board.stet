@@ -22,6 +22,10 @@ export query list(user: User, db: State, now: Now) -> List<Summary> {
   access.towers(db, user).map(tower => summary(db, tower, now))
 }
 
+export query one(user: User, db: State, now: Now, id: Text) -> Summary {
+  summary(db, access.tower(db, user, id), now)
+}
+
 fn summary(db: State, tower: Tower, now: Moment) -> Summary {
   TowerClock { details, added_at, is_retired } = tower.clock
   log = visits.from_log(tower.entries(db))

@@ -1,0 +1,84 @@
+// All about one clock.
+import widgets/relative_time { RelativeTime }
+import ../../src/board { Summary }
+import ./badges { VerdictBadge, WindingDue }
+import ./dial { Dial }
+import ./explanation
+import ./layout { Shell }
+import ./words
+
+view ClockScreen(id: Text) at "/clocks/{id}" in Shell {
+  live clock = await Server.board.one(id)
+
+  <title>{@clock.details.title()}</title>
+  <main class="flow">
+    <header>
+      <Nameplate clock={@clock}/>
+    </header>
+    <Figures clock={@clock}/>
+    <Verdict clock={@clock}/>
+    if not @clock.details.instructions.is_blank() {
+      <section>
+        <h2>"Instructions"</h2>
+        <p class="written">{@clock.details.instructions}</p>
+      </section>
+    }
+  </main>
+}
+
+view Nameplate(clock: Summary) {
+  <div class="nameplate">
+    <Dial condition={clock.condition}/>
+    <hgroup>
+      <h1>{clock.details.town}</h1>
+      <p>
+        {clock.details.building}
+        if clock.keeper is some(keeper) { ", kept by {keeper}" } else { ", with no keeper" }
+      </p>
+    </hgroup>
+  </div>
+}
+
+view Verdict(clock: Summary) {
+  <p class="verdict">
+    if clock.is_retired {
+      <span class="badge">"Retired"</span>
+      " It takes no more readings."
+    } else {
+      <VerdictBadge verdict={clock.condition.verdict}/>
+      " {explanation.reason(clock.condition, clock.details)}"
+      if explanation.remedy(clock.condition, clock.details) is some(remedy) { " {remedy}" }
+    }
+  </p>
+}
+
+view Figures(clock: Summary) {
+  live condition = clock.condition
+
+  <dl class="stats">
+    <div>
+      <dt>"True rate"</dt>
+      <dd>{words.daily(@condition.rate)}</dd>
+      if @condition.rate is not none { <dd>"Over {words.span(@condition.measured_over)}"</dd> }
+    </div>
+    <div>
+      <dt>"Dial last left"</dt>
+      <dd>{@condition.dial.map(offset => words.offset(offset)) else "—"}</dd>
+      if @condition.last_checked is some(at) {
+        <dd>"Checked " <RelativeTime at={at} is_past={true}/></dd>
+      }
+    </div>
+    <div>
+      <dt>"Hands reset"</dt>
+      <dd>{@condition.resets.with_noun("time", "times")}</dd>
+      <dd>"Since any stoppage or adjustment"</dd>
+    </div>
+    if not clock.is_retired {
+      <div>
+        <dt>"Winding"</dt>
+        <dd><WindingDue winding={clock.winding}/></dd>
+        <dd>{words.last_wound(clock.winding)}</dd>
+      </div>
+    }
+  </dl>
+}

@@ -1,0 +1,53 @@
+// Puts the figures into a keeper's words.
+import zone
+import ../../share/condition { Winding }
+import ../../share/rate { Rate }
+
+// Gives the size of a number of seconds, without its sign.
+pub fn amount(seconds: Int) -> Text {
+  match (seconds.abs() / 60, seconds.abs() % 60) {
+    (0, rest) => "{rest} s"
+    (minutes, 0) => "{minutes} min"
+    (minutes, rest) => "{minutes} min {rest} s"
+  }
+}
+
+pub fn offset(seconds: Int) -> Text {
+  if seconds == 0 { return "exactly right" }
+  "{amount(seconds)} {if seconds > 0 { "fast" } else { "slow" }}"
+}
+
+pub fn signed(rate: Rate) -> Text {
+  sign = if rate > 0.0 { "+" } else if rate < 0.0 { "−" } else { "" }
+  "{sign}{rate.abs()}"
+}
+
+pub fn daily(rate: Rate?) -> Text {
+  if rate is some(known) { "{signed(known)} s/day" } else { "—" }
+}
+
+pub fn span(length: Duration) -> Text {
+  if length < 48h { (length / 1h).with_noun("hour", "hours") } else { days((length + 12h) / 24h) }
+}
+
+pub fn days(count: Int) -> Text { count.with_noun("day", "days") }
+
+pub fn due(winding: Winding) -> Text {
+  match winding.days_left {
+    0 => "Due today"
+    1 => "Due tomorrow"
+    left if left > 0 => "Due in {days(left)}"
+    late => "{days(-late)} overdue"
+  }
+}
+
+pub fn last_wound(winding: Winding) -> Text {
+  day = winding.last_wound else return "No winding reported yet"
+  "Last wound {zone.format("%-d %b %Y", day.start_of_day())}"
+}
+
+expect [0, 59, -60, 125].map(offset)
+  == ["exactly right", "59 s fast", "1 min slow", "2 min 5 s fast"]
+
+expect daily(-0.4) == "−0.4 s/day" and daily(0.0) == "0.0 s/day" and daily(12.0) == "+12.0 s/day"
+expect span(30h) == "30 hours" and span(167h) == "7 days"
