@@ -1,6 +1,7 @@
 import tasks
+import test_tabs { BrowserTab, css }
 import time
-import server/scenarios { TestClient, anonymous, kill, start }
+import server/scenarios { TestClient, anonymous, becomes_true, kill, start }
 import ./clocks { Cast, cast }
 import ./main { play }
 import ./people { invited }
@@ -140,5 +141,74 @@ test "a reading that's struck out can be entered again for the same time" {
     restorer.send(Server.readings.strike_out(telc, 1, each(:figures, :everything), "Misread"))
     josef.send(reporting)
     expect josef.send(Server.readings.log(telc)).size == 2
+  })
+}
+
+// ## The log on the page
+
+fn strike_by_form(tab: BrowserTab, number: Int, scope: Str, reason: Str) {
+  tab.click("Strike out reading {number}")
+  tab.click(scope)
+  tab.type("Reason", reason)
+  tab.click("Strike it out")
+}
+
+test "the log says what was found and done, newest first" with test_tabs {
+  play(() => {
+    Cast { restorer, josef, telc, .. } = cast()
+    expect josef.open_tab("/clocks/{telc}").is_visible("Nobody has checked in yet.")
+    enter(josef, telc, 3, Report { finding: :stopped, hands_set_to: 0, note: "Ice on the hands" })
+    enter(josef, telc, 1, Report { finding: :running(-75), hands_set_to: 5, is_wound: true })
+    enter(restorer, telc, 2, Report { finding: :not_checked, is_adjusted: true })
+    josef.send(Server.readings.check_in(telc, on_time, none))
+
+    expect josef.open_tab("/clocks/{telc}").texts(css(".log tbody tr")) == [
+      "1 Mar 2027, 10:00 Exactly right Josef",
+      "3 Feb 2027, 09:00 Entered 1 Mar Stopped Restarted “Ice on the hands” Josef",
+      "2 Feb 2027, 09:00 Entered 1 Mar Not checked Pendulum adjusted Restorer",
+      "1 Feb 2027, 09:00 Entered 1 Mar 1 min 15 s slow Hands reset, left 5 s fast · Wound Josef",
+    ]
+  })
+}
+
+test "striking out a figure doesn't turn its reset into drift, and the keeper sees why"
+    with test_tabs {
+  play(() => {
+    Cast { restorer, josef, telc, .. } = cast()
+    enter_weekly_resets(josef, telc)
+    (office, tower) = (restorer.open_tab("/clocks/{telc}"), josef.open_tab("/clocks/{telc}"))
+    strike_by_form(office, 2, "Only its figures", "Misread")
+
+    // Only the last week is left, in which it gained 98 seconds.
+    expect office.is_visible("+14.0 s/day") and office.is_visible("3 times")
+    expect not office.is_visible("Strike out reading 2")
+    expect becomes_true(
+      5s,
+      () => tower.is_visible("Figures struck out by Restorer on 1 Mar 2027: Misread"),
+    )
+    expect tower.texts(css("del")) == ["1 min 15 s fast"]
+
+    // The correction leaves the reset out. It brings back the first week, of 56 seconds, and no
+    // more.
+    enter(josef, telc, 12, Report { finding: :running(61) })
+    expect becomes_true(5s, () => office.is_visible("+11.0 s/day"))
+  })
+}
+
+test "a reading that's struck out whole counts for nothing" with test_tabs {
+  play(() => {
+    Cast { restorer, josef, telc, .. } = cast()
+    enter_weekly_resets(josef, telc)
+    enter(josef, telc, 28, Report { finding: :stopped, is_adjusted: true, is_wound: true })
+    tab = restorer.open_tab("/clocks/{telc}")
+    expect tab.texts(css(".stats dt + dd")) == ["—", "—", "0 times", "Due in 6 days"]
+
+    strike_by_form(tab, 5, "All of it", " ")
+    expect tab.is_visible("Say why, in up to 300 characters.")
+    tab.type("Reason", "Meant for Dačice")
+    tab.click("Strike it out")
+    expect tab.texts(css(".stats dt + dd"))
+      == ["+12.0 s/day", "12 s slow", "3 times", "Due in 4 days"]
+    expect tab.texts(css("del")) == ["28 Feb 2027, 09:00", "Stopped", "Pendulum adjusted · Wound"]
   })
 }

@@ -1,14 +1,19 @@
 // All about one clock.
 import widgets/relative_time { RelativeTime }
+import ../../src/account
 import ../../src/board { Summary }
+import ../../src/readings
 import ./badges { VerdictBadge, WindingDue }
 import ./dial { Dial }
 import ./explanation
 import ./layout { Shell }
+import ./log_table { LogTable }
 import ./words
 
 view ClockScreen(id: Text) at "/clocks/{id}" in Shell {
   live clock = await Server.board.one(id)
+  live log = await Server.readings.log(id)
+  live is_restorer = await Server.account.is_restorer()
 
   <title>{@clock.details.title()}</title>
   <main class="flow">
@@ -23,6 +28,7 @@ view ClockScreen(id: Text) at "/clocks/{id}" in Shell {
         <p class="written">{@clock.details.instructions}</p>
       </section>
     }
+    <section><LogTable clock_id={id} rows={@log} may_strike={@is_restorer}/></section>
   </main>
 }
 

@@ -1,0 +1,132 @@
+// A clock's log, where the restorer can strike out a reading.
+import fields
+import extra/data_table
+import ../../share/czech_time
+import ../../share/report { Finding, Report, StrikeScope }
+import ../../src/readings { LogRow }
+import ./strike_dialog { StrikeDialog }
+import ./words
+
+// A reading in words, so that the table's search finds whatever it shows.
+pub data Line {
+  number: Int,
+  made_at: Moment,
+  entered_at: Moment,
+  found: Text,
+  work: Text,
+  author: Text,
+  note: Text,
+  struck: StrikeScope?,
+  strike_note: Text,
+}
+
+pub Line is fields.Fields
+
+pub view LogTable(clock_id: Text, rows: List<LogRow>, may_strike: Bool) {
+  live lines = rows.map(in_words)
+  live table = data_table.table(@lines, line => "{line.number}", columns(may_strike))
+  var striking: Line? = none
+
+  <header>
+    <h2>"Log"</h2>
+    if not rows.is_empty() { <data_table.Search table={@table}/> }
+  </header>
+  <data_table.Table table={@table} label="Log" empty="Nobody has checked in yet." class="log">
+    view cell(line, field) {
+      if field != "actions" {
+        <Cell line={line} field={field}/>
+      } else if line.struck is none {
+        <button
+          class="ghost small"
+          aria-label="Strike out reading {line.number}"
+          on.click={@striking = line}
+        >
+          "Strike out"
+        </button>
+      }
+    }
+  </data_table.Table>
+  if not rows.is_empty() { <data_table.Footer table={@table}/> }
+  if @striking is some(line) {
+    <StrikeDialog key={line.number} clock_id={clock_id} line={line} on.close={@striking = none}/>
+  }
+}
+
+fn columns(may_strike: Bool) -> List<data_table.Column> {
+  var shown: List<data_table.Column> = [
+    data_table.column("made_at", "When"),
+    data_table.column("found", "Found", sortable: false),
+    data_table.column("work", "Work and notes", sortable: false, cell_class: "wrap", also_shows: [
+      "note", "strike_note",
+    ]),
+    data_table.column("author", "By"),
+  ]
+  if may_strike { shown.push(data_table.actions_column("Actions", width: 110)) }
+  shown
+}
+
+view Cell(line: Line, field: Str) {
+  live is_void = line.struck == :everything
+
+  match field {
+    "made_at" => {
+      <Struck is_struck={@is_void} text={czech_time.date_and_time(line.made_at)}/>
+      if line.entered_at - line.made_at >= 24h {
+        <small>"Entered {czech_time.day_and_month(line.entered_at)}"</small>
+      }
+    }
+    "found" => <Struck is_struck={line.struck is not none} text={line.found}/>
+    "work" => {
+      <div>
+        <Struck is_struck={@is_void} text={line.work}/>
+        if not line.note.is_blank() { <small class="written">"“{line.note.trim()}”"</small> }
+        if line.struck is not none { <small class="strike written">{line.strike_note}</small> }
+      </div>
+    }
+    else => "{line.author}"
+  }
+}
+
+view Struck(is_struck: Bool, text: Str) {
+  if is_struck { <del>{text}</del> } else { {text} }
+}
+
+fn in_words(row: LogRow) -> Line {
+  Line {
+    number: row.number,
+    made_at: row.made_at,
+    entered_at: row.entered_at,
+    found: found(row.report.finding),
+    work: work(row.report),
+    author: row.author,
+    note: row.report.note,
+    struck: row.strike?.scope,
+    strike_note: row.strike.map(strike_note) else "",
+  }
+}
+
+fn found(finding: Finding) -> Text {
+  match finding {
+    :running(0) => "Exactly right"
+    :running(offset) => words.offset(offset)
+    :stopped => "Stopped"
+    :not_checked => "Not checked"
+  }
+}
+
+fn work(report: Report) -> Text {
+  var done = List<Text>()
+  if report.hands_set_to is some(offset) {
+    verb = if report.finding is :stopped { "Restarted" } else { "Hands reset" }
+    done.push(if offset == 0 { "{verb}" } else { "{verb}, left {words.offset(offset)}" })
+  }
+
+  if report.is_adjusted { done.push("Pendulum adjusted") }
+  if report.is_wound { done.push("Wound") }
+  done.join(" · ")
+}
+
+fn strike_note(strike: readings.ShownStrike) -> Text {
+  what = if strike.scope is :figures { "Figures struck out" } else { "Struck out" }
+  "{what} by {strike.restorer} on {czech_time.full_date(strike.at)}: {strike.reason}"
+}

@@ -1,0 +1,1 @@
+label small { display: block; color: var(--muted-foreground) }

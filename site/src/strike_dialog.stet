@@ -1,0 +1,50 @@
+// Asks the restorer what's wrong with a reading, and strikes it out.
+import widgets/dialog
+import widgets/toasts
+import ../../share/czech_time
+import ../../src/readings
+import ./layout { Field }
+import ./log_table { Line }
+
+pub view StrikeDialog(clock_id: Text, line: Line, on.close) {
+  <dialog.Dialog aria-label="Strike out this reading?" on.close={on.close()}>
+    <form
+      key={line.number}
+      on.submit={
+        await Server.readings.strike_out(clock_id, line.number, form)
+        toasts.show("The reading has been struck out.")
+        await on.close()
+      }
+    >
+      <hgroup>
+        <h2>"Strike out this reading?"</h2>
+        <p>"{line.found} on {czech_time.date_and_time(line.made_at)}, from {line.author}"</p>
+      </hgroup>
+      <fieldset name="scope" class="stack">
+        <legend>"What's wrong with it?"</legend>
+        <label>
+          <input type="radio" name="scope" value="figures" checked aria-label="Only its figures"/>
+          <span>
+            "Only its figures"
+            <small>"Any reset, stoppage, adjustment or winding that it notes still counts."</small>
+          </span>
+        </label>
+        <label>
+          <input type="radio" name="scope" value="everything" aria-label="All of it"/>
+          <span>
+            "All of it"
+            <small>
+              "It didn't happen then, or not to this clock. If the hands really were reset or the pendulum moved, the rate will be wrong until that's entered again."
+            </small>
+          </span>
+        </label>
+      </fieldset>
+      <Field label="Reason" name="reason" required autocomplete="off"/>
+      <p class="muted">"It stays in the log, with your reason. This can't be undone."</p>
+      <footer>
+        <button type="button" on.click={on.close()}>"Cancel"</button>
+        <button class="danger">"Strike it out"</button>
+      </footer>
+    </form>
+  </dialog.Dialog>
+}
