@@ -5,6 +5,7 @@ import site
 import ./layout { Doorway }
 import ./account_screen
 import ./board_screen
+import ./check_in_screen
 import ./clock_screen
 import ./people_screen
 import ./reset_screens

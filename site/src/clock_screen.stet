@@ -19,6 +19,11 @@ view ClockScreen(id: Text) at "/clocks/{id}" in Shell {
   <main class="flow">
     <header>
       <Nameplate clock={@clock}/>
+      <div class="row">
+        if not @clock.is_retired {
+          <a class="button primary" href="/clocks/{id}/check-in">"Check in"</a>
+        }
+      </div>
     </header>
     <Figures clock={@clock}/>
     <Verdict clock={@clock}/>
