@@ -20,6 +20,9 @@ h2 { font-size: 1.3rem }
 .disguised { color: var(--disguised) }
 .badge.disguised { background: color-mix(in srgb, var(--disguised) 12%, transparent) }
 
+/* Fields go side by side where there's room. */
+.pairs { display: grid; grid-template-columns: repeat(auto-fit, minmax(15rem, 1fr)); gap: 1rem }
+
 /* Text that someone has typed keeps its line breaks. */
 .written { white-space: pre-line; overflow-wrap: anywhere }
 

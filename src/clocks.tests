@@ -1,8 +1,11 @@
-import server/scenarios { TestClient, anonymous }
+import test_tabs { css }
+import server/scenarios { TestClient, anonymous, wait }
+import ../share/report { Report }
 import ./account { signed_in }
 import ./board
 import ./main { play }
-import ./people { invited }
+import ./people { id_of, invited }
+import ./readings
 
 with scenarios
 
@@ -19,6 +22,13 @@ pub fn cast() -> Cast {
   Cast { restorer, josef, josef_id, telc }
 }
 
+pub fn change_setup(restorer: TestClient, id: Str, make_edit: fn(edit Setup)) {
+  saved = restorer.send(Server.clocks.setup_of(id))
+  var changed = copy saved
+  make_edit(edit changed)
+  _ = restorer.send(Server.clocks.update(id, Edit.of(saved, changed)))
+}
+
 test "the restorer sees every clock, a keeper their own, and a stranger none" {
   play(() => {
     Cast { restorer, josef, .. } = cast()
@@ -30,11 +40,13 @@ test "the restorer sees every clock, a keeper their own, and a stranger none" {
   })
 }
 
-test "a keeper can't add a clock" {
+test "a keeper can't add or edit a clock, even their own" {
   play(() => {
-    (josef, josef_id) = invited("Josef")
-    expect josef.send(Server.clocks.add(town_hall("Telč", josef_id))) fails e
-      and e.kind is :forbidden
+    Cast { josef, josef_id, telc, .. } = cast()
+    setup = town_hall("Telč", josef_id)
+    retiring = Edit.of(setup, Setup { ..setup, is_retired: true })
+    expect josef.send(Server.clocks.add(setup)) fails e and e.kind is :forbidden
+    expect josef.send(Server.clocks.update(telc, retiring)) fails e and e.kind is :forbidden
   })
 }
 
@@ -48,5 +60,106 @@ test "a clock isn't given to someone who is disabled or unknown" {
     }
 
     expect restorer.send(Server.board.list()).is_empty()
+  })
+}
+
+test "someone who leaves gives up just their own clocks, and their readings keep their name" {
+  play(() => {
+    Cast { restorer, josef, josef_id, telc } = cast()
+    restorer.send(Server.people.invite("Marie", "marie@example.com", :keeper))
+    _ = restorer.send(Server.clocks.add(town_hall("Dačice", id_of(restorer, "Marie"))))
+    josef.send(Server.readings.check_in(telc, Report { finding: :stopped }, none))
+
+    restorer.send(Server.people.set_disabled(josef_id, true))
+    expect restorer.send(Server.board.list()).map(it => it.keeper else "") == ["", "Marie"]
+    expect restorer.send(Server.readings.log(telc))[0].author == "Josef"
+    restorer.send(Server.people.withdraw(id_of(restorer, "Marie")))
+    expect restorer.send(Server.board.list()).all(it => it.keeper is none)
+  })
+}
+
+test "editing a clock doesn't put off its first winding" {
+  play(() => {
+    Cast { restorer, telc, .. } = cast()
+    wait(24h)
+    change_setup(restorer, telc, setup => { setup.details.winding_days = 3 })
+    expect restorer.send(Server.board.one(telc)).winding.days_left == 2
+  })
+}
+
+// ## Through the page
+
+test "the restorer adds a clock, and its keeper can read its instructions" with test_tabs {
+  play(() => {
+    (restorer, (josef, josef_id)) = (signed_in("restorer"), invited("Josef"))
+    tab = restorer.open_tab("/add-clock")
+    tab.type("Town", "Telč")
+    tab.type("Building", "St James")
+    tab.type("Keeper", "Josef (josef@example.com)")
+    tab.type("Days between windings", "0")
+    tab.type("Tolerance, in seconds a day", "5")
+    tab.type("Pendulum length, in mm (optional)", "994")
+    tab.type("Instructions for the keeper (optional)", "Ask for the key.")
+    tab.click("Add this clock")
+    expect tab.is_visible("Enter from 1 to 366 days.")
+    tab.type("Days between windings", "1")
+    tab.click("Add this clock")
+
+    id = copy josef.send(Server.board.list())[0].id
+    details = Details {
+      town: "Telč",
+      building: "St James",
+      winding_days: 1,
+      tolerance: 5,
+      pendulum_mm: 994,
+      instructions: "Ask for the key.",
+    }
+
+    expect restorer.send(Server.clocks.setup_of(id)) == Setup { details, keeper_id: josef_id }
+    his = josef.open_tab(tab.address())
+    expect his.is_visible("Ask for the key.") and his.is_visible("Due tomorrow")
+    expect not his.is_visible("Edit")
+  })
+}
+
+test "a retired clock takes no readings until it's brought back" with test_tabs {
+  play(() => {
+    Cast { restorer, josef, telc, .. } = cast()
+    tab = restorer.open_tab("/clocks/{telc}")
+    tab.click("Edit")
+    tab.click("Retired: keep its log, but take no more readings")
+    tab.click("Save")
+    expect tab.is_visible("Retired") and not tab.is_visible("Check in")
+
+    reporting = Server.readings.check_in(telc, Report { finding: :stopped }, none)
+    expect josef.send(reporting) fails e
+      and e.message == "This clock has been retired, so it takes no more readings."
+    change_setup(restorer, telc, setup => { setup.is_retired = false })
+    josef.send(reporting)
+  })
+}
+
+test "a reading that arrives after the clock has changed hands is refused" with test_tabs {
+  play(() => {
+    (Cast { restorer, josef, telc, .. }, (marie, marie_id)) = (cast(), invited("Marie"))
+    tab = josef.open_tab("/clocks/{telc}/check-in")
+    tab.click("Exactly right")
+    tab.set_network(:late_request(2s))
+    tab.click("Save reading")
+    change_setup(restorer, telc, setup => { setup.keeper_id = marie_id })
+    wait(5s)
+    expect tab.has_text(css("body"), "That isn't one of your clocks.")
+    expect marie.send(Server.readings.log(telc)).is_empty()
+  })
+}
+
+test "an edit from a screen that's behind doesn't give a clock back to its old keeper" {
+  play(() => {
+    Cast { restorer, josef, josef_id, telc } = cast()
+    change_setup(restorer, telc, setup => { setup.keeper_id = none })
+    stale = Edit.of(town_hall("Telč", josef_id), town_hall("Třešť", josef_id))
+    expect restorer.send(Server.clocks.update(telc, stale)) fails e
+      and e.code == "changed_elsewhere"
+    expect josef.send(Server.board.list()).is_empty()
   })
 }

@@ -14,7 +14,7 @@ pub fn invited(name: Str, role: Role = :keeper) -> (TestClient, Text) {
   (signed_in(name), id_of(restorer, name))
 }
 
-fn id_of(staff: TestClient, name: Str) -> Text {
+pub fn id_of(staff: TestClient, name: Str) -> Text {
   everyone = staff.send(Server.people.list())
   copy (everyone.first_where(it => it.email == "{name.lower_ascii()}@example.com")
     else panic("not listed")).id

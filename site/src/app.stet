@@ -9,6 +9,7 @@ import ./check_in_screen
 import ./clock_screen
 import ./people_screen
 import ./reset_screens
+import ./setup_screens
 import ./sign_in { SignInForm }
 
 // The page's settings, which an ordinary app leaves as they are.

@@ -20,6 +20,7 @@ view ClockScreen(id: Text) at "/clocks/{id}" in Shell {
     <header>
       <Nameplate clock={@clock}/>
       <div class="row">
+        if @is_restorer { <a class="button" href="/clocks/{id}/edit">"Edit"</a> }
         if not @clock.is_retired {
           <a class="button primary" href="/clocks/{id}/check-in">"Check in"</a>
         }
