@@ -4,6 +4,7 @@ import server/http
 import ./account
 import ./account_mail
 import ./board
+import ./charts
 import ./clocks
 import ./people
 import ./readings
@@ -21,6 +22,7 @@ pub fn config() -> http.Config {
 pub fn add(edit router: backend.Router) {
   account.add_routes(edit router)
   board.add_routes(edit router)
+  charts.add_routes(edit router)
   clocks.add_routes(edit router)
   people.add_routes(edit router)
   readings.add_routes(edit router)

@@ -2,16 +2,20 @@
 import widgets/relative_time { RelativeTime }
 import ../../src/account
 import ../../src/board { Summary }
+import ../../src/charts
 import ../../src/readings
 import ./badges { VerdictBadge, WindingDue }
 import ./dial { Dial }
+import ./drift_charts { DriftCharts }
 import ./explanation
 import ./layout { Shell }
 import ./log_table { LogTable }
+import ./runs_table { RunsTable }
 import ./words
 
 view ClockScreen(id: Text) at "/clocks/{id}" in Shell {
   live clock = await Server.board.one(id)
+  live runs = await Server.charts.runs_of(id)
   live log = await Server.readings.log(id)
   live is_restorer = await Server.account.is_restorer()
 
@@ -28,6 +32,8 @@ view ClockScreen(id: Text) at "/clocks/{id}" in Shell {
     </header>
     <Figures clock={@clock}/>
     <Verdict clock={@clock}/>
+    <DriftCharts all_runs={@runs} tolerance={@clock.details.tolerance}/>
+    <RunsTable runs={@runs}/>
     if not @clock.details.instructions.is_blank() {
       <section>
         <h2>"Instructions"</h2>

@@ -4,6 +4,7 @@ import icons { Icon }
 import router
 import widgets/menus
 import widgets/toasts
+import widgets/tooltips
 import ../../src/account
 import ./sign_in { SignInAgain }
 
@@ -53,6 +54,7 @@ pub view Shell(children: view()) in Layout {
     children()
   </div>
   <toasts.ToastList/>
+  <tooltips.Tooltips/>
 }
 
 view AccountMenu(name: Str) {

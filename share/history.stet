@@ -1,0 +1,25 @@
+// A clock's runs, as the page charts and lists them.
+import time
+import ./rate { Rate }
+
+// One stretch between two checks. `left` is how far out the hands were at its start.
+pub data Span { key from: Moment, to: Moment, left: Int, gain: Int, rate: Rate }
+
+pub table Cause | label: Str {
+  first_reading | "First reading"
+  adjustment    | "Adjustment"
+  stoppage      | "Stoppage"
+}
+
+pub data ShownRun {
+  began: Moment,
+  cause: Cause,
+  rate: Rate?,
+  measured_over: time.Seconds,
+  spans: List<Span>,
+}
+
+// A stoppage leaves the pendulum as it was, so this can be several runs.
+pub fn since_last_adjustment(runs: [ShownRun]) -> List<ShownRun> {
+  runs[(runs.find_last_where(run => run.cause is :adjustment) else 0)..]
+}

@@ -1,0 +1,21 @@
+.charts { display: grid; grid-template-columns: repeat(auto-fit, minmax(min(22rem, 100%), 1fr)); gap: 2rem }
+figure { margin: 0; break-inside: avoid }
+h3 { font: 600 .95rem var(--font-sans) }
+
+/* A mark and its entry in the key share a class, and so a colour. */
+.gain { --mark: var(--gain) }
+.loss { --mark: var(--loss) }
+.mean, .shown, .reset { --mark: var(--foreground) }
+.unreset { --mark: var(--disguised) }
+.allowed { --mark: color-mix(in srgb, var(--success-mark) 18%, transparent) }
+
+rect { fill: var(--mark) }
+rect.bar { fill-opacity: .7; stroke: var(--mark) }
+rect.bar:hover { fill-opacity: 1 }
+line { stroke: var(--mark); stroke-width: 2; stroke-linecap: round; pointer-events: none }
+line.reset { stroke-width: 1; stroke-dasharray: 1 3 }
+
+figcaption { display: flex; flex-wrap: wrap; gap: .25rem 1rem; justify-content: center; color: var(--muted-foreground); font-size: .85rem }
+figcaption span { display: flex; gap: .4rem; align-items: center }
+figcaption span::before { content: ""; width: .9rem; height: 2px; background: var(--mark) }
+figcaption .block::before { height: .7rem }

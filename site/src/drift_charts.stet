@@ -1,0 +1,137 @@
+// What a clock has done since its pendulum was last adjusted.
+import ../../share/czech_time
+import ../../share/history { ShownRun, Span }
+import ../../share/rate { Rate }
+import ./plot { Axes, Plot }
+import ./words
+
+pub view DriftCharts(all_runs: List<ShownRun>, tolerance: Int) {
+  live runs = history.since_last_adjustment(all_runs)
+
+  first = @runs.first() else return
+
+  <section>
+    <h2>"Since the {first.cause.label.lower_ascii()} on {czech_time.full_date(first.began)}"</h2>
+    if @runs.all(run => run.spans.is_empty()) {
+      <p class="empty">"The charts begin once there are two time checks to compare."</p>
+    } else {
+      <div class="charts">
+        <RateChart runs={@runs} tolerance={tolerance}/>
+        <DialChart runs={@runs}/>
+      </div>
+    }
+  </section>
+}
+
+fn seconds(rate: Rate) -> F64 { F64(rate.units) / 10.0 }
+
+view RateChart(runs: List<ShownRun>, tolerance: Int) {
+  live tenths = runs.flat_map(run => run.spans.map(span => span.rate.units))
+  live extremes = [
+    (@tenths.min() else 0).floor_div(10),
+    (@tenths.max() else 0).ceil_div(10),
+    -tolerance,
+    tolerance,
+  ]
+  live axes = Axes.fitting(runs, @extremes)
+
+  <figure class="rates">
+    <h3>"Daily gain or loss, in seconds"</h3>
+    <Plot axes={@axes} runs={runs} label="The daily gain or loss between each two checks">
+      (top, bottom) = (@axes.y(F64(tolerance)), @axes.y(F64(-tolerance)))
+      <rect class="allowed" width="100%" y="{top}%" height="{(bottom - top).to_fixed(2)}%"/>
+      for i, run in runs key i {
+        for span in run.spans { <Bar axes={@axes} span={span}/> }
+        if (run.rate, run.spans.first(), run.spans.last())
+            is (some(mean), some(first), some(last)) {
+          y = @axes.y(seconds(mean))
+          <line
+            class="mean"
+            x1="{@axes.x(first.from)}%"
+            x2="{@axes.x(last.to)}%"
+            y1="{y}%"
+            y2="{y}%"
+          />
+        }
+      }
+    </Plot>
+    <figcaption>
+      <span class="block gain">"Gain"</span>
+      <span class="block loss">"Loss"</span>
+      <span class="mean">"True rate"</span>
+      <span class="block allowed">"Allowed, ±{tolerance}"</span>
+    </figcaption>
+  </figure>
+}
+
+view Bar(axes: Axes, span: Span) {
+  (left, right) = (axes.x(span.from), axes.x(span.to))
+  (tip, base) = (axes.y(seconds(span.rate)), axes.y(0.0))
+  dates = "{czech_time.day_and_month(span.from)} to {czech_time.day_and_month(span.to)}"
+
+  <rect
+    class="bar {if span.gain < 0 { "loss" } else { "gain" }}"
+    x="{left}%"
+    y="{min(tip, base)}%"
+    width="{(right - left).to_fixed(2)}%"
+    height="{(tip - base).abs().to_fixed(2)}%"
+    data-tip="{dates}: {words.daily(span.rate)}"
+  />
+}
+
+// `unreset` is how far out the hands would have been at the span's start, had nobody reset them.
+data Step { span: Span, unreset: Int }
+
+fn steps_of(run: ShownRun) -> List<Step> {
+  var steps = List<Step>(), unreset = run.spans.first()?.left else 0
+  for span in run.spans {
+    steps.push(Step { span, unreset })
+    unreset += span.gain
+  }
+
+  steps
+}
+
+fn Step.ends(self) -> List<Int> { [@span.left, @span.left + @span.gain, @unreset + @span.gain] }
+
+view DialChart(runs: List<ShownRun>) {
+  live steps = runs.flat_map(steps_of)
+  live axes = Axes.fitting(runs, @steps.flat_map(step => step.ends()))
+
+  <figure class="offsets">
+    <h3>"Seconds fast or slow"</h3>
+    <Plot
+      axes={@axes}
+      runs={runs}
+      label="What the dial showed, and what it would have with no resets"
+    >
+      for i, step in @steps key i {
+        Span { from, to, left, gain, .. } = step.span
+        <Segment
+          class="unreset"
+          axes={@axes}
+          from={(from, step.unreset)}
+          to={(to, step.unreset + gain)}
+        />
+        <Segment class="shown" axes={@axes} from={(from, left)} to={(to, left + gain)}/>
+        if @steps.get(i + 1)?.span is some(next) and next.from == to and next.left != left + gain {
+          <Segment class="reset" axes={@axes} from={(to, left + gain)} to={(to, next.left)}/>
+        }
+      }
+    </Plot>
+    <figcaption>
+      <span class="shown">"What the dial showed"</span>
+      <span class="unreset">"Had nobody reset it"</span>
+    </figcaption>
+  </figure>
+}
+
+view Segment(axes: Axes, from: (Moment, Int), to: (Moment, Int), ...line) {
+  <line
+    x1="{axes.x(from.0)}%"
+    y1="{axes.y(F64(from.1))}%"
+    x2="{axes.x(to.0)}%"
+    y2="{axes.y(F64(to.1))}%"
+    ...
+  />
+}

@@ -1,0 +1,33 @@
+// The figures that a clock's charts are drawn from.
+import server/backend { User }
+import ../share/history { Cause, ShownRun, Span }
+import ../share/rate { per_day }
+import ./access
+import ./runs { Run }
+import ./state { State }
+import ./stretches { Stretch }
+import ./visits { Visit }
+
+// Gives the oldest run first.
+export query runs_of(user: User, db: State, id: Text) -> List<ShownRun> {
+  log = visits.from_log(access.tower(db, user, id).entries(db))
+  if log.is_empty() { return [] }
+  runs.all(log).map(run => ShownRun {
+    began: log[run.opener else 0].at,
+    cause: cause(log, run),
+    rate: run.rate(),
+    measured_over: run.length(),
+    spans: run.stretches.map(stretch => span(log, stretch)),
+  })
+}
+
+fn cause(log: [Visit], run: Run) -> Cause {
+  opener = run.opener else return :first_reading
+  if log[opener].is_adjusted { :adjustment } else { :stoppage }
+}
+
+fn span(log: [Visit], stretch: Stretch) -> Span {
+  Stretch { from, to, gain, length } = stretch
+  left = log[from].left() else panic("a stretch begins where the hands were known")
+  Span { from: log[from].at, to: log[to].at, left, gain, rate: per_day(gain, length) }
+}

@@ -1,0 +1,76 @@
+// These read back where each mark is drawn, in percentages of its chart.
+import test_tabs { BrowserTab, css }
+import server/scenarios
+import ../share/report { Report }
+import ./clocks { Cast, cast }
+import ./main { play }
+import ./readings { enter, enter_weekly_resets }
+
+with scenarios, test_tabs
+
+fn has_line(tab: BrowserTab, kind: Str, from: (Str, Str), to: (Str, Str)) -> Bool {
+  tab.count(css("line.{kind}[x1='{from.0}%'][y1='{from.1}%'][x2='{to.0}%'][y2='{to.1}%']")) == 1
+}
+
+fn box_of(tab: BrowserTab, selector: Str) -> Text {
+  ["x", "y", "width", "height"].map(name => tab.attribute(css(selector), name) else "0").join(" ")
+}
+
+test "the chart goes back to the last adjustment, and no rate crosses its stoppage" {
+  play(() => {
+    Cast { josef, telc, .. } = cast()
+    enter(josef, telc, 1, Report { finding: :running(0), is_adjusted: true })
+    enter(josef, telc, 5, Report { finding: :running(200), hands_set_to: 0, is_adjusted: true })
+    enter(josef, telc, 7, Report { finding: :running(20) })
+    enter(josef, telc, 10, Report { finding: :running(35) })
+    enter(josef, telc, 15, Report { finding: :stopped, hands_set_to: 0 })
+    enter(josef, telc, 25, Report { finding: :running(-80) })
+    tab = josef.open_tab("/clocks/{telc}")
+
+    expect tab.is_visible("Since the adjustment on 5 Feb 2027")
+    expect tab.texts(css(".rates .amount")) == ["−10", "−5", "0", "+5", "+10"]
+    expect tab.texts(css(".rates .date")) == ["5 Feb", "10 Feb", "15 Feb", "20 Feb", "25 Feb"]
+    expect box_of(tab, "rect.allowed") == "0 35% 100% 30.00%"
+
+    expect tab.count(css(".bar")) == 3
+    expect box_of(tab, ".gain[data-tip='5 Feb to 7 Feb: +10.0 s/day']") == "0% 0% 10.00% 50.00%"
+    expect box_of(tab, ".gain[data-tip='7 Feb to 10 Feb: +5.0 s/day']") == "10% 25% 15.00% 25.00%"
+    expect box_of(tab, ".loss[data-tip='15 Feb to 25 Feb: −8.0 s/day']") == "50% 50% 50.00% 40.00%"
+    expect has_line(tab, "mean", ("0", "15"), ("25", "15"))
+    expect has_line(tab, "mean", ("50", "90"), ("100", "90"))
+    expect tab.attribute(css(".rates .stoppage"), "x1") == "50%"
+
+    expect tab.texts(css(".stats dd"))[0] == "−8.0 s/day"
+    expect tab.texts(css(".runs tbody tr")) == [
+      "15 Feb 2027 Stoppage 10 days −8.0 s/day",
+      "5 Feb 2027 Adjustment 5 days +7.0 s/day",
+      "1 Feb 2027 Adjustment 4 days +50.0 s/day",
+    ]
+  })
+}
+
+test "the dial's line drops at each reset, while the true one keeps climbing" {
+  play(() => {
+    Cast { josef, telc, .. } = cast()
+    enter_weekly_resets(josef, telc)
+    tab = josef.open_tab("/clocks/{telc}")
+    expect tab.texts(css(".offsets .amount"))
+      == ["−50", "0", "+50", "+100", "+150", "+200", "+250", "+300"]
+
+    // It was put back from 84 to −30 and went on to 68. Left alone, it would go from 159 to 257.
+    expect has_line(tab, "reset", ("66.67", "61.71"), ("66.67", "94.29"))
+    expect has_line(tab, "shown", ("66.67", "94.29"), ("100", "66.29"))
+    expect has_line(tab, "unreset", ("66.67", "40.29"), ("100", "12.29"))
+  })
+}
+
+test "there's nothing to chart straight after an adjustment, even one made at a stoppage" {
+  play(() => {
+    Cast { josef, telc, .. } = cast()
+    enter_weekly_resets(josef, telc)
+    enter(josef, telc, 27, Report { finding: :stopped, hands_set_to: 0, is_adjusted: true })
+    tab = josef.open_tab("/clocks/{telc}")
+    expect tab.is_visible("The charts begin once there are two time checks to compare.")
+    expect tab.texts(css(".runs tbody tr")) == ["5 Feb 2027 First reading 21 days +12.0 s/day"]
+  })
+}
