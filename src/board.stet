@@ -1,4 +1,5 @@
 // How each clock is keeping, for those who may see it.
+import fields
 import server/backend { Now, User }
 import ../share/clock_details { Details }
 import ../share/condition { Condition, Winding }
@@ -16,6 +17,8 @@ pub data Summary {
   condition: Condition,
   winding: Winding,
 }
+
+pub Summary is fields.Fields
 
 // The restorer gets every clock, and a keeper gets their own.
 export query list(user: User, db: State, now: Now) -> List<Summary> {

@@ -1,13 +1,95 @@
 // These scenes read back what the board and a clock's screen show.
 import test_tabs { css }
-import server/scenarios
+import server/scenarios { TestClient, becomes_true, kill, start, wait }
 import ../share/report { Report }
-import ./clocks { Cast, Setup, cast }
+import ./account { signed_in }
+import ./clocks { Cast, Setup, cast, change_setup, town_hall }
 import ./main { play }
 import ./people { invited }
 import ./readings { enter, enter_weekly_resets }
 
 with scenarios, test_tabs
+
+// Adds a clock with no keeper, and a report for each of these days of February.
+fn add_clock(restorer: TestClient, town: Str, reports: [(Int, Report)]) -> Text {
+  id = restorer.send(Server.clocks.add(town_hall(town, none)))
+  for (day, report) in reports { enter(restorer, id, day, report) }
+  id
+}
+
+// ## The restorer's board
+
+test "the board picks out the clocks that only look right, are overdue or have stopped" {
+  play(() => {
+    Cast { restorer, josef, telc, .. } = cast()
+    enter_weekly_resets(josef, telc)
+    wound = Report { finding: :running(0), is_wound: true }
+    put_on = Report { finding: :running(-40), hands_set_to: 0 }
+    _ = add_clock(restorer, "Třešť", [(22, wound), (23, put_on), (24, put_on)])
+    _ = add_clock(restorer, "Dačice", [(21, wound), (26, Report { finding: :running(10) })])
+    _ = add_clock(restorer, "Jemnice", [(12, wound), (25, Report { finding: :stopped })])
+    gone = add_clock(restorer, "Slavonice", [(1, wound), (2, put_on), (3, put_on)])
+    change_setup(restorer, gone, setup => { setup.is_retired = true })
+    kill()
+    start([])
+
+    tab = restorer.open_tab("/")
+    expect tab.is_visible("1 of 4 clocks keeping time")
+    expect tab.texts(css(".only-look-right a, .only-look-right strong"))
+      == ["Třešť, Town hall", "−40.0 s/day", "Telč, Town hall", "+12.0 s/day"]
+    expect tab.texts(css(".overdue a, .overdue span"))
+      == ["Jemnice, Town hall", "10 days overdue", "Dačice, Town hall", "1 day overdue"]
+    expect tab.texts(css(".stopped a, .stopped span")) == ["Jemnice, Town hall", "Seen 25 Feb"]
+    expect tab.texts(css(".retired li")) == ["Slavonice, Town hall"]
+    expect tab.texts(css(".all-clocks tbody tr")) == [
+      "Jemnice Town hall Stopped — — 0 10 days overdue 4 days ago No keeper",
+      "Telč Town hall Only looks right +12.0 s/day 12 s slow 3 Due in 4 days 3 days ago Josef",
+      "Třešť Town hall Only looks right −40.0 s/day exactly right 2 Due today 5 days ago No keeper",
+      "Dačice Town hall Keeping time +2.0 s/day 10 s fast 0 1 day overdue 3 days ago No keeper",
+    ]
+  })
+}
+
+test "an open board follows the calendar, and the keepers' reports" {
+  play(() => {
+    Cast { restorer, josef, telc, .. } = cast()
+    winding = Report { finding: :not_checked, is_wound: true }
+    enter(josef, telc, 22, winding)
+    wait(13h + 59m)
+
+    tab = restorer.open_tab("/")
+    expect tab.is_visible("No clock is overdue.")
+    expect becomes_true(2m, () => tab.texts(css(".overdue span")) == ["1 day overdue"])
+    josef.send(Server.readings.check_in(telc, winding, none))
+    expect becomes_true(5s, () => tab.is_visible("No clock is overdue."))
+  })
+}
+
+test "with no clocks, the restorer and a keeper are each told what comes next" {
+  play(() => {
+    (office, home) = (signed_in("restorer").open_tab("/"), invited("Josef").0.open_tab("/"))
+    expect office.has_text(css(".empty"), "Invite their keepers")
+    expect home.has_text(css(".empty"), "when the restorer gives you one")
+    expect office.is_visible("Add a clock") and not home.is_visible("Add a clock")
+  })
+}
+
+// ## A keeper's first screen
+
+test "a keeper has a card for their own clock, which is judged by its own tolerance" {
+  play(() => {
+    Cast { restorer, josef, telc, .. } = cast()
+    enter_weekly_resets(josef, telc)
+    change_setup(restorer, telc, setup => { setup.details.tolerance = 12 })
+    _ = add_clock(restorer, "Dačice", [])
+
+    tab = josef.open_tab("/")
+    expect tab.texts(css("article h2, article .badge, article dd"))
+      == ["Telč", "Keeping time", "+12.0 s/day", "Due in 4 days"]
+    tab.click("Check in")
+    expect tab.address() == "/clocks/{telc}/check-in"
+  })
+}
 
 // ## One clock
 

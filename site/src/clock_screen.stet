@@ -81,7 +81,7 @@ view Figures(clock: Summary) {
     </div>
     <div>
       <dt>"Dial last left"</dt>
-      <dd>{@condition.dial.map(offset => words.offset(offset)) else "—"}</dd>
+      <dd>{words.dial(@condition.dial)}</dd>
       if @condition.last_checked is some(at) {
         <dd>"Checked " <RelativeTime at={at} is_past={true}/></dd>
       }

@@ -2,6 +2,7 @@
 import zone
 import ../../share/condition { Winding }
 import ../../share/rate { Rate }
+import ../../share/report { Offset }
 
 // Gives the size of a number of seconds, without its sign.
 pub fn amount(seconds: Int) -> Text {
@@ -17,7 +18,11 @@ pub fn offset(seconds: Int) -> Text {
   "{amount(seconds)} {if seconds > 0 { "fast" } else { "slow" }}"
 }
 
-pub fn signed(rate: Rate) -> Text {
+pub fn dial(seconds: Offset?) -> Text {
+  if seconds is some(known) { offset(known) } else { "—" }
+}
+
+fn signed(rate: Rate) -> Text {
   sign = if rate > 0.0 { "+" } else if rate < 0.0 { "−" } else { "" }
   "{sign}{rate.abs()}"
 }
