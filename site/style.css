@@ -14,14 +14,16 @@
 }
 
 h1 { font-size: 2rem }
-h2 { font-size: 1.3rem }
+h2 { font-family: var(--font-heading); font-size: 1.4rem }
+main section { border-block-start-color: var(--gilt) }
+main.narrow > form { max-width: none }
 .shell > header { border-block-end: 2px solid var(--gilt) }
 .brand { font-family: var(--font-heading); font-size: 1.1rem }
 .disguised { color: var(--disguised) }
 .badge.disguised { background: color-mix(in srgb, var(--disguised) 12%, transparent) }
 
 /* Fields go side by side where there's room. */
-.pairs { display: grid; grid-template-columns: repeat(auto-fit, minmax(15rem, 1fr)); gap: 1rem }
+.pairs { display: grid; grid-template-columns: repeat(auto-fit, minmax(min(18rem, 100%), 1fr)); gap: 1rem }
 
 /* Text that someone has typed keeps its line breaks. */
 .written { white-space: pre-line; overflow-wrap: anywhere }

@@ -26,7 +26,7 @@ test "slow is saved as a loss and fast as a gain, both as found and as left" {
     click_all(tab, ["Check in", found, "Wound it", "Reset the hands"])
     tab.type("Seconds {found.lower_ascii()}", "40")
     tab.type("I left them", left)
-    tab.type("Seconds left {left}", "5")
+    tab.type("By how many seconds", "5")
     tab.type("Note (optional)", "Frost")
     tab.click("Save reading")
 

@@ -1,4 +1,6 @@
 .name { font-weight: 600; text-decoration: none }
 .name:hover { text-decoration: underline }
-strong { font-size: 1.1rem; white-space: nowrap }
+strong { font-size: clamp(1rem, 2vw, 1.2rem); white-space: nowrap }
 :is(ul, p) + h2 { margin-block-start: 1rem }
+li small { white-space: normal }
+.only-look-right li { --dial-size: clamp(3.5rem, 12vw, 5.5rem); align-items: center }

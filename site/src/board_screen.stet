@@ -70,7 +70,7 @@ view Board(clocks: List<Summary>) {
 view Disguised(clocks: List<Summary>) {
   live worst_first = clocks.sorted_by(clock => -(clock.condition.rate?.units else 0).abs())
 
-  <section class="wide only-look-right">
+  <section class="only-look-right">
     <h2>"Only look right because they're reset"</h2>
     if clocks.is_empty() {
       <p class="muted">"No clock's drift is being hidden by resets."</p>

@@ -1,5 +1,6 @@
-form { gap: 1.5rem }
-legend { margin-block-end: .75rem; font: 600 1.2rem var(--font-heading) }
+form { gap: 1.5rem; margin-block-start: .75rem }
+.stack { --gap: .6rem }
+legend { margin-block-end: .5rem; font: 600 1.2rem var(--font-heading) }
 
 /* Each choice is large enough for a cold thumb. */
 .choices { display: flex; flex-flow: row wrap; gap: .5rem }

@@ -91,7 +91,7 @@ view WorkFields(was_stopped: Bool) {
           </label>
         </div>
         if @left is not :right {
-          <SecondsField label="Seconds left {@left.name}" name="left_by"/>
+          <SecondsField label="By how many seconds" name="left_by"/>
         }
       </div>
     }

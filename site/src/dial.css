@@ -2,5 +2,5 @@
 .face { fill: var(--enamel); stroke: var(--gilt); stroke-width: 2.5 }
 .ring { fill: none; stroke: var(--gilt); stroke-width: .6 }
 text { font: bold 10px var(--font-heading); text-anchor: middle }
-.hour-hand, .minute-hand, .boss { fill: #fbe7b0; stroke: var(--enamel); stroke-width: .7 }
+.minute-hand, .boss { fill: #fff3cf }
 .ghost-hand { stroke: #ff6f61; stroke-width: 2.4; stroke-linecap: round }

@@ -18,12 +18,12 @@ pub view Dial(condition: Condition) {
     if condition.dial is some(offset) {
       <path
         class="hour-hand"
-        d="M0 7L-4 -16L0 -27L4 -16Z"
+        d="M0 7L-5 -16L0 -27L5 -16Z"
         transform="rotate({F64(offset) / 120.0})"
       />
       <path
         class="minute-hand"
-        d="M-2.2 11L0 -43L2.2 11Z"
+        d="M-2 11L-1.2 -38L0 -44L1.2 -38L2 11Z"
         transform="rotate({F64(offset) / 10.0})"
       />
     }

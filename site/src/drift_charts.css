@@ -10,7 +10,7 @@ h3 { font: 600 .95rem var(--font-sans) }
 .allowed { --mark: color-mix(in srgb, var(--success-mark) 18%, transparent) }
 
 rect { fill: var(--mark) }
-rect.bar { fill-opacity: .7; stroke: var(--mark) }
+rect.bar { fill-opacity: .55; stroke: var(--mark) }
 rect.bar:hover { fill-opacity: 1 }
 line { stroke: var(--mark); stroke-width: 2; stroke-linecap: round; pointer-events: none }
 line.reset { stroke-width: 1; stroke-dasharray: 1 3 }

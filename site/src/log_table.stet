@@ -29,7 +29,7 @@ pub view LogTable(clock_id: Text, rows: List<LogRow>, may_strike: Bool) {
 
   <header>
     <h2>"Log"</h2>
-    if not rows.is_empty() { <data_table.Search table={@table}/> }
+    if not rows.is_empty() { <div><data_table.Search table={@table}/></div> }
   </header>
   <data_table.Table table={@table} label="Log" empty="Nobody has checked in yet." class="log">
     view cell(line, field) {
