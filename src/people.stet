@@ -3,9 +3,10 @@
 //
 // Nothing here sets a password or an address, since whoever can do that can sign in as anyone, and
 // read what's private to them. People choose their own passwords, by a link that's mailed to them.
-import server/backend { After, Staff, Tx }
+import server/backend { After, Staff, Tx, User }
 import server/members
 import server/password_reset
+import ./access
 import ./account
 import ./account { UserName }
 import ./account_mail
@@ -31,21 +32,35 @@ pub data Person {
   name: Text,
   email: Text,
   role: Role,
+  clocks: List<Text>,
   is_invited: Bool,
   is_disabled: Bool,
   may_change: Bool,
 }
 
 export query list(staff: Staff) -> List<Person> {
+  kept = kept_clocks(database.state(), User.of_staff(staff))
   database.members().list().items.map(member => Person {
     id: member.id,
     name: account.name_of(database.state(), member.id),
     email: member.name,
     role: roles.with_rank(member.role),
+    clocks: kept.get(member.id) else [],
     is_invited: member.invited,
     is_disabled: member.disabled,
     may_change: member.id != staff.id,
   })
+}
+
+// Gives the titles of the clocks, by their keeper's id.
+fn kept_clocks(db: State, user: User) -> Map<Text, List<Text>> {
+  var titles = Map<Text, List<Text>>()
+  for tower in access.towers(db, user) {
+    keeper_id = db.keepers.get(tower.id) else continue
+    titles.get_or_insert(keeper_id, []).push(tower.clock.details.title())
+  }
+
+  titles
 }
 
 // Adds a member, and mails them a link. Until they've used it, inviting them again sends a new one.

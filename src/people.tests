@@ -1,6 +1,7 @@
-import test_tabs { open_tab }
-import server/scenarios { TestClient, anonymous, checkpoint }
+import test_tabs { css, open_tab }
+import server/scenarios { TestClient, anonymous, checkpoint, wait }
 import ./account { mailed_code, signed_in }
+import ./clocks { Cast, cast, town_hall }
 import ./main { play }
 import ./people
 import ./reset
@@ -33,9 +34,11 @@ test "the restorer invites another restorer, demotes them, and disables them"
 
     ann = signed_in("ann")
     expect ann.send(Server.people.list()).size == 2
-    office.click("Make ann@example.com keeper")
+    wait(1s)  // The page ignores a click on a row that has only just changed.
+    office.click("Change ann@example.com")
+    office.click("Make a keeper")
     expect ann.send(Server.people.list()) fails e and e.kind is :forbidden
-    office.click("Disable ann@example.com")
+    for target in ["Change ann@example.com", "Disable", "Yes"] { office.click(target) }
     expect ann.send(Server.people.list()) fails e and e.kind is :signed_out
   })
 }
@@ -59,5 +62,24 @@ test "a restorer can disable another, even the first, but not themselves" with s
     ann.send(Server.people.set_disabled(id_of(ann, "restorer"), true))
     expect first.send(Server.people.list()) fails e and e.kind is :signed_out
     expect ann.send(Server.people.set_disabled(ann_id, true)) fails e and e.kind is :forbidden
+  })
+}
+
+test "the list says who keeps what, and the restorer promotes one and uninvites another"
+    with scenarios, test_tabs {
+  play(() => {
+    Cast { restorer, josef, josef_id, .. } = cast()
+    _ = restorer.send(Server.clocks.add(town_hall("Dačice", josef_id)))
+    restorer.send(Server.people.invite("Marie", "marie@example.com", :keeper))
+    tab = restorer.open_tab("/people")
+    expect tab.texts(css(".people li > div")) == [
+      "Restorer restorer@example.com",
+      "Josef josef@example.com Keeps Telč, Town hall · Dačice, Town hall",
+      "Marie marie@example.com",
+    ]
+
+    for target in ["Change josef@example.com", "Make a restorer", "Yes"] { tab.click(target) }
+    for target in ["Change marie@example.com", "Withdraw invitation", "Yes"] { tab.click(target) }
+    expect josef.send(Server.people.list()).map(person => person.name) == ["Restorer", "Josef"]
   })
 }
