@@ -3,6 +3,7 @@
 //
 // Nothing here sets a password or an address, since whoever can do that can sign in as anyone, and
 // read what's private to them. People choose their own passwords, by a link that's mailed to them.
+import calls { Edit }
 import server/backend { After, Staff, Tx, User }
 import server/members
 import server/password_reset
@@ -29,7 +30,7 @@ pub fn add_first_restorer() {
 
 pub data Person {
   key id: Text,
-  name: Text,
+  name: UserName,
   email: Text,
   role: Role,
   clocks: List<Text>,
@@ -79,6 +80,14 @@ Invitation is backend.Change {
     members.set_role(edit tx, member.id, @role.rank(), members.as_staff(staff), database)
     db.names.put(member.id, @name)
   }
+}
+
+// Keepers can't change their own names, so that nobody's readings can pass for someone else's.
+export mutation rename(_: Staff, edit db: State, id: Text, change: Edit<UserName>) -> UserName {
+  saved = db.names.get(id) else fail calls.not_found("That person no longer has an account.")
+  name = change.over(saved)
+  db.names.put(id, name)
+  name
 }
 
 // Removes someone who hasn't accepted, which ends their link and frees their address.

@@ -83,3 +83,20 @@ test "the list says who keeps what, and the restorer promotes one and uninvites 
     expect josef.send(Server.people.list()).map(person => person.name) == ["Restorer", "Josef"]
   })
 }
+
+test "the restorer can change a name, but a keeper can't change even their own"
+    with scenarios, test_tabs {
+  play(() => {
+    ((josef, josef_id), restorer) = (invited("Josef"), signed_in("restorer"))
+    tab = restorer.open_tab("/people")
+    tab.click("Change restorer@example.com")
+    expect not tab.is_visible("Disable")
+    tab.click("Change name")
+    tab.type("Name", "Eva Skálová")
+    tab.click("Save")
+    expect restorer.send(Server.account.my_name()) == "Eva Skálová"
+
+    posing = Server.people.rename(josef_id, Edit.of("Josef", "Eva Skálová"))
+    expect josef.send(posing) fails e and e.kind is :forbidden
+  })
+}

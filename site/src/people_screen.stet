@@ -7,6 +7,7 @@ import widgets/toasts
 import ../../src/people { Person }
 import ../../src/roles { Role }
 import ./layout { Field, Shell }
+import ./rename_dialog { RenameDialog }
 
 view PeopleScreen() at "/people" in Shell {
   live everyone = await Server.people.list()
@@ -56,6 +57,8 @@ const restorers_powers =
   "A restorer sees every clock, strikes out readings, and can demote or disable you."
 
 view PersonRow(person: Person) {
+  var is_renaming = false
+
   <li tabindex="-1">
     <Avatar name={person.name}/>
     <div>
@@ -68,11 +71,14 @@ view PersonRow(person: Person) {
     if person.role is :restorer { <span class="badge primary">"Restorer"</span> }
     if person.is_invited { <span class="badge warning">"Invited"</span> }
     if person.is_disabled { <span class="badge danger">"Disabled"</span> }
-    if person.may_change { <PersonMenu person={person}/> }
+    <PersonMenu person={person} on.rename={@is_renaming = true}/>
+    if @is_renaming {
+      <RenameDialog person={person} on.close={@is_renaming = false}/>
+    }
   </li>
 }
 
-view PersonMenu(person: Person) {
+view PersonMenu(person: Person, on.rename) {
   fn promote() {
     if await dialog.confirm(
       "Make {person.name} a restorer?",
@@ -97,21 +103,24 @@ view PersonMenu(person: Person) {
 
   <menus.Menu class="ghost icon" aria-label="Change {person.email}">
     view label() { <Icon name={icons.ellipsis}/> }
-    if person.role is :keeper {
-      <menus.MenuItem on.click={await promote()}>"Make a restorer"</menus.MenuItem>
-    } else {
-      <menus.MenuItem on.click={await Server.people.set_role(person.id, :keeper)}>
-        "Make a keeper"
-      </menus.MenuItem>
-    }
-    if person.is_disabled {
-      <menus.MenuItem on.click={await Server.people.set_disabled(person.id, false)}>
-        "Enable"
-      </menus.MenuItem>
-    } else if person.is_invited {
-      <menus.MenuItem on.click={await withdraw()}>"Withdraw invitation"</menus.MenuItem>
-    } else {
-      <menus.MenuItem on.click={await disable()}>"Disable"</menus.MenuItem>
+    <menus.MenuItem on.click={on.rename()}>"Change name"</menus.MenuItem>
+    if person.may_change {
+      if person.role is :keeper {
+        <menus.MenuItem on.click={await promote()}>"Make a restorer"</menus.MenuItem>
+      } else {
+        <menus.MenuItem on.click={await Server.people.set_role(person.id, :keeper)}>
+          "Make a keeper"
+        </menus.MenuItem>
+      }
+      if person.is_disabled {
+        <menus.MenuItem on.click={await Server.people.set_disabled(person.id, false)}>
+          "Enable"
+        </menus.MenuItem>
+      } else if person.is_invited {
+        <menus.MenuItem on.click={await withdraw()}>"Withdraw invitation"</menus.MenuItem>
+      } else {
+        <menus.MenuItem on.click={await disable()}>"Disable"</menus.MenuItem>
+      }
     }
   </menus.Menu>
 }
