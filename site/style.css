@@ -28,6 +28,7 @@ main.narrow > form { max-width: none }
 /* Text that someone has typed keeps its line breaks. */
 .written { white-space: pre-line; overflow-wrap: anywhere }
 
+.welcome { --dial-size: 9rem; display: grid; gap: .75rem; justify-items: center; margin-block: 1.5rem 1rem; text-align: center }
 .sign-in { width: 100%; max-width: 24rem; margin-inline: auto }
 .signed-out { visibility: hidden }
 .sign-in-again { width: 26rem; border: 0; background: none; box-shadow: none }

@@ -1,4 +1,5 @@
 // Scenes run the real main on a simulated network, disk and clock.
+import test_tabs { open_tab }
 import server/scenarios
 import ./account { joined }  // so that stet eval has it
 
@@ -13,4 +14,13 @@ pub fn play(scene: fn()) {
   ]
 
   scenarios.run(main, settings: settings, scene)
+}
+
+test "the server starts with no settings and no data, and offers only a sign-in"
+    with scenarios, test_tabs {
+  scenarios.run(main, () => {
+    tab = open_tab("/")
+    expect tab.is_visible("New keeper? Ask your restorer for an invitation.")
+    expect tab.is_visible("Sign in") and not tab.is_visible("Create an account")
+  })
 }

@@ -2,7 +2,8 @@
 // import that file here.
 import calls { CallError }
 import site
-import ./layout { Doorway }
+import ./dial { Face }
+import ./layout { Doorway, app_name }
 import ./account_screen
 import ./board_screen
 import ./check_in_screen
@@ -12,7 +13,6 @@ import ./reset_screens
 import ./setup_screens
 import ./sign_in { SignInForm }
 
-// The page's settings, which an ordinary app leaves as they are.
 const config = site.Config {}
 
 // This takes a screen's place if there's no such address, or if a query that the screen awaits is
@@ -20,6 +20,11 @@ const config = site.Config {}
 view ErrorPage(error: CallError) at else in Doorway {
   // If a session has just ended, the layout is already offering a sign-in.
   if error.kind is :signed_out and not Server.session_ended {
+    <div class="welcome">
+      <Face shown={0} hidden_drift={420} label="A tower clock's dial"/>
+      <h1>{app_name}</h1>
+      <p class="muted">"Each tower clock's true drift, however often its hands are reset."</p>
+    </div>
     <SignInForm/>
   } else {
     <h1>{error.message}</h1>
