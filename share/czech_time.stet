@@ -18,5 +18,6 @@ pub fn is_summer_time(at: Moment) -> Bool { prague.offset_at(at).dst }
 pub fn date(at: Moment) -> time.Date { prague.to_local(at).date }
 
 pub fn day_and_month(at: Moment) -> Text { prague.format("%-d %b", at) }
+pub fn month_and_year(at: Moment) -> Text { prague.format("%b %Y", at) }
 pub fn full_date(at: Moment) -> Text { prague.format("%-d %b %Y", at) }
 pub fn date_and_time(at: Moment) -> Text { prague.format("%-d %b %Y, %H:%M", at) }

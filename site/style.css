@@ -16,7 +16,8 @@
 h1 { font-size: 2rem }
 h2 { font-family: var(--font-heading); font-size: 1.4rem }
 main section { border-block-start-color: var(--gilt) }
-main.narrow > form { max-width: none }
+main.narrow { width: 100%; max-width: 44rem; margin-inline: auto; padding-inline: 1rem }
+main.narrow > :is(form, .alert) { max-width: none }
 .shell > header { border-block-end: 2px solid var(--gilt) }
 .brand { font-family: var(--font-heading); font-size: 1.1rem }
 .disguised { color: var(--disguised) }
@@ -25,10 +26,14 @@ main.narrow > form { max-width: none }
 /* Fields go side by side where there's room. */
 .pairs { display: grid; grid-template-columns: repeat(auto-fit, minmax(min(18rem, 100%), 1fr)); gap: 1rem }
 
+/* On a phone, where a reading is a card, its notes get a line of their own. */
+.log td.wrap { flex-basis: 100%; grid-column: 1 / -1; order: 1 }
+
 /* Text that someone has typed keeps its line breaks. */
 .written { white-space: pre-line; overflow-wrap: anywhere }
 
-.welcome { --dial-size: 9rem; display: grid; gap: .75rem; justify-items: center; margin-block: 1.5rem 1rem; text-align: center }
+.welcome { --dial-size: 9rem; display: grid; gap: .75rem; justify-items: center; padding-block: 2rem 1rem; text-align: center }
+.welcome > * { margin: 0 }
 .sign-in { width: 100%; max-width: 24rem; margin-inline: auto }
 .signed-out { visibility: hidden }
 .sign-in-again { width: 26rem; border: 0; background: none; box-shadow: none }

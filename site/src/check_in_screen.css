@@ -1,5 +1,5 @@
-form { gap: 1.5rem; margin-block-start: .75rem }
-.stack { --gap: .6rem }
+form { gap: 1.5rem; padding-block-start: .75rem }
+.stack { --gap: .8rem }
 legend { margin-block-end: .5rem; font: 600 1.2rem var(--font-heading) }
 
 /* Each choice is large enough for a cold thumb. */

@@ -27,6 +27,7 @@ view CheckInScreen(id: Text) at "/clocks/{id}/check-in" in Shell {
     <form
       key={id}
       on.submit={
+        // allow(unchecked-edit): This form only adds a reading, and always starts blank.
         await save(form)
         form.reset()
         router.push("/clocks/{id}")

@@ -48,7 +48,7 @@ view InviteForm() {
         for role in Role.all key role { <option value={role}>{role.name}</option> }
       </select>
     </label>
-    <small class="muted">{restorers_powers}</small>
+    <p class="muted">{restorers_powers}</p>
     <button class="primary">"Invite"</button>
   </form>
 }

@@ -49,6 +49,21 @@ fn Axes.dates(self) -> List<Moment> {
   List.filled_by(days / gap + 1, i => @start + 24h * (gap * i))
 }
 
+fn Axes.date_label(self, at: Moment) -> Text {
+  if @end - @start > 24h * 300 {
+    czech_time.month_and_year(at)
+  } else {
+    czech_time.day_and_month(at)
+  }
+}
+
+test "a chart that spans years names them" {
+  start = Moment.from_seconds(1_800_000_000)
+  axes = Axes { start, end: start + 24h * 732, low: 0, high: 1, step: 1 }
+  expect axes.dates().map(at => axes.date_label(at))
+    == ["Jan 2027", "Jul 2027", "Jan 2028", "Jul 2028", "Jan 2029"]
+}
+
 pub view Plot(axes: Axes, runs: List<ShownRun>, label: Str, children: view()) {
   <div class="plot">
     <svg role="img" aria-label={label}>
@@ -60,7 +75,7 @@ pub view Plot(axes: Axes, runs: List<ShownRun>, label: Str, children: view()) {
         </text>
       }
       for at in axes.dates() key at {
-        <text class="date" x="{axes.x(at)}%" y="100%" dy="20">{czech_time.day_and_month(at)}</text>
+        <text class="date" x="{axes.x(at)}%" y="100%" dy="20">{axes.date_label(at)}</text>
       }
       children()
       for i, run in runs key i {
