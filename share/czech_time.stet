@@ -21,3 +21,8 @@ pub fn day_and_month(at: Moment) -> Text { prague.format("%-d %b", at) }
 pub fn month_and_year(at: Moment) -> Text { prague.format("%b %Y", at) }
 pub fn full_date(at: Moment) -> Text { prague.format("%-d %b %Y", at) }
 pub fn date_and_time(at: Moment) -> Text { prague.format("%-d %b %Y, %H:%M", at) }
+
+test "a time in the hour that autumn repeats means the first" {
+  twice = LocalTime.read("2026-10-25T02:30") else panic("that's a time")
+  expect moment(twice) == time.parse("2026-10-25T00:30:00Z")
+}

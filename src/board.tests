@@ -37,7 +37,7 @@ test "the board picks out the clocks that only look right, are overdue or have s
     expect tab.is_visible("1 of 4 clocks keeping time")
     expect tab.texts(css(".only-look-right a, .only-look-right strong"))
       == ["Třešť, Town hall", "−40.0 s/day", "Telč, Town hall", "+12.0 s/day"]
-    expect tab.texts(css(".overdue a, .overdue span"))
+    expect tab.texts(css(".overdue a, .overdue span.danger"))
       == ["Jemnice, Town hall", "10 days overdue", "Dačice, Town hall", "1 day overdue"]
     expect tab.texts(css(".stopped a, .stopped span")) == ["Jemnice, Town hall", "Seen 25 Feb"]
     expect tab.texts(css(".retired li")) == ["Slavonice, Town hall"]
@@ -71,6 +71,7 @@ test "with no clocks, the restorer and a keeper are each told what comes next" {
     expect office.has_text(css(".empty"), "Invite their keepers")
     expect home.has_text(css(".empty"), "when the restorer gives you one")
     expect office.is_visible("Add a clock") and not home.is_visible("Add a clock")
+    expect office.is_visible("People") and not home.is_visible("People")
   })
 }
 
@@ -124,6 +125,18 @@ test "a losing clock's bob is to be raised, by as much as its pendulum needs" {
     expect restorer.open_tab("/clocks/{id}").texts(css(".verdict")) == [
       "Losing It has lost 2 min 30 s in 5 days. Raising the bob by about 1.50 mm should correct it.",
     ]
+  })
+}
+
+test "a clock that keeps time gets no remedy and no red hand" {
+  play(() => {
+    Cast { josef, telc, .. } = cast()
+    enter(josef, telc, 20, Report { finding: :running(0) })
+    enter(josef, telc, 25, Report { finding: :running(10) })
+    tab = josef.open_tab("/clocks/{telc}")
+    expect tab.texts(css(".verdict"))
+      == ["Keeping time It's within the 3 s a day that's allowed for it."]
+    expect tab.count(css(".ghost-hand")) == 0
   })
 }
 

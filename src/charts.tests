@@ -64,6 +64,17 @@ test "the dial's line drops at each reset, while the true one keeps climbing" {
   })
 }
 
+test "the dial's line has a gap where nothing could be measured" {
+  play(() => {
+    Cast { josef, telc, .. } = cast()
+    enter_weekly_resets(josef, telc)
+    enter(josef, telc, 15, Report { finding: :not_checked, hands_set_to: 0 })
+    tab = josef.open_tab("/clocks/{telc}")
+    expect tab.count(css("line.shown")) == 3 and tab.count(css("line.reset")) == 1
+    expect tab.count(css(".bar[data-tip='15 Feb to 19 Feb: +21.0 s/day']")) == 1
+  })
+}
+
 test "there's nothing to chart straight after an adjustment, even one made at a stoppage" {
   play(() => {
     Cast { josef, telc, .. } = cast()
