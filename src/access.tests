@@ -18,7 +18,9 @@ test "each route keeps users apart" with scenarios {
   ])
 }
 
-// The test above lets a `:shared` route send anything. This one plays a scene twice, changing only
+// The next two tests play a scene twice, changing only a secret, and fail if any route then sends
+// an outsider something different.
+test above lets a `:shared` route send anything. This one plays a scene twice, changing only
 // a secret, and fails if any route then sends an outsider something different.
 test "only the restorer can tell what a keeper's email address is" with scenarios {
   set_time_limit(5m)
@@ -30,6 +32,9 @@ test "only the restorer can tell what a keeper's email address is" with scenario
       () => restorer.post_call(Server.people.invite("Ann", "ann@example.com", :keeper)),
       () => restorer.post_call(Server.people.invite("Ann", "amy@example.com", :keeper)),
     )
+
+    // The test can't make up this call's arguments.
+    _ = bo.post_call(Server.readings.check_in("unknown", Report { finding: :stopped }, none))
   })
 }
 
