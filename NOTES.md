@@ -47,3 +47,4 @@ Winding:
 People:
 - A clock has one keeper or none. A new keeper sees its whole log, and the old one no longer does.
 - Disabling someone, or withdrawing their invitation, leaves their clocks with no keeper. Their readings keep their name.
+- Only the restorer can change a name, so that no keeper can pass for someone else in a log.
