@@ -20,8 +20,6 @@ test "each route keeps users apart" with scenarios {
 
 // The next two tests play a scene twice, changing only a secret, and fail if any route then sends
 // an outsider something different.
-test above lets a `:shared` route send anything. This one plays a scene twice, changing only
-// a secret, and fails if any route then sends an outsider something different.
 test "only the restorer can tell what a keeper's email address is" with scenarios {
   set_time_limit(5m)
   two_worlds.run(play, worlds => {
