@@ -4,7 +4,6 @@
 // Nothing here sets a password or an address, since whoever can do that can sign in as anyone, and
 // read what's private to them. People choose their own passwords, by a link that's mailed to them.
 import calls { Edit }
-import logging
 import server/backend { After, Staff, Tx, User }
 import server/members
 import server/password_reset
@@ -27,10 +26,6 @@ pub fn add_first_restorer() {
     Role.restorer.rank(),
     (draft, restorer) => { draft.state.names.insert(restorer.id, "Restorer") },
   )
-
-  if database.members().list(limit: 1).items.is_empty() {
-    logging.warn("nobody can sign in yet: set ADMIN_EMAIL and ADMIN_PASSWORD to add the restorer")
-  }
 }
 
 pub data Person {
