@@ -3,9 +3,9 @@
 A tower clock restorer's board. Village keepers check in with how fast or slow their clock is, and what they did to it. The app works out each clock's true drift, allowing for every reset, and charts it since the last adjustment. The restorer sees which clocks only look right because they're reset, which are overdue for winding, and how far to move each bob.
 
     stet build
-    ADMIN_EMAIL=you@example.com ADMIN_PASSWORD=… tmp/main    # then open http://127.0.0.1:8080
+    SMTP=log ADMIN_EMAIL=you@example.com ADMIN_PASSWORD=… tmp/main    # then open http://127.0.0.1:8080
 
-Sign in with those details as the restorer, invite the keepers under People, and add the clocks. With no mail settings, the server prints each invitation's link. A paper log can be copied in, up to a year back. Any restorer can demote or disable another.
+Sign in with those details as the restorer, invite the keepers under People, and add the clocks. With SMTP=log, the server prints each invitation's link instead of mailing it. A paper log can be copied in, up to a year back. Any restorer can demote or disable another.
 
 ## What's proved
 No call to the server can break these (src/state.stet):
