@@ -1,21 +1,18 @@
 # Notes
 
 ## Open questions
-- **What does striking out a reading take away?** If a reading with a mistyped figure vanished whole, the reset that it noted would count as drift. So the restorer says which it is: only the figures are wrong, and the work that it notes stands, or none of it counts.
-- **May a rate pool the days before a stoppage with those after it?** We say no. The chart goes back to the last adjustment, but the rate starts afresh at a stoppage too.
-- **When does a clock "only look right"?** The brief gives no numbers. Ours are under "Verdicts" below.
-- **May keepers see each other's clocks?** We say no, since a clock's instructions may say where the tower's key is kept.
-- **Should the page be in Czech?** It's in English, as the brief is.
+None.
 
 ## Rules that always hold
 Who may do what:
 - The restorer sees every clock and may report on any. Only the restorer adds, edits or retires a clock, chooses its keeper, and invites people.
-- A keeper sees only the clocks that they keep now, and reports only on those.
+- A keeper sees only the clocks that they keep now, and reports only on those. A clock's instructions may say where the tower's key is kept.
 - Someone who isn't signed in sees nothing, and nobody joins without an invitation.
 - Only the restorer can strike out a reading.
 
 The log:
 - A reading is never changed or removed. One that's struck out stays visible, with who struck it and why.
+- The restorer says what a strike takes away. Either only the figures are wrong, and the work that the reading notes stands, or none of it counts.
 - A strike is never changed or taken back. To put a reading right, enter it again.
 - Nobody reports in someone else's name, for a time that hasn't come, or on a retired clock.
 - A clock is never deleted, so its log is never lost.
@@ -26,6 +23,8 @@ The figures:
 - A figure that's struck out is never used.
 
 ## Other rules that a user would notice
+The page is in English, as the brief is.
+
 Readings:
 - All dates and times are Czech, wherever the reader is.
 - A reading may be entered up to 365 days late, and takes its place by when it was made. A typed time is refused if a reading that isn't struck out already has it, or if summer time skipped it. In the hour that autumn repeats, it means the first.
@@ -34,6 +33,7 @@ Readings:
 
 Rates:
 - Drift is measured from how one visit left the hands to how the next time check found them. A run's rate is all of its measured drift over all of its measured time, to a tenth of a second a day.
+- The chart goes back to the last adjustment, but the rate starts afresh at a stoppage too.
 - Two checks under six hours apart aren't compared, since a second's misreading would swamp the rate.
 - Nor are two that differ by half an hour or more across a change to or from summer time, since that hour isn't drift.
 
