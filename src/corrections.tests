@@ -1,0 +1,122 @@
+// A reading is put right by striking out its figures and entering it again.
+import test_tabs { BrowserTab, css }
+import server/scenarios { TestClient, wait }
+import ../share/report { Offset, Report }
+import ./charts
+import ./clocks { Cast, cast }
+import ./main { play }
+import ./readings { enter, local }
+
+with scenarios, test_tabs
+
+fn found(offset: Offset) -> Report { Report { finding: :running(offset) } }
+fn reset(offset: Offset) -> Report { Report { ..found(offset), hands_set_to: 0 } }
+
+fn strike(restorer: TestClient, clock_id: Str, number: Int) {
+  restorer.send(Server.readings.strike_out(clock_id, number, :figures, "Mistyped"))
+}
+
+// The rate, the dial, the resets and the verdict.
+fn figures(tab: BrowserTab) -> List<Text> {
+  tab.texts(css(".stats dt + dd"))[..3] + tab.texts(css(".verdict .badge"))
+}
+
+fn strike_mistyped_second_week(restorer: TestClient, clock_id: Str) {
+  enter(restorer, clock_id, 1, found(0))
+  enter(restorer, clock_id, 8, reset(70))
+  enter(restorer, clock_id, 15, reset(700))
+  strike(restorer, clock_id, 3)
+}
+
+test "a correction brings back the dial, the verdict and the clock's place on the board" {
+  play(() => {
+    Cast { restorer, josef, telc, .. } = cast()
+    strike_mistyped_second_week(restorer, telc)
+    enter(josef, telc, 15, reset(70))
+
+    tab = restorer.open_tab("/clocks/{telc}")
+    expect figures(tab) == ["+10.0 s/day", "exactly right", "2 times", "Only looks right"]
+    expect tab.is_visible("Over 14 days") and tab.count(css(".log tbody tr")) == 4
+    expect restorer.open_tab("/").texts(css(".only-look-right a")) == ["Telč, Town hall"]
+  })
+}
+
+test "the week after a correction is measured, and a correction can be corrected" {
+  play(() => {
+    Cast { restorer, josef, telc, .. } = cast()
+    strike_mistyped_second_week(restorer, telc)
+    enter(josef, telc, 15, reset(70))
+    enter(josef, telc, 22, reset(133))
+
+    tab = josef.open_tab("/clocks/{telc}")
+    expect figures(tab) == ["+13.0 s/day", "exactly right", "3 times", "Only looks right"]
+    expect tab.is_visible("Over 21 days") and tab.count(css(".bar")) == 3
+    for tip in ["1 Feb to 8 Feb: +10.0", "8 Feb to 15 Feb: +10.0", "15 Feb to 22 Feb: +19.0"] {
+      expect tab.count(css(".bar[data-tip='{tip} s/day']")) == 1
+    }
+
+    strike(restorer, telc, 4)
+    enter(josef, telc, 15, reset(49))
+    tab.reload()
+    expect figures(tab) == ["+12.0 s/day", "exactly right", "3 times", "Only looks right"]
+    expect tab.is_visible("Over 21 days")
+  })
+}
+
+test "a corrected adjustment begins one run, whether or not the correction notes it" {
+  play(() => {
+    Cast { restorer, josef, telc, .. } = cast()
+    enter(josef, telc, 1, found(0))
+    enter(josef, telc, 8, Report { ..found(700), is_adjusted: true })
+    strike(restorer, telc, 2)
+    enter(josef, telc, 8, Report { ..found(70), is_adjusted: each(true, false) })
+    enter(josef, telc, 15, found(77))
+
+    expect josef.send(Server.charts.runs_of(telc)).size == 2
+    tab = josef.open_tab("/clocks/{telc}")
+    expect figures(tab) == ["+1.0 s/day", "1 min 17 s fast", "0 times", "Keeping time"]
+    expect tab.texts(css(".runs tbody tr"))
+      == ["8 Feb 2027 Adjustment 7 days +1.0 s/day", "1 Feb 2027 First reading 7 days +10.0 s/day"]
+  })
+}
+
+test "a corrected restart is one stoppage, and the rate is measured from it" {
+  play(() => {
+    Cast { restorer, josef, telc, .. } = cast()
+    enter(josef, telc, 8, Report { finding: :stopped, hands_set_to: 500 })
+    strike(restorer, telc, 1)
+    enter(josef, telc, 8, Report { finding: :stopped, hands_set_to: 5 })
+    enter(josef, telc, 15, found(19))
+
+    tab = josef.open_tab("/clocks/{telc}")
+    expect figures(tab) == ["+2.0 s/day", "19 s fast", "0 times", "Keeping time"]
+    expect josef.send(Server.charts.runs_of(telc)).count(run => run.cause is :stoppage) == 1
+  })
+}
+
+test "a reading that was made just now is corrected by the minute that the log shows" {
+  play(() => {
+    Cast { restorer, josef, telc, .. } = cast()
+    josef.send(Server.readings.check_in(telc, found(0), local("2027-02-22T10:00")))
+    wait(20s)
+    josef.send(Server.readings.check_in(telc, reset(700), none))
+    strike(restorer, telc, 2)
+    josef.send(Server.readings.check_in(telc, reset(70), local("2027-03-01T10:00")))
+
+    expect figures(josef.open_tab("/clocks/{telc}"))
+      == ["+10.0 s/day", "exactly right", "1 time", "Gaining"]
+  })
+}
+
+test "if a correction leaves a reset out, the reset counts and the next week can't be measured" {
+  play(() => {
+    Cast { restorer, josef, telc, .. } = cast()
+    strike_mistyped_second_week(restorer, telc)
+    enter(josef, telc, 15, found(70))
+    enter(josef, telc, 22, reset(133))
+
+    tab = josef.open_tab("/clocks/{telc}")
+    expect figures(tab) == ["+10.0 s/day", "exactly right", "3 times", "Only looks right"]
+    expect tab.is_visible("Over 14 days")
+  })
+}
