@@ -1,4 +1,5 @@
 import ../share/report { Report, StrikeScope }
+import ./runs
 import ./state { Reading, Strike }
 
 // Day 0 is Friday 15 January 2027, at 09:00 in Czech time.
@@ -48,4 +49,113 @@ test "a strike takes away a reading's figures, or all of it" {
 test "a visit knows whether it was in summer time" {
   (march_27, march_28) = (full_entry(none, at: day(71)), full_entry(none, at: day(72)))
   expect from_log([march_27, march_28]).map(visit => visit.is_summer_time) == [false, true]
+}
+
+// ## Corrections
+
+// Readings as they're saved, with none of the refusals that checking in makes.
+type Book { entries: List<Entry> = [] }
+type When = typed(Moment) | just_now(Moment)
+
+fn Book.add(edit self, when: When, report: Report, struck: StrikeScope? = none) {
+  (made_at, entered_at) = match when {
+    :typed(at) => (at, at + 24h)
+    :just_now(at) => (at, at)
+  }
+
+  @entries.push(Entry {
+    ..full_entry(struck),
+    number: @entries.size + 1,
+    reading: Reading { report, made_at, entered_at, author_id: "josef" },
+  })
+}
+
+fn Book.visits(self) -> List<Visit> { from_log(@entries.sorted_by(entry => entry.reading.made_at)) }
+
+type Second = Int where 0 <= it < 60
+
+// An attempt at a report, with any figures at all, and perhaps without the work.
+data Slip { found: Offset, left: Offset, notes_work: Bool }
+
+fn mistyped(right: Report, slip: Slip) -> Report {
+  if not slip.notes_work { return Report { finding: :running(slip.found) } }
+  Report {
+    ..right,
+    finding: if right.finding is :stopped { :stopped } else { :running(slip.found) },
+    hands_set_to: right.hands_set_to.map(_ => slip.left),
+  }
+}
+
+// `just_now` is how far past the minute the first slip was made, unless its time was typed.
+// `stray` is a reading for the same time that's struck out whole.
+data Story { right: Report, slips: List<Slip>, just_now: Second?, stray: Report? }
+
+test "visits that are corrected in full are as if they'd been entered rightly" (
+  stories: List<Story>,
+) {
+  var corrected = Book {}, faultless = Book {}
+  for week, story in stories {
+    at = day(7 * week)
+    for attempt, slip in story.slips {
+      when: When = if attempt == 0 and story.just_now is some(second) {
+        :just_now(at + 1s * second)
+      } else {
+        :typed(at)
+      }
+
+      corrected.add(when, mistyped(story.right, slip), struck: :figures)
+      if story.stray is some(stray) { corrected.add(:typed(at), stray, struck: :everything) }
+    }
+  }
+
+  for week, story in reverse stories {
+    corrected.add(:typed(day(7 * week)), story.right)
+    faultless.add(:typed(day(7 * week)), story.right)
+  }
+
+  expect corrected.visits() == faultless.visits()
+  expect faultless.visits().size == stories.size
+}
+
+type Small = Int where -30 <= it <= 30
+type Work = look | wind | reset(Small) | restart(Small)
+type Step = check_in(Work) | mistype(Work) | correct(notes_reset: Bool)
+
+// Each day's steps fall within one minute, where their order is easiest to lose.
+test "a perfect clock shows no drift, whatever is reset, mistyped and corrected" (
+  days: List<List<Step>>,
+) {
+  var book = Book {}, dial: Small = 0
+  for number, steps in days {
+    // What the day's uncorrected readings should have said between them.
+    var owed: Report? = none
+    for i, step in steps {
+      match step {
+        :check_in(work) | :mistype(work) => {
+          right = match work {
+            :look => Report { finding: :running(dial) }
+            :wind => Report { finding: :not_checked, is_wound: true }
+            :reset(to) => Report { finding: :running(dial), hands_set_to: to }
+            :restart(to) => Report { finding: :stopped, hands_set_to: to }
+          }
+
+          (now, on_arrival) = (day(number) + 10ms * i, copy dial)
+          if work is :reset(to) | :restart(to) { dial = to }
+          if step is :check_in(_) {
+            book.add(:just_now(now), right)
+          } else {
+            slip = Slip { found: 700, left: -500, notes_work: true }
+            book.add(:just_now(now), mistyped(right, slip), struck: :figures)
+            owed = Report { finding: owed?.finding else :running(on_arrival), hands_set_to: dial }
+          }
+        }
+        :correct(notes_reset) => if owed.take() is some(right) {
+          said = if notes_reset { right } else { Report { finding: right.finding } }
+          book.add(:typed(day(number)), said)
+        }
+      }
+    }
+  }
+
+  for run in runs.all(book.visits()) { expect run.stretches.all(stretch => stretch.gain == 0) }
 }
