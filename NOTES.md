@@ -1,7 +1,8 @@
 # Notes
 
 ## Open questions
-None.
+- **What if the struck reading says "stopped", with no restart, and its correction reads a time?** The stoppage counts. We take the clock as going again from that figure, as it would be after any other time check.
+- **What if a correction's typed time would put it ahead of a reading that really came first?** That can happen in the hour that autumn repeats, or with an older correction in a minute that another reading shares. A reset could then count as drift, so we give the visit the typed time, but the struck reading's place in the order. The figures of a reading that was made between two that one correction joins aren't used.
 
 ## Rules that always hold
 Who may do what:
@@ -21,6 +22,7 @@ The figures:
 - Resetting the hands never counts as drift.
 - No rate is calculated across a stoppage or a pendulum adjustment.
 - A figure that's struck out is never used.
+- A clock whose mistyped figures were struck, and the visit entered again in full, has the rate, charts, resets and verdict that it would have had if that visit had been entered rightly for that time.
 
 ## Other rules that a user would notice
 The page is in English, as the brief is.
@@ -30,6 +32,13 @@ Readings:
 - A reading may be entered up to 365 days late, and takes its place by when it was made. A typed time is refused if a reading that isn't struck out already has it, or if summer time skipped it. In the hour that autumn repeats, it means the first.
 - A clock can be up to six hours fast or slow, which is all that a twelve-hour dial can show.
 - A stopped clock counts as going again once someone sets its hands or reads a time from it.
+
+Corrections:
+- A reading whose typed time is the minute that the log shows for a reading with struck figures is its correction. Together they are one visit, at the typed time, and both stay in the log.
+- It corrects every such reading that was entered before it. A check-in made "just now" corrects nothing.
+- The visit's figures are the correction's, both as found and as left. A reset, stoppage, adjustment or winding that either notes counts, once.
+- If the struck reading notes a reset and the correction doesn't, how the hands were left stays unknown. If either found the clock stopped, no drift is measured up to that visit.
+- A correction can be struck and corrected in its turn. A reading that's struck out whole counts for nothing.
 
 Rates:
 - Drift is measured from how one visit left the hands to how the next time check found them. A run's rate is all of its measured drift over all of its measured time, to a tenth of a second a day.

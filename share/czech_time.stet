@@ -17,6 +17,9 @@ pub fn is_summer_time(at: Moment) -> Bool { prague.offset_at(at).dst }
 
 pub fn date(at: Moment) -> time.Date { prague.to_local(at).date }
 
+// The minute that `date_and_time` shows, which is the same in both of autumn's repeated hours.
+pub fn minute(at: Moment) -> LocalTime { prague.to_local(at.round_down(1m)) }
+
 pub fn day_and_month(at: Moment) -> Text { prague.format("%-d %b", at) }
 pub fn month_and_year(at: Moment) -> Text { prague.format("%b %Y", at) }
 pub fn full_date(at: Moment) -> Text { prague.format("%-d %b %Y", at) }

@@ -42,8 +42,8 @@ pub fn Tower.entries(self, db: State) -> List<Entry> {
     entries.push(Entry { number: row.key().1, reading: @open(row.value()), strike })
   }
 
-  // A correction says how the clock was found, so it goes before any work that still stands from
-  // the reading that it replaces.
+  // A correction goes before the reading that it replaces, as it does anyway if that was made some
+  // seconds past the minute.
   entries.sort_by(entry => (entry.reading.made_at, entry.strike is not none))
   entries
 }

@@ -31,10 +31,7 @@ pub fn condition(log: [Visit], tolerance: Tolerance) -> Condition {
   Condition { ..figures, verdict: if is_standing { :stopped } else { judge(figures, tolerance) } }
 }
 
-// A reading and its correction have the same time, and note the same reset.
-fn count_resets(visits: [Visit]) -> Int {
-  Set.of(visits.filter(visit => visit.hands is not :untouched).map(visit => visit.at)).size
-}
+fn count_resets(visits: [Visit]) -> Int { visits.count(visit => visit.hands is not :untouched) }
 
 fn judge(figures: Condition, tolerance: Tolerance) -> Verdict {
   // However right its dial is kept, a clock is only passed on its rate.

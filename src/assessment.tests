@@ -32,11 +32,6 @@ test "the resets up to an adjustment aren't held against the clock after it" {
   expect condition([reset(0, 50), reset(1, 50), adjustment, reset(3, 1)], 3).resets == 1
 }
 
-test "a reset that's noted again in a correction counts once" {
-  struck = Visit { ..wound(1), hands: :set_to_unknown }
-  expect condition([checked(0, 0), reset(1, 70), struck], 3).resets == 1
-}
-
 test "a clock is stopped until its hands are set or a time is read from it" {
   expect verdict([]) is :unknown
   expect verdict([checked(0, 0), stopped(1), wound(2)]) is :stopped

@@ -15,6 +15,9 @@ pub data TowerClock { details: Details, added_at: Moment, is_retired: Bool = fal
 
 pub data Reading { report: Report, made_at: Moment, entered_at: Moment, author_id: Text }
 
+// A check-in for "just now" is made at the very moment that it's entered.
+pub fn Reading.is_typed(self) -> Bool { @made_at != @entered_at }
+
 // A strike is saved beside its reading, so that the reading itself never has to change.
 pub data Strike { scope: StrikeScope, reason: StrikeReason, restorer_id: Text, at: Moment }
 

@@ -1,5 +1,6 @@
-// What a clock's log says once the restorer's strikes are allowed for. Every figure in the app is
+// What a clock's log says once strikes and corrections are allowed for. Every figure in the app is
 // worked out from these visits, and never from the readings themselves.
+import zone { LocalTime }
 import ../share/czech_time
 import ../share/report { Finding, Offset }
 import ./access { Entry }
@@ -29,7 +30,84 @@ pub fn Visit.left(self) -> Offset? {
   }
 }
 
-pub fn from_log(entries: [Entry]) -> List<Visit> { entries.filter_map(what_stands) }
+// When a reading was made, and its number, which settles a tie.
+type Place = (Moment, Int)
+
+// What stands of a reading and of any that it corrects. A correction takes their places, from
+// `first` to `last`, since its typed minute could put it ahead of a reset that really came first.
+data Account { visit: Visit, first: Place, last: Place }
+
+// The visits are in the order that they were made.
+pub fn from_log(entries: [Entry]) -> List<Visit> {
+  var log = List<Visit>(), reached: Place = (Moment.epoch(), 0)
+  for account in accounts(entries).sorted_by(it => it.first) {
+    // Nobody can say where a figure belongs that was read in the middle of another visit.
+    log.push(if account.first < reached { account.visit.without_figures() } else { account.visit })
+    reached = max(reached, account.last)
+  }
+
+  log
+}
+
+// A typed reading corrects those entered before it for the same minute whose figures are struck.
+fn accounts(entries: [Entry]) -> List<Account> {
+  var standing = List<Account>(), uncorrected = Map<LocalTime, List<Account>>()
+  for entry in entries.sorted_by(it => it.number) {
+    visit = what_stands(entry) else continue
+    minute = czech_time.minute(visit.at)
+    place = (visit.at, entry.number)
+    struck = if entry.reading.is_typed() { uncorrected.swap_remove(minute) else [] } else { [] }
+    account = Account {
+      visit: corrected(struck.map(it => it.visit), visit),
+      first: struck.map(it => it.first).min() else place,
+      last: struck.map(it => it.last).max() else place,
+    }
+
+    if entry.strike is none {
+      standing.push(account)
+    } else {
+      uncorrected.get_or_insert(minute, []).push(account)
+    }
+  }
+
+  standing + uncorrected.values().flat_map(it => it)
+}
+
+// Makes one visit of a correction and what stands of the readings that it corrects.
+fn corrected(struck: [Visit], correction: Visit) -> Visit {
+  spec was_stopped = struck.any(it => it.finding is :stopped)
+  spec was_reset = struck.any(it => it.hands is not :untouched)
+
+  // Its time and figures are the correction's, unless a stoppage or a reset leaves one unknown.
+  claim result.at == correction.at
+  claim result.found() == if was_stopped { none } else { correction.found() }
+  claim result.left()
+    == if was_reset and correction.hands is :untouched { none } else { correction.left() }
+
+  // Work counts if any of them notes it. Only a restart is ever taken for granted.
+  claim (result.finding is :stopped) == (was_stopped or correction.finding is :stopped)
+  claim result.is_adjusted == (correction.is_adjusted or any it in struck { it.is_adjusted })
+  claim result.is_wound == (correction.is_wound or any it in struck { it.is_wound })
+  claim if was_reset or correction.hands is not :untouched {
+    result.hands is not :untouched
+  } else {
+    result.hands is :untouched or was_stopped
+  }
+
+  is_stopped = struck.any(it => it.finding is :stopped)
+  Visit {
+    ..correction,
+    finding: if is_stopped { :stopped } else { correction.finding },
+    hands: match (correction.hands, correction.finding) {
+      (:untouched, _) if struck.any(it => it.hands is not :untouched) => :set_to_unknown
+      // A stopped clock is going again once a time is read from it.
+      (:untouched, :running(offset)) if is_stopped => :set_to(offset)
+      else => correction.hands
+    },
+    is_adjusted: correction.is_adjusted or struck.any(it => it.is_adjusted),
+    is_wound: correction.is_wound or struck.any(it => it.is_wound),
+  }
+}
 
 fn what_stands(entry: Entry) -> Visit? {
   spec said = entry.reading.report
@@ -48,21 +126,23 @@ fn what_stands(entry: Entry) -> Visit? {
   }
 
   if entry.strike?.scope == :everything { return none }
-  (report, is_struck) = (entry.reading.report, entry.strike is not none)
-  Visit {
+  report = entry.reading.report
+  visit = Visit {
     at: entry.reading.made_at,
-    finding: if is_struck and report.finding is :running(_) {
-      :not_checked
-    } else {
-      report.finding
-    },
-    hands: match report.hands_set_to {
-      none => :untouched
-      some(_) if is_struck => :set_to_unknown
-      some(offset) => :set_to(offset)
-    },
+    finding: report.finding,
+    hands: if report.hands_set_to is some(offset) { :set_to(offset) } else { :untouched },
     is_adjusted: report.is_adjusted,
     is_wound: report.is_wound,
     is_summer_time: czech_time.is_summer_time(entry.reading.made_at),
+  }
+
+  if entry.strike is none { visit } else { visit.without_figures() }
+}
+
+fn Visit.without_figures(self) -> Visit {
+  Visit {
+    ..self,
+    finding: if @finding is :running(_) { :not_checked } else { @finding },
+    hands: if @hands is :set_to(_) { :set_to_unknown } else { @hands },
   }
 }

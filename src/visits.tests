@@ -1,4 +1,6 @@
+import time
 import ../share/report { Report, StrikeScope }
+import ./assessment
 import ./runs
 import ./state { Reading, Strike }
 
@@ -71,6 +73,68 @@ fn Book.add(edit self, when: When, report: Report, struck: StrikeScope? = none) 
 }
 
 fn Book.visits(self) -> List<Visit> { from_log(@entries.sorted_by(entry => entry.reading.made_at)) }
+
+const wrong_reset = Report { finding: :running(700), hands_set_to: 500 }
+const right_reset = Report { finding: :running(70), hands_set_to: 0 }
+const only_a_look = Report { finding: :running(70) }
+
+test "a reset that's noted again in a correction counts once" {
+  var book = Book {}
+  book.add(each(When.typed(day(1)), When.just_now(day(1) + 59s)), wrong_reset, struck: :figures)
+  book.add(:typed(day(1)), right_reset)
+  expect assessment.condition(book.visits(), 3).resets == 1
+}
+
+test "work that a correction leaves out still counts, however often it's corrected" {
+  var book = Book {}
+  book.add(:just_now(day(0) + 5s), Report { ..wrong_reset, is_wound: true }, struck: :figures)
+  book.add(:just_now(day(0) + 9s), Report { ..only_a_look, is_adjusted: true }, struck: :figures)
+  book.add(:typed(day(0)), Report { finding: :running(7) }, struck: :figures)
+  work = Visit { ..wound(0), hands: :set_to_unknown, is_adjusted: true }
+  expect book.visits() == [work]
+
+  book.add(:typed(day(0)), only_a_look)
+  expect book.visits() == [Visit { ..work, finding: :running(70) }]
+}
+
+test "a correction that reads a time from a stopped clock leaves it going, after a stoppage" {
+  var book = Book {}
+  book.add(:typed(day(0)), Report { finding: :running(0) })
+  book.add(:typed(day(7)), Report { finding: :stopped }, struck: :figures)
+  book.add(:typed(day(7)), only_a_look)
+  now = assessment.condition(book.visits(), 3)
+  expect now.verdict is :unknown and now.dial == 70 and now.resets == 0
+
+  book.add(:typed(day(14)), Report { finding: :running(77) })
+  expect runs.all(book.visits()).map(run => run.rate()) == [none, 1.0]
+}
+
+test "a check-in made just now, or typed for another minute, corrects nothing" {
+  var book = Book {}
+  book.add(:typed(day(0)), wrong_reset, struck: :figures)
+  later = each(When.just_now(day(0)), When.just_now(day(0) + 30s), When.typed(day(0) + 1m))
+  book.add(later, right_reset)
+  expect book.visits().map(visit => visit.hands) == [:set_to_unknown, :set_to(0)]
+}
+
+test "a reading doesn't correct one that was entered after it" {
+  var book = Book {}
+  book.add(:typed(day(0)), right_reset)
+  book.add(:just_now(day(0) + 30s), wrong_reset, struck: :figures)
+  expect book.visits().map(visit => visit.hands) == [:set_to(0), :set_to_unknown]
+}
+
+test "a reading from autumn's second hour can be corrected, and stays after those of the first" {
+  first_half_past = time.parse("2026-10-25T00:30:00Z") else panic("that's a time")
+  var book = Book {}
+  book.add(:just_now(first_half_past + 15m), only_a_look)
+  book.add(:just_now(first_half_past + 1h + 20s), wrong_reset, struck: :figures)
+  book.add(:typed(first_half_past), right_reset)
+  expect book.visits() == [
+    Visit { ..checked(0, 70), at: first_half_past + 15m, is_summer_time: true },
+    Visit { ..reset(0, 70), at: first_half_past, is_summer_time: true },
+  ]
+}
 
 type Second = Int where 0 <= it < 60
 
