@@ -120,3 +120,24 @@ test "if a correction leaves a reset out, the reset counts and the next week can
     expect tab.is_visible("Over 14 days")
   })
 }
+
+// ## Minutes that are taken
+
+const taken = "The log already has a reading for that time."
+
+test "a typed time is refused in the minute of a reading that was made just now" {
+  play(() => {
+    Cast { restorer, josef, telc, .. } = cast()
+    josef.send(Server.readings.check_in(telc, found(0), local("2027-02-22T10:00")))
+    wait(20s)
+    josef.send(Server.readings.check_in(telc, reset(70), none))
+    same_minute = Server.readings.check_in(telc, found(0), local("2027-03-01T10:00"))
+    expect restorer.send(same_minute) fails e and e.message == taken
+
+    winding = Report { finding: :not_checked, is_wound: true }
+    josef.send(Server.readings.check_in(telc, winding, none))
+    tab = josef.open_tab("/clocks/{telc}")
+    expect figures(tab) == ["+10.0 s/day", "exactly right", "1 time", "Gaining"]
+    expect tab.count(css(".log tbody tr")) == 3
+  })
+}
