@@ -1,7 +1,10 @@
 // A reading is put right by striking out its figures and entering it again.
 import test_tabs { BrowserTab, css }
+import time
 import server/scenarios { TestClient, wait }
-import ../share/report { Offset, Report }
+import ../share/czech_time
+import ../share/report { Offset, Report, StrikeScope }
+import ./account { signed_in }
 import ./charts
 import ./clocks { Cast, cast }
 import ./main { play }
@@ -139,5 +142,62 @@ test "a typed time is refused in the minute of a reading that was made just now"
     tab = josef.open_tab("/clocks/{telc}")
     expect figures(tab) == ["+10.0 s/day", "exactly right", "1 time", "Gaining"]
     expect tab.count(css(".log tbody tr")) == 3
+  })
+}
+
+type Pause = Int where 0 <= it <= 70
+type Action = check_in_now | type_this_minute | strike_newest(StrikeScope)
+type Actions = List<(Pause, Action)> where it.size <= 12
+
+test "a typed time is refused just when the log shows a reading for it that isn't struck out" (
+  actions: Actions,
+) {
+  play(() => {
+    Cast { restorer, josef, telc, .. } = cast()
+    for (pause, action) in actions {
+      wait(1s * pause)
+      standing = josef.send(Server.readings.log(telc)).filter(row => row.strike is none)
+      match action {
+        :check_in_now => josef.send(Server.readings.check_in(telc, found(0), none))
+        :strike_newest(scope) => if standing.first() is some(row) {
+          restorer.send(Server.readings.strike_out(telc, row.number, scope, "Mistyped"))
+        }
+        :type_this_minute => {
+          shown = czech_time.date_and_time(Clock.now())
+          typed = local(shown.replace("1 Mar 2027, ", "2027-03-01T"))
+          typing = Server.readings.check_in(telc, found(0), typed)
+          if standing.any(row => czech_time.date_and_time(row.made_at) == shown) {
+            expect josef.send(typing) fails e and e.message == taken
+          } else {
+            josef.send(typing)
+          }
+        }
+      }
+    }
+  })
+}
+
+test "a reading in autumn's second hour takes the minute that it shows, and no other" {
+  play(() => {
+    telc = cast().telc
+    second_half_past = time.parse("2027-10-31T01:30:20Z") else panic("that's a time")
+    wait(second_half_past - Clock.now())
+    restorer = signed_in("restorer")
+    for _ in 0..2 {
+      restorer.send(Server.readings.check_in(telc, found(0), none))
+    }
+
+    for minute in [29, 31] {
+      restorer.send(Server.readings.check_in(telc, found(0), local("2027-10-31T02:{minute}")))
+    }
+
+    // Both of the readings that share the minute have to be struck.
+    typing = Server.readings.check_in(telc, found(0), local("2027-10-31T02:30"))
+    for number in [1, 2] {
+      expect restorer.send(typing) fails e and e.message == taken
+      strike(restorer, telc, number)
+    }
+
+    restorer.send(typing)
   })
 }
