@@ -29,7 +29,8 @@ The page is in English, as the brief is.
 
 Readings:
 - All dates and times are Czech, wherever the reader is.
-- A reading may be entered up to 365 days late, and takes its place by when it was made. A typed time is refused if a reading that isn't struck out already has it, or if summer time skipped it. In the hour that autumn repeats, it means the first.
+- A reading may be entered up to 365 days late, and takes its place by when it was made. A typed time is refused if the log shows a reading in that minute that isn't struck out, or if summer time skipped it. In the hour that autumn repeats, it means the first.
+- Check-ins made "just now" are accepted however close together, in the order made.
 - A clock can be up to six hours fast or slow, which is all that a twelve-hour dial can show.
 - A stopped clock counts as going again once someone sets its hands or reads a time from it.
 

@@ -7,6 +7,8 @@ A tower clock restorer's board. Village keepers check in with how fast or slow t
 
 Sign in with those details as the restorer, invite the keepers under People, and add the clocks. With SMTP=log, the server prints each invitation's link instead of mailing it. A paper log can be copied in, up to a year back. Any restorer can demote or disable another.
 
+To put a mistyped reading right, strike out only its figures, and enter the visit again for the minute that the log shows. A typed time is refused while the log shows a reading in that minute that isn't struck out. So where two check-ins made "just now" share a minute, both have to be struck before that minute can be entered again, and one correction then stands for both.
+
 ## What's proved
 No call to the server can break these (src/state.stet):
 - Keepers report only on their own clocks. Nobody reports in another's name, ahead of time, or on a retired clock.

@@ -72,8 +72,11 @@ fn past_moment(db: State, tower: Tower, typed: LocalTime, now: Moment) -> Moment
   if now - at > 24h * max_days_late { fail bad_time("That's over a year ago. Check the date.") }
 
   // Nobody could tell which of the two came first, so a reset in one might be taken for drift.
-  if tower.entries(db).any(entry => entry.reading.made_at == at and entry.strike is none) {
-    fail bad_time("The log already has a reading for that time.")
+  minute = czech_time.minute(at)
+  for entry in tower.entries(db) {
+    if entry.strike is none and czech_time.minute(entry.reading.made_at) == minute {
+      fail bad_time("The log already has a reading for that time.")
+    }
   }
 
   at
