@@ -212,3 +212,13 @@ test "a reading that's struck out whole counts for nothing" with test_tabs {
     expect tab.texts(css("del")) == ["28 Feb 2027, 09:00", "Stopped", "Pendulum adjusted · Wound"]
   })
 }
+
+test "a struck restart has a line through its figure, and not through the stoppage" with test_tabs {
+  play(() => {
+    Cast { restorer, josef, telc, .. } = cast()
+    enter(josef, telc, 8, Report { finding: :stopped, hands_set_to: 500 })
+    restorer.send(Server.readings.strike_out(telc, 1, :figures, "Mistyped"))
+    enter(josef, telc, 8, Report { finding: :stopped, hands_set_to: 5 })
+    expect josef.open_tab("/clocks/{telc}").texts(css("del")) == ["8 min 20 s fast"]
+  })
+}
