@@ -2,6 +2,7 @@ import tasks
 import test_tabs { BrowserTab, css }
 import time
 import server/scenarios { TestClient, anonymous, becomes_true, kill, start }
+import ../share/report { Finding, Offset }
 import ./clocks { Cast, cast }
 import ./main { play }
 import ./people { invited }
@@ -220,5 +221,37 @@ test "a struck restart has a line through its figure, and not through the stoppa
     restorer.send(Server.readings.strike_out(telc, 1, :figures, "Mistyped"))
     enter(josef, telc, 8, Report { finding: :stopped, hands_set_to: 5 })
     expect josef.open_tab("/clocks/{telc}").texts(css("del")) == ["8 min 20 s fast"]
+  })
+}
+
+test "whatever a reading says, the line goes through just what its strike takes away"
+    with test_tabs {
+  play(() => {
+    Cast { restorer, josef, telc, .. } = cast()
+    (finding, found, reset) = each(
+      (Finding.running(-12), "12 s slow", "Hands reset"),
+      (Finding.running(0), "Exactly right", "Hands reset"),
+      (Finding.stopped, "Stopped", "Restarted"),
+      (Finding.not_checked, "Not checked", "Hands reset"),
+    )
+    hands: [(Offset?, Text)] = [
+      (none, "Wound"),
+      (0, "{reset} · Wound"),
+      (-12, "{reset}, left 12 s slow · Wound"),
+    ]
+    (hands_set_to, work) = hands[each(0..3)]
+    for day in 1..=3 {
+      enter(josef, telc, day, Report { finding, hands_set_to, is_wound: true })
+    }
+
+    restorer.send(Server.readings.strike_out(telc, 3, :everything, "Misread"))
+    restorer.send(Server.readings.strike_out(telc, 2, :figures, "Misread"))
+
+    var struck: List<Text> = ["3 Feb 2027, 09:00", found, work]
+    if finding is :running(_) { struck.push(found) }
+    if hands_set_to == -12 { struck.push("12 s slow") }
+    tab = josef.open_tab("/clocks/{telc}")
+    expect tab.texts(css("del")) == struck
+    expect tab.texts(css(".log tbody tr")).count(row => row.contains("{found} {work} ")) == 3
   })
 }
