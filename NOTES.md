@@ -33,6 +33,7 @@ Readings:
 - Check-ins made "just now" are accepted however close together, in the order made.
 - A clock can be up to six hours fast or slow, which is all that a twelve-hour dial can show.
 - A stopped clock counts as going again once someone sets its hands or reads a time from it.
+- If only a reading's figures are struck, the log draws a line through just those, both as found and as left.
 
 Corrections:
 - A reading whose typed time is the minute that the log shows for a reading with struck figures is its correction. Together they are one visit, at the typed time, and both stay in the log.

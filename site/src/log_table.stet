@@ -13,7 +13,9 @@ pub data Line {
   made_at: Moment,
   entered_at: Moment,
   found: Text,
+  is_found_a_figure: Bool,
   work: Text,
+  left: Text?,  // how the hands were left, which `work` gives unless it's exactly right
   author: Text,
   note: Text,
   struck: StrikeScope?,
@@ -75,15 +77,31 @@ view Cell(line: Line, field: Str) {
         <small>"Entered {czech_time.day_and_month(line.entered_at)}"</small>
       }
     }
-    "found" => <Struck is_struck={line.struck is not none} text={line.found}/>
+    "found" => {
+      is_struck = @is_void or (line.struck == :figures and line.is_found_a_figure)
+      <Struck is_struck={is_struck} text={line.found}/>
+    }
     "work" => {
       <div>
-        <Struck is_struck={@is_void} text={line.work}/>
+        <Work line={line}/>
         if not line.note.is_blank() { <small class="written">"“{line.note.trim()}”"</small> }
         if line.struck is not none { <small class="strike written">{line.strike_note}</small> }
       </div>
     }
     else => "{line.author}"
+  }
+}
+
+// If only the figures are struck, the work around them still stands.
+view Work(line: Line) {
+  if line.struck == :figures
+      and line.left is some(figure)
+      and line.work.cut_text(figure) is (before, some(after)) {
+    {before}
+    <del>{figure}</del>
+    {after}
+  } else {
+    <Struck is_struck={line.struck == :everything} text={line.work}/>
   }
 }
 
@@ -97,7 +115,9 @@ fn in_words(row: LogRow) -> Line {
     made_at: row.made_at,
     entered_at: row.entered_at,
     found: found(row.report.finding),
+    is_found_a_figure: row.report.finding is :running(_),
     work: work(row.report),
+    left: row.report.hands_set_to.map(offset => words.offset(offset)),
     author: row.author,
     note: row.report.note,
     struck: row.strike?.scope,
