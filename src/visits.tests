@@ -124,6 +124,20 @@ test "a reading doesn't correct one that was entered after it" {
   expect book.visits().map(visit => visit.hands) == [:set_to(0), :set_to_unknown]
 }
 
+test "a reading between two that one correction joins keeps its work, but not its figures" {
+  var book = Book {}
+  book.add(:just_now(day(0) + 10s), wrong_reset, struck: :figures)
+  book.add(:just_now(day(0) + 20s), Report { ..only_a_look, is_wound: true })
+  book.add(:just_now(day(0) + 30s), wrong_reset, struck: :figures)
+  book.add(:just_now(day(0) + 40s), Report { finding: :running(0) })
+  book.add(:typed(day(0)), right_reset)
+  expect book.visits() == [
+    reset(0, 70),
+    Visit { ..wound(0), at: day(0) + 20s },
+    Visit { ..checked(0, 0), at: day(0) + 40s },
+  ]
+}
+
 test "a reading from autumn's second hour can be corrected, and stays after those of the first" {
   first_half_past = time.parse("2026-10-25T00:30:00Z") else panic("that's a time")
   var book = Book {}
