@@ -20,10 +20,12 @@ These are proved of the functions that decide them:
 - If the reports are true, the gain between two checks is the movement's own, however the hands were reset (src/stretches.stet).
 - The gains that are gathered into one run have no stoppage or adjustment in or between them (src/runs.stet). That none is left out, and dividing them into a rate, are only tested.
 - A struck-out reading passes on no figures, and striking out only its figures hides no reset, stoppage or adjustment (src/visits.stet).
+- Joining a correction to struck readings gives a visit with the correction's time and figures, apart from one that a stoppage or a reset leaves unknown. It loses no reset, stoppage, adjustment or winding (src/visits.stet). Finding which readings to join is only tested.
 
 ## What's only tested
 - Putting the log in order, the verdicts, winding dates, Czech time and the advice about the bob. Rates are also compared with those of a simulated clock.
-- That struck-out readings stay on the screen, that each call that should work does, and that a keeper can't tell what's in another clock's log.
+- That a log whose visits were corrected in full gives the same answers as a faultless one, and that no correction makes a perfect clock drift. Both are tried on generated logs, as is refusing a minute that's taken.
+- That struck-out readings stay on the screen with a line through what's struck, that each call that should work does, and that a keeper can't tell what's in another clock's log.
 - The whole page, including where the charts draw their marks, with stale screens, lost replies, people acting at once and restarts.
 
 `stet prove` checks the proofs. `stet test --scripts` runs the tests, and needs Node 22.15 or later, Python 3 and Chromium.
