@@ -31,37 +31,48 @@ type Days = Int where 1 <= it <= 7
 type Work = nothing | push_hands(Small) | adjust(Small) | restart(Small)
 data Call { after: Days, is_checked: Bool, work: Work }
 
+// `days` is how long the run was watched for, from a dial that was known to the next check.
+data TrueRun { rate: Small, days: Int = 0 }
+
 test "each run's rate is the clock's true one, whatever its keeper does" (
   first_rate: Small,
   calls: List<Call>,
 ) {
-  var true_rates: List<Int> = [first_rate], log: List<Visit> = [checked(0, 0)]
-  var today = 0, dial = 0
+  var ended = List<TrueRun>(), going = TrueRun { rate: first_rate }
+  var log: List<Visit> = [checked(0, 0)]
+  var today = 0, dial = 0, known_on: Int? = 0
   for call in calls {
     today += call.after
-    dial += true_rates[true_rates.size - 1] * call.after
+    dial += going.rate * call.after
     var visit = wound(today)
-    if call.is_checked and Offset.of(dial) is some(seen) { visit.finding = :running(seen) }
+    if call.is_checked and call.work is not :restart(_) and Offset.of(dial) is some(seen) {
+      visit.finding = :running(seen)
+      going.days += today - (known_on else today)
+      known_on = today
+    }
 
     match call.work {
       :nothing => {}
-      :push_hands(to) => (dial, visit.hands) = (to, :set_to(to))
+      :push_hands(to) => (dial, visit.hands, known_on) = (to, :set_to(to), today)
       :adjust(new_rate) => {
         visit.is_adjusted = true
-        true_rates.push(new_rate)
+        if known_on != today { known_on = none }
+        ended.push(replace(edit going, TrueRun { rate: new_rate }))
       }
       :restart(new_rate) => {
-        (dial, visit) = (0, restarted(today))
-        true_rates.push(new_rate)
+        (dial, visit, known_on) = (0, restarted(today), today)
+        ended.push(replace(edit going, TrueRun { rate: new_rate }))
       }
     }
 
     log.push(visit)
   }
 
+  ended.push(going)
   found = all(log)
-  expect found.size == true_rates.size
-  for i, run in found {
-    if run.rate() is some(measured) { expect measured.units == true_rates[i] * 10 }
+  expect found.size == ended.size
+  for i, truth in ended {
+    expect found[i].length() == 24h * truth.days and found[i].gain() == truth.rate * truth.days
+    expect found[i].rate()?.units == if truth.days > 0 { some(truth.rate * 10) } else { none }
   }
 }

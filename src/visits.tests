@@ -199,6 +199,64 @@ type Small = Int where -30 <= it <= 30
 type Work = look | wind | reset(Small) | restart(Small)
 type Step = check_in(Work) | mistype(Work) | correct(notes_reset: Bool)
 
+// What's known of a visit to the perfect clock, without its figures.
+data Trace {
+  is_found_known: Bool = false,
+  is_left_known: Bool = false,
+  is_moved: Bool = false,
+  is_stopped: Bool = false,
+  is_mistyped: Bool = false,
+}
+
+// What a day's steps leave known, by the rules in NOTES.md.
+fn traces(steps: [Step]) -> List<Trace> {
+  var known = List<Trace>()
+  for step in steps {
+    match step {
+      :check_in(work) | :mistype(work) => known.push(Trace {
+        is_found_known: step is :check_in(:look | :reset(_)),
+        is_left_known: step is :check_in(_) and work is not :wind,
+        is_moved: work is :reset(_) | :restart(_),
+        is_stopped: work is :restart(_),
+        is_mistyped: step is :mistype(_),
+      })
+      :correct(notes_reset) => {
+        first = known.find_where(it => it.is_mistyped) else continue
+        last = known.find_last_where(it => it.is_mistyped) else continue
+        was_moved = known.any(it => it.is_mistyped and it.is_moved)
+        was_stopped = known.any(it => it.is_mistyped and it.is_stopped)
+        for i in first..=last {
+          known[i] = Trace { is_moved: known[i].is_moved and not known[i].is_mistyped }
+        }
+
+        known[first] = Trace {
+          is_found_known: not was_stopped,
+          is_left_known: notes_reset or not was_moved,
+          is_moved: notes_reset or was_moved,
+        }
+      }
+    }
+  }
+
+  known
+}
+
+// The first and the last day of each stretch that has to be measured.
+fn measurable_days(days: [List<Step>]) -> List<(Int, Int)> {
+  var spans = List<(Int, Int)>(), known_on: Int? = none
+  for today, steps in days {
+    for seen in traces(steps) {
+      if seen.is_found_known and known_on is some(from) and from < today {
+        spans.push((from, today))
+      }
+
+      if seen.is_left_known { known_on = today } else if seen.is_moved { known_on = none }
+    }
+  }
+
+  spans
+}
+
 // Each day's steps fall within one minute, where their order is easiest to lose.
 test "a perfect clock shows no drift, whatever is reset, mistyped and corrected" (
   days: List<List<Step>>,
@@ -235,5 +293,9 @@ test "a perfect clock shows no drift, whatever is reset, mistyped and corrected"
     }
   }
 
-  for run in runs.all(book.visits()) { expect run.stretches.all(stretch => stretch.gain == 0) }
+  log = book.visits()
+  day_of = log.map(visit => (visit.at - day(0)) / 24h)
+  measured = runs.all(log).flat_map(run => run.stretches)
+  expect measured.all(stretch => stretch.gain == 0)
+  expect measured.map(it => (day_of[it.from], day_of[it.to])) == measurable_days(days)
 }
