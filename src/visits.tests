@@ -56,10 +56,10 @@ test "a visit knows whether it was in summer time" {
 // ## Corrections
 
 // Readings as they're saved, with none of the refusals that checking in makes.
-type Book { entries: List<Entry> = [] }
-type When = typed(Moment) | just_now(Moment)
+pub data Book { entries: List<Entry> = [] }
+pub type When = typed(Moment) | just_now(Moment)
 
-fn Book.add(edit self, when: When, report: Report, struck: StrikeScope? = none) {
+pub fn Book.add(edit self, when: When, report: Report, struck: StrikeScope? = none) {
   (made_at, entered_at) = match when {
     :typed(at) => (at, at + 24h)
     :just_now(at) => (at, at)
@@ -72,7 +72,7 @@ fn Book.add(edit self, when: When, report: Report, struck: StrikeScope? = none) 
   })
 }
 
-fn Book.visits(self) -> List<Visit> { from_log(@entries.sorted_by(entry => entry.reading.made_at)) }
+pub fn Book.visits(self) -> List<Visit> { from_log(@entries.sorted_by(entry => entry.reading.made_at)) }
 
 const wrong_reset = Report { finding: :running(700), hands_set_to: 500 }
 const right_reset = Report { finding: :running(70), hands_set_to: 0 }

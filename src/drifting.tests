@@ -1,0 +1,266 @@
+// A simulated clock that really drifts, whose keeper reports late, mistypes and corrects. What the
+// app should say is worked out from the clock itself, with none of the app's code.
+import server/scenarios { wait }
+import ../share/clock_details { Tolerance }
+import ../share/condition { Condition, Verdict }
+import ../share/czech_time
+import ../share/rate { Rate }
+import ../share/report { Offset, Report, StrikeScope }
+import ./account { signed_in }
+import ./assessment
+import ./board
+import ./charts
+import ./clocks { Cast, cast, change_setup }
+import ./main { play }
+import ./readings
+import ./runs
+import ./visits { Book, day }
+
+type Pace = Int where -3 <= it <= 3  // seconds gained in an hour
+type Hours = Int where 1 <= it <= 100
+type Setting = Int where -90 <= it <= 90
+type Work = nothing | reset(Setting) | adjust(Pace) | restart(Setting, Pace)
+
+// All but the first are mistyped, and have their figures struck.
+type Fate = right | never_corrected | corrected | corrected_twice | corrected_without_work
+
+// `stray` was meant for another clock, and is struck out whole.
+data Call {
+  after: Hours,
+  skips_check: Bool,
+  work: Work,
+  is_wound: Bool,
+  is_late: Bool,
+  fate: Fate,
+  wrong_figure: Offset,
+  stray: Report?,
+}
+
+// A pace of 1 is just within this.
+const tolerance: Tolerance = 24
+
+// ## What really happens
+
+// `hours` is how much of the run the reports that stand let anyone measure.
+data TrueRun { pace: Pace, hours: Int = 0, resets: Int = 0 }
+
+fn TrueRun.rate(self) -> Rate? {
+  if @hours == 0 { none } else { Rate.units(@pace * 240) }
+}
+
+// Times are in hours from the start. `known_at` is when the log last said how the hands were left,
+// unless something has been done since.
+data Movement {
+  going: TrueRun,
+  ended: List<TrueRun> = [],
+  hour: Int = 0,
+  dial: Offset = 0,
+  known_at: Int? = none,
+  last_left: Offset? = none,
+  checked_at: Int? = none,
+  wound_at: Int? = none,
+}
+
+// Returns what the keeper ought to report.
+fn Movement.visit(edit self, call: Call) -> Report {
+  @hour += call.after
+  @dial += @going.pace * call.after
+  if call.is_wound { @wound_at = @hour }
+
+  var right = Report { finding: :not_checked, is_wound: call.is_wound, note: "Called in" }
+  if call.work is :restart(_, _) {
+    right.finding = :stopped
+  } else if not call.skips_check {
+    right.finding = :running(@dial)
+    if call.fate is not :never_corrected { @read_dial() }
+  }
+
+  match call.work {
+    :nothing => {}
+    :reset(_) => @going.resets += 1
+    :adjust(_) => if @known_at != @hour { @known_at = none }
+    :restart(_, _) => @checked_at = @hour
+  }
+
+  if call.work is :adjust(pace) | :restart(_, pace) {
+    @ended.push(replace(edit @going, TrueRun { pace }))
+  }
+
+  if call.work is :reset(to) | :restart(to, _) {
+    (@dial, right.hands_set_to, @known_at, @last_left) = (to, to, @hour, to)
+    if call.fate is :never_corrected | :corrected_without_work {
+      (@known_at, @last_left) = (none, none)
+    }
+  }
+
+  Report { ..right, is_adjusted: call.work is :adjust(_) }
+}
+
+fn Movement.read_dial(edit self) {
+  if @known_at is some(since) and @hour - since >= 6 { @going.hours += @hour - since }
+  (@known_at, @checked_at, @last_left) = (@hour, @hour, @dial)
+}
+
+// Each run's rate, and the time that it's measured over.
+fn Movement.runs(self) -> List<(Rate?, Duration)> {
+  (@ended + [@going]).map(run => (run.rate(), 1h * run.hours))
+}
+
+fn Movement.condition(self, start: Moment) -> Condition {
+  TrueRun { pace, hours, resets } = @going
+  Condition {
+    verdict: @verdict(),
+    rate: @going.rate(),
+    gain: pace * hours,
+    measured_over: 1h * hours,
+    resets,
+    dial: @last_left,
+    last_checked: @checked_at.map(hour => start + 1h * hour),
+  }
+}
+
+fn Movement.verdict(self) -> Verdict {
+  TrueRun { pace, hours, resets } = @going
+  if hours == 0 { return :unknown }
+  if pace is -1..=1 { return :keeping_time }
+  if @last_left is some(-60..=60) and pace.abs() * hours > 60 and resets >= 2 {
+    return :only_looks_right
+  }
+
+  if pace > 0 { :gaining } else { :losing }
+}
+
+// ## What's reported
+
+data CheckIn { hour: Int, is_typed: Bool = true, report: Report, struck: StrikeScope? = none }
+
+// The first is the keeper's first try, and any others correct it.
+fn attempts(call: Call, hour: Int, right: Report) -> List<CheckIn> {
+  wrong = Report {
+    ..right,
+    finding: if right.finding is :running(_) { :running(call.wrong_figure) } else { right.finding },
+    hands_set_to: right.hands_set_to.map(_ => call.wrong_figure),
+  }
+
+  slip = CheckIn { hour, report: wrong, struck: :figures }
+  in_full = CheckIn { hour, report: right }
+  without_work = CheckIn { hour, report: Report { finding: right.finding, note: "Corrected" } }
+  match call.fate {
+    :right => [in_full]
+    :never_corrected => [slip]
+    :corrected => [slip, in_full]
+    :corrected_twice => [slip, slip, in_full]
+    :corrected_without_work => [slip, without_work]
+  }
+}
+
+// Returns the check-ins in the order that they're entered. Late reports and corrections come after
+// the last visit, and work backward from it.
+fn Movement.keep(edit self, calls: [Call]) -> List<CheckIn> {
+  var prompt = List<CheckIn>(), late = List<CheckIn>()
+  for call in calls {
+    right = @visit(call)
+    if call.stray is some(stray) {
+      report = Report { ..stray, note: "For another clock" }
+      prompt.push(CheckIn { hour: @hour, is_typed: false, report, struck: :everything })
+    }
+
+    var owed = attempts(call, @hour, right)
+    if not call.is_late { prompt.push(CheckIn { ..owed.remove(0), is_typed: false }) }
+    late = owed + late
+  }
+
+  prompt + late
+}
+
+// ## What the app makes of it
+
+// More than this could take the dial over six hours out, which no report can say.
+type Calls = List<Call> where it.size <= 70
+
+test "a drifting clock gets its true rates, whatever is late, struck and corrected" (
+  pace: Pace,
+  calls: Calls,
+) {
+  var movement = Movement { going: TrueRun { pace } }, book = Book {}
+  start = day(65)  // Summer time begins a week later.
+  for entry in movement.keep(calls) {
+    at = start + 1h * entry.hour
+    book.add(if entry.is_typed { :typed(at) } else { :just_now(at) }, entry.report, entry.struck)
+  }
+
+  log = book.visits()
+  expect runs.all(log).map(run => (run.rate(), run.length())) == movement.runs()
+  expect assessment.condition(log, tolerance) == movement.condition(start)
+}
+
+type FewCalls = List<Call> where it.size <= 10
+
+test "the server's board and charts tell the truth about a drifting clock" (
+  pace: Pace,
+  calls: FewCalls,
+) with scenarios {
+  play(() => { _ = keep_on_server(pace, calls) })
+}
+
+// Drawn calls seldom end in a long run, so this one is written out.
+test "a clock only looks right, though none of its resets was reported rightly at the time"
+    with scenarios {
+  play(() => {
+    reset = Call {
+      after: 24,
+      skips_check: false,
+      work: :reset(0),
+      is_wound: false,
+      is_late: true,
+      fate: :right,
+      wrong_figure: 700,
+      stray: Report { finding: :stopped },
+    }
+
+    fates = [
+      Fate.corrected,
+      :never_corrected,
+      :corrected,
+      :corrected_without_work,
+      :corrected_twice,
+    ]
+    calls = [reset] + fates.map(fate => Call { ..reset, is_late: false, fate })
+    found = keep_on_server(2, calls)
+
+    // Only the first and the fourth day are known at both ends.
+    expect found is Condition { verdict: :only_looks_right, gain: 96, resets: 6, .. }
+    expect found.rate == 48.0 and found.measured_over == 48h
+  })
+}
+
+// Makes the calls' reports to the server, and expects its answers to be the true ones.
+fn keep_on_server(pace: Pace, calls: [Call]) -> Condition {
+  Cast { restorer, telc, .. } = cast()
+  change_setup(restorer, telc, setup => { setup.details.tolerance = tolerance })
+  start = Clock.now().round_down(1h)
+  var movement = Movement { going: TrueRun { pace } }, person = restorer
+  for index, entry in movement.keep(calls) {
+    at = start + 1h * entry.hour
+    if at > Clock.now() {
+      wait(at + 20s - Clock.now())
+      person = signed_in("restorer")  // The last session may have run out.
+    }
+
+    // Every time is typed, since one made just now would be off the hour and blur the lengths.
+    person.send(Server.readings.check_in(telc, entry.report, czech_time.minute(at)))
+    if entry.struck is some(scope) {
+      person.send(Server.readings.strike_out(telc, index + 1, scope, "Wrong"))
+    }
+  }
+
+  charted: List<(Rate?, Duration)> =
+    person.send(Server.charts.runs_of(telc)).map(run => (run.rate, run.measured_over))
+  expect charted == if calls.is_empty() { [] } else { movement.runs() }
+
+  [summary] = person.send(Server.board.list()) else panic("there's one clock")
+  expect summary.condition == movement.condition(start)
+  expect summary.winding.due
+    == czech_time.date(start + 1h * (movement.wound_at else 0)).plus_days(7)
+  summary.condition
+}
