@@ -79,7 +79,7 @@ fn corrected(struck: [Visit], correction: Visit) -> Visit {
   spec was_reset = struck.any(it => it.hands is not :untouched)
 
   // Its time and figures are the correction's, unless a stoppage or a reset leaves one unknown.
-  claim result.at == correction.at
+  claim result.at == correction.at and result.is_summer_time == correction.is_summer_time
   claim result.found() == if was_stopped { none } else { correction.found() }
   claim result.left()
     == if was_reset and correction.hands is :untouched { none } else { correction.left() }
@@ -113,16 +113,28 @@ fn what_stands(entry: Entry) -> Visit? {
   spec said = entry.reading.report
   claim (result is none) == (entry.strike?.scope == :everything)
 
+  // A reading that isn't struck passes on its own figures.
+  claim if result is some(kept) and entry.strike is none {
+    kept.finding == said.finding
+      and if said.hands_set_to is some(offset) { kept.hands == :set_to(offset) }
+  }
+
   // A figure that's struck out is never used.
   claim if result is some(kept) and entry.strike is not none {
     kept.finding is not :running(_) and kept.hands is not :set_to(_)
   }
 
-  // Striking out figures never hides a reset, a stoppage or an adjustment.
+  // Striking out figures never hides a reset, a stoppage, an adjustment or a winding.
   claim if result is some(kept) {
     (kept.hands is :untouched) == (said.hands_set_to is none)
       and (kept.finding is :stopped) == (said.finding is :stopped)
       and kept.is_adjusted == said.is_adjusted
+      and kept.is_wound == said.is_wound
+  }
+
+  // Its time is when it was made, and not when it was entered or struck.
+  claim if result is some(kept) {
+    kept.at == entry.reading.made_at and kept.is_summer_time == czech_time.is_summer_time(kept.at)
   }
 
   if entry.strike?.scope == :everything { return none }

@@ -72,7 +72,9 @@ pub fn Book.add(edit self, when: When, report: Report, struck: StrikeScope? = no
   })
 }
 
-pub fn Book.visits(self) -> List<Visit> { from_log(@entries.sorted_by(entry => entry.reading.made_at)) }
+pub fn Book.visits(self) -> List<Visit> {
+  from_log(@entries.sorted_by(entry => entry.reading.made_at))
+}
 
 const wrong_reset = Report { finding: :running(700), hands_set_to: 500 }
 const right_reset = Report { finding: :running(70), hands_set_to: 0 }
