@@ -16,6 +16,13 @@ pub fn find_tower(db: State, user: User, id: Str) -> Tower? {
       and (roles.is_restorer(user.role) or db.keepers.row(id) == user.id)
   }
 
+  // Neither of those is turned away, and they get the clock as it's saved.
+  claim if roles.is_restorer(user.role) or db.keepers.row(id) == user.id {
+    (result is not none) == (db.clocks.row(id)?.owner == id)
+  }
+
+  claim if result is some(found) { db.clocks.row(id) == Private(id, found.clock) }
+
   if not roles.is_restorer(user.role) and db.keepers.get(id) != user.id { return none }
   reader = private_rows.read_as(id)
   stored = try db.clocks.get(id)
@@ -24,6 +31,13 @@ pub fn find_tower(db: State, user: User, id: Str) -> Tower? {
 }
 
 pub fn towers(db: State, user: User) -> List<Tower> {
+  // No clock that they may see is left off their board.
+  claim every id: Text {
+    if find_tower(db, user, id) is not none {
+      any found in result { found.id == id }
+    }
+  }
+
   db.clocks.all().keys().filter_map(id => find_tower(db, user, id))
 }
 
@@ -36,8 +50,31 @@ pub data Entry { number: Int, reading: Reading, strike: Strike? }
 
 // The clock's whole log, in the order that the readings were made.
 pub fn Tower.entries(self, db: State) -> List<Entry> {
+  // It has each of the clock's readings once, with that reading's own strike, and nothing else.
+  claim every number: Int {
+    if db.readings.row((@id, number)) is not none {
+      any entry in result { entry.number == number }
+    }
+  }
+
+  claim are_numbered_apart(result)
+  claim every entry in result { @has_saved(db, entry) }
+  claim every i in 1..result.size { result[i - 1].reading.made_at <= result[i].reading.made_at }
+
   var entries = List<Entry>()
   for row in db.readings.all().under(@id) {
+    invariant every number: Int {
+      if db.readings.row((@id, number)) is not none
+          and _rest.rows_left().get((@id, number)) is none {
+        any entry in entries { entry.number == number }
+      }
+    }
+
+    invariant are_numbered_apart(entries)
+    invariant every entry in entries {
+      @has_saved(db, entry) and _rest.rows_left().get((@id, entry.number)) is none
+    }
+
     strike = db.strikes.get(row.key()).map(stored => @open(stored))
     entries.push(Entry { number: row.key().1, reading: @open(row.value()), strike })
   }
@@ -50,4 +87,18 @@ pub fn Tower.entries(self, db: State) -> List<Entry> {
 
 fn Tower.open<T: Copy + Owned>(self, stored: Private<T>) -> T {
   stored.read(@reader) else panic("a row is saved under the clock that owns it")
+}
+
+// ## What's proved
+
+pub spec fn are_numbered_apart(entries: [Entry]) -> Bool {
+  every j in 0..entries.size {
+    every i in 0..j { entries[i].number != entries[j].number }
+  }
+}
+
+spec fn Tower.has_saved(self, db: State, entry: Entry) -> Bool {
+  key = (@id, entry.number)
+  db.readings.row(key) == Private(@reader.owner, entry.reading)
+    and db.strikes.row(key) == entry.strike.map(strike => Private(@reader.owner, strike))
 }
