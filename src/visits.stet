@@ -3,7 +3,13 @@
 import zone { LocalTime }
 import ../share/czech_time
 import ../share/report { Finding, Offset }
-import ./access { Entry }
+import ./access { Entry, are_numbered_apart }
+import ./corrections {
+  Event, corrects, could_correct, counts, gives_place, is_among, is_extent_of, is_last_word,
+  is_noted, is_original, is_settled_before, is_visit_of, notes, speaks_for,
+}
+
+part proofs/accounts
 
 pub type Hands = untouched | set_to(Offset) | set_to_unknown
 
@@ -31,14 +37,17 @@ pub fn Visit.left(self) -> Offset? {
 }
 
 // When a reading was made, and its number, which settles a tie.
-type Place = (Moment, Int)
+pub type Place = (Moment, Int)
 
 // What stands of a reading and of any that it corrects. A correction takes their places, from
 // `first` to `last`, since its typed minute could put it ahead of a reset that really came first.
-data Account { visit: Visit, first: Place, last: Place }
+// `latest` is that reading.
+data Account { visit: Visit, first: Place, last: Place, latest: ProofOnly<Entry> }
 
 // The visits are in the order that they were made.
 pub fn from_log(entries: [Entry]) -> List<Visit> {
+  proved require are_numbered_apart(entries)
+
   var log = List<Visit>(), reached: Place = (Moment.epoch(), 0)
   for account in accounts(entries).sorted_by(it => it.first) {
     // Nobody can say where a figure belongs that was read in the middle of another visit.
@@ -51,26 +60,53 @@ pub fn from_log(entries: [Entry]) -> List<Visit> {
 
 // A typed reading corrects those entered before it for the same minute whose figures are struck.
 fn accounts(entries: [Entry]) -> List<Account> {
+  proved require are_numbered_apart(entries)
+  claim are_accounts_of(entries, result)
+
+  as_entered = entries.sorted_by(it => it.number)
+  proof reordering_keeps_entries(entries, as_entered)
+
   var standing = List<Account>(), uncorrected = Map<LocalTime, List<Account>>()
-  for entry in entries.sorted_by(it => it.number) {
+  spec var next = -(1 << 63)  // The readings with lower numbers have been dealt with.
+  for at, entry in as_entered {
+    invariant every i in 0..as_entered.size { (as_entered[i].number < next) == (i < at) }
+    invariant are_piled(entries, next, standing, uncorrected)
+
+    spec before = Piles { next, standing, uncorrected }
+    prove is_next(entries, next, entry)
+    proof skipping_keeps_piles(entries, before, entry)
+    spec next = entry.number + 1
+
     visit = what_stands(entry) else continue
     minute = czech_time.minute(visit.at)
-    place = (visit.at, entry.number)
     struck = if entry.reading.is_typed() { uncorrected.swap_remove(minute) else [] } else { [] }
-    account = Account {
-      visit: corrected(struck.map(it => it.visit), visit),
-      first: struck.map(it => it.first).min() else place,
-      last: struck.map(it => it.last).max() else place,
-    }
+    account = joined(struck, entry, visit)
+    proof takes_what_it_corrects(entries, before.next, entry, struck)
+    proof joins_work(entries, struck, entry, visit, account)
+    proof joins_places(entries, struck, entry, visit, account)
 
     if entry.strike is none {
       standing.push(account)
     } else {
       uncorrected.get_or_insert(minute, []).push(account)
     }
+
+    proof adding_keeps_piles(entries, before, account, standing, uncorrected)
   }
 
+  proof piles_are_complete(entries, next, standing, uncorrected)
   standing + uncorrected.values().flat_map(it => it)
+}
+
+// `visit` is what stands of `entry`, which corrects the accounts in `struck`, if there are any.
+fn joined(struck: [Account], entry: Entry, visit: Visit) -> Account {
+  place = (visit.at, entry.number)
+  Account {
+    visit: corrected(struck.map(it => it.visit), visit),
+    first: struck.map(it => it.first).min() else place,
+    last: struck.map(it => it.last).max() else place,
+    latest: proof_only(entry),
+  }
 }
 
 // Makes one visit of a correction and what stands of the readings that it corrects.
@@ -157,4 +193,31 @@ fn Visit.without_figures(self) -> Visit {
     finding: if @finding is :running(_) { :not_checked } else { @finding },
     hands: if @hands is :set_to(_) { :set_to_unknown } else { @hands },
   }
+}
+
+// ## What's proved
+
+spec fn is_true_account(entries: [Entry], account: Account) -> Bool {
+  is_among(entries, account.latest)
+    and is_visit_of(entries, account.latest, account.visit)
+    and is_extent_of(entries, account.latest, account.first, account.last)
+}
+
+spec fn are_apart(accounts: [Account]) -> Bool {
+  every j in 0..accounts.size {
+    every i in 0..j { accounts[i].latest.number != accounts[j].latest.number }
+  }
+}
+
+// There's exactly one account of each visit, and it's what the rules in corrections.stet give.
+spec fn are_accounts_of(entries: [Entry], accounts: [Account]) -> Bool {
+  (every it in accounts {
+    is_true_account(entries, it) and is_last_word(entries, it.latest)
+  })
+    and (every entry in entries {
+      if is_last_word(entries, entry) {
+        any it in accounts { it.latest.number == entry.number }
+      }
+    })
+    and are_apart(accounts)
 }
