@@ -86,7 +86,7 @@ pub spec fn is_visit_of(entries: [Entry], latest: Entry, visit: Visit) -> Bool {
 
 // ## Where it goes in the order
 
-pub spec fn place(entry: Entry) -> Place { (entry.reading.made_at, entry.number) }
+pub spec fn place_of(entry: Entry) -> Place { (entry.reading.made_at, entry.number) }
 
 pub spec fn is_original(entries: [Entry], entry: Entry) -> Bool {
   not any earlier in entries { corrects(entries, entry, earlier) }
@@ -99,7 +99,7 @@ pub spec fn gives_place(entries: [Entry], latest: Entry, entry: Entry) -> Bool {
 
 // Whether `first` and `last` are the earliest and the latest of the visit's places.
 pub spec fn is_extent_of(entries: [Entry], latest: Entry, first: Place, last: Place) -> Bool {
-  (any it in entries { gives_place(entries, latest, it) and place(it) == first })
-    and (any it in entries { gives_place(entries, latest, it) and place(it) == last })
-    and every it in entries { if gives_place(entries, latest, it) { first <= place(it) <= last } }
+  (any it in entries { gives_place(entries, latest, it) and place_of(it) == first })
+    and (any it in entries { gives_place(entries, latest, it) and place_of(it) == last })
+    and every it in entries { if gives_place(entries, latest, it) { first <= place_of(it) <= last } }
 }

@@ -6,10 +6,11 @@ import ../share/report { Finding, Offset }
 import ./access { Entry, are_numbered_apart }
 import ./corrections {
   Event, corrects, could_correct, counts, gives_place, is_among, is_extent_of, is_last_word,
-  is_noted, is_original, is_settled_before, is_visit_of, notes, speaks_for,
+  is_noted, is_original, is_settled_before, is_visit_of, notes, place_of, speaks_for,
 }
 
 part proofs/accounts
+part proofs/log
 
 pub type Hands = untouched | set_to(Offset) | set_to_unknown
 
@@ -47,15 +48,35 @@ data Account { visit: Visit, first: Place, last: Place, latest: ProofOnly<Entry>
 // The visits are in the order that they were made.
 pub fn from_log(entries: [Entry]) -> List<Visit> {
   proved require are_numbered_apart(entries)
+  claim is_log_of(entries, accounts_in_order(entries), result)
 
-  var log = List<Visit>(), reached: Place = (Moment.epoch(), 0)
-  for account in accounts(entries).sorted_by(it => it.first) {
+  // These don't rest on the rules for corrections, so they would catch a mistake in those.
+  claim loses_no_work(entries, result) and invents_no_work(entries, result)
+  claim every visit in result { has_no_struck_figure(entries, visit) }
+  claim is_in_time_order(entries, result)
+
+  in_order = accounts_in_order(entries)
+  var log = List<Visit>(), reached: Place? = none
+  for at, account in in_order {
+    invariant log.size == at and every i in 0..at { log[i] == visit_at(in_order, i) }
+    invariant every i in 0..at { reached is some(end) and in_order[i].last <= end }
+    invariant reached is none or any i in 0..at { in_order[i].last == reached }
+
     // Nobody can say where a figure belongs that was read in the middle of another visit.
-    log.push(if account.first < reached { account.visit.without_figures() } else { account.visit })
-    reached = max(reached, account.last)
+    is_inside = reached is some(end) and account.first < end
+    log.push(if is_inside { account.visit.without_figures() } else { account.visit })
+    reached = max(reached else account.last, account.last)
   }
 
+  proof log_does_no_harm(entries, in_order, log)
   log
+}
+
+fn accounts_in_order(entries: [Entry]) -> List<Account> {
+  proved require are_numbered_apart(entries)
+  claim are_accounts_of(entries, result) and are_in_order(result)
+
+  accounts(entries).sorted_by(it => it.first)
 }
 
 // A typed reading corrects those entered before it for the same minute whose figures are struck.
@@ -220,4 +241,98 @@ spec fn are_accounts_of(entries: [Entry], accounts: [Account]) -> Bool {
       }
     })
     and are_apart(accounts)
+}
+
+spec fn are_in_order(told: [Account]) -> Bool {
+  every j in 0..told.size {
+    every i in 0..j { told[i].first <= told[j].first }
+  }
+}
+
+// Whether an earlier visit was still going on when this one began.
+spec fn is_inside_another(told: [Account], position: Int) -> Bool {
+  require 0 <= position < told.size
+
+  any i in 0..position { told[position].first < told[i].last }
+}
+
+spec fn visit_at(told: [Account], position: Int) -> Visit {
+  require 0 <= position < told.size
+
+  visit = told[position].visit
+  if not is_inside_another(told, position) { return visit }
+  Visit {
+    ..visit,
+    finding: if visit.finding is :stopped { :stopped } else { :not_checked },
+    hands: if visit.hands is :untouched { :untouched } else { :set_to_unknown },
+  }
+}
+
+// The log has just the visits that the readings tell of, in the order of their first readings.
+spec fn is_log_of(entries: [Entry], told: [Account], log: [Visit]) -> Bool {
+  are_accounts_of(entries, told)
+    and are_in_order(told)
+    and log.size == told.size
+    and every i in 0..log.size { log[i] == visit_at(told, i) }
+}
+
+spec fn Visit.shows(self, event: Event) -> Bool {
+  match event {
+    :reset => @hands is not :untouched
+    :stoppage => @finding is :stopped
+    :adjustment => @is_adjusted
+    :winding => @is_wound
+  }
+}
+
+spec fn Visit.shares_minute(self, entry: Entry) -> Bool {
+  czech_time.minute(@at) == czech_time.minute(entry.reading.made_at)
+}
+
+spec fn loses_no_work(entries: [Entry], log: [Visit]) -> Bool {
+  every entry in entries {
+    every event: Event {
+      if entry.strike?.scope != :everything and notes(entry, event) {
+        any visit in log { visit.shares_minute(entry) and visit.shows(event) }
+      }
+    }
+  }
+}
+
+// Only the restart of a stopped clock is ever taken for granted.
+spec fn invents_no_work(entries: [Entry], log: [Visit]) -> Bool {
+  every visit in log {
+    every event: Event {
+      if visit.shows(event) and not (event is :reset and visit.finding is :stopped) {
+        any entry in entries {
+          entry.strike?.scope != :everything and visit.shares_minute(entry) and notes(entry, event)
+        }
+      }
+    }
+  }
+}
+
+// Each of the visit's figures is in a reading for that very time which isn't struck.
+spec fn has_no_struck_figure(entries: [Entry], visit: Visit) -> Bool {
+  (visit.found() is none and visit.left() is none) or any entry in entries {
+    said = entry.reading.report
+    entry.strike is none
+      and entry.reading.made_at == visit.at
+      and (if visit.found() is some(found) { said.finding == :running(found) })
+      and (if visit.left() is some(left) {
+        said.hands_set_to == left or (said.hands_set_to is none and said.finding == :running(left))
+      })
+  }
+}
+
+// Times never go backward, unless a visit is in the minute of a reading with struck figures.
+spec fn is_in_time_order(entries: [Entry], log: [Visit]) -> Bool {
+  every j in 0..log.size {
+    every i in 0..j {
+      log[i].at <= log[j].at or any entry in entries {
+        entry.strike?.scope == :figures
+          and (log[i].shares_minute(entry) or log[j].shares_minute(entry))
+      }
+    }
+  }
 }

@@ -53,6 +53,10 @@ test "a visit knows whether it was in summer time" {
   expect from_log([march_27, march_28]).map(visit => visit.is_summer_time) == [false, true]
 }
 
+test "the first visit keeps its figures, however early it is" {
+  expect from_log([full_entry(none, at: Moment.epoch() - 1s)])[0].found() == 45
+}
+
 // ## Corrections
 
 // Readings as they're saved, with none of the refusals that checking in makes.

@@ -1,0 +1,81 @@
+// The proof that a log which follows the rules in corrections.stet does none of the harms.
+part of visits
+
+proof fn log_does_no_harm(entries: [Entry], told: [Account], log: [Visit]) {
+  require are_numbered_apart(entries) and is_log_of(entries, told, log)
+  claim loses_no_work(entries, log) and invents_no_work(entries, log)
+  claim every visit in log { has_no_struck_figure(entries, visit) }
+  claim is_in_time_order(entries, log)
+
+  reordering_keeps_entries(entries, entries)
+  work_is_kept(entries, told, log)
+  work_is_reported(entries, told, log)
+  figures_stand(entries, told, log)
+  times_ascend(entries, told, log)
+}
+
+proof fn shows_what_is_noted(entries: [Entry], told: [Account], log: [Visit]) {
+  require is_log_of(entries, told, log)
+  claim every i in 0..log.size {
+    every event: Event {
+      if is_noted(entries, told[i].latest, event) {
+        log[i].shows(event)
+      } else {
+        not log[i].shows(event) or (event is :reset and log[i].finding is :stopped)
+      }
+    }
+  }
+
+  claim every i in 0..log.size { log[i].at == told[i].latest.reading.made_at }
+}
+
+proof fn is_in_some_visit(entries: [Entry], told: [Account], entry: Entry) {
+  require are_identified(entries) and are_accounts_of(entries, told)
+  require is_among(entries, entry) and counts(entry)
+  claim any account in told { speaks_for(entries, account.latest, entry) }
+
+  has_last_word(entries, 1 << 63, entry)
+  prove any latest in entries {
+    is_last_word(entries, latest) and speaks_for(entries, latest, entry)
+  }
+}
+
+proof fn work_is_kept(entries: [Entry], told: [Account], log: [Visit]) {
+  require are_identified(entries) and is_log_of(entries, told, log)
+  claim loses_no_work(entries, log)
+
+  shows_what_is_noted(entries, told, log)
+  prove every entry in entries {
+    if counts(entry) {
+      any i in 0..log.size {
+        speaks_for(entries, told[i].latest, entry) and log[i].shares_minute(entry)
+      }
+    }
+  } by {
+    is_in_some_visit(entries, told, entry)
+  }
+}
+
+proof fn work_is_reported(entries: [Entry], told: [Account], log: [Visit]) {
+  require are_identified(entries) and is_log_of(entries, told, log)
+  claim invents_no_work(entries, log)
+
+  shows_what_is_noted(entries, told, log)
+}
+
+proof fn figures_stand(entries: [Entry], told: [Account], log: [Visit]) {
+  require is_log_of(entries, told, log)
+  claim every visit in log { has_no_struck_figure(entries, visit) }
+}
+
+proof fn times_ascend(entries: [Entry], told: [Account], log: [Visit]) {
+  require are_identified(entries) and is_log_of(entries, told, log)
+  claim is_in_time_order(entries, log)
+
+  shows_what_is_noted(entries, told, log)
+  prove every i in 0..log.size {
+    told[i].first.0 == log[i].at or any entry in entries {
+      entry.strike?.scope == :figures and log[i].shares_minute(entry)
+    }
+  }
+}
