@@ -6,6 +6,7 @@ pub type Rate = Decimal(1)
 
 pub fn per_day(gain: Int, length: Duration) -> Rate {
   require length >= 1s
+  claim is_rate_of(result, gain, length.seconds())
 
   Rate.from_ratio(gain * 86_400, length.seconds(), :half_up) else panic("no dial drifts that far")
 }
@@ -15,3 +16,13 @@ expect per_day(-3, 12h) == -6.0
 expect per_day(1, 96h) == 0.3 and per_day(-1, 96h) == -0.3
 
 pub fn is_within(rate: Rate, tolerance: Tolerance) -> Bool { rate.units.abs() <= tolerance * 10 }
+
+// Whether that's the gain over the time, to the nearest tenth. A tie goes away from zero.
+pub spec fn is_rate_of(rate: Rate, gain: Int, seconds: Int) -> Bool {
+  twice_the_error = 2 * (rate.units * seconds - gain * 10 * 24 * 60 * 60)
+  if gain >= 0 {
+    -seconds < twice_the_error <= seconds
+  } else {
+    -seconds <= twice_the_error < seconds
+  }
+}

@@ -21,6 +21,12 @@ pub fn ending_at(log: [Visit], to: Size) -> Stretch? {
     stretch.to == to and stretch.length == log[to].at - log[stretch.from].at
   }
 
+  claim if result is some(stretch) {
+    log[to].finding is :running(found)
+      and log[stretch.from].left() is some(left)
+      and stretch.gain == found - left
+  }
+
   found = try log[to].found()
   from = try log[..to].find_last_where(visit => not is_passed_over(visit))
   left = try log[from].left()
