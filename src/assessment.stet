@@ -14,6 +14,18 @@ const unnoticed = 60
 const habitual_resets = 2
 
 pub fn condition(log: [Visit], tolerance: Tolerance) -> Condition {
+  claim is_condition_of(log, tolerance, result)
+
+  // Whatever the rule and its rounding, a good clock is never accused, a bad one is never passed by
+  // as much as a twentieth of a second a day, and nobody is sent to move a bob the wrong way.
+  spec seconds = result.measured_over.seconds()
+  spec excess = result.gain.abs() * 86_400 - tolerance * seconds
+  claim if result.verdict is :only_looks_right | :gaining | :losing { excess > 0 }
+  claim if result.verdict is :keeping_time { 20 * excess < seconds }
+  claim if result.verdict is :gaining | :losing {
+    (result.verdict is :gaining) == (result.gain > 0)
+  }
+
   run = runs.current(log)
   last_seen =
     log.last_where(visit => visit.finding is not :not_checked or visit.hands is not :untouched)
@@ -55,4 +67,51 @@ pub fn winding(log: [Visit], every_days: WindingDays, added_at: Moment, now: Mom
   due = (last_wound else czech_time.date(added_at)).plus_days(every_days)
     else panic("a saved date is long before the year 9999")
   Winding { last_wound, due, days_left: time.days_between(czech_time.date(now), due) }
+}
+
+// ## What's proved
+
+// The limits here are those in NOTES.md, written out so that a slip in a constant would show.
+pub spec fn is_condition_of(log: [Visit], tolerance: Tolerance, shown: Condition) -> Bool {
+  has_figures_of_current_run(log, shown)
+    and has_last_sighting(log, shown)
+    and shown.verdict == due_verdict(log, tolerance, shown)
+}
+
+spec fn has_figures_of_current_run(log: [Visit], shown: Condition) -> Bool {
+  run = runs.current(log)
+  since = if run.opener is some(opener) { opener + 1 } else { 0 }
+  run.has_rate(shown.rate)
+    and shown.gain == run.stretches.sum(it => it.gain)
+    and shown.measured_over == run.stretches.sum(it => it.length)
+    and shown.resets == log[since..].count(it => it.hands is not :untouched)
+}
+
+spec fn shows_dial(visit: Visit) -> Bool {
+  visit.finding is not :not_checked or visit.hands is not :untouched
+}
+
+spec fn has_last_sighting(log: [Visit], shown: Condition) -> Bool {
+  shown.dial == log.last_where(it => shows_dial(it))?.left()
+    and shown.last_checked == log.last_where(it => it.finding is not :not_checked)?.at
+}
+
+// It was found stopped, and since then nobody has set its hands or read a time from it.
+spec fn is_still_stopped(log: [Visit]) -> Bool {
+  any i in 0..log.size {
+    log[i].finding is :stopped and every j in i..log.size {
+      log[j].hands is :untouched and log[j].finding is not :running(_)
+    }
+  }
+}
+
+spec fn due_verdict(log: [Visit], tolerance: Tolerance, shown: Condition) -> Verdict {
+  if is_still_stopped(log) { return :stopped }
+  rate = shown.rate else return :unknown
+  if -10 * tolerance <= rate.units <= 10 * tolerance { return :keeping_time }
+  if shown.dial is some(-60..=60) and shown.gain is not -60..=60 and shown.resets >= 2 {
+    return :only_looks_right
+  }
+
+  if rate.units > 0 { :gaining } else { :losing }
 }

@@ -25,11 +25,18 @@ pub data Visit {
 
 // How far out the hands were on arrival, if that's known.
 pub fn Visit.found(self) -> Offset? {
+  claim every offset: Offset { (result == offset) == (@finding == :running(offset)) }
+
   if @finding is :running(offset) { offset } else { none }
 }
 
 // How far out the hands were on leaving, if that's known.
 pub fn Visit.left(self) -> Offset? {
+  claim every offset: Offset {
+    (result == offset)
+      == (@hands == :set_to(offset) or (@hands is :untouched and @finding == :running(offset)))
+  }
+
   match @hands {
     :untouched => @found()
     :set_to(offset) => offset
