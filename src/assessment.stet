@@ -63,6 +63,15 @@ fn judge(figures: Condition, tolerance: Tolerance) -> Verdict {
 
 // This counts by the calendar, so a keeper who winds every Sunday isn't late on a Sunday evening.
 pub fn winding(log: [Visit], every_days: WindingDays, added_at: Moment, now: Moment) -> Winding {
+  claim is_winding_of(log, every_days, added_at, now, result)
+
+  // Calling in without winding never keeps a neglected clock off the overdue list.
+  spec too_long_ago = day_of(now) - every_days - 1
+  claim if day_of(added_at) <= too_long_ago
+      and every it in log { not it.is_wound or day_of(it.at) <= too_long_ago } {
+    result.is_overdue()
+  }
+
   last_wound = log.last_where(visit => visit.is_wound).map(visit => czech_time.date(visit.at))
   due = (last_wound else czech_time.date(added_at)).plus_days(every_days)
     else panic("a saved date is long before the year 9999")
@@ -114,4 +123,22 @@ spec fn due_verdict(log: [Visit], tolerance: Tolerance, shown: Condition) -> Ver
   }
 
   if rate.units > 0 { :gaining } else { :losing }
+}
+
+spec fn day_of(at: Moment) -> Int { czech_time.date(at).day_number() }
+
+// Winding is due a set number of days after the last, and is overdue from the day after that.
+pub spec fn is_winding_of(
+  log: [Visit],
+  every_days: WindingDays,
+  added_at: Moment,
+  now: Moment,
+  shown: Winding,
+) -> Bool {
+  wound_at = log.last_where(it => it.is_wound)?.at
+  due_day = day_of(wound_at else added_at) + every_days
+  shown.last_wound == wound_at.map(at => czech_time.date(at))
+    and shown.due.day_number() == due_day
+    and shown.days_left == due_day - day_of(now)
+    and shown.is_overdue() == (day_of(now) > due_day)
 }
