@@ -30,6 +30,17 @@ export query one(user: User, db: State, now: Now, id: Text) -> Summary {
 }
 
 fn summary(db: State, tower: Tower, now: Moment) -> Summary {
+  // A clock is judged by its own whole log, and by its own settings.
+  spec clock = tower.clock
+  spec own_log = visits.from_log(tower.entries(db))
+  claim result.id == tower.id
+    and result.details == clock.details
+    and result.is_retired == clock.is_retired
+  claim assessment.is_condition_of(own_log, clock.details.tolerance, result.condition)
+  claim assessment.is_winding_of(
+    own_log, clock.details.winding_days, clock.added_at, now, result.winding,
+  )
+
   TowerClock { details, added_at, is_retired } = tower.clock
   log = visits.from_log(tower.entries(db))
   Summary {

@@ -1,7 +1,7 @@
 // The figures that a clock's charts are drawn from.
 import server/backend { User }
 import ../share/history { Cause, ShownRun, Span }
-import ../share/rate { per_day }
+import ../share/rate { is_rate_of, per_day }
 import ./access
 import ./runs { Run }
 import ./state { State }
@@ -12,13 +12,29 @@ import ./visits { Visit }
 export query runs_of(user: User, db: State, id: Text) -> List<ShownRun> {
   log = visits.from_log(access.tower(db, user, id).entries(db))
   if log.is_empty() { return [] }
-  runs.all(log).map(run => ShownRun {
+  runs.all(log).map(run => shown(log, run))
+}
+
+fn shown(log: [Visit], run: Run) -> ShownRun {
+  claim run.has_rate(result.rate) and result.measured_over == run.stretches.sum(it => it.length)
+
+  // Each stretch has one bar, which covers its time and has its own gain and rate.
+  claim result.spans.size == run.stretches.size
+  claim every i, stretch in run.stretches {
+    bar = result.spans[i]
+    log.get(stretch.from)?.at == bar.from
+      and log.get(stretch.to)?.at == bar.to
+      and bar.gain == stretch.gain
+      and is_rate_of(bar.rate, stretch.gain, stretch.length.seconds())
+  }
+
+  ShownRun {
     began: log[run.opener else 0].at,
     cause: cause(log, run),
     rate: run.rate(),
     measured_over: run.length(),
     spans: run.stretches.map(stretch => span(log, stretch)),
-  })
+  }
 }
 
 fn cause(log: [Visit], run: Run) -> Cause {
