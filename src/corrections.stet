@@ -24,7 +24,9 @@ pub spec fn could_correct(later: Entry, entry: Entry) -> Bool {
 
 // Whether a correction that still stands was entered before the reading with this number.
 pub spec fn is_settled_before(entries: [Entry], entry: Entry, number: Int) -> Bool {
-  any it in entries { it.number < number and it.strike is none and could_correct(it, entry) }
+  any it in entries {
+    it.number < number and it.strike is none and could_correct(it, entry)
+  }
 }
 
 pub spec fn corrects(entries: [Entry], later: Entry, entry: Entry) -> Bool {
@@ -63,7 +65,12 @@ pub spec fn is_noted(entries: [Entry], latest: Entry, event: Event) -> Bool {
 pub spec fn is_visit_of(entries: [Entry], latest: Entry, visit: Visit) -> Bool {
   said = latest.reading.report
   was_stopped = is_noted(entries, latest, :stoppage)
-  found = if latest.strike is none and said.finding is :running(offset) { some(offset) } else { none }
+  found = if latest.strike is none and said.finding is :running(offset) {
+    some(offset)
+  } else {
+    none
+  }
+
   hands: Hands = if latest.strike is none and said.hands_set_to is some(offset) {
     :set_to(offset)
   } else if is_noted(entries, latest, :reset) {
@@ -76,7 +83,13 @@ pub spec fn is_visit_of(entries: [Entry], latest: Entry, visit: Visit) -> Bool {
 
   visit == Visit {
     at: latest.reading.made_at,
-    finding: if was_stopped { :stopped } else if found is some(offset) { :running(offset) } else { :not_checked },
+    finding: if was_stopped {
+      :stopped
+    } else if found is some(offset) {
+      :running(offset)
+    } else {
+      :not_checked
+    },
     hands,
     is_adjusted: is_noted(entries, latest, :adjustment),
     is_wound: is_noted(entries, latest, :winding),
@@ -101,5 +114,7 @@ pub spec fn gives_place(entries: [Entry], latest: Entry, entry: Entry) -> Bool {
 pub spec fn is_extent_of(entries: [Entry], latest: Entry, first: Place, last: Place) -> Bool {
   (any it in entries { gives_place(entries, latest, it) and place_of(it) == first })
     and (any it in entries { gives_place(entries, latest, it) and place_of(it) == last })
-    and every it in entries { if gives_place(entries, latest, it) { first <= place_of(it) <= last } }
+    and every it in entries {
+      if gives_place(entries, latest, it) { first <= place_of(it) <= last }
+    }
 }

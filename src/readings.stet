@@ -86,7 +86,7 @@ fn bad_time(message: Str) -> calls.CallError { calls.invalid(message, field: "ea
 
 // A reading never changes, so its number is enough to say what the restorer was looking at.
 export mutation strike_out(
-  staff: Staff,
+  _: Staff,
   edit db: State,
   edit tx: Tx,
   id: Text,
@@ -97,6 +97,6 @@ export mutation strike_out(
   if not db.readings.has((id, number)) { fail calls.not_found("There's no such reading.") }
   if db.strikes.has((id, number)) { fail calls.invalid("That reading is already struck out.") }
 
-  strike = Strike { scope, reason, restorer_id: staff.id, at: tx.now }
+  strike = Strike { scope, reason, restorer_id: tx.user_id, at: tx.now }
   db.strikes.insert((id, number), Private(id, strike))
 }

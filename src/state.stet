@@ -61,6 +61,10 @@ pub State is saved_state.Stored {
     only_own_name = names.all_changes(before.names, (member_id, _, _) => member_id == tx.user_id)
     tx.guard_rule("only the restorer can set someone else's name", is_restorer or only_own_name)
 
+    names_stay = names.all_old_rows(before.names, _ => false)
+    kept_names = tx.keeps_rule("only the restorer can change a name", is_restorer or names_stay)
+    proved require kept_names
+
     same_clocks = clocks.all_changes(before.clocks, (_, _, _) => false)
       and keepers.all_changes(before.keepers, (_, _, _) => false)
     kept_setup =
@@ -87,6 +91,16 @@ pub State is saved_state.Stored {
     kept_genuine = tx.keeps_rule("nobody reports in another's name, or ahead of time", are_genuine)
     proved require kept_genuine
 
+    // What a reading corrects depends on both of these.
+    are_in_turn = readings.all_changes(before.readings, ((clock_id, number), _, row) => {
+      stored = row else return true
+      stored.read(private_rows.read_as(clock_id))?.entered_at == tx.now
+        and before.readings.count_under(clock_id) < number <= readings.count_under(clock_id)
+    })
+
+    kept_in_turn = tx.keeps_rule("a reading is numbered and dated as it's entered", are_in_turn)
+    proved require kept_in_turn
+
     are_in_service = readings.all_changes(before.readings, ((clock_id, _), _, _) => {
       stored = clocks.get(clock_id) else return false
       stored.read(private_rows.read_as(clock_id))?.is_retired == false
@@ -103,6 +117,15 @@ pub State is saved_state.Stored {
       strikes.all_changes(before.strikes, (key, _, _) => { is_restorer and readings.has(key) })
     kept_striker = tx.keeps_rule("only the restorer can strike out a reading", restorer_strikes)
     proved require kept_striker
+
+    are_signed = strikes.all_changes(before.strikes, ((clock_id, _), _, row) => {
+      stored = row else return true
+      strike = stored.read(private_rows.read_as(clock_id)) else return false
+      strike.restorer_id == tx.user_id and strike.at == tx.now
+    })
+
+    kept_signed = tx.keeps_rule("a strike says who made it, and when", are_signed)
+    proved require kept_signed
 
     strikes_stay = strikes.all_old_rows(before.strikes, _ => false)
     kept_strikes = tx.keeps_rule("a strike is never changed or taken back", strikes_stay)

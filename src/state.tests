@@ -20,6 +20,7 @@ fn strike(reason: StrikeReason) -> Private<Strike> {
 // Josef keeps Telč and a retired clock. Telč has two readings, of which the second is struck out.
 fn starting_state() -> State {
   var db = State {}
+  db.names.insert("marie", "Marie")
   db.clocks.insert("telc", clock("telc"))
   db.keepers.insert("telc", "josef")
   db.readings.insert(("telc", 1), reading("telc", "josef"))
@@ -43,6 +44,12 @@ fn is_allowed(user_id: Str, make_edit: fn(edit State)) -> Bool {
 test "only the restorer can set someone else's name" {
   expect is_allowed(each("josef", "restorer"), db => db.names.put("josef", "Josef"))
   expect not is_allowed("marie", db => db.names.put("josef", "Josef"))
+}
+
+test "only the restorer can change a name" {
+  user_id = each("marie", "restorer")
+  expect is_allowed(user_id, db => db.names.put("marie", "Josef")) == (user_id == "restorer")
+  expect is_allowed(user_id, db => db.names.remove("marie")) == (user_id == "restorer")
 }
 
 test "only the restorer changes a clock or its keeper" {
@@ -70,6 +77,16 @@ test "nobody reports in another's name, or ahead of time" {
   expect not is_allowed("josef", db => db.readings.put(("telc", 3), too_soon))
 }
 
+test "a reading is numbered and dated as it's entered" {
+  number = each(0, 3, 4)
+  expect is_allowed("josef", db => db.readings.put(("telc", number), reading("telc", "josef")))
+    == (number == 3)
+
+  report = Report { finding: :stopped }
+  backdated = Reading { report, made_at: now - 1h, entered_at: now - 1h, author_id: "josef" }
+  expect not is_allowed("josef", db => db.readings.put(("telc", 3), Private("telc", backdated)))
+}
+
 test "only a clock that's in service takes readings" {
   id = each("old", "unknown")
   expect not is_allowed("restorer", db => db.readings.put((id, 1), reading(id, "restorer")))
@@ -86,6 +103,16 @@ test "only the restorer can strike out a reading" {
   expect is_allowed("restorer", db => db.strikes.put(("telc", 1), strike("Misread")))
   expect not is_allowed("josef", db => db.strikes.put(("telc", 1), strike("Misread")))
   expect not is_allowed("restorer", db => db.strikes.put(("telc", 3), strike("Not yet made")))
+}
+
+test "a strike says who made it, and when" {
+  signed = Strike { scope: :figures, reason: "Misread", restorer_id: "restorer", at: now }
+  forged = each(
+    Private("telc", Strike { ..signed, restorer_id: "josef" }),
+    Private("telc", Strike { ..signed, at: now - 1s }),
+    Private("old", signed),
+  )
+  expect not is_allowed("restorer", db => db.strikes.put(("telc", 1), forged))
 }
 
 test "a strike is never changed or taken back" {
