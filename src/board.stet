@@ -22,6 +22,8 @@ pub Summary is fields.Fields
 
 // The restorer gets every clock, and a keeper gets their own.
 export query list(user: User, db: State, now: Now) -> List<Summary> {
+  claim succeeds and result.map(it => it.id) == access.towers(db, user).map(it => it.id)
+
   access.towers(db, user).map(tower => summary(db, tower, now))
 }
 

@@ -25,6 +25,21 @@ pub data LogRow {
 
 // Gives the newest readings first, including those that are struck out.
 export query log(user: User, db: State, id: Text) -> List<LogRow> {
+  // A reading that's struck out stays visible, and is marked.
+  claim if succeeds {
+    every number: Int {
+      if db.readings.row((id, number)) is not none {
+        any row in result { row.number == number }
+      }
+    }
+  }
+
+  claim if succeeds {
+    every row in result {
+      (row.strike is none) == (db.strikes.row((id, row.number)) is none)
+    }
+  }
+
   access.tower(db, user, id).entries(db).reversed().map(entry => LogRow {
     number: entry.number,
     made_at: entry.reading.made_at,

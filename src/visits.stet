@@ -8,6 +8,7 @@ import ./corrections {
   Event, corrects, could_correct, counts, gives_place, is_among, is_extent_of, is_last_word,
   is_noted, is_original, is_settled_before, is_visit_of, notes, place_of, speaks_for,
 }
+import ./stretches { is_measurable }
 
 part proofs/accounts
 part proofs/log
@@ -342,4 +343,24 @@ spec fn is_in_time_order(entries: [Entry], log: [Visit]) -> Bool {
       }
     }
   }
+}
+
+// From the readings to the drift: if a reset, a stoppage or an adjustment came after one visit was
+// over and before another began, nothing is measured from the one to the other. A correction is
+// left out, since its time is only typed, and the reading that it corrects says when it was.
+pub proof fn nothing_is_measured_across(
+  entries: [Entry],
+  entry: Entry,
+  event: Event,
+  from: Size,
+  to: Size,
+) {
+  require are_numbered_apart(entries) and is_among(entries, entry) and is_original(entries, entry)
+  require entry.strike?.scope != :everything and event is not :winding and notes(entry, event)
+  claim if is_measurable(from_log(entries), from, to) {
+    told = accounts_in_order(entries)
+    not (told[from].last < place_of(entry) < told[to].first)
+  }
+
+  work_interrupts(entries, accounts_in_order(entries), from_log(entries), entry, event, from, to)
 }

@@ -79,3 +79,29 @@ proof fn times_ascend(entries: [Entry], told: [Account], log: [Visit]) {
     }
   }
 }
+
+proof fn work_interrupts(
+  entries: [Entry],
+  told: [Account],
+  log: [Visit],
+  entry: Entry,
+  event: Event,
+  from: Size,
+  to: Size,
+) {
+  require are_numbered_apart(entries) and is_log_of(entries, told, log)
+  require is_among(entries, entry) and is_original(entries, entry)
+  require counts(entry) and event is not :winding and notes(entry, event)
+  claim if is_measurable(log, from, to) { not (told[from].last < place_of(entry) < told[to].first) }
+
+  reordering_keeps_entries(entries, entries)
+  is_in_some_visit(entries, told, entry)
+  shows_what_is_noted(entries, told, log)
+  if is_measurable(log, from, to)
+      and told.find_where(it => speaks_for(entries, it.latest, entry)) is some(own) {
+    prove told[own].first <= place_of(entry) <= told[own].last
+    prove log[own].shows(event)
+    prove told[from].first <= told[from].last
+    prove not is_inside_another(told, from)
+  }
+}
