@@ -72,6 +72,7 @@ pub proof fn resets_never_count_as_drift(log: [Visit], drifted: [Int], pushed: [
     stretch.gain == drifted[to] - drifted[stretch.from]
   }
 
+  // Nobody pushed the hands inside the stretch, so the pushes cancel out.
   if ending_at(log, to) is some(stretch) { stays_level(pushed, stretch.from + 1, to) }
 }
 

@@ -50,7 +50,7 @@ pub type Place = (Moment, Int)
 
 // What stands of a reading and of any that it corrects. A correction takes their places, from
 // `first` to `last`, since its typed minute could put it ahead of a reset that really came first.
-// `latest` is that reading.
+// `latest` is the last of them to be entered, which only the proofs need.
 data Account { visit: Visit, first: Place, last: Place, latest: ProofOnly<Entry> }
 
 // The visits are in the order that they were made.

@@ -77,29 +77,6 @@ proof fn skipping_keeps_piles(entries: [Entry], before: Piles, entry: Entry) {
   claim if not counts(entry) {
     are_piled(entries, entry.number + 1, before.standing, before.uncorrected)
   }
-
-  if not counts(entry) {
-    pile_is_left(entries, before.next, entry, none, before.standing)
-    prove every minute: LocalTime {
-      is_pile(entries, entry.number + 1, minute, waiting(before.uncorrected, minute))
-    } by {
-      pile_is_left(entries, before.next, entry, minute, waiting(before.uncorrected, minute))
-    }
-  }
-}
-
-proof fn pile_is_left(
-  entries: [Entry],
-  next: Int,
-  entry: Entry,
-  label: LocalTime?,
-  pile: [Account],
-) {
-  require are_identified(entries)
-    and is_next(entries, next, entry)
-    and is_pile(entries, next, label, pile)
-  require not counts(entry)
-  claim is_pile(entries, entry.number + 1, label, pile)
 }
 
 // ## Joining a reading to those that it corrects
@@ -179,6 +156,7 @@ proof fn follows_corrections(entries: [Entry], next: Int, entry: Entry, later: E
       is some(again) {
     follows_corrections(entries, next, entry, again)
   } else {
+    // With none that stands before it and none after it, this is the one.
     prove is_last_word_before(entries, next, later) and speaks_for(entries, later, entry)
   }
 }
@@ -324,9 +302,13 @@ proof fn piles_are_complete(
 
   piles = uncorrected.values()
   minutes = uncorrected.keys()
+
+  // Each pile is for a different minute, so no visit is in two of them.
   prove every i in 0..piles.size { identical(piles[i], waiting(uncorrected, minutes[i])) }
   prove every i in 0..piles.size { is_pile(entries, next, minutes[i], piles[i]) }
   piles_stay_apart(entries, next, minutes, piles)
+
+  // A visit is in its minute's pile if its last word is struck, and otherwise it stands.
   all = standing + piles.flat_map(it => it)
   prove every entry in entries {
     if is_last_word(entries, entry) {
@@ -347,10 +329,6 @@ proof fn piles_are_complete(
 
     prove if entry.strike is not none {
       any it in piles.flat_map(pile => pile) { it.latest.number == entry.number }
-    }
-
-    prove if entry.strike is none {
-      any it in standing { it.latest.number == entry.number }
     }
   }
 }
@@ -377,6 +355,5 @@ proof fn piles_stay_apart(
     last = piles.size - 1
     piles_stay_apart(entries, next, minutes[..last], piles[..last])
     prove identical(piles.flat_map(it => it), piles[..last].flat_map(it => it) + piles[last])
-    prove is_pile(entries, next, minutes[last], piles[last])
   }
 }

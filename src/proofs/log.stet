@@ -7,7 +7,6 @@ proof fn log_does_no_harm(entries: [Entry], told: [Account], log: [Visit]) {
   claim every visit in log { has_no_struck_figure(entries, visit) }
   claim is_in_time_order(entries, log)
 
-  reordering_keeps_entries(entries, entries)
   work_is_kept(entries, told, log)
   work_is_reported(entries, told, log)
   figures_stand(entries, told, log)
@@ -35,16 +34,12 @@ proof fn is_in_some_visit(entries: [Entry], told: [Account], entry: Entry) {
   claim any account in told { speaks_for(entries, account.latest, entry) }
 
   has_last_word(entries, 1 << 63, entry)
-  prove any latest in entries {
-    is_last_word(entries, latest) and speaks_for(entries, latest, entry)
-  }
 }
 
 proof fn work_is_kept(entries: [Entry], told: [Account], log: [Visit]) {
   require are_identified(entries) and is_log_of(entries, told, log)
   claim loses_no_work(entries, log)
 
-  shows_what_is_noted(entries, told, log)
   prove every entry in entries {
     if counts(entry) {
       any i in 0..log.size {
@@ -59,8 +54,6 @@ proof fn work_is_kept(entries: [Entry], told: [Account], log: [Visit]) {
 proof fn work_is_reported(entries: [Entry], told: [Account], log: [Visit]) {
   require are_identified(entries) and is_log_of(entries, told, log)
   claim invents_no_work(entries, log)
-
-  shows_what_is_noted(entries, told, log)
 }
 
 proof fn figures_stand(entries: [Entry], told: [Account], log: [Visit]) {
@@ -72,7 +65,6 @@ proof fn times_ascend(entries: [Entry], told: [Account], log: [Visit]) {
   require are_identified(entries) and is_log_of(entries, told, log)
   claim is_in_time_order(entries, log)
 
-  shows_what_is_noted(entries, told, log)
   prove every i in 0..log.size {
     told[i].first.0 == log[i].at or any entry in entries {
       entry.strike?.scope == :figures and log[i].shares_minute(entry)
@@ -100,8 +92,12 @@ proof fn work_interrupts(
   if is_measurable(log, from, to)
       and told.find_where(it => speaks_for(entries, it.latest, entry)) is some(own) {
     prove told[own].first <= place_of(entry) <= told[own].last
-    prove log[own].shows(event)
     prove told[from].first <= told[from].last
+
+    // The reading's own visit can't be between the two, since it wouldn't be passed over.
+    prove log[own].shows(event)
+
+    // Nor can it be before them, since the first would be inside it, and have no figures.
     prove not is_inside_another(told, from)
   }
 }
