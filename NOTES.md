@@ -3,6 +3,7 @@
 ## Open questions
 - **What if the struck reading says "stopped", with no restart, and its correction reads a time?** The stoppage counts. We take the clock as going again from that figure, as it would be after any other time check.
 - **What if a correction's typed time would put it ahead of a reading that really came first?** That can happen in the hour that autumn repeats, or with an older correction in a minute that another reading shares. A reset could then count as drift, so we give the visit the typed time, but the struck reading's place in the order. The figures of a reading that was made between two that one correction joins aren't used.
+- **Should a clock that's always checked less than six hours apart get a rate?** Each check is compared only with the one before it, so checks at 8:00, 12:00 and 16:00 measure nothing, though the first and the last are eight hours apart. We leave that time out.
 
 ## Rules that always hold
 Who may do what:
@@ -16,6 +17,7 @@ The log:
 - The restorer says what a strike takes away. Either only the figures are wrong, and the work that the reading notes stands, or none of it counts.
 - A strike is never changed or taken back. To put a reading right, enter it again.
 - Nobody reports in someone else's name, for a time that hasn't come, or on a retired clock.
+- A clock's readings are numbered in the order that they were entered.
 - A clock is never deleted, so its log is never lost.
 
 The figures:
@@ -37,13 +39,13 @@ Readings:
 
 Corrections:
 - A reading whose typed time is the minute that the log shows for a reading with struck figures is its correction. Together they are one visit, at the typed time, and both stay in the log.
-- It corrects every such reading that was entered before it. A check-in made "just now" corrects nothing.
+- It corrects every such reading that was entered before it, unless an earlier correction of that reading still stands. A check-in made "just now" corrects nothing.
 - The visit's figures are the correction's, both as found and as left. A reset, stoppage, adjustment or winding that either notes counts, once.
 - If the struck reading notes a reset and the correction doesn't, how the hands were left stays unknown. If either found the clock stopped, no drift is measured up to that visit.
 - A correction can be struck and corrected in its turn. A reading that's struck out whole counts for nothing.
 
 Rates:
-- Drift is measured from how one visit left the hands to how the next time check found them. A run's rate is all of its measured drift over all of its measured time, to a tenth of a second a day.
+- Drift is measured from how one visit left the hands to how the next time check found them. A run's rate is all of its measured drift over all of its measured time, to the nearest tenth of a second a day. A tie is rounded away from zero.
 - The chart goes back to the last adjustment, but the rate starts afresh at a stoppage too.
 - Two checks under six hours apart aren't compared, since a second's misreading would swamp the rate.
 - Nor are two that differ by half an hour or more across a change to or from summer time, since that hour isn't drift.
@@ -51,6 +53,7 @@ Rates:
 Verdicts:
 - A clock is keeping time if its rate is within its tolerance, which the restorer sets for each clock.
 - Otherwise it only looks right if it was last left within a minute of the time, though in this run it has drifted by more than a minute and been reset at least twice. Any other is gaining or losing.
+- A reset that's made at a stoppage or an adjustment isn't counted in the run that follows.
 
 Winding:
 - Winding is due a set number of days after the day it was last wound, and is overdue from the day after that. Until a winding is reported, the days count from when the clock was added.

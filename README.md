@@ -12,26 +12,50 @@ To put a mistyped reading right, strike out only its figures, and enter the visi
 ## What's proved
 No call to the server can break these (src/state.stet):
 - Keepers report only on their own clocks. Nobody reports in another's name, ahead of time, or on a retired clock.
-- Only the restorer strikes out a reading, or changes a clock or its keeper.
+- Only the restorer strikes out a reading, or changes a clock, its keeper or anyone's name.
+- A reading is numbered and dated as it's entered, and a strike says who made it and when.
 - A reading or a strike is never changed or removed, and a clock is never deleted.
 
-These are proved of the functions that decide them:
-- A clock's details and log are opened only for the restorer or its keeper (src/access.stet). Who keeps a clock, and how many readings and strikes it has, are outside that proof.
-- If the reports are true, the gain between two checks is the movement's own, however the hands were reset (src/stretches.stet).
-- The gains that are gathered into one run have no stoppage or adjustment in or between them (src/runs.stet). That none is left out, and dividing them into a rate, are only tested.
-- A struck-out reading passes on no figures, and striking out only its figures hides no reset, stoppage or adjustment (src/visits.stet).
-- Joining a correction to struck readings gives a visit with the correction's time and figures, apart from one that a stoppage or a reset leaves unknown. It loses no reset, stoppage, adjustment or winding (src/visits.stet). Finding which readings to join is only tested.
+The rest follow a clock from its saved rows to the board. Opening its log (src/access.stet):
+- A clock's details and log are opened for the restorer and its keeper, and for nobody else. Who keeps a clock, and how many readings and strikes it has, are outside that proof.
+- The log has each of the clock's readings once, with its own strike, and nothing else. The page is sent them all, with the struck ones marked (src/readings.stet).
+
+Making visits of the readings (src/visits.stet):
+- The visits are just those that the rules for strikes and corrections give, as src/corrections.stet states them. That covers which readings are joined, and each visit's time, summer time, figures and work.
+- They're in the order that they were made. A corrected visit has the place of the first reading that it corrects.
+- No struck figure reaches a visit. No reset, stoppage, adjustment or winding is lost, unless its reading is struck out whole. None is made up, apart from the restart of a stopped clock whose correction reads a time.
+- No drift is measured across a reading that notes a reset, a stoppage or an adjustment, unless it's struck out whole. A correction counts at its visit's place, and not at its typed time.
+
+Measuring (src/stretches.stet, src/runs.stet):
+- If the reports are true, the gain between two checks is the movement's own, however the hands were reset.
+- Each stoppage or adjustment ends a run. A run has every stretch in it that can be measured, once, with no stoppage or adjustment in or between them.
+- A run has a rate if it has any stretch. That's its gain over its time in whole seconds, to the nearest tenth of a second a day. So is the rate of each bar that's sent for the chart (src/charts.stet).
+
+Judging (src/assessment.stet, src/board.stet):
+- Each verdict, including "Only looks right", is given exactly when NOTES.md says. The gain, the resets and the dial that it rests on are proved too.
+- A clock whose measured drift is within its tolerance is never said to gain, lose or only look right. One that's over by a twentieth of a second a day is never passed.
+- Winding is overdue exactly from the day after it's due, counting from the last winding in the log, or else from when the clock was added.
+- The board that's sent has every clock that its reader may see. A clock's summary is worked out from its own log and settings.
+
+Where the proofs stop:
+- They take Czech dates, minutes and summer time from share/czech_time.stet on trust, and also Stet's store and its sign-in.
+- They're about calls that return, and don't rule out a panic. The rules about changes say nothing of rows that an older build saved.
+- They end at the server. For the board and the charts, they cover making one clock's summary and one run's bars. That each query passes on the right ones is only tested.
+
+## What's checked as it runs
+Every change is checked against the rules in src/state.stet before it's saved. One of those isn't also proved: only the restorer can give someone else a name when they have none.
 
 ## What's only tested
-- Putting the log in order, the verdicts, winding dates, Czech time and the advice about the bob. Rates are also compared with those of a simulated clock.
-- That a log whose visits were corrected in full gives the same answers as a faultless one, and that no correction makes a perfect clock drift. Both are tried on generated logs, as is refusing a minute that's taken.
-- That struck-out readings stay on the screen with a line through what's struck, that each call that should work does, and that a keeper can't tell what's in another clock's log.
-- The whole page, including where the charts draw their marks, with stale screens, lost replies, people acting at once and restarts.
+- Czech time, which is compared with the law on summer time, and the advice about the bob.
+- The whole way from check-ins to the board and the charts, on a simulated clock that drifts while its keeper reports late, mistypes and corrects (src/drifting.tests).
+- That a log whose visits were corrected in full gives the same answers as a faultless one, and that no correction makes a perfect clock drift or loses a stretch that could be measured. Both are tried on generated logs, as is refusing a minute that's taken.
+- That a check-in saves what was sent, that each call that should work does, that nobody joins without an invitation, and that a keeper can't tell what's in another clock's log.
+- The whole page: which clocks it lists as overdue or only looking right, the line through what's struck, and where the charts draw their marks. It's tried with stale screens, lost replies, people acting at once and restarts.
 
 `stet prove` checks the proofs. `stet test --scripts` runs the tests, and needs Node 22.15 or later, Python 3 and Chromium.
 
 ## Reading the code
-NOTES.md has the rules and the open questions. The server is in src/: begin with state.stet, and then follow a log through visits, stretches, runs and assessment.stet. The page starts in site/src/app.stet, and share/ has what both use.
+NOTES.md has the rules and the open questions. The server is in src/: begin with state.stet, and then follow a log through visits, stretches, runs and assessment.stet. The lemmas in src/proofs/ can be skipped. The page starts in site/src/app.stet, and share/ has what both use.
 
 The page uses Stet's look, data tables, dialogs, menus, toasts, tooltips and icons. Stet has no part for charts, so they're plain SVG. We left out the combobox, since a restorer's few keepers fit in a select; tabs, since the two charts are meant to be compared; and zoomable, since it would magnify a chart's labels and move its axes out of view.
 
