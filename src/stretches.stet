@@ -56,16 +56,19 @@ pub spec fn is_measurable(log: [Visit], from: Int, to: Int) -> Bool {
 }
 
 // Say that by visit i the movement has really gained `drifted[i]` seconds, and that before it
-// people have pushed the hands on by `pushed[i]` in all. The dial shows only the sum of the two.
+// people have pushed the hands on by `pushed[i]` in all. The dial shows only the sum of the two, and
+// is read against Czech time, which is an hour further on in summer.
 spec fn is_truthful(log: [Visit], drifted: [Int], pushed: [Int]) -> Bool {
   drifted.size == log.size and pushed.size == log.size + 1 and every i in 0..log.size {
-    (if log[i].finding is :running(found) { found == drifted[i] + pushed[i] })
-      and (if log[i].hands is :set_to(left) { left == drifted[i] + pushed[i + 1] })
+    hour = if log[i].is_summer_time { 3_600 } else { 0 }
+    (if log[i].finding is :running(found) { found == drifted[i] + pushed[i] - hour })
+      and (if log[i].hands is :set_to(left) { left == drifted[i] + pushed[i + 1] - hour })
       and (if log[i].hands is :untouched { pushed[i + 1] == pushed[i] })
   }
 }
 
-// However often and however far the hands were reset, a stretch's gain is the movement's own.
+// However the hands were reset, and whenever summer time changed, a stretch's gain is the
+// movement's own.
 pub proof fn resets_never_count_as_drift(log: [Visit], drifted: [Int], pushed: [Int], to: Size) {
   require to < log.size and is_truthful(log, drifted, pushed)
   claim if ending_at(log, to) is some(stretch) {

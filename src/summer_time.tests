@@ -2,11 +2,14 @@
 import test_tabs { css }
 import time
 import server/scenarios { TestClient, wait }
+import ../share/czech_time
 import ../share/report { Offset, Report }
 import ./account { signed_in }
 import ./clocks { Cast, cast }
 import ./main { play }
 import ./readings { local }
+import ./runs
+import ./visits { Book }
 
 // Enters a visit at which the clock was found this far out, and was put right.
 fn put_right(person: TestClient, clock_id: Str, when: Str, found: Offset) {
@@ -55,4 +58,69 @@ test "a clock that gains five minutes a day isn't said to lose when summer time 
     put_right(josef, telc, "2026-03-29T10:00", 2_100 - 3_600)
     expect rate_and_verdict(josef, telc) == ["+300.0 s/day", "Only looks right"]
   })
+}
+
+// ## A simulated clock, which is visited around a change
+
+table Change | at: Str                | summer_after: Bool {
+  spring     | "2027-03-28T01:00:00Z" | true
+  autumn     | "2027-10-31T01:00:00Z" | false
+}
+
+// Times are in quarters of an hour from the change, and a pace is the seconds gained in each.
+type Pace = Int where -4 <= it <= 4
+type Near = Int where -6 <= it <= 6
+type Far = Int where -1_900 <= it <= 1_900
+type Time = near(Near) | far(Far)
+type Entered = just_now | typed | corrected
+data Call { time: Time, entered: Entered, skips_check: Bool, is_reset: Bool }
+
+fn Call.quarter(self) -> Int {
+  match @time {
+    :near(quarter) => quarter
+    :far(quarter) => quarter
+  }
+}
+
+// Returns the log of a keeper who reads the dial rightly, and reports every reset.
+fn kept(changed_at: Moment, summer_after: Bool, pace: Pace, calls: [Call]) -> Book {
+  var book = Book {}, pushed = 0
+  for call in calls {
+    at = changed_at + 15m * call.quarter()
+    is_summer = (call.quarter() >= 0) == summer_after
+    dial = pace * call.quarter() + pushed - if is_summer { 3_600 } else { 0 }
+    if call.is_reset { pushed -= dial }
+
+    report = Report {
+      finding: if call.skips_check { :not_checked } else { :running(dial) },
+      hands_set_to: if call.is_reset { some(0) } else { none },
+    }
+
+    typed = czech_time.moment(czech_time.minute(at)) else panic("a clock has shown that time")
+    if call.entered is :corrected { book.add(:just_now(at), report, struck: :figures) }
+    book.add(if call.entered is :just_now { :just_now(at) } else { :typed(typed) }, report)
+  }
+
+  book
+}
+
+test "only the movement's own drift is measured around a change, however the visits are entered" (
+  change: Change,
+  pace: Pace,
+  drawn: List<Call>,
+) {
+  changed_at = time.parse(change.at) else panic("that's a time")
+  calls = Map.of(drawn, call => (call.quarter(), call)).values().sorted_by(call => call.quarter())
+  log = kept(changed_at, change.summer_after, pace, calls).visits()
+  stretches = runs.current(log).stretches
+  for stretch in stretches { expect stretch.gain == pace * (stretch.length / 15m) }
+
+  // Nothing is lost that's over an hour from the change.
+  for i in 1..calls.size {
+    (from, to) = (calls[i - 1].quarter(), calls[i].quarter())
+    is_checked = not calls[i - 1].skips_check and not calls[i].skips_check
+    if is_checked and to - from >= 24 and (to < -4 or from >= 4) {
+      expect stretches.any(it => log[it.to].at == changed_at + 15m * to)
+    }
+  }
 }
