@@ -21,7 +21,7 @@ The log:
 - A clock is never deleted, so its log is never lost.
 
 The figures:
-- Resetting the hands never counts as drift.
+- Resetting the hands never counts as drift, and nor does the hour of summer time.
 - No rate is calculated across a stoppage or a pendulum adjustment.
 - A figure that's struck out is never used.
 - A clock whose mistyped figures were struck, and the visit entered again in full, has the rate, charts, resets and verdict that it would have had if that visit had been entered rightly for that time.
@@ -48,7 +48,7 @@ Rates:
 - Drift is measured from how one visit left the hands to how the next time check found them. A run's rate is all of its measured drift over all of its measured time, to the nearest tenth of a second a day. A tie is rounded away from zero.
 - The chart goes back to the last adjustment, but the rate starts afresh at a stoppage too.
 - Two checks under six hours apart aren't compared, since a second's misreading would swamp the rate.
-- Nor are two that differ by half an hour or more across a change to or from summer time, since that hour isn't drift.
+- Nor is a check in summer time compared with one in winter time, since nobody can tell that hour from drift. A check from 02:00 to 02:59 on the night that autumn repeats that hour is compared with no other.
 
 Verdicts:
 - A clock is keeping time if its rate is within its tolerance, which the restorer sets for each clock.

@@ -27,7 +27,7 @@ Making visits of the readings (src/visits.stet):
 - No drift is measured across a reading that notes a reset, a stoppage or an adjustment, unless it's struck out whole. A correction counts at its visit's place, and not at its typed time.
 
 Measuring (src/stretches.stet, src/runs.stet):
-- If the reports are true, the gain between two checks is the movement's own, however the hands were reset.
+- If the reports are true, the gain between two checks is the movement's own, however the hands were reset and whenever summer time changed.
 - Each stoppage or adjustment ends a run. A run has every stretch in it that can be measured, once, with no stoppage or adjustment in or between them.
 - A run has a rate if it has any stretch. That's its gain over its time in whole seconds, to the nearest tenth of a second a day. So is the rate of each bar that's sent for the chart (src/charts.stet).
 

@@ -12,9 +12,12 @@ fn expect_lawful(at: Moment) {
   year = time.date(at).year
   is_summer = change_in(year, 3) <= at < change_in(year, 10)
   shown = at + if is_summer { 2h } else { 1h }
-  expect is_summer_time(at) == is_summer
   expect date(at) == time.date(shown)
   expect minute(at) == LocalTime.read("{shown}".first_bytes("2027-01-01T00:00".size))
+
+  is_shown_twice = change_in(year, 10) - 1h <= at < change_in(year, 10) + 1h
+  expect (season(at) is none) == is_shown_twice
+  expect is_shown_twice or (season(at) == :summer) == is_summer
 
   is_repeated = change_in(year, 10) <= at < change_in(year, 10) + 1h
   expect moment(minute(at)) == at.round_down(1m) - if is_repeated { 1h } else { 0s }

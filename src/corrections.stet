@@ -93,7 +93,7 @@ pub spec fn is_visit_of(entries: [Entry], latest: Entry, visit: Visit) -> Bool {
     hands,
     is_adjusted: is_noted(entries, latest, :adjustment),
     is_wound: is_noted(entries, latest, :winding),
-    is_summer_time: czech_time.is_summer_time(latest.reading.made_at),
+    season: czech_time.season(latest.reading.made_at),
   }
 }
 

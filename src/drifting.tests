@@ -51,6 +51,7 @@ fn TrueRun.rate(self) -> Rate? {
 // Times are in hours from the start. `known_at` is when the log last said how the hands were left,
 // unless something has been done since.
 data Movement {
+  start: Moment,
   going: TrueRun,
   ended: List<TrueRun> = [],
   hour: Int = 0,
@@ -97,7 +98,11 @@ fn Movement.visit(edit self, call: Call) -> Report {
 }
 
 fn Movement.read_dial(edit self) {
-  if @known_at is some(since) and @hour - since >= 6 { @going.hours += @hour - since }
+  if @known_at is some(since) and @hour - since >= 6 {
+    (was, now) = (czech_time.season(@start + 1h * since), czech_time.season(@start + 1h * @hour))
+    if was is not none and was == now { @going.hours += @hour - since }
+  }
+
   (@known_at, @checked_at, @last_left) = (@hour, @hour, @dial)
 }
 
@@ -106,7 +111,7 @@ fn Movement.runs(self) -> List<(Rate?, Duration)> {
   (@ended + [@going]).map(run => (run.rate(), 1h * run.hours))
 }
 
-fn Movement.condition(self, start: Moment) -> Condition {
+fn Movement.condition(self) -> Condition {
   TrueRun { pace, hours, resets } = @going
   Condition {
     verdict: @verdict(),
@@ -115,7 +120,7 @@ fn Movement.condition(self, start: Moment) -> Condition {
     measured_over: 1h * hours,
     resets,
     dial: @last_left,
-    last_checked: @checked_at.map(hour => start + 1h * hour),
+    last_checked: @checked_at.map(hour => @start + 1h * hour),
   }
 }
 
@@ -182,8 +187,8 @@ test "a drifting clock gets its true rates, whatever is late, struck and correct
   pace: Pace,
   calls: Calls,
 ) {
-  var movement = Movement { going: TrueRun { pace } }, book = Book {}
   start = day(65)  // Summer time begins a week later.
+  var movement = Movement { start, going: TrueRun { pace } }, book = Book {}
   for entry in movement.keep(calls) {
     at = start + 1h * entry.hour
     book.add(if entry.is_typed { :typed(at) } else { :just_now(at) }, entry.report, entry.struck)
@@ -191,7 +196,7 @@ test "a drifting clock gets its true rates, whatever is late, struck and correct
 
   log = book.visits()
   expect runs.all(log).map(run => (run.rate(), run.length())) == movement.runs()
-  expect assessment.condition(log, tolerance) == movement.condition(start)
+  expect assessment.condition(log, tolerance) == movement.condition()
 }
 
 type FewCalls = List<Call> where it.size <= 10
@@ -239,7 +244,7 @@ fn keep_on_server(pace: Pace, calls: [Call]) -> Condition {
   Cast { restorer, telc, .. } = cast()
   change_setup(restorer, telc, setup => { setup.details.tolerance = tolerance })
   start = Clock.now().round_down(1h)
-  var movement = Movement { going: TrueRun { pace } }, person = restorer
+  var movement = Movement { start, going: TrueRun { pace } }, person = restorer
   for index, entry in movement.keep(calls) {
     at = start + 1h * entry.hour
     if at > Clock.now() {
@@ -259,7 +264,7 @@ fn keep_on_server(pace: Pace, calls: [Call]) -> Condition {
   expect charted == if calls.is_empty() { [] } else { movement.runs() }
 
   [summary] = person.send(Server.board.list()) else panic("there's one clock")
-  expect summary.condition == movement.condition(start)
+  expect summary.condition == movement.condition()
   expect summary.winding.due
     == czech_time.date(start + 1h * (movement.wound_at else 0)).plus_days(7)
   summary.condition

@@ -6,9 +6,6 @@ import ./visits { Visit }
 // Over less than this, misreading the dial by a second would swamp the rate.
 const shortest = 6h
 
-// Across a change of summer time, a jump of this many seconds is the hour and not drift.
-const half_an_hour = 1_800
-
 // `from` and `to` are positions in the log. `gain` is in seconds, and is negative for a loss.
 pub data Stretch { from: Size, to: Size, gain: Int, length: Duration }
   where from < to and length >= shortest
@@ -32,8 +29,9 @@ pub fn ending_at(log: [Visit], to: Size) -> Stretch? {
   left = try log[from].left()
   (gain, length) = (Int(found) - left, log[to].at - log[from].at)
 
-  is_hour_change = log[from].is_summer_time != log[to].is_summer_time and gain.abs() >= half_an_hour
-  if length < shortest or is_hour_change { return none }
+  // Across a change of summer time, nobody can tell the hour from drift.
+  is_one_season = log[from].season is not none and log[from].season == log[to].season
+  if length < shortest or not is_one_season { return none }
   Stretch { from, to, gain, length }
 }
 
@@ -46,31 +44,42 @@ fn is_passed_over(visit: Visit) -> Bool {
 
 pub spec fn is_measurable(log: [Visit], from: Int, to: Int) -> Bool {
   0 <= from < to < log.size
-    and log[from].left() is some(left)
-    and log[to].finding is :running(found)
+    and log[from].left() is not none
+    and log[to].finding is :running(_)
     and log[to].at - log[from].at >= 6h
-    and (log[from].is_summer_time == log[to].is_summer_time or -1_800 < found - left < 1_800)
+    and log[from].season is not none
+    and log[from].season == log[to].season
     and every i in from + 1..to {
       log[i].finding is :not_checked and log[i].hands is :untouched and not log[i].is_adjusted
     }
 }
 
 // Say that by visit i the movement has really gained `drifted[i]` seconds, and that before it
-// people have pushed the hands on by `pushed[i]` in all. The dial shows only the sum of the two, and
-// is read against Czech time, which is an hour further on in summer.
-spec fn is_truthful(log: [Visit], drifted: [Int], pushed: [Int]) -> Bool {
-  drifted.size == log.size and pushed.size == log.size + 1 and every i in 0..log.size {
-    hour = if log[i].is_summer_time { 3_600 } else { 0 }
-    (if log[i].finding is :running(found) { found == drifted[i] + pushed[i] - hour })
-      and (if log[i].hands is :set_to(left) { left == drifted[i] + pushed[i + 1] - hour })
-      and (if log[i].hands is :untouched { pushed[i + 1] == pushed[i] })
-  }
+// people have pushed the hands on by `pushed[i]` in all. The dial shows only the sum of the two.
+// It's read against Czech time, which is an hour further on if `is_summer[i]`.
+spec fn is_truthful(log: [Visit], drifted: [Int], pushed: [Int], is_summer: [Bool]) -> Bool {
+  drifted.size == log.size
+    and is_summer.size == log.size
+    and pushed.size == log.size + 1
+    and every i in 0..log.size {
+      hour = if is_summer[i] { 3_600 } else { 0 }
+      (if log[i].season is some(season) { is_summer[i] == (season is :summer) })
+        and (if log[i].finding is :running(found) { found == drifted[i] + pushed[i] - hour })
+        and (if log[i].hands is :set_to(left) { left == drifted[i] + pushed[i + 1] - hour })
+        and (if log[i].hands is :untouched { pushed[i + 1] == pushed[i] })
+    }
 }
 
 // However the hands were reset, and whenever summer time changed, a stretch's gain is the
 // movement's own.
-pub proof fn resets_never_count_as_drift(log: [Visit], drifted: [Int], pushed: [Int], to: Size) {
-  require to < log.size and is_truthful(log, drifted, pushed)
+pub proof fn resets_never_count_as_drift(
+  log: [Visit],
+  drifted: [Int],
+  pushed: [Int],
+  is_summer: [Bool],
+  to: Size,
+) {
+  require to < log.size and is_truthful(log, drifted, pushed, is_summer)
   claim if ending_at(log, to) is some(stretch) {
     stretch.gain == drifted[to] - drifted[stretch.from]
   }

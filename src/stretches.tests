@@ -44,10 +44,10 @@ test "checks under six hours apart aren't compared" {
 }
 
 test "the hour of summer time isn't drift" {
-  not_yet_changed = Visit { ..checked(1, -3_590), is_summer_time: true }
-  already_changed = Visit { ..checked(1, 10), is_summer_time: true }
+  not_yet_changed = Visit { ..checked(1, -3_590), season: :summer }
+  already_changed = Visit { ..checked(1, 10), season: :summer }
   expect measured([checked(0, 0), not_yet_changed]).is_empty()
   expect measured([reset(0, 0, to: 3_600), already_changed]).is_empty()
-  expect measured([checked(0, 0), already_changed]) == [(10, 24)]
+  expect measured([checked(0, 0), already_changed]).is_empty()
   expect measured([checked(0, 0), checked(30, -3_590)]) == [(-3_590, 720)]
 }

@@ -1,7 +1,7 @@
 // What a clock's log says once strikes and corrections are allowed for. Every figure in the app is
 // worked out from these visits, and never from the readings themselves.
 import zone { LocalTime }
-import ../share/czech_time
+import ../share/czech_time { Season }
 import ../share/report { Finding, Offset }
 import ./access { Entry, are_numbered_apart }
 import ./corrections {
@@ -21,7 +21,7 @@ pub data Visit {
   hands: Hands = :untouched,
   is_adjusted: Bool = false,
   is_wound: Bool = false,
-  is_summer_time: Bool = false,
+  season: Season? = :winter,
 }
 
 // How far out the hands were on arrival, if that's known.
@@ -144,7 +144,7 @@ fn corrected(struck: [Visit], correction: Visit) -> Visit {
   spec was_reset = struck.any(it => it.hands is not :untouched)
 
   // Its time and figures are the correction's, unless a stoppage or a reset leaves one unknown.
-  claim result.at == correction.at and result.is_summer_time == correction.is_summer_time
+  claim result.at == correction.at and result.season == correction.season
   claim result.found() == if was_stopped { none } else { correction.found() }
   claim result.left()
     == if was_reset and correction.hands is :untouched { none } else { correction.left() }
@@ -199,7 +199,7 @@ fn what_stands(entry: Entry) -> Visit? {
 
   // Its time is when it was made, and not when it was entered or struck.
   claim if result is some(kept) {
-    kept.at == entry.reading.made_at and kept.is_summer_time == czech_time.is_summer_time(kept.at)
+    kept.at == entry.reading.made_at and kept.season == czech_time.season(kept.at)
   }
 
   if entry.strike?.scope == :everything { return none }
@@ -210,7 +210,7 @@ fn what_stands(entry: Entry) -> Visit? {
     hands: if report.hands_set_to is some(offset) { :set_to(offset) } else { :untouched },
     is_adjusted: report.is_adjusted,
     is_wound: report.is_wound,
-    is_summer_time: czech_time.is_summer_time(entry.reading.made_at),
+    season: czech_time.season(entry.reading.made_at),
   }
 
   if entry.strike is none { visit } else { visit.without_figures() }

@@ -50,7 +50,7 @@ test "a strike takes away a reading's figures, or all of it" {
 
 test "a visit knows whether it was in summer time" {
   (march_27, march_28) = (full_entry(none, at: day(71)), full_entry(none, at: day(72)))
-  expect from_log([march_27, march_28]).map(visit => visit.is_summer_time) == [false, true]
+  expect from_log([march_27, march_28]).map(visit => visit.season) == [:winter, :summer]
 }
 
 test "the first visit keeps its figures, however early it is" {
@@ -151,8 +151,8 @@ test "a reading from autumn's second hour can be corrected, and stays after thos
   book.add(:just_now(first_half_past + 1h + 20s), wrong_reset, struck: :figures)
   book.add(:typed(first_half_past), right_reset)
   expect book.visits() == [
-    Visit { ..checked(0, 70), at: first_half_past + 15m, is_summer_time: true },
-    Visit { ..reset(0, 70), at: first_half_past, is_summer_time: true },
+    Visit { ..checked(0, 70), at: first_half_past + 15m, season: none },
+    Visit { ..reset(0, 70), at: first_half_past, season: none },
   ]
 }
 
@@ -252,7 +252,10 @@ fn measurable_days(days: [List<Step>]) -> List<(Int, Int)> {
   var spans = List<(Int, Int)>(), known_on: Int? = none
   for today, steps in days {
     for seen in traces(steps) {
-      if seen.is_found_known and known_on is some(from) and from < today {
+      if seen.is_found_known
+          and known_on is some(from)
+          and from < today
+          and czech_time.season(day(from)) == czech_time.season(day(today)) {
         spans.push((from, today))
       }
 
