@@ -151,3 +151,15 @@ test "a new clock shows no figures, and another keeper can't open it" {
       .is_visible("That isn't one of your clocks.")
   })
 }
+
+test "restarting a stopped clock the next day isn't a reset that hides its drift" {
+  play(() => {
+    Cast { josef, telc, .. } = cast()
+    enter(josef, telc, 1, Report { finding: :stopped })
+    enter(josef, telc, 2, Report { finding: :not_checked, hands_set_to: 0 })
+    enter(josef, telc, 9, Report { finding: :running(70), hands_set_to: 0 })
+    tab = josef.open_tab("/clocks/{telc}")
+    expect tab.texts(css(".stats dt + dd"))[..3] == ["+10.0 s/day", "exactly right", "1 time"]
+    expect tab.texts(css(".verdict .badge")) == ["Gaining"]
+  })
+}
