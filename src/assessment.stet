@@ -93,7 +93,14 @@ spec fn has_figures_of_current_run(log: [Visit], shown: Condition) -> Bool {
   run.has_rate(shown.rate)
     and shown.gain == run.stretches.sum(it => it.gain)
     and shown.measured_over == run.stretches.sum(it => it.length)
-    and shown.resets == log[since..].count(it => it.hands is not :untouched)
+    and shown.resets == range_list(since, log.size).count(i => moves_going_hands(log, i))
+}
+
+// Setting the hands of a clock that was standing hides no drift.
+spec fn moves_going_hands(log: [Visit], position: Int) -> Bool {
+  0 <= position < log.size
+    and log[position].hands is not :untouched
+    and not is_still_stopped(log[..position])
 }
 
 spec fn shows_dial(visit: Visit) -> Bool {
