@@ -53,7 +53,7 @@ Rates:
 Verdicts:
 - A clock is keeping time if its rate is within its tolerance, which the restorer sets for each clock.
 - Otherwise it only looks right if it was last left within a minute of the time, though in this run it has drifted by more than a minute and been reset at least twice. Any other is gaining or losing.
-- A reset that's made at a stoppage or an adjustment isn't counted in the run that follows.
+- A reset that's made at a stoppage or an adjustment isn't counted in the run that follows. Nor is one at the later visit that gets a stopped clock going again.
 
 Winding:
 - Winding is due a set number of days after the day it was last wound, and is overdue from the day after that. Until a winding is reported, the days count from when the clock was added.

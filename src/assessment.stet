@@ -27,23 +27,43 @@ pub fn condition(log: [Visit], tolerance: Tolerance) -> Condition {
   }
 
   run = runs.current(log)
-  last_seen =
-    log.last_where(visit => visit.finding is not :not_checked or visit.hands is not :untouched)
   figures = Condition {
     verdict: :unknown,
     rate: run.rate(),
     gain: run.gain(),
     measured_over: run.length(),
-    resets: count_resets(if run.opener is some(opener) { log[opener + 1..] } else { log }),
-    dial: last_seen?.left(),
+    resets: count_resets(log, since: if run.opener is some(opener) { opener + 1 } else { 0 }),
+    dial: last_seen(log)?.left(),
     last_checked: log.last_where(visit => visit.finding is not :not_checked)?.at,
   }
 
-  is_standing = last_seen is some(Visit { finding: :stopped, hands: :untouched, .. })
-  Condition { ..figures, verdict: if is_standing { :stopped } else { judge(figures, tolerance) } }
+  Condition {
+    ..figures,
+    verdict: if is_standing(log) { :stopped } else { judge(figures, tolerance) },
+  }
 }
 
-fn count_resets(visits: [Visit]) -> Int { visits.count(visit => visit.hands is not :untouched) }
+fn last_seen(log: [Visit]) -> Visit? {
+  log.last_where(visit => visit.finding is not :not_checked or visit.hands is not :untouched)
+}
+
+fn is_standing(log: [Visit]) -> Bool {
+  claim result == is_still_stopped(log)
+
+  last_seen(log) is some(Visit { finding: :stopped, hands: :untouched, .. })
+}
+
+// A restart isn't one, even if it's reported after the stoppage.
+fn count_resets(log: [Visit], since: Size) -> Int {
+  claim result == range_list(since, log.size).count(i => moves_going_hands(log, i))
+
+  var resets = 0
+  for position in since..log.size {
+    if log[position].hands is not :untouched and not is_standing(log[..position]) { resets += 1 }
+  }
+
+  resets
+}
 
 fn judge(figures: Condition, tolerance: Tolerance) -> Verdict {
   // However right its dial is kept, a clock is only passed on its rate.
