@@ -4,7 +4,7 @@ import server/scenarios
 import ../share/report { Report }
 import ./clocks { Cast, cast }
 import ./main { play }
-import ./readings { enter, enter_weekly_resets }
+import ./readings { enter, enter_weekly_resets, local }
 
 with scenarios, test_tabs
 
@@ -72,6 +72,19 @@ test "the dial's line has a gap where nothing could be measured" {
     tab = josef.open_tab("/clocks/{telc}")
     expect tab.count(css("line.shown")) == 3 and tab.count(css("line.reset")) == 1
     expect tab.count(css(".bar[data-tip='15 Feb to 19 Feb: +21.0 s/day']")) == 1
+  })
+}
+
+test "the two lines are one if nobody has reset the hands, however close some checks are" {
+  play(() => {
+    Cast { josef, telc, .. } = cast()
+    for (when, found) in [("1T13", 10), ("2T08", 48), ("2T13", 58), ("3T10", 100)] {
+      report = Report { finding: :running(found) }
+      josef.send(Server.readings.check_in(telc, report, local("2027-02-0{when}:00")))
+    }
+
+    tab = josef.open_tab("/clocks/{telc}")
+    for kind in ["shown", "unreset"] { expect has_line(tab, kind, ("53.33", "42"), ("100", "0")) }
   })
 }
 
