@@ -2,8 +2,9 @@
 import time
 import ./rate { Rate }
 
-// One stretch between two checks. `left` is how far out the hands were at its start.
-pub data Span { key from: Moment, to: Moment, left: Int, gain: Int, rate: Rate }
+// One stretch between two checks. `left` is how far out the hands were at its start, and `unreset`
+// is how far out they would have been, had nobody reset them since the run's first stretch began.
+pub data Span { key from: Moment, to: Moment, left: Int, unreset: Int, gain: Int, rate: Rate }
 
 pub table Cause | label: Str {
   first_reading | "First reading"

@@ -33,7 +33,7 @@ fn shown(log: [Visit], run: Run) -> ShownRun {
     cause: cause(log, run),
     rate: run.rate(),
     measured_over: run.length(),
-    spans: run.stretches.map(stretch => span(log, stretch)),
+    spans: spans(log, run.stretches),
   }
 }
 
@@ -42,8 +42,15 @@ fn cause(log: [Visit], run: Run) -> Cause {
   if log[opener].is_adjusted { :adjustment } else { :stoppage }
 }
 
-fn span(log: [Visit], stretch: Stretch) -> Span {
-  Stretch { from, to, gain, length } = stretch
-  left = log[from].left() else panic("a stretch begins where the hands were known")
-  Span { from: log[from].at, to: log[to].at, left, gain, rate: per_day(gain, length) }
+fn spans(log: [Visit], stretches: [Stretch]) -> List<Span> {
+  var found = List<Span>()
+  for i, stretch in stretches {
+    Stretch { from, to, gain, length } = stretch
+    left = log[from].left() else panic("a stretch begins where the hands were known")
+    unreset: Int = if i == 0 { left } else { found[i - 1].unreset + found[i - 1].gain }
+    rate = per_day(gain, length)
+    found.push(Span { from: log[from].at, to: log[to].at, left, unreset, gain, rate })
+  }
+
+  found
 }

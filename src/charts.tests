@@ -1,10 +1,11 @@
-// These read back where each mark is drawn, in percentages of its chart.
+// The scenes read back where each mark is drawn, in percentages of its chart.
 import test_tabs { BrowserTab, css }
 import server/scenarios
 import ../share/report { Report }
 import ./clocks { Cast, cast }
 import ./main { play }
 import ./readings { enter, enter_weekly_resets, local }
+import ./visits { day }
 
 with scenarios, test_tabs
 
@@ -97,4 +98,33 @@ test "there's nothing to chart straight after an adjustment, even one made at a 
     expect tab.is_visible("The charts begin once there are two time checks to compare.")
     expect tab.texts(css(".runs tbody tr")) == ["5 Feb 2027 First reading 21 days +12.0 s/day"]
   })
+}
+
+// ## A simulated clock, whose drift is known whether or not it's measured
+
+type Pace = Int where -3 <= it <= 3  // seconds gained in an hour
+type Hours = Int where 1 <= it <= 12
+type Setting = Int where -90 <= it <= 90
+type Work = look | wind | reset(Setting)
+
+// These all come before summer time does.
+type Calls = List<(Hours, Work)> where it.size <= 140
+
+test "the line for no resets is where the dial would have been, however the checks are spaced" (
+  pace: Pace,
+  calls: Calls,
+) {
+  var log = List<Visit>(), at = day(0), dial = 0
+  for (hours, work) in calls {
+    at += 1h * hours
+    dial += pace * hours
+    var visit = Visit { at, finding: if work is :wind { :not_checked } else { :running(dial) } }
+    if work is :reset(to) { (dial, visit.hands) = (to, :set_to(to)) }
+    log.push(visit)
+  }
+
+  drawn = spans(log, runs.current(log).stretches)
+  for span in drawn {
+    expect span.unreset == drawn[0].left + pace * ((span.from - drawn[0].from) / 1h)
+  }
 }

@@ -79,24 +79,11 @@ view Bar(axes: Axes, span: Span) {
   />
 }
 
-// `unreset` is how far out the hands would have been at the span's start, had nobody reset them.
-data Step { span: Span, unreset: Int }
-
-fn steps_of(run: ShownRun) -> List<Step> {
-  var steps = List<Step>(), unreset = run.spans.first()?.left else 0
-  for span in run.spans {
-    steps.push(Step { span, unreset })
-    unreset += span.gain
-  }
-
-  steps
-}
-
-fn Step.ends(self) -> List<Int> { [@span.left, @span.left + @span.gain, @unreset + @span.gain] }
+fn ends(span: Span) -> List<Int> { [span.left, span.left + span.gain, span.unreset, span.unreset + span.gain] }
 
 view DialChart(runs: List<ShownRun>) {
-  live steps = runs.flat_map(steps_of)
-  live axes = Axes.fitting(runs, @steps.flat_map(step => step.ends()))
+  live spans = runs.flat_map(run => run.spans)
+  live axes = Axes.fitting(runs, @spans.flat_map(ends))
 
   <figure class="offsets">
     <h3>"Seconds fast or slow"</h3>
@@ -105,16 +92,11 @@ view DialChart(runs: List<ShownRun>) {
       runs={runs}
       label="What the dial showed, and what it would have with no resets"
     >
-      for i, step in @steps key i {
-        Span { from, to, left, gain, .. } = step.span
-        <Segment
-          class="unreset"
-          axes={@axes}
-          from={(from, step.unreset)}
-          to={(to, step.unreset + gain)}
-        />
+      for i, span in @spans key i {
+        Span { from, to, left, unreset, gain, .. } = span
+        <Segment class="unreset" axes={@axes} from={(from, unreset)} to={(to, unreset + gain)}/>
         <Segment class="shown" axes={@axes} from={(from, left)} to={(to, left + gain)}/>
-        if @steps.get(i + 1)?.span is some(next) and next.from == to and next.left != left + gain {
+        if @spans.get(i + 1) is some(next) and next.from == to and next.left != left + gain {
           <Segment class="reset" axes={@axes} from={(to, left + gain)} to={(to, next.left)}/>
         }
       }
