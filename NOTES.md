@@ -47,6 +47,7 @@ Corrections:
 Rates:
 - Drift is measured from how one visit left the hands to how the next time check found them. A run's rate is all of its measured drift over all of its measured time, to the nearest tenth of a second a day. A tie is rounded away from zero.
 - The chart goes back to the last adjustment, but the rate starts afresh at a stoppage too.
+- The chart's line "Had nobody reset it" also has the drift between checks that aren't compared. It leaves out any gap with a reset of unknown size, or with a reset and a change of summer time.
 - Two checks under six hours apart aren't compared, since a second's misreading would swamp the rate.
 - Nor is a check in summer time compared with one in winter time, since nobody can tell that hour from drift. A check from 02:00 to 02:59 on the night that autumn repeats that hour is compared with no other.
 

@@ -20,13 +20,7 @@ fn shown(log: [Visit], run: Run) -> ShownRun {
 
   // Each stretch has one bar, which covers its time and has its own gain and rate.
   claim result.spans.size == run.stretches.size
-  claim every i, stretch in run.stretches {
-    bar = result.spans[i]
-    log.get(stretch.from)?.at == bar.from
-      and log.get(stretch.to)?.at == bar.to
-      and bar.gain == stretch.gain
-      and is_rate_of(bar.rate, stretch.gain, stretch.length.seconds())
-  }
+  claim every i, stretch in run.stretches { is_bar_of(log, stretch, result.spans[i]) }
 
   ShownRun {
     began: log[run.opener else 0].at,
@@ -43,14 +37,45 @@ fn cause(log: [Visit], run: Run) -> Cause {
 }
 
 fn spans(log: [Visit], stretches: [Stretch]) -> List<Span> {
+  claim result.size == stretches.size
+  claim every i, stretch in stretches { is_bar_of(log, stretch, result[i]) }
+
   var found = List<Span>()
   for i, stretch in stretches {
     Stretch { from, to, gain, length } = stretch
     left = log[from].left() else panic("a stretch begins where the hands were known")
-    unreset: Int = if i == 0 { left } else { found[i - 1].unreset + found[i - 1].gain }
+    unreset: Int = if found.last() is some(before) {
+      before.unreset + before.gain + (gain_between(log, stretches[i - 1].to, from) else 0)
+    } else {
+      left
+    }
+
     rate = per_day(gain, length)
     found.push(Span { from: log[from].at, to: log[to].at, left, unreset, gain, rate })
   }
 
   found
+}
+
+// How far the dial moved by itself between two stretches, which no rate counts. It's none if the
+// hands were reset by an unknown amount, or around a change of summer time, where a reset is mostly
+// the hour.
+fn gain_between(log: [Visit], from: Size, to: Size) -> Int? {
+  var pushed = 0
+  for visit in log[from..=to] {
+    if visit.hands is :untouched { continue }
+    if log[from].season != log[to].season { return none }
+    pushed += Int(try visit.left()) - (try visit.found())
+  }
+
+  Int(try log[to].left()) - (try log[from].found()) - pushed
+}
+
+// ## What's proved
+
+spec fn is_bar_of(log: [Visit], stretch: Stretch, bar: Span) -> Bool {
+  log.get(stretch.from)?.at == bar.from
+    and log.get(stretch.to)?.at == bar.to
+    and bar.gain == stretch.gain
+    and is_rate_of(bar.rate, stretch.gain, stretch.length.seconds())
 }

@@ -5,7 +5,7 @@ import ../share/report { Report }
 import ./clocks { Cast, cast }
 import ./main { play }
 import ./readings { enter, enter_weekly_resets, local }
-import ./visits { day }
+import ./visits { checked, day, reset, wound }
 
 with scenarios, test_tabs
 
@@ -98,6 +98,15 @@ test "there's nothing to chart straight after an adjustment, even one made at a 
     expect tab.is_visible("The charts begin once there are two time checks to compare.")
     expect tab.texts(css(".runs tbody tr")) == ["5 Feb 2027 First reading 21 days +12.0 s/day"]
   })
+}
+
+test "the line for no resets skips a reset of unknown size, and one for summer time" {
+  between = each(
+    Visit { ..wound(2), hands: :set_to(0), season: :winter },
+    Visit { ..reset(2, -3_590), season: :summer },
+  )
+  log = [checked(0, 5), checked(1, 15), between, Visit { ..checked(3, 10), season: between.season }]
+  expect spans(log, runs.current(log).stretches).map(span => span.unreset) == [5, 15]
 }
 
 // ## A simulated clock, whose drift is known whether or not it's measured
