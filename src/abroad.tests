@@ -1,0 +1,36 @@
+// All dates and times are Czech, wherever the reader is.
+import test_tabs { BrowserTab, css, open_blank_tab }
+import server/scenarios { wait }
+import ../share/report { Report }
+import ./account { sign_in_by_form }
+import ./clocks { Cast, cast }
+import ./main { play }
+import ./readings { local }
+
+with scenarios, test_tabs
+
+fn restorer_in(zone: Str, address: Str) -> BrowserTab {
+  tab = open_blank_tab(browser: zone)
+  tab.set_time_zone(zone)
+  tab.visit(address)
+  sign_in_by_form(tab, "restorer", "a-password")
+  tab
+}
+
+// Returns the rows of the screen's searchable table that match.
+fn search(tab: BrowserTab, words: Str) -> List<Text> {
+  tab.type(css("input[type=search]"), words)
+  wait(1s)
+  tab.texts(css(".log tbody tr, .all-clocks tbody tr"))
+}
+
+test "a reader in New York is given a check's Czech time, and finds it in the log by that" {
+  play(() => {
+    Cast { josef, telc, .. } = cast()
+    report = Report { finding: :running(5) }
+    josef.send(Server.readings.check_in(telc, report, local("2027-02-28T01:00")))
+    tab = restorer_in("America/New_York", "/clocks/{telc}")
+    expect search(tab, "28 Feb 01:00").size == 1
+    expect tab.attribute(css("time"), "title") == "28 Feb 2027, 01:00"
+  })
+}
