@@ -10,7 +10,7 @@ import ./readings { local }
 with scenarios, test_tabs
 
 fn restorer_in(zone: Str, address: Str) -> BrowserTab {
-  tab = open_blank_tab(browser: zone)
+  tab = open_blank_tab(browser: "{zone} {address}")
   tab.set_time_zone(zone)
   tab.visit(address)
   sign_in_by_form(tab, "restorer", "a-password")
@@ -32,5 +32,26 @@ test "a reader in New York is given a check's Czech time, and finds it in the lo
     tab = restorer_in("America/New_York", "/clocks/{telc}")
     expect search(tab, "28 Feb 01:00").size == 1
     expect tab.attribute(css("time"), "title") == "28 Feb 2027, 01:00"
+  })
+}
+
+// What the screen says, when it's pointed at, and when it's searched for each of three days.
+fn all_that_is_told(tab: BrowserTab) -> List<Text> {
+  var told: List<Text> = [tab.screen(), tab.attribute(css("time"), "title") else "no title"]
+  for day in 13..=15 { told.append(search(tab, "{day} Feb")) }
+  told
+}
+
+test "the board and a clock's screen say the same in any zone as they do in Prague" {
+  play(() => {
+    Cast { josef, telc, .. } = cast()
+    when = local(each("2027-02-14T00:05", "2027-02-14T23:55"))
+    josef.send(Server.readings.check_in(telc, Report { finding: :running(5) }, when))
+    for address in ["/", "/clocks/{telc}"] {
+      at_home = all_that_is_told(restorer_in("Europe/Prague", address))
+      for zone in ["America/Los_Angeles", "Pacific/Auckland"] {
+        expect all_that_is_told(restorer_in(zone, address)) == at_home
+      }
+    }
   })
 }
