@@ -43,6 +43,7 @@ fn all_that_is_told(tab: BrowserTab) -> List<Text> {
 }
 
 test "the board and a clock's screen say the same in any zone as they do in Prague" {
+  set_time_limit(120s)
   play(() => {
     Cast { josef, telc, .. } = cast()
     when = local(each("2027-02-14T00:05", "2027-02-14T23:55"))

@@ -163,3 +163,14 @@ test "restarting a stopped clock the next day isn't a reset that hides its drift
     expect tab.texts(css(".verdict .badge")) == ["Gaining"]
   })
 }
+
+test "an open screen keeps up with how long ago the clock was checked" {
+  play(() => {
+    Cast { josef, telc, .. } = cast()
+    josef.send(Server.readings.check_in(telc, Report { finding: :running(5) }, none))
+    tab = josef.open_tab("/clocks/{telc}")
+    expect tab.texts(css("time")) == ["now"]
+    wait(5m + 30s)
+    expect tab.texts(css("time")) == ["5 minutes ago"]
+  })
+}

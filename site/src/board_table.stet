@@ -1,9 +1,9 @@
 // Every clock in service, for the restorer to sort, search and filter.
 import extra/data_table { DataTable, FilterOption }
-import widgets/relative_time { RelativeTime }
 import ../../share/condition { Verdict }
 import ../../src/board { Summary }
 import ./badges { VerdictBadge, WindingDue }
+import ./time_ago { TimeAgo }
 import ./words
 
 pub view BoardTable(clocks: List<Summary>) {
@@ -24,7 +24,7 @@ fn columns() -> List<data_table.Column> {
     data_table.column("condition.dial", "Dial last left"),
     data_table.column("condition.resets", "Resets"),
     data_table.column("winding.due", "Winding"),
-    data_table.column("condition.last_checked", "Checked"),
+    data_table.column("condition.last_checked", "Checked", searchable: false),
     data_table.column("keeper", "Keeper"),
   ]
 }
@@ -44,7 +44,7 @@ view Cell(clock: Summary, field: Str) {
     "winding.due" => <WindingDue winding={winding}/>
     "condition.last_checked" => {
       if condition.last_checked is some(at) {
-        <RelativeTime at={at} is_past={true}/>
+        <TimeAgo at={at}/>
       } else {
         "Never"
       }

@@ -1,5 +1,4 @@
 // All about one clock.
-import widgets/relative_time { RelativeTime }
 import ../../src/account
 import ../../src/board { Summary }
 import ../../src/charts
@@ -11,6 +10,7 @@ import ./explanation
 import ./layout { Shell }
 import ./log_table { LogTable }
 import ./runs_table { RunsTable }
+import ./time_ago { TimeAgo }
 import ./words
 
 view ClockScreen(id: Text) at "/clocks/{id}" in Shell {
@@ -83,7 +83,7 @@ view Figures(clock: Summary) {
       <dt>"Dial last left"</dt>
       <dd>{words.dial(@condition.dial)}</dd>
       if @condition.last_checked is some(at) {
-        <dd>"Checked " <RelativeTime at={at} is_past={true}/></dd>
+        <dd>"Checked " <TimeAgo at={at}/></dd>
       }
     </div>
     <div>

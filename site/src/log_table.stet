@@ -11,6 +11,7 @@ import ./words
 pub data Line {
   number: Int,
   made_at: Moment,
+  when: Text,
   entered_at: Moment,
   found: Text,
   is_found_a_figure: Bool,
@@ -56,7 +57,8 @@ pub view LogTable(clock_id: Text, rows: List<LogRow>, may_strike: Bool) {
 
 fn columns(may_strike: Bool) -> List<data_table.Column> {
   var shown: List<data_table.Column> = [
-    data_table.column("made_at", "When"),
+    // The table would search a Moment by its day in the browser's zone.
+    data_table.column("made_at", "When", searchable: false, also_shows: ["when"]),
     data_table.column("found", "Found", sortable: false),
     data_table.column("work", "Work and notes", sortable: false, cell_class: "wrap", also_shows: [
       "note", "strike_note",
@@ -72,7 +74,7 @@ view Cell(line: Line, field: Str) {
 
   match field {
     "made_at" => {
-      <Struck is_struck={@is_void} text={czech_time.date_and_time(line.made_at)}/>
+      <Struck is_struck={@is_void} text={line.when}/>
       if line.entered_at - line.made_at >= 24h {
         <small>"Entered {czech_time.day_and_month(line.entered_at)}"</small>
       }
@@ -113,6 +115,7 @@ fn in_words(row: LogRow) -> Line {
   Line {
     number: row.number,
     made_at: row.made_at,
+    when: czech_time.date_and_time(row.made_at),
     entered_at: row.entered_at,
     found: found(row.report.finding),
     is_found_a_figure: row.report.finding is :running(_),

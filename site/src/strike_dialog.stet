@@ -1,7 +1,6 @@
 // Asks the restorer what's wrong with a reading, and strikes it out.
 import widgets/dialog
 import widgets/toasts
-import ../../share/czech_time
 import ../../src/readings
 import ./layout { Field }
 import ./log_table { Line }
@@ -18,7 +17,7 @@ pub view StrikeDialog(clock_id: Text, line: Line, on.close) {
     >
       <hgroup>
         <h2>"Strike out this reading?"</h2>
-        <p>"{line.found} on {czech_time.date_and_time(line.made_at)}, from {line.author}"</p>
+        <p>"{line.found} on {line.when}, from {line.author}"</p>
       </hgroup>
       <fieldset name="scope" class="stack">
         <legend>"What's wrong with it?"</legend>
