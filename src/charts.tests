@@ -89,6 +89,20 @@ test "the two lines are one if nobody has reset the hands, however close some ch
   })
 }
 
+test "someone with only a keyboard can get each bar's figures" {
+  play(() => {
+    Cast { josef, telc, .. } = cast()
+    enter_weekly_resets(josef, telc)
+    tab = josef.open_tab("/clocks/{telc}")
+    tab.press_in("The figures for each bar", "enter")
+    expect tab.texts(css(".bars tbody tr")) == [
+      "19 Feb 2027, 09:00 26 Feb 2027, 09:00 +14.0 s/day",
+      "12 Feb 2027, 09:00 19 Feb 2027, 09:00 +12.0 s/day",
+      "5 Feb 2027, 09:00 12 Feb 2027, 09:00 +10.0 s/day",
+    ]
+  })
+}
+
 test "there's nothing to chart straight after an adjustment, even one made at a stoppage" {
   play(() => {
     Cast { josef, telc, .. } = cast()
