@@ -103,6 +103,19 @@ test "someone with only a keyboard can get each bar's figures" {
   })
 }
 
+test "no screen has a tooltip for the mouse alone, unless a table has a row for it" {
+  play(() => {
+    Cast { restorer, josef, telc, .. } = cast()
+    enter_weekly_resets(josef, telc)
+    enter(josef, telc, 15, Report { finding: :stopped, hands_set_to: 0 })
+    for address in ["/", "/people", "/clocks/{telc}", "/clocks/{telc}/check-in"] {
+      tab = restorer.open_tab(address)
+      if tab.count(css("summary")) > 0 { tab.press_in(css("summary"), "enter") }
+      expect tab.count(css("[data-tip]:not(a, button)")) == tab.count(css(".bars tbody tr"))
+    }
+  })
+}
+
 test "there's nothing to chart straight after an adjustment, even one made at a stoppage" {
   play(() => {
     Cast { josef, telc, .. } = cast()
