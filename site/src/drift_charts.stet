@@ -2,6 +2,7 @@
 import ../../share/czech_time
 import ../../share/history { ShownRun, Span }
 import ../../share/rate { Rate }
+import ./bars_table { BarsTable }
 import ./plot { Axes, Plot }
 import ./words
 
@@ -19,6 +20,7 @@ pub view DriftCharts(all_runs: List<ShownRun>, tolerance: Int) {
         <RateChart runs={@runs} tolerance={tolerance}/>
         <DialChart runs={@runs}/>
       </div>
+      <BarsTable runs={@runs}/>
     }
   </section>
 }
