@@ -6,7 +6,7 @@ import ./account { signed_in }
 import ./clocks { Cast, Setup, cast, change_setup, town_hall }
 import ./main { play }
 import ./people { invited }
-import ./readings { enter, enter_weekly_resets }
+import ./readings { enter, enter_weekly_resets, local }
 
 with scenarios, test_tabs
 
@@ -172,5 +172,17 @@ test "an open screen keeps up with how long ago the clock was checked" {
     expect tab.texts(css("time")) == ["now"]
     wait(5m + 30s)
     expect tab.texts(css("time")) == ["5 minutes ago"]
+  })
+}
+
+test "a clock that's checked every four hours is told why it has no rate" {
+  play(() => {
+    Cast { josef, telc, .. } = cast()
+    for hour in ["08", "12", "16"] {
+      report = Report { finding: :running(5) }
+      josef.send(Server.readings.check_in(telc, report, local("2027-02-01T{hour}:00")))
+    }
+
+    expect josef.open_tab("/clocks/{telc}").has_text(css(".verdict"), "two time checks in a row")
   })
 }

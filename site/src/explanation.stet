@@ -7,7 +7,7 @@ import ./words
 pub fn reason(condition: Condition, details: Details) -> Text {
   match condition.verdict {
     :stopped => "It was found stopped, and nobody has reported restarting it."
-    :unknown => "A rate needs two time checks, at least six hours apart, with no stoppage or adjustment since the first."
+    :unknown => "A rate needs two time checks in a row since any stoppage or adjustment, at least six hours apart and with no change of summer time between them."
     :keeping_time => "It's within the {details.tolerance} s a day that's allowed for it."
     :gaining | :losing => "It has {drift(condition)}."
     :only_looks_right => "It has {drift(condition)}, which {condition.resets} resets have hidden."
