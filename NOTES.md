@@ -1,9 +1,13 @@
 # Notes
 
 ## Open questions
+- **Should a verdict go by a clock's recent drift?** It goes by the whole run, where gains and losses cancel. A clock that lost 20 s a day for two months, then gained 20 s a day for two, and was reset eight times, is "Keeping time" at −0.5 s a day. Only its chart shows otherwise. A long good run hides a new fault in the same way. We could judge by the last month or so instead.
+- **May the restorer widen a strike from the figures to the whole reading?** "Only its figures" is what the dialog starts with. If it's used on a reading that was meant for another clock, that reading's stoppage, adjustment, reset or winding counts for good, and entering it again can't remove it. We don't allow it, since a strike is never changed.
+- **Should there be a limit on check-ins?** There's none, and a log is never shortened. A keeper's script can add 40,000 readings in half a minute, each with a full note, and the clock's screen is sent them all. We trust the keepers, who are all invited.
+- **Is it all right to measure nothing across a change of summer time?** It costs each clock one stretch twice a year. Guessing which part of a jump is the hour would keep that stretch, but could give a clock that's far out a rate with the wrong sign. We don't guess.
 - **What if the struck reading says "stopped", with no restart, and its correction reads a time?** The stoppage counts. We take the clock as going again from that figure, as it would be after any other time check.
 - **What if a correction's typed time would put it ahead of a reading that really came first?** That can happen in the hour that autumn repeats, or with an older correction in a minute that another reading shares. A reset could then count as drift, so we give the visit the typed time, but the struck reading's place in the order. The figures of a reading that was made between two that one correction joins aren't used.
-- **Should a clock that's always checked less than six hours apart get a rate?** Each check is compared only with the one before it, so checks at 8:00, 12:00 and 16:00 measure nothing, though the first and the last are eight hours apart. We leave that time out.
+- **Should a clock that's always checked less than six hours apart get a rate?** Each check is compared only with the one before it, so checks at 8:00, 12:00 and 16:00 measure nothing, though the first and the last are eight hours apart. So adding the one at 12:00 takes a rate away. We leave that time out, but could join short stretches until they make six hours.
 
 ## Rules that always hold
 Who may do what:
@@ -32,7 +36,7 @@ The page is in English, as the brief is.
 Readings:
 - All dates and times are Czech, wherever the reader is.
 - A reading may be entered up to 365 days late, and takes its place by when it was made. A typed time is refused if the log shows a reading in that minute that isn't struck out, or if summer time skipped it. In the hour that autumn repeats, it means the first.
-- Check-ins made "just now" are accepted however close together, in the order made.
+- Check-ins made "just now" are accepted however close together, in the order made. Each is dated when it reaches the server, even if the form was filled in hours earlier with no signal.
 - A clock can be up to six hours fast or slow, which is all that a twelve-hour dial can show.
 - A stopped clock counts as going again once someone sets its hands or reads a time from it.
 - If only a reading's figures are struck, the log draws a line through just those, both as found and as left.

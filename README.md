@@ -27,30 +27,31 @@ Making visits of the readings (src/visits.stet):
 - No drift is measured across a reading that notes a reset, a stoppage or an adjustment, unless it's struck out whole. A correction counts at its visit's place, and not at its typed time.
 
 Measuring (src/stretches.stet, src/runs.stet):
-- If the reports are true, the gain between two checks is the movement's own, however the hands were reset and whenever summer time changed.
+- If the reports are true and leave out no reset, the gain between two checks is the movement's own, however the hands were reset and whenever summer time changed.
 - Each stoppage or adjustment ends a run. A run has every stretch in it that can be measured, once, with no stoppage or adjustment in or between them.
 - A run has a rate if it has any stretch. That's its gain over its time in whole seconds, to the nearest tenth of a second a day. So is the rate of each bar that's sent for the chart (src/charts.stet).
 
 Judging (src/assessment.stet, src/board.stet):
 - Each verdict, including "Only looks right", is given exactly when NOTES.md says. The gain, the resets and the dial that it rests on are proved too.
-- A clock whose measured drift is within its tolerance is never said to gain, lose or only look right. One that's over by a twentieth of a second a day is never passed.
+- A clock whose average drift over its run is within its tolerance is never said to gain, lose or only look right. One that's over by a twentieth of a second a day is never passed. Gains and losses in one run cancel, so this says nothing of how it's going this week.
 - Winding is overdue exactly from the day after it's due, counting from the last winding in the log, or else from when the clock was added.
 - The board that's sent has every clock that its reader may see. A clock's summary is worked out from its own log and settings.
 
 Where the proofs stop:
 - They take Czech dates, minutes and summer time from share/czech_time.stet on trust, and also Stet's store and its sign-in.
 - They're about calls that return, and don't rule out a panic. The rules about changes say nothing of rows that an older build saved.
-- They end at the server. For the board and the charts, they cover making one clock's summary and one run's bars. That each query passes on the right ones is only tested.
+- They end at the server. For the board and the charts, they cover making one clock's summary and one run's bars. That each query passes on the right ones is only tested, and so are the figures and names in the log that's sent.
 
 ## What's checked as it runs
 Every change is checked against the rules in src/state.stet before it's saved. One of those isn't also proved: only the restorer can give someone else a name when they have none.
 
 ## What's only tested
 - Czech time, which is compared with the law on summer time, and the advice about the bob.
-- The whole way from check-ins to the board and the charts, on a simulated clock that drifts while its keeper reports late, mistypes and corrects (src/drifting.tests).
+- The whole way from check-ins to the board and the charts, on a simulated clock that drifts while its keeper reports late, mistypes and corrects (src/drifting.tests). Another is visited around each change of summer time (src/summer_time.tests).
+- The chart's line "Had nobody reset it", which is compared with a simulated clock's own drift.
 - That a log whose visits were corrected in full gives the same answers as a faultless one, and that no correction makes a perfect clock drift or loses a stretch that could be measured. Both are tried on generated logs, as is refusing a minute that's taken.
 - That a check-in saves what was sent, that each call that should work does, that nobody joins without an invitation, and that a keeper can't tell what's in another clock's log.
-- The whole page: which clocks it lists as overdue or only looking right, the line through what's struck, and where the charts draw their marks. It's tried with stale screens, lost replies, people acting at once and restarts.
+- The whole page: which clocks it lists as overdue or only looking right, the line through what's struck, and where the charts draw their marks. It's tried with stale screens, lost replies, people acting at once, restarts and other time zones.
 
 `stet prove` checks the proofs. `stet test --scripts` runs the tests, and needs Node 22.15 or later, Python 3 and Chromium.
 
