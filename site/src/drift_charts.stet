@@ -81,7 +81,9 @@ view Bar(axes: Axes, span: Span) {
   />
 }
 
-fn ends(span: Span) -> List<Int> { [span.left, span.left + span.gain, span.unreset, span.unreset + span.gain] }
+fn ends(span: Span) -> List<Int> {
+  [span.left, span.left + span.gain, span.unreset, span.unreset + span.gain]
+}
 
 view DialChart(runs: List<ShownRun>) {
   live spans = runs.flat_map(run => run.spans)
