@@ -3,11 +3,6 @@
 ## Open questions
 - **Should a verdict go by a clock's recent drift?** It goes by the whole run, where gains and losses cancel. A clock that lost 20 s a day for two months, then gained 20 s a day for two, and was reset eight times, is "Keeping time" at −0.5 s a day. Only its chart shows otherwise. A long good run hides a new fault in the same way. We could judge by the last month or so instead.
 - **May the restorer widen a strike from the figures to the whole reading?** "Only its figures" is what the dialog starts with. If it's used on a reading that was meant for another clock, that reading's stoppage, adjustment, reset or winding counts for good, and entering it again can't remove it. We don't allow it, since a strike is never changed.
-- **Should there be a limit on check-ins?** There's none, and a log is never shortened. A keeper's script can add 40,000 readings in half a minute, each with a full note, and the clock's screen is sent them all. We trust the keepers, who are all invited.
-- **Is it all right to measure nothing across a change of summer time?** It costs each clock one stretch twice a year. Guessing which part of a jump is the hour would keep that stretch, but could give a clock that's far out a rate with the wrong sign. We don't guess.
-- **What if the struck reading says "stopped", with no restart, and its correction reads a time?** The stoppage counts. We take the clock as going again from that figure, as it would be after any other time check.
-- **What if a correction's typed time would put it ahead of a reading that really came first?** That can happen in the hour that autumn repeats, or with an older correction in a minute that another reading shares. A reset could then count as drift, so we give the visit the typed time, but the struck reading's place in the order. The figures of a reading that was made between two that one correction joins aren't used.
-- **Should a clock that's always checked less than six hours apart get a rate?** Each check is compared only with the one before it, so checks at 8:00, 12:00 and 16:00 measure nothing, though the first and the last are eight hours apart. So adding the one at 12:00 takes a rate away. We leave that time out, but could join short stretches until they make six hours.
 
 ## Rules that always hold
 Who may do what:
@@ -37,6 +32,7 @@ Readings:
 - All dates and times are Czech, wherever the reader is.
 - A reading may be entered up to 365 days late, and takes its place by when it was made. A typed time is refused if the log shows a reading in that minute that isn't struck out, or if summer time skipped it. In the hour that autumn repeats, it means the first.
 - Check-ins made "just now" are accepted however close together, in the order made. Each is dated when it reaches the server, even if the form was filled in hours earlier with no signal.
+- Check-ins have no limit, and a log is never shortened.
 - A clock can be up to six hours fast or slow, which is all that a twelve-hour dial can show.
 - A stopped clock counts as going again once someone sets its hands or reads a time from it.
 - If only a reading's figures are struck, the log draws a line through just those, both as found and as left.
@@ -46,14 +42,16 @@ Corrections:
 - It corrects every such reading that was entered before it, unless an earlier correction of that reading still stands. A check-in made "just now" corrects nothing.
 - The visit's figures are the correction's, both as found and as left. A reset, stoppage, adjustment or winding that either notes counts, once.
 - If the struck reading notes a reset and the correction doesn't, how the hands were left stays unknown. If either found the clock stopped, no drift is measured up to that visit.
+- A correction that reads a time from a stopped clock leaves it going from that figure. The stoppage still counts.
+- A correction keeps the struck reading's place in the order, even if its typed time would put it ahead of a reading that really came first. The figures of a reading that was made between two that one correction joins aren't used.
 - A correction can be struck and corrected in its turn. A reading that's struck out whole counts for nothing.
 
 Rates:
-- Drift is measured from how one visit left the hands to how the next time check found them. A run's rate is all of its measured drift over all of its measured time, to the nearest tenth of a second a day. A tie is rounded away from zero.
+- Drift is measured in stretches, each from how one visit left the hands to how the next time check found them. A run's rate is all of its measured drift over all of its measured time, to the nearest tenth of a second a day. A tie is rounded away from zero.
 - The chart goes back to the last adjustment, but the rate starts afresh at a stoppage too.
 - The chart's line "Had nobody reset it" also has the drift between checks that aren't compared. It leaves out any gap with a reset of unknown size, or with a reset and a change of summer time.
-- Two checks under six hours apart aren't compared, since a second's misreading would swamp the rate.
-- Nor is a check in summer time compared with one in winter time, since nobody can tell that hour from drift. A check from 02:00 to 02:59 on the night that autumn repeats that hour is compared with no other.
+- Stretches under six hours are left out, since a second's misreading would swamp the rate. They aren't joined, so checks at 8:00, 12:00 and 16:00 measure nothing.
+- Nothing is measured across a change of summer time, since nobody can tell that hour from drift. A check from 02:00 to 02:59 on the night that autumn repeats that hour is compared with no other.
 
 Verdicts:
 - A clock is keeping time if its rate is within its tolerance, which the restorer sets for each clock.
