@@ -1,5 +1,6 @@
 import test_tabs { css }
 import server/scenarios { TestClient, anonymous, wait }
+import ../share/czech_time
 import ../share/report { Report }
 import ./account { signed_in }
 import ./board
@@ -20,6 +21,15 @@ pub fn cast() -> Cast {
   (restorer, (josef, josef_id)) = (signed_in("restorer"), invited("Josef"))
   telc = restorer.send(Server.clocks.add(town_hall("Telč", josef_id)))
   Cast { restorer, josef, josef_id, telc }
+}
+
+// The same at a later Czech time, and with a seconds pendulum.
+pub fn cast_on(when: Str) -> Cast {
+  start = czech_time.moment(readings.local(when)) else panic("that hour isn't skipped")
+  wait(start - Clock.now())
+  people = cast()
+  change_setup(people.restorer, people.telc, setup => { setup.details.pendulum_mm = 994 })
+  people
 }
 
 pub fn change_setup(restorer: TestClient, id: Str, make_edit: fn(edit Setup)) {

@@ -26,6 +26,14 @@ pub fn enter_weekly_resets(person: TestClient, clock_id: Str) {
   enter(person, clock_id, 26, Report { ..wound, finding: :running(68), hands_set_to: -12 })
 }
 
+// Reports a visit at 09:00 on each Monday from 5 April 2027.
+pub fn enter_weekly(person: TestClient, clock_id: Str, reports: [Report]) {
+  first = czech_time.moment(local("2027-04-05T09:00")) else panic("that hour isn't skipped")
+  for week, report in reports {
+    person.send(Server.readings.check_in(clock_id, report, czech_time.minute(first + 168h * week)))
+  }
+}
+
 const on_time = Report { finding: :running(0) }
 
 test "a late report takes its place in the log by when it was made, in Czech time" {

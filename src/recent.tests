@@ -1,0 +1,50 @@
+// A clock is judged by its recent stretches, so its past can't hide how it's going now.
+import test_tabs { BrowserTab, css }
+import server/scenarios { TestClient }
+import ../share/report { Offset, Report }
+import ./clocks { Cast, cast_on }
+import ./main { play }
+import ./readings { enter_weekly }
+
+with scenarios, test_tabs
+
+fn found(offset: Offset) -> Report { Report { finding: :running(offset) } }
+fn reset(offset: Offset) -> Report { Report { ..found(offset), hands_set_to: 0 } }
+fn weeks(count: Size, report: Report) -> List<Report> { List.filled(count, report) }
+
+// Returns the screen of a clock that was exactly right on 5 April, and then had these weekly
+// reports.
+fn screen_after(reports: [Report]) -> BrowserTab {
+  Cast { restorer, josef, telc, .. } = cast_on("2027-10-19T12:00")
+  enter_weekly(josef, telc, [found(0)] + reports)
+  restorer.open_tab("/clocks/{telc}")
+}
+
+// The rate, the resets and the verdict.
+fn figures(tab: BrowserTab) -> List<Text> {
+  [rate, _, resets, ..] = tab.texts(css(".stats dt + dd")) else panic("there are three figures")
+  [rate, resets, tab.texts(css(".verdict .badge"))[0]]
+}
+
+test "24 good weeks don't hide four bad ones" {
+  play(() => {
+    tab = screen_after(weeks(24, found(0)) + weeks(4, reset(-140)))
+    expect figures(tab) == ["−20.0 s/day", "4 times", "Only looks right"]
+    expect tab.texts(css(".verdict")) == [
+      "Only looks right It has lost 9 min 20 s in 28 days, which 4 resets have hidden. Raising the bob by about 0.46 mm should correct it.",
+    ]
+
+    tab.visit("/")
+    expect tab.texts(css(".only-look-right a, .only-look-right strong"))
+      == ["Telč, Town hall", "−20.0 s/day"]
+  })
+}
+
+test "eight weeks of losing don't cancel eight of gaining" {
+  play(() => {
+    tab = screen_after(weeks(8, reset(-140)) + weeks(8, reset(140)))
+    expect figures(tab) == ["+20.0 s/day", "4 times", "Only looks right"]
+    expect tab.has_text(css(".verdict"), "in 28 days")
+    expect tab.has_text(css(".verdict"), "Lowering the bob by about 0.46 mm")
+  })
+}
