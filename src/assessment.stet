@@ -5,6 +5,7 @@ import ../share/condition { Condition, Verdict, Winding }
 import ../share/czech_time
 import ../share/rate { is_within }
 import ./runs
+import ./stretches { Stretch }
 import ./visits { Visit }
 
 // From the street, a dial that's within this many seconds looks right.
@@ -24,6 +25,12 @@ pub fn condition(log: [Visit], tolerance: Tolerance) -> Condition {
   claim if result.verdict is :keeping_time { 20 * excess < seconds }
   claim if result.verdict is :gaining | :losing {
     (result.verdict is :gaining) == (result.gain > 0)
+  }
+
+  // Once the latest stretches make 28 days, nothing before them counts for or against the clock.
+  claim every first in 0..runs.current(log).stretches.size {
+    latest = runs.current(log).stretches[first..]
+    if latest.sum(it => it.length) >= 672h { rests_only_on(log, latest, result) }
   }
 
   run = runs.current(log)
@@ -114,6 +121,20 @@ spec fn has_figures_of_current_run(log: [Visit], shown: Condition) -> Bool {
     and shown.gain == run.stretches.sum(it => it.gain)
     and shown.measured_over == run.stretches.sum(it => it.length)
     and shown.resets == range_list(since, log.size).count(i => moves_going_hands(log, i))
+}
+
+// The drift and the time are those of some of these stretches, and it takes two resets since the
+// first of them began to say that the clock only looks right.
+spec fn rests_only_on(log: [Visit], latest: [Stretch], shown: Condition) -> Bool {
+  any i in 0..latest.size {
+    shown.gain == latest[i..].sum(it => it.gain)
+      and shown.measured_over == latest[i..].sum(it => it.length)
+      and if shown.verdict is :only_looks_right { resets_since(log, latest[i].from + 1) >= 2 }
+  }
+}
+
+spec fn resets_since(log: [Visit], since: Int) -> Int {
+  range_list(since, log.size).count(i => moves_going_hands(log, i))
 }
 
 // Setting the hands of a clock that was standing hides no drift.

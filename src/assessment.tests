@@ -50,3 +50,46 @@ test "winding is overdue from Czech midnight after the day that it's due" {
 test "a clock that's never wound becomes overdue too" {
   expect winding([], 2, day(0), day(5)) is Winding { last_wound: none, days_left: -3, .. }
 }
+
+// ## A clock whose pace changes from one check to the next
+
+type Days = Int where 1 <= it <= 30
+type Pace = Int where -20 <= it <= 20  // seconds gained in a day
+data Spell { days: Days, pace: Pace, is_checked: Bool, is_reset: Bool }
+
+// More than this could take the dial over six hours out, which no report can say.
+type Spells = List<Spell> where it.size <= 25
+
+// There's a visit at the end of each spell. The dial is right on the first day.
+fn visits_over(spells: [Spell], first_day: Int) -> List<Visit> {
+  var log = List<Visit>(), today = first_day, dial = 0
+  for spell in spells {
+    today += spell.days
+    dial += spell.pace * spell.days
+    var visit = if spell.is_checked { checked(today, dial) } else { wound(today) }
+    if spell.is_reset { (dial, visit.hands) = (0, :set_to(0)) }
+    log.push(visit)
+  }
+
+  log
+}
+
+test "after 28 measured days, a clock is judged the same whatever its past was" (
+  past: Spells,
+  drawn: Spells,
+  last_pace: Pace,
+  ends_reset: Bool,
+) {
+  var present = drawn.map(spell => Spell { ..spell, is_checked: true })
+  days = max(28 - present.sum(spell => Int(spell.days)), 1)
+  present.push(Spell { days, pace: last_pace, is_checked: true, is_reset: ends_reset })
+  since = visits_over(present, 0)
+
+  // The past ends on day 0 with the hands set right, whether or not the dial was read first.
+  before = visits_over(past, -1 - past.sum(spell => Int(spell.days)))
+  turning_point = each(reset(0, 500), Visit { ..wound(0), hands: :set_to(0) })
+  with_past = condition(before + [turning_point] + since, 3)
+  without = condition([checked(0, 0)] + since, 3)
+  expect (with_past.rate, with_past.gain, with_past.measured_over, with_past.verdict)
+    == (without.rate, without.gain, without.measured_over, without.verdict)
+}
