@@ -1,7 +1,7 @@
 # Notes
 
 ## Open questions
-- **Should a verdict go by a clock's recent drift?** It goes by the whole run, where gains and losses cancel. A clock that lost 20 s a day for two months, then gained 20 s a day for two, and was reset eight times, is "Keeping time" at −0.5 s a day. Only its chart shows otherwise. A long good run hides a new fault in the same way. We could judge by the last month or so instead.
+- **Should a reset from before a run's first stretch count, once all of the run's stretches are recent and make 28 days?** The ticket says both that resets are then counted as they always were, and that no earlier reset may count in the verdict. We do both: it's in the count that's shown, but doesn't help to make the clock "Only looks right". So a clock that was reset at its first reading, and once more in the next four weeks, shows 2 resets and is "Gaining" or "Losing". We could leave that reset out of the count too.
 - **May the restorer widen a strike from the figures to the whole reading?** "Only its figures" is what the dialog starts with. If it's used on a reading that was meant for another clock, that reading's stoppage, adjustment, reset or winding counts for good, and entering it again can't remove it. We don't allow it, since a strike is never changed.
 
 ## Rules that always hold
@@ -22,6 +22,7 @@ The log:
 The figures:
 - Resetting the hands never counts as drift, and nor does the hour of summer time.
 - No rate is calculated across a stoppage or a pendulum adjustment.
+- Once the recent stretches make 28 days, no earlier stretch or reset counts in the clock's true rate, verdict or advice.
 - A figure that's struck out is never used.
 - A clock whose mistyped figures were struck, and the visit entered again in full, has the rate, charts, resets and verdict that it would have had if that visit had been entered rightly for that time.
 
@@ -47,15 +48,19 @@ Corrections:
 - A correction can be struck and corrected in its turn. A reading that's struck out whole counts for nothing.
 
 Rates:
-- Drift is measured in stretches, each from how one visit left the hands to how the next time check found them. A run's rate is all of its measured drift over all of its measured time, to the nearest tenth of a second a day. A tie is rounded away from zero.
+- Drift is measured in stretches, each from how one visit left the hands to how the next time check found them. A run is the time between stoppages and adjustments.
+- The recent stretches are the current run's, taken whole from the latest backwards until they make at least 672 hours, or the run has no more. Time that wasn't measured doesn't count.
+- The true rate is their drift over their time. A run's average is all of its drift over all of its measured time. Both are to the nearest tenth of a second a day, and a tie is rounded away from zero.
 - The chart goes back to the last adjustment, but the rate starts afresh at a stoppage too.
 - The chart's line "Had nobody reset it" also has the drift between checks that aren't compared. It leaves out any gap with a reset of unknown size, or with a reset and a change of summer time.
 - Stretches under six hours are left out, since a second's misreading would swamp the rate. They aren't joined, so checks at 8:00, 12:00 and 16:00 measure nothing.
 - Nothing is measured across a change of summer time, since nobody can tell that hour from drift. A check from 02:00 to 02:59 on the night that autumn repeats that hour is compared with no other.
 
 Verdicts:
-- A clock is keeping time if its rate is within its tolerance, which the restorer sets for each clock.
-- Otherwise it only looks right if it was last left within a minute of the time, though in this run it has drifted by more than a minute and been reset at least twice. Any other is gaining or losing.
+- The verdict, its explanation and the advice about the bob rest on the true rate, and on the recent stretches' drift and time.
+- A clock is keeping time if its true rate is within its tolerance, which the restorer sets for each clock.
+- Otherwise it only looks right if it was last left within a minute of the time, though it has drifted by more than a minute and been reset at least twice. Any other is gaining or losing.
+- If every stretch of the run is recent, all of the run's resets are counted. Otherwise only those after the visit that begins the earliest recent stretch are. Once the recent stretches make 28 days, the verdict goes by only those in either case.
 - A reset that's made at a stoppage or an adjustment isn't counted in the run that follows. Nor is one at the later visit that gets a stopped clock going again.
 
 Winding:

@@ -1,11 +1,13 @@
 # How the Clocks Are Keeping
 
-A tower clock restorer's board. Village keepers check in with how fast or slow their clock is, and what they did to it. The app works out each clock's true drift, allowing for every reset, and charts it since the last adjustment. The restorer sees which clocks only look right because they're reset, which are overdue for winding, and how far to move each bob.
+A tower clock restorer's board. Village keepers check in with how fast or slow their clock is, and what they did to it. The app works out each clock's true rate over its last four measured weeks, allowing for every reset, and charts its drift since the last adjustment. The restorer sees which clocks only look right because they're reset, which are overdue for winding, and how far to move each bob.
 
     stet build
     SMTP=log ADMIN_EMAIL=you@example.com ADMIN_PASSWORD=… tmp/main    # then open http://127.0.0.1:8080
 
 Sign in with those details as the restorer, invite the keepers under People, and add the clocks. With SMTP=log, the server prints each invitation's link instead of mailing it. A paper log can be copied in, up to a year back. Any restorer can demote or disable another.
+
+Gains and losses can still cancel within those weeks. A clock that loses 20 s a day for two of them, and gains 20 s a day for the other two, is "Keeping time", and only its charts show otherwise.
 
 To put a mistyped reading right, strike out only its figures, and enter the visit again for the minute that the log shows. A typed time is refused while the log shows a reading in that minute that isn't struck out. So where two check-ins made "just now" share a minute, both have to be struck before that minute can be entered again, and one correction then stands for both.
 
@@ -29,11 +31,12 @@ Making visits of the readings (src/visits.stet):
 Measuring (src/stretches.stet, src/runs.stet):
 - If the reports are true and leave out no reset, the gain between two checks is the movement's own, however the hands were reset and whenever summer time changed.
 - Each stoppage or adjustment ends a run. A run has every stretch in it that can be measured, once, with no stoppage or adjustment in or between them.
-- A run has a rate if it has any stretch. That's its gain over its time in whole seconds, to the nearest tenth of a second a day. So is the rate of each bar that's sent for the chart (src/charts.stet).
+- A run has an average rate if it has any stretch. That's its gain over its time in whole seconds, to the nearest tenth of a second a day. So is the rate of each bar that's sent for the chart (src/charts.stet).
 
 Judging (src/assessment.stet, src/board.stet):
+- The true rate is that of the recent stretches, which are the fewest of the current run's latest that make 28 days, or else all of them. Once they make 28 days, no earlier stretch or reset counts in the rate or the verdict.
 - Each verdict, including "Only looks right", is given exactly when NOTES.md says. The gain, the resets and the dial that it rests on are proved too.
-- A clock whose average drift over its run is within its tolerance is never said to gain, lose or only look right. One that's over by a twentieth of a second a day is never passed. Gains and losses in one run cancel, so this says nothing of how it's going this week.
+- A clock whose drift over its recent stretches is within its tolerance is never said to gain, lose or only look right. One that's over by a twentieth of a second a day is never passed. Gains and losses within those stretches cancel, so this says nothing of how it's going this week.
 - Winding is overdue exactly from the day after it's due, counting from the last winding in the log, or else from when the clock was added.
 - The board that's sent has every clock that its reader may see. A clock's summary is worked out from its own log and settings.
 
@@ -48,6 +51,7 @@ Every change is checked against the rules in src/state.stet before it's saved. O
 ## What's only tested
 - Czech time, which is compared with the law on summer time, and the advice about the bob.
 - The whole way from check-ins to the board and the charts, on a simulated clock that drifts while its keeper reports late, mistypes and corrects (src/drifting.tests). Another is visited around each change of summer time (src/summer_time.tests).
+- That two clocks with the same last 28 days and different pasts get the same rate and verdict, on generated logs.
 - The chart's line "Had nobody reset it", which is compared with a simulated clock's own drift.
 - That a log whose visits were corrected in full gives the same answers as a faultless one, and that no correction makes a perfect clock drift or loses a stretch that could be measured. Both are tried on generated logs, as is refusing a minute that's taken.
 - That a check-in saves what was sent, that each call that should work does, that nobody joins without an invitation, and that a keeper can't tell what's in another clock's log.

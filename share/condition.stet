@@ -13,7 +13,7 @@ pub table Verdict  | label: Str {
   keeping_time     | "Keeping time"
 }
 
-// The rate, the gain and the resets are those since the last stoppage or adjustment.
+// The rate, the gain and the resets are those of the current run's recent stretches.
 pub data Condition {
   verdict: Verdict,
   rate: Rate?,

@@ -4,7 +4,7 @@ import ../share/clock_details { Tolerance, WindingDays }
 import ../share/condition { Condition, Verdict, Winding }
 import ../share/czech_time
 import ../share/rate { is_within }
-import ./runs
+import ./runs { Run, recent_time }
 import ./stretches { Stretch }
 import ./visits { Visit }
 
@@ -34,19 +34,31 @@ pub fn condition(log: [Visit], tolerance: Tolerance) -> Condition {
   }
 
   run = runs.current(log)
+  recent = run.recent()
+  is_whole_run = recent.stretches.size == run.stretches.size
+  run_start = if run.opener is some(opener) { opener + 1 } else { 0 }
+  recent_start = if recent.length() < recent_time {
+    run_start
+  } else {
+    recent.stretches[0].from + 1
+  }
+
   figures = Condition {
     verdict: :unknown,
-    rate: run.rate(),
-    gain: run.gain(),
-    measured_over: run.length(),
-    resets: count_resets(log, since: if run.opener is some(opener) { opener + 1 } else { 0 }),
+    rate: recent.rate(),
+    gain: recent.gain(),
+    measured_over: recent.length(),
+    resets: count_resets(log, since: if is_whole_run { run_start } else { recent_start }),
     dial: last_seen(log)?.left(),
     last_checked: log.last_where(visit => visit.finding is not :not_checked)?.at,
   }
 
+  // A whole run's count can have resets from before its first stretch. After 28 days, those are no
+  // longer held against the clock.
+  recent_resets = count_resets(log, since: recent_start)
   Condition {
     ..figures,
-    verdict: if is_standing(log) { :stopped } else { judge(figures, tolerance) },
+    verdict: if is_standing(log) { :stopped } else { judge(figures, recent_resets, tolerance) },
   }
 }
 
@@ -62,7 +74,7 @@ fn is_standing(log: [Visit]) -> Bool {
 
 // A restart isn't one, even if it's reported after the stoppage.
 fn count_resets(log: [Visit], since: Size) -> Int {
-  claim result == range_list(since, log.size).count(i => moves_going_hands(log, i))
+  claim result == resets_since(log, since)
 
   var resets = 0
   for position in since..log.size {
@@ -72,7 +84,7 @@ fn count_resets(log: [Visit], since: Size) -> Int {
   resets
 }
 
-fn judge(figures: Condition, tolerance: Tolerance) -> Verdict {
+fn judge(figures: Condition, recent_resets: Int, tolerance: Tolerance) -> Verdict {
   // However right its dial is kept, a clock is only passed on its rate.
   claim (result is :keeping_time)
     == (figures.rate is some(known) and -10 * tolerance <= known.units <= 10 * tolerance)
@@ -81,7 +93,7 @@ fn judge(figures: Condition, tolerance: Tolerance) -> Verdict {
   if is_within(rate, tolerance) { return :keeping_time }
 
   looks_right = figures.dial is some(offset) and offset.abs() <= unnoticed
-  if looks_right and figures.gain.abs() > unnoticed and figures.resets >= habitual_resets {
+  if looks_right and figures.gain.abs() > unnoticed and recent_resets >= habitual_resets {
     return :only_looks_right
   }
 
@@ -109,18 +121,31 @@ pub fn winding(log: [Visit], every_days: WindingDays, added_at: Moment, now: Mom
 
 // The limits here are those in NOTES.md, written out so that a slip in a constant would show.
 pub spec fn is_condition_of(log: [Visit], tolerance: Tolerance, shown: Condition) -> Bool {
-  has_figures_of_current_run(log, shown)
-    and has_last_sighting(log, shown)
-    and shown.verdict == due_verdict(log, tolerance, shown)
+  run = runs.current(log)
+  has_last_sighting(log, shown) and any first in 0..=run.stretches.size {
+    run.is_recent_from(first) and is_judged_from(log, run, first, tolerance, shown)
+  }
 }
 
-spec fn has_figures_of_current_run(log: [Visit], shown: Condition) -> Bool {
-  run = runs.current(log)
-  since = if run.opener is some(opener) { opener + 1 } else { 0 }
-  run.has_rate(shown.rate)
-    and shown.gain == run.stretches.sum(it => it.gain)
-    and shown.measured_over == run.stretches.sum(it => it.length)
-    and shown.resets == range_list(since, log.size).count(i => moves_going_hands(log, i))
+// `first` is the earliest of the run's recent stretches.
+spec fn is_judged_from(
+  log: [Visit],
+  run: Run,
+  first: Int,
+  tolerance: Tolerance,
+  shown: Condition,
+) -> Bool {
+  require run.is_recent_from(first)
+
+  recent = run.stretches[first..]
+  in_run = resets_since(log, if run.opener is some(opener) { opener + 1 } else { 0 })
+  in_recent = if recent.first() is some(it) { resets_since(log, it.from + 1) } else { 0 }
+  held_against = if shown.measured_over >= 672h { in_recent } else { in_run }
+  runs.have_rate(recent, shown.rate)
+    and shown.gain == recent.sum(it => it.gain)
+    and shown.measured_over == recent.sum(it => it.length)
+    and shown.resets == (if first == 0 { in_run } else { in_recent })
+    and shown.verdict == due_verdict(log, tolerance, shown, held_against)
 }
 
 // The drift and the time are those of some of these stretches, and it takes two resets since the
@@ -162,11 +187,11 @@ spec fn is_still_stopped(log: [Visit]) -> Bool {
   }
 }
 
-spec fn due_verdict(log: [Visit], tolerance: Tolerance, shown: Condition) -> Verdict {
+spec fn due_verdict(log: [Visit], tolerance: Tolerance, shown: Condition, resets: Int) -> Verdict {
   if is_still_stopped(log) { return :stopped }
   rate = shown.rate else return :unknown
   if -10 * tolerance <= rate.units <= 10 * tolerance { return :keeping_time }
-  if shown.dial is some(-60..=60) and shown.gain is not -60..=60 and shown.resets >= 2 {
+  if shown.dial is some(-60..=60) and shown.gain is not -60..=60 and resets >= 2 {
     return :only_looks_right
   }
 

@@ -32,6 +32,30 @@ test "the resets up to an adjustment aren't held against the clock after it" {
   expect condition([reset(0, 50), reset(1, 50), adjustment, reset(3, 1)], 3).resets == 1
 }
 
+test "gains and losses still cancel within the recent stretches" {
+  log = [checked(0, 0), reset(7, -140), reset(14, -140), reset(21, 140), reset(28, 140)]
+  expect verdict(log) is :keeping_time
+}
+
+test "a stretch is taken whole, and one that's a minute short of 28 days isn't enough" {
+  log = [checked(0, 0), reset(7, 700)]
+  expect condition(log + [checked(35, 28)], 3)
+    is Condition { verdict: :keeping_time, gain: 28, resets: 0, .. }
+
+  short = condition(log + [Visit { ..checked(35, 28), at: day(35) - 1m }], 3)
+  expect short is Condition { verdict: :gaining, gain: 728, resets: 1, .. }
+  expect short.rate == 20.8 and short.measured_over == 24h * 35 - 1m
+}
+
+test "a reset before a run's first stretch is counted, but after 28 days it decides no verdict" {
+  three_weeks = [reset(0, 0), checked(7, 70), checked(14, 140), reset(21, 210)]
+  expect condition(three_weeks, 3) is Condition { verdict: :only_looks_right, resets: 2, .. }
+  expect condition(three_weeks + [checked(28, 60)], 3)
+    is Condition { verdict: :gaining, resets: 2, .. }
+  expect condition(three_weeks + [reset(28, 60)], 3)
+    is Condition { verdict: :only_looks_right, resets: 3, .. }
+}
+
 test "a clock is stopped until its hands are set or a time is read from it" {
   expect verdict([]) is :unknown
   expect verdict([checked(0, 0), stopped(1), wound(2)]) is :stopped

@@ -16,7 +16,8 @@ export query runs_of(user: User, db: State, id: Text) -> List<ShownRun> {
 }
 
 fn shown(log: [Visit], run: Run) -> ShownRun {
-  claim run.has_rate(result.rate) and result.measured_over == run.stretches.sum(it => it.length)
+  claim runs.have_rate(run.stretches, result.rate)
+  claim result.measured_over == run.stretches.sum(it => it.length)
 
   // Each stretch has one bar, which covers its time and has its own gain and rate.
   claim result.spans.size == run.stretches.size

@@ -41,11 +41,29 @@ const tolerance: Tolerance = 24
 
 // ## What really happens
 
-// `hours` is how much of the run the reports that stand let anyone measure.
-data TrueRun { pace: Pace, hours: Int = 0, resets: Int = 0 }
+// `watched` has the first and last hour of each part of the run that the reports which stand let
+// anyone measure.
+data TrueRun { pace: Pace, watched: List<(Int, Int)> = [], reset_at: List<Int> = [] }
+
+fn TrueRun.hours(self) -> Int { @watched.sum(((from, to)) => to - from) }
 
 fn TrueRun.rate(self) -> Rate? {
-  if @hours == 0 { none } else { Rate.units(@pace * 240) }
+  if @hours() == 0 { none } else { Rate.units(@pace * 240) }
+}
+
+// Forgets the oldest part for as long as 28 days are left. With that many, it also forgets the
+// resets up to their start.
+fn TrueRun.lately(self) -> TrueRun {
+  var run = copy self
+  while run.watched.first() is some((from, to)) and run.hours() - (to - from) >= 28 * 24 {
+    run.watched.remove(0)
+  }
+
+  if run.hours() >= 28 * 24 {
+    run.reset_at = @reset_at.filter(hour => hour > run.watched[0].0)
+  }
+
+  run
 }
 
 // Times are in hours from the start. `known_at` is when the log last said how the hands were left,
@@ -78,7 +96,7 @@ fn Movement.visit(edit self, call: Call) -> Report {
 
   match call.work {
     :nothing => {}
-    :reset(_) => @going.resets += 1
+    :reset(_) => @going.reset_at.push(@hour)
     :adjust(_) => if @known_at != @hour { @known_at = none }
     :restart(_, _) => @checked_at = @hour
   }
@@ -100,7 +118,7 @@ fn Movement.visit(edit self, call: Call) -> Report {
 fn Movement.read_dial(edit self) {
   if @known_at is some(since) and @hour - since >= 6 {
     (was, now) = (czech_time.season(@start + 1h * since), czech_time.season(@start + 1h * @hour))
-    if was is not none and was == now { @going.hours += @hour - since }
+    if was is not none and was == now { @going.watched.push((since, @hour)) }
   }
 
   (@known_at, @checked_at, @last_left) = (@hour, @hour, @dial)
@@ -108,24 +126,26 @@ fn Movement.read_dial(edit self) {
 
 // Each run's rate, and the time that it's measured over.
 fn Movement.runs(self) -> List<(Rate?, Duration)> {
-  (@ended + [@going]).map(run => (run.rate(), 1h * run.hours))
+  (@ended + [@going]).map(run => (run.rate(), 1h * run.hours()))
 }
 
 fn Movement.condition(self) -> Condition {
-  TrueRun { pace, hours, resets } = @going
+  lately = @going.lately()
+  is_whole_run = lately.watched == @going.watched
   Condition {
     verdict: @verdict(),
     rate: @going.rate(),
-    gain: pace * hours,
-    measured_over: 1h * hours,
-    resets,
+    gain: lately.pace * lately.hours(),
+    measured_over: 1h * lately.hours(),
+    resets: if is_whole_run { @going.reset_at.size } else { lately.reset_at.size },
     dial: @last_left,
     last_checked: @checked_at.map(hour => @start + 1h * hour),
   }
 }
 
 fn Movement.verdict(self) -> Verdict {
-  TrueRun { pace, hours, resets } = @going
+  lately = @going.lately()
+  (pace, hours, resets) = (lately.pace, lately.hours(), lately.reset_at.size)
   if hours == 0 { return :unknown }
   if pace is -1..=1 { return :keeping_time }
   if @last_left is some(-60..=60) and pace.abs() * hours > 60 and resets >= 2 {
@@ -187,6 +207,19 @@ test "a drifting clock gets its true rates, whatever is late, struck and correct
   pace: Pace,
   calls: Calls,
 ) {
+  expect_true_rates(pace, calls)
+}
+
+// Drawn calls seldom leave a run unbroken for 28 days.
+test "so does one that goes for months with no stoppage or adjustment" (pace: Pace, drawn: Calls) {
+  expect_true_rates(pace, drawn.map(call => Call {
+    ..call,
+    after: max(call.after, 101 - call.after),
+    work: if call.work is :reset(_) { call.work } else { :nothing },
+  }))
+}
+
+fn expect_true_rates(pace: Pace, calls: [Call]) {
   start = day(65)  // Summer time begins a week later.
   var movement = Movement { start, going: TrueRun { pace } }, book = Book {}
   for entry in movement.keep(calls) {

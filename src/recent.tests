@@ -1,6 +1,6 @@
 // A clock is judged by its recent stretches, so its past can't hide how it's going now.
 import test_tabs { BrowserTab, css }
-import server/scenarios { TestClient }
+import server/scenarios
 import ../share/report { Offset, Report }
 import ./clocks { Cast, cast_on }
 import ./main { play }
@@ -13,10 +13,14 @@ fn reset(offset: Offset) -> Report { Report { ..found(offset), hands_set_to: 0 }
 fn weeks(count: Size, report: Report) -> List<Report> { List.filled(count, report) }
 
 // Returns the screen of a clock that was exactly right on 5 April, and then had these weekly
-// reports.
-fn screen_after(reports: [Report]) -> BrowserTab {
+// reports. `struck` is the number of a reading whose figures are then struck out.
+fn screen_after(reports: [Report], struck: Int? = none) -> BrowserTab {
   Cast { restorer, josef, telc, .. } = cast_on("2027-10-19T12:00")
   enter_weekly(josef, telc, [found(0)] + reports)
+  if struck is some(number) {
+    restorer.send(Server.readings.strike_out(telc, number, :figures, "Misread"))
+  }
+
   restorer.open_tab("/clocks/{telc}")
 }
 
@@ -46,5 +50,39 @@ test "eight weeks of losing don't cancel eight of gaining" {
     expect figures(tab) == ["+20.0 s/day", "4 times", "Only looks right"]
     expect tab.has_text(css(".verdict"), "in 28 days")
     expect tab.has_text(css(".verdict"), "Lowering the bob by about 0.46 mm")
+  })
+}
+
+test "the first bad week is a quarter of the rate" {
+  play(() => {
+    tab = screen_after(weeks(24, found(0)) + [reset(-140)])
+    expect figures(tab) == ["−5.0 s/day", "1 time", "Losing"]
+    expect tab.has_text(css(".verdict"), "It has lost 2 min 20 s in 28 days.")
+  })
+}
+
+test "four good weeks clear a clock of its old drift and resets" {
+  play(() => {
+    tab = screen_after(weeks(8, reset(70)) + [found(7), found(14), found(21), found(28)])
+    expect figures(tab) == ["+1.0 s/day", "0 times", "Keeping time"]
+  })
+}
+
+test "time that couldn't be measured doesn't count towards the 28 days" {
+  play(() => {
+    tab = screen_after(weeks(24, found(0)) + weeks(4, reset(-140)), struck: 27)
+    expect figures(tab) == ["−10.0 s/day", "4 times", "Only looks right"]
+    expect tab.has_text(css(".verdict"), "It has lost 4 min 40 s in 28 days")
+  })
+}
+
+test "the recent stretches don't reach back past an adjustment" {
+  play(() => {
+    slow = reset(-140)
+    tab = screen_after(
+      weeks(24, found(0)) + [slow, slow, Report { ..slow, is_adjusted: true }, slow]
+    )
+    expect figures(tab) == ["−20.0 s/day", "1 time", "Losing"]
+    expect tab.has_text(css(".verdict"), "It has lost 2 min 20 s in 7 days.")
   })
 }

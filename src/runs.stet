@@ -4,6 +4,9 @@ import ../share/rate { Rate, is_rate_of, per_day }
 import ./stretches { Stretch, ending_at, is_measurable }
 import ./visits { Visit }
 
+// A clock is judged by this much of its latest measured time, which is 28 days.
+pub const recent_time = 672h
+
 // `opener` is the position in the log of the stoppage or adjustment that the run follows, if there
 // is one. `closer` is that of the one that ended it, or else the log's size.
 pub type Run {
@@ -18,9 +21,29 @@ pub fn Run.gain(self) -> Int { @stretches.sum(stretch => stretch.gain) }
 pub fn Run.length(self) -> Duration { @stretches.sum(stretch => stretch.length) }
 
 pub fn Run.rate(self) -> Rate? {
-  claim @has_rate(result)
+  claim have_rate(@stretches, result)
 
   if @stretches.is_empty() { none } else { per_day(@gain(), @length()) }
+}
+
+// The same run with just its recent stretches, each of which is taken whole.
+pub fn Run.recent(self) -> Run {
+  claim any first in 0..=@stretches.size {
+    @is_recent_from(first) and result.stretches == @stretches[first..]
+  }
+
+  // Adding them up afresh costs little, since 28 days can't hold more than 112 stretches.
+  var first = @stretches.size
+  while first > 0 and @stretches[first..].sum(it => it.length) < recent_time {
+    invariant every later in first + 1..@stretches.size {
+      @stretches[later..].sum(it => it.length) < 672h
+    }
+
+    first -= 1
+  }
+
+  prove @is_recent_from(first)
+  Run { opener: @opener, closer: @closer, stretches: @stretches[first..] }
 }
 
 pub fn current(log: [Visit]) -> Run {
@@ -123,9 +146,18 @@ spec fn Run.leaves_no_stretch_out(self, log: [Visit]) -> Bool {
   }
 }
 
-// A run's rate is all of its measured drift over all of its measured time, in whole seconds.
-pub spec fn Run.has_rate(self, rate: Rate?) -> Bool {
-  known = rate else return @stretches.is_empty()
-  not @stretches.is_empty()
-    and is_rate_of(known, @stretches.sum(it => it.gain), @stretches.sum(it => it.length).seconds())
+// The recent stretches are the fewest of the latest that make 28 days, or else all of the run's.
+pub spec fn Run.is_recent_from(self, first: Int) -> Bool {
+  0 <= first <= @stretches.size
+    and (first == 0 or @stretches[first..].sum(it => it.length) >= 672h)
+    and every later in first + 1..@stretches.size {
+      @stretches[later..].sum(it => it.length) < 672h
+    }
+}
+
+// A rate is all of the stretches' drift over all of their time, in whole seconds.
+pub spec fn have_rate(stretches: [Stretch], rate: Rate?) -> Bool {
+  known = rate else return stretches.is_empty()
+  not stretches.is_empty()
+    and is_rate_of(known, stretches.sum(it => it.gain), stretches.sum(it => it.length).seconds())
 }

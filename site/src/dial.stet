@@ -1,5 +1,5 @@
 // A tower dial at noon. Its gilt hands are as they were last left, and a red one shows where the
-// minute hand would be if the clock had been set right at the start of this run and left alone.
+// minute hand would be if the clock had been set right before its recent stretches and left alone.
 import ../../share/condition { Condition }
 import ../../share/report { Offset }
 import ./words
