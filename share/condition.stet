@@ -19,6 +19,8 @@ pub data Condition {
   rate: Rate?,
   gain: Int,
   measured_over: time.Seconds,
+  measured_from: Moment?,  // when the earliest of them began
+  is_whole_run: Bool,      // If every stretch is recent, `resets` has all of the run's.
   resets: Int,
   dial: Offset?,  // how the hands were last left
   last_checked: Moment?,

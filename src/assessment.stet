@@ -48,6 +48,8 @@ pub fn condition(log: [Visit], tolerance: Tolerance) -> Condition {
     rate: recent.rate(),
     gain: recent.gain(),
     measured_over: recent.length(),
+    measured_from: recent.stretches.first().map(stretch => log[stretch.from].at),
+    is_whole_run,
     resets: count_resets(log, since: if is_whole_run { run_start } else { recent_start }),
     dial: last_seen(log)?.left(),
     last_checked: log.last_where(visit => visit.finding is not :not_checked)?.at,
@@ -144,6 +146,9 @@ spec fn is_judged_from(
   runs.have_rate(recent, shown.rate)
     and shown.gain == recent.sum(it => it.gain)
     and shown.measured_over == recent.sum(it => it.length)
+    and shown.measured_from
+      == (if recent.first() is some(it) { log.get(it.from)?.at } else { none })
+    and shown.is_whole_run == (first == 0)
     and shown.resets == (if first == 0 { in_run } else { in_recent })
     and shown.verdict == due_verdict(log, tolerance, shown, held_against)
 }

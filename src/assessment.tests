@@ -8,6 +8,8 @@ test "a clock that's reset at every visit shows its true drift" {
     rate: 12.5,
     gain: 175,
     measured_over: 24h * 14,
+    measured_from: day(0),
+    is_whole_run: true,
     resets: 2,
     dial: 5,
     last_checked: day(14),

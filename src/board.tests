@@ -85,8 +85,13 @@ test "a keeper has a card for their own clock, which is judged by its own tolera
     _ = add_clock(restorer, "Dačice", [])
 
     tab = josef.open_tab("/")
-    expect tab.texts(css("article h2, article .badge, article dd"))
-      == ["Telč", "Keeping time", "+12.0 s/day", "Due in 4 days"]
+    expect tab.texts(css("article h2, article .badge, article dd")) == [
+      "Telč",
+      "Keeping time",
+      "+12.0 s/day",
+      "Over 21 days measured since 5 Feb 2027",
+      "Due in 4 days",
+    ]
     tab.click("Check in")
     expect tab.address() == "/clocks/{telc}/check-in"
   })
@@ -101,7 +106,7 @@ test "a clock's screen sets its true rate beside what its dial shows" {
     tab = josef.open_tab("/clocks/{telc}")
     expect tab.texts(css(".nameplate hgroup")) == ["Telč Town hall, kept by Josef"]
     expect tab.texts(css(".stats > div")) == [
-      "True rate +12.0 s/day Over 21 days",
+      "True rate +12.0 s/day Over 21 days measured since 5 Feb 2027",
       "Dial last left 12 s slow Checked 3 days ago",
       "Hands reset 3 times Since any stoppage or adjustment",
       "Winding Due in 4 days Last wound 26 Feb 2027",

@@ -39,7 +39,8 @@ test "a correction brings back the dial, the verdict and the clock's place on th
 
     tab = restorer.open_tab("/clocks/{telc}")
     expect figures(tab) == ["+10.0 s/day", "exactly right", "2 times", "Only looks right"]
-    expect tab.is_visible("Over 14 days") and tab.count(css(".log tbody tr")) == 4
+    expect tab.is_visible("Over 14 days measured since 1 Feb 2027")
+      and tab.count(css(".log tbody tr")) == 4
     expect restorer.open_tab("/").texts(css(".only-look-right a")) == ["Telč, Town hall"]
   })
 }
@@ -53,7 +54,7 @@ test "the week after a correction is measured, and a correction can be corrected
 
     tab = josef.open_tab("/clocks/{telc}")
     expect figures(tab) == ["+13.0 s/day", "exactly right", "3 times", "Only looks right"]
-    expect tab.is_visible("Over 21 days") and tab.count(css(".bar")) == 3
+    expect tab.is_visible("Over 21 days measured since 1 Feb 2027") and tab.count(css(".bar")) == 3
     for tip in ["1 Feb to 8 Feb: +10.0", "8 Feb to 15 Feb: +10.0", "15 Feb to 22 Feb: +19.0"] {
       expect tab.count(css(".bar[data-tip='{tip} s/day']")) == 1
     }
@@ -62,7 +63,7 @@ test "the week after a correction is measured, and a correction can be corrected
     enter(josef, telc, 15, reset(49))
     tab.reload()
     expect figures(tab) == ["+12.0 s/day", "exactly right", "3 times", "Only looks right"]
-    expect tab.is_visible("Over 21 days")
+    expect tab.is_visible("Over 21 days measured since 1 Feb 2027")
   })
 }
 
@@ -120,7 +121,7 @@ test "if a correction leaves a reset out, the reset counts and the next week can
 
     tab = josef.open_tab("/clocks/{telc}")
     expect figures(tab) == ["+10.0 s/day", "exactly right", "3 times", "Only looks right"]
-    expect tab.is_visible("Over 14 days")
+    expect tab.is_visible("Over 14 days measured since 1 Feb 2027")
   })
 }
 

@@ -137,6 +137,8 @@ fn Movement.condition(self) -> Condition {
     rate: @going.rate(),
     gain: lately.pace * lately.hours(),
     measured_over: 1h * lately.hours(),
+    measured_from: lately.watched.first().map(((from, _)) => @start + 1h * from),
+    is_whole_run,
     resets: if is_whole_run { @going.reset_at.size } else { lately.reset_at.size },
     dial: @last_left,
     last_checked: @checked_at.map(hour => @start + 1h * hour),

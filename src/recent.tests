@@ -30,10 +30,15 @@ fn figures(tab: BrowserTab) -> List<Text> {
   [rate, resets, tab.texts(css(".verdict .badge"))[0]]
 }
 
+// What the rate and the resets are said to cover.
+fn captions(tab: BrowserTab) -> List<Text> { tab.texts(css(".stats > div:nth-child(odd) dd + dd")) }
+
 test "24 good weeks don't hide four bad ones" {
   play(() => {
     tab = screen_after(weeks(24, found(0)) + weeks(4, reset(-140)))
     expect figures(tab) == ["−20.0 s/day", "4 times", "Only looks right"]
+    expect captions(tab)
+      == ["Over 28 days measured since 20 Sep 2027", "After the visit on 20 Sep 2027"]
     expect tab.texts(css(".verdict")) == [
       "Only looks right It has lost 9 min 20 s in 28 days, which 4 resets have hidden. Raising the bob by about 0.46 mm should correct it.",
     ]
@@ -41,6 +46,10 @@ test "24 good weeks don't hide four bad ones" {
     tab.visit("/")
     expect tab.texts(css(".only-look-right a, .only-look-right strong"))
       == ["Telč, Town hall", "−20.0 s/day"]
+    expect tab.texts(css(".all-clocks tbody tr")) == [
+      "Telč Town hall Only looks right −20.0 s/day exactly right 4 Due in 7 days 1 day ago Josef",
+    ]
+    expect tab.has_text(css(".period"), "as far as it takes to measure 28 days")
   })
 }
 
@@ -73,6 +82,8 @@ test "time that couldn't be measured doesn't count towards the 28 days" {
     tab = screen_after(weeks(24, found(0)) + weeks(4, reset(-140)), struck: 27)
     expect figures(tab) == ["−10.0 s/day", "4 times", "Only looks right"]
     expect tab.has_text(css(".verdict"), "It has lost 4 min 40 s in 28 days")
+    expect captions(tab)
+      == ["Over 28 days measured since 6 Sep 2027", "After the visit on 6 Sep 2027"]
   })
 }
 
@@ -84,5 +95,7 @@ test "the recent stretches don't reach back past an adjustment" {
     )
     expect figures(tab) == ["−20.0 s/day", "1 time", "Losing"]
     expect tab.has_text(css(".verdict"), "It has lost 2 min 20 s in 7 days.")
+    expect captions(tab)
+      == ["Over 7 days measured since 11 Oct 2027", "Since any stoppage or adjustment"]
   })
 }

@@ -62,6 +62,9 @@ view Board(clocks: List<Summary>) {
     </div>
     <section>
       <h2>"All clocks"</h2>
+      <p class="muted period">
+        "Rates and resets go back as far as it takes to measure 28 days, but never past a stoppage or an adjustment."
+      </p>
       <BoardTable clocks={clocks}/>
     </section>
   }

@@ -77,7 +77,7 @@ view Figures(clock: Summary) {
     <div>
       <dt>"True rate"</dt>
       <dd>{words.daily(@condition.rate)}</dd>
-      if @condition.rate is not none { <dd>"Over {words.span(@condition.measured_over)}"</dd> }
+      if words.rate_period(@condition) is some(period) { <dd>{period}</dd> }
     </div>
     <div>
       <dt>"Dial last left"</dt>
@@ -89,7 +89,7 @@ view Figures(clock: Summary) {
     <div>
       <dt>"Hands reset"</dt>
       <dd>{@condition.resets.with_noun("time", "times")}</dd>
-      <dd>"Since any stoppage or adjustment"</dd>
+      <dd>{words.resets_period(@condition)}</dd>
     </div>
     if not clock.is_retired {
       <div>

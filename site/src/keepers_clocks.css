@@ -8,4 +8,5 @@ article > dl { margin-block-start: auto }
 dl > div { display: block }
 dt { color: var(--muted-foreground); font-size: .9rem }
 dd { font-size: 1.2rem; font-weight: 600 }
+dd.period { color: var(--muted-foreground); font-size: .85rem; font-weight: normal }
 footer a { min-height: 3rem }

@@ -32,7 +32,11 @@ view ClockCard(clock: Summary) {
     </header>
     <p><VerdictBadge verdict={condition.verdict}/> " {explanation.reason(condition, details)}"</p>
     <dl>
-      <div><dt>"True rate"</dt><dd>{words.daily(condition.rate)}</dd></div>
+      <div>
+        <dt>"True rate"</dt>
+        <dd>{words.daily(condition.rate)}</dd>
+        if words.rate_period(condition) is some(period) { <dd class="period">{period}</dd> }
+      </div>
       <div><dt>"Winding"</dt><dd><WindingDue winding={winding}/></dd></div>
     </dl>
     <footer>

@@ -1,6 +1,7 @@
 // Puts the figures into a keeper's words.
 import zone
-import ../../share/condition { Winding }
+import ../../share/condition { Condition, Winding }
+import ../../share/czech_time
 import ../../share/rate { Rate }
 import ../../share/report { Offset }
 
@@ -36,6 +37,19 @@ pub fn span(length: Duration) -> Text {
 }
 
 pub fn days(count: Int) -> Text { count.with_noun("day", "days") }
+
+pub fn rate_period(condition: Condition) -> Text? {
+  from = try condition.measured_from
+  "Over {span(condition.measured_over)} measured since {czech_time.full_date(from)}"
+}
+
+pub fn resets_period(condition: Condition) -> Text {
+  if not condition.is_whole_run and condition.measured_from is some(from) {
+    "After the visit on {czech_time.full_date(from)}"
+  } else {
+    "Since any stoppage or adjustment"
+  }
+}
 
 pub fn due(winding: Winding) -> Text {
   match winding.days_left {
