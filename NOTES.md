@@ -51,7 +51,7 @@ Rates:
 - Drift is measured in stretches, each from how one visit left the hands to how the next time check found them. A run is the time between stoppages and adjustments.
 - The recent stretches are the current run's, taken whole from the latest backwards until they make at least 672 hours, or the run has no more. Time that wasn't measured doesn't count.
 - The true rate is their drift over their time. A run's average is all of its drift over all of its measured time. Both are to the nearest tenth of a second a day, and a tie is rounded away from zero.
-- The chart goes back to the last adjustment, but the rate starts afresh at a stoppage too.
+- The charts go back to the last adjustment, but a run starts afresh at a stoppage too. The chart of bars draws each run's average, and the true rate over just the recent stretches. The table of runs gives the averages.
 - The chart's line "Had nobody reset it" also has the drift between checks that aren't compared. It leaves out any gap with a reset of unknown size, or with a reset and a change of summer time.
 - Stretches under six hours are left out, since a second's misreading would swamp the rate. They aren't joined, so checks at 8:00, 12:00 and 16:00 measure nothing.
 - Nothing is measured across a change of summer time, since nobody can tell that hour from drift. A check from 02:00 to 02:59 on the night that autumn repeats that hour is compared with no other.

@@ -9,13 +9,15 @@ import ./visits { checked, day, reset, wound }
 
 with scenarios, test_tabs
 
-fn has_line(tab: BrowserTab, kind: Str, from: (Str, Str), to: (Str, Str)) -> Bool {
+pub fn has_line(tab: BrowserTab, kind: Str, from: (Str, Str), to: (Str, Str)) -> Bool {
   tab.count(css("line.{kind}[x1='{from.0}%'][y1='{from.1}%'][x2='{to.0}%'][y2='{to.1}%']")) == 1
 }
 
 fn box_of(tab: BrowserTab, selector: Str) -> Text {
   ["x", "y", "width", "height"].map(name => tab.attribute(css(selector), name) else "0").join(" ")
 }
+
+pub fn rates_in_key(tab: BrowserTab) -> List<Text> { tab.texts(css("span.mean, span.true-rate")) }
 
 test "the chart goes back to the last adjustment, and no rate crosses its stoppage" {
   play(() => {
@@ -39,14 +41,28 @@ test "the chart goes back to the last adjustment, and no rate crosses its stoppa
     expect box_of(tab, ".loss[data-tip='15 Feb to 25 Feb: −8.0 s/day']") == "50% 50% 50.00% 40.00%"
     expect has_line(tab, "mean", ("0", "15"), ("25", "15"))
     expect has_line(tab, "mean", ("50", "90"), ("100", "90"))
+    expect has_line(tab, "true-rate", ("50", "90"), ("100", "90"))
+    expect tab.count(css("line.true-rate")) == 1
+    expect rates_in_key(tab) == ["Average", "True rate, −8.0 s/day"]
     expect tab.attribute(css(".rates .stoppage"), "x1") == "50%"
 
     expect tab.texts(css(".stats dd"))[0] == "−8.0 s/day"
+    expect tab.texts(css(".runs th")).last() == "Average rate"
     expect tab.texts(css(".runs tbody tr")) == [
       "15 Feb 2027 Stoppage 10 days −8.0 s/day",
       "5 Feb 2027 Adjustment 5 days +7.0 s/day",
       "1 Feb 2027 Adjustment 4 days +50.0 s/day",
     ]
+  })
+}
+
+test "after a stoppage, the old run's average is drawn, and no true rate" {
+  play(() => {
+    Cast { josef, telc, .. } = cast()
+    enter_weekly_resets(josef, telc)
+    enter(josef, telc, 27, Report { finding: :stopped, hands_set_to: 0 })
+    tab = josef.open_tab("/clocks/{telc}")
+    expect tab.count(css("line.mean")) == 1 and tab.count(css(".true-rate")) == 0
   })
 }
 

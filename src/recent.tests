@@ -2,6 +2,7 @@
 import test_tabs { BrowserTab, css }
 import server/scenarios
 import ../share/report { Offset, Report }
+import ./charts { has_line, rates_in_key }
 import ./clocks { Cast, cast_on }
 import ./main { play }
 import ./readings { enter_weekly }
@@ -43,6 +44,13 @@ test "24 good weeks don't hide four bad ones" {
       "Only looks right It has lost 9 min 20 s in 28 days, which 4 resets have hidden. Raising the bob by about 0.46 mm should correct it.",
     ]
 
+    // The chart goes from +5 down to −20, and each week is a 28th of its width.
+    expect tab.count(css(".bar")) == 28 and tab.count(css("line.true-rate")) == 4
+    expect rates_in_key(tab) == ["Average, −2.9 s/day", "True rate, −20.0 s/day"]
+    expect has_line(tab, "mean", ("0", "31.6"), ("100", "31.6"))
+    expect has_line(tab, "true-rate", ("85.71", "100"), ("89.29", "100"))
+    expect has_line(tab, "true-rate", ("96.43", "100"), ("100", "100"))
+
     tab.visit("/")
     expect tab.texts(css(".only-look-right a, .only-look-right strong"))
       == ["Telč, Town hall", "−20.0 s/day"]
@@ -59,6 +67,7 @@ test "eight weeks of losing don't cancel eight of gaining" {
     expect figures(tab) == ["+20.0 s/day", "4 times", "Only looks right"]
     expect tab.has_text(css(".verdict"), "in 28 days")
     expect tab.has_text(css(".verdict"), "Lowering the bob by about 0.46 mm")
+    expect rates_in_key(tab) == ["Average, 0.0 s/day", "True rate, +20.0 s/day"]
   })
 }
 
@@ -74,6 +83,7 @@ test "four good weeks clear a clock of its old drift and resets" {
   play(() => {
     tab = screen_after(weeks(8, reset(70)) + [found(7), found(14), found(21), found(28)])
     expect figures(tab) == ["+1.0 s/day", "0 times", "Keeping time"]
+    expect rates_in_key(tab) == ["Average, +7.0 s/day", "True rate, +1.0 s/day"]
   })
 }
 
@@ -84,6 +94,11 @@ test "time that couldn't be measured doesn't count towards the 28 days" {
     expect tab.has_text(css(".verdict"), "It has lost 4 min 40 s in 28 days")
     expect captions(tab)
       == ["Over 28 days measured since 6 Sep 2027", "After the visit on 6 Sep 2027"]
+
+    // The true rate is drawn over the four bars, and not over the gap between them.
+    expect tab.count(css("line.true-rate")) == 4
+    expect has_line(tab, "true-rate", ("85.71", "60"), ("89.29", "60"))
+    expect has_line(tab, "true-rate", ("96.43", "60"), ("100", "60"))
   })
 }
 

@@ -4,3 +4,4 @@
 .verdict :global(.badge) { margin-inline-end: .25rem }
 .stats { padding-block-end: .5rem }
 .stats dt + dd { font-size: clamp(1.35rem, 3vw, 2rem) }
+.stats dd + dd { text-wrap: balance }

@@ -32,7 +32,11 @@ view ClockScreen(id: Text) at "/clocks/{id}" in Shell {
     </header>
     <Figures clock={@clock}/>
     <Verdict clock={@clock}/>
-    <DriftCharts all_runs={@runs} tolerance={@clock.details.tolerance}/>
+    <DriftCharts
+      all_runs={@runs}
+      condition={@clock.condition}
+      tolerance={@clock.details.tolerance}
+    />
     <RunsTable runs={@runs}/>
     if not @clock.details.instructions.is_blank() {
       <section>

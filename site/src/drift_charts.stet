@@ -1,4 +1,5 @@
 // What a clock has done since its pendulum was last adjusted.
+import ../../share/condition { Condition }
 import ../../share/czech_time
 import ../../share/history { ShownRun, Span }
 import ../../share/rate { Rate }
@@ -6,7 +7,7 @@ import ./bars_table { BarsTable }
 import ./plot { Axes, Plot }
 import ./words
 
-pub view DriftCharts(all_runs: List<ShownRun>, tolerance: Int) {
+pub view DriftCharts(all_runs: List<ShownRun>, condition: Condition, tolerance: Int) {
   live runs = history.since_last_adjustment(all_runs)
 
   first = @runs.first() else return
@@ -17,7 +18,7 @@ pub view DriftCharts(all_runs: List<ShownRun>, tolerance: Int) {
       <p class="empty">"The charts begin once there are two time checks to compare."</p>
     } else {
       <div class="charts">
-        <RateChart runs={@runs} tolerance={tolerance}/>
+        <RateChart runs={@runs} condition={condition} tolerance={tolerance}/>
         <DialChart runs={@runs}/>
       </div>
       <BarsTable runs={@runs}/>
@@ -27,7 +28,7 @@ pub view DriftCharts(all_runs: List<ShownRun>, tolerance: Int) {
 
 fn seconds(rate: Rate) -> F64 { F64(rate.units) / 10.0 }
 
-view RateChart(runs: List<ShownRun>, tolerance: Int) {
+view RateChart(runs: List<ShownRun>, condition: Condition, tolerance: Int) {
   live tenths = runs.flat_map(run => run.spans.map(span => span.rate.units))
   live extremes = [
     (@tenths.min() else 0).floor_div(10),
@@ -46,24 +47,34 @@ view RateChart(runs: List<ShownRun>, tolerance: Int) {
         for span in run.spans { <Bar axes={@axes} span={span}/> }
         if (run.rate, run.spans.first(), run.spans.last())
             is (some(mean), some(first), some(last)) {
-          y = @axes.y(seconds(mean))
-          <line
-            class="mean"
-            x1="{@axes.x(first.from)}%"
-            x2="{@axes.x(last.to)}%"
-            y1="{y}%"
-            y2="{y}%"
-          />
+          <RateLine class="mean" axes={@axes} from={first.from} to={last.to} rate={mean}/>
+        }
+      }
+      if (condition.rate, condition.measured_from) is (some(rate), some(start)) {
+        for span in runs.last()?.spans else [] if span.from >= start {
+          <RateLine class="true-rate" axes={@axes} from={span.from} to={span.to} rate={rate}/>
         }
       }
     </Plot>
     <figcaption>
       <span class="block gain">"Gain"</span>
       <span class="block loss">"Loss"</span>
-      <span class="mean">"True rate"</span>
+      // With several runs, their table has each one's figure.
+      <span class="mean">
+        if runs is [only] { "Average, {words.daily(only.rate)}" } else { "Average" }
+      </span>
+      if condition.rate is not none {
+        <span class="true-rate">"True rate, {words.daily(condition.rate)}"</span>
+      }
       <span class="block allowed">"Allowed, ±{tolerance}"</span>
     </figcaption>
   </figure>
+}
+
+view RateLine(axes: Axes, from: Moment, to: Moment, rate: Rate, ...line) {
+  y = axes.y(seconds(rate))
+
+  <line x1="{axes.x(from)}%" x2="{axes.x(to)}%" y1="{y}%" y2="{y}%" .../>
 }
 
 view Bar(axes: Axes, span: Span) {

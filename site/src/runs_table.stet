@@ -1,4 +1,4 @@
-// The rate of each of a clock's runs, which shows what each adjustment achieved.
+// The average rate of each of a clock's runs, which shows what each adjustment achieved.
 import fields
 import extra/data_table
 import ../../share/czech_time
@@ -17,14 +17,14 @@ pub view RunsTable(runs: List<ShownRun>) {
     data_table.column("began", "From"),
     data_table.column("cause", "Began with"),
     data_table.column("measured_over", "Measured over", numeric: true),
-    data_table.column("rate", "True rate"),
+    data_table.column("rate", "Average rate"),
   ]
   live table = data_table.table(@lines, line => "{line.began}", @columns)
 
   if runs.size < 2 or @lines.is_empty() { return }
   <section>
-    <h2>"Rates between stoppages and adjustments"</h2>
-    <data_table.Table table={@table} label="Rates" class="runs">
+    <h2>"Average rates between stoppages and adjustments"</h2>
+    <data_table.Table table={@table} label="Average rates" class="runs">
       view cell(line, field) {
         match field {
           "began" => "{czech_time.full_date(line.began)}"
