@@ -2,9 +2,11 @@
 import test_tabs { BrowserTab, css }
 import server/scenarios { TestClient }
 import ../share/report { Report, StrikeScope }
-import ./clocks { Cast, cast_on }
+import ./clocks { Cast, cast, cast_on, town_hall }
 import ./main { play }
-import ./readings { enter_weekly, local }
+import ./readings { enter, enter_weekly, local }
+import ./board
+import ./charts
 
 with scenarios, test_tabs
 
@@ -37,5 +39,60 @@ test "widening a strike takes away a false stoppage and winding" {
     tab.reload()
     expect figures(tab) == ["+10.0 s/day", "exactly right", "1 time", "Due in 3 days", "Gaining"]
     expect tab.is_visible("Over 7 days measured since 5 Apr 2027")
+  })
+}
+
+// ## Any readings, and any strikes
+
+// With so few days, readings often correct each other.
+type Day = Int where 1 <= it <= 4
+
+// `first` is struck as soon as the reading is entered, and `later` once they all have been.
+data Line { day: Day, report: Report, first: StrikeScope?, later: List<StrikeScope> }
+  where later.size <= 3
+
+type Lines = List<Line> where it.size <= 8
+
+// Leaves out a line whose minute is taken, which checking in would refuse.
+fn acceptable(drawn: [Line]) -> List<Line> {
+  var lines = List<Line>()
+  for line in drawn {
+    if lines.any(it => it.day == line.day and it.first is none) { continue }
+    lines.push(Line { ..line, report: Report { ..line.report, note: "Called in" } })
+  }
+
+  lines
+}
+
+test "however a log was struck, its answers are those of the widest strikes, made at once" (
+  drawn: Lines,
+) {
+  play(() => {
+    Cast { restorer, telc, .. } = cast()
+    twin = restorer.send(Server.clocks.add(town_hall("Twin", none)))
+    lines = acceptable(drawn)
+    for i, line in lines {
+      enter(restorer, telc, line.day, line.report)
+      if line.first is some(scope) { strike(restorer, telc, i + 1, scope) }
+    }
+
+    for i, line in lines {
+      var widest = line.first
+      for scope in line.later {
+        if widest is none or (widest == :figures and scope is :everything) {
+          strike(restorer, telc, i + 1, scope)
+          widest = scope
+        } else {
+          expect strike(restorer, telc, i + 1, scope) fails e and e.kind is :invalid
+        }
+      }
+
+      enter(restorer, twin, line.day, line.report)
+      if widest is some(scope) { strike(restorer, twin, i + 1, scope) }
+    }
+
+    [own, twins] = restorer.send(Server.board.list()) else panic("there are two clocks")
+    expect own.condition == twins.condition and own.winding == twins.winding
+    expect restorer.send(Server.charts.runs_of(telc)) == restorer.send(Server.charts.runs_of(twin))
   })
 }
