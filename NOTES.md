@@ -2,19 +2,19 @@
 
 ## Open questions
 - **Should a reset from before a run's first stretch count, once all of the run's stretches are recent and make 28 days?** The ticket says both that resets are then counted as they always were, and that no earlier reset may count in the verdict. We do both: it's in the count that's shown, but doesn't help to make the clock "Only looks right". So a clock that was reset at its first reading, and once more in the next four weeks, shows 2 resets and is "Gaining" or "Losing". We could leave that reset out of the count too.
-- **May the restorer widen a strike from the figures to the whole reading?** "Only its figures" is what the dialog starts with. If it's used on a reading that was meant for another clock, that reading's stoppage, adjustment, reset or winding counts for good, and entering it again can't remove it. We don't allow it, since a strike is never changed.
 
 ## Rules that always hold
 Who may do what:
 - The restorer sees every clock and may report on any. Only the restorer adds, edits or retires a clock, chooses its keeper, and invites people.
 - A keeper sees only the clocks that they keep now, and reports only on those. A clock's instructions may say where the tower's key is kept.
 - Someone who isn't signed in sees nothing, and nobody joins without an invitation.
-- Only the restorer can strike out a reading.
+- Only the restorer can strike out a reading or widen a strike.
 
 The log:
-- A reading is never changed or removed. One that's struck out stays visible, with who struck it and why.
+- A reading is never changed or removed. One that's struck out stays visible, and so does each strike, with who made it, when and why.
 - The restorer says what a strike takes away. Either only the figures are wrong, and the work that the reading notes stands, or none of it counts.
-- A strike is never changed or taken back. To put a reading right, enter it again.
+- A strike of the figures can be widened to the whole reading, by a second strike with its own reason. Every answer is then what it would be had the reading been struck out whole at first.
+- A strike is never changed, narrowed, repeated or taken back, and a reading that's struck out whole takes no further strike. To put a reading right, enter it again.
 - Nobody reports in someone else's name, for a time that hasn't come, or on a retired clock.
 - A clock's readings are numbered in the order that they were entered.
 - A clock is never deleted, so its log is never lost.
@@ -45,7 +45,7 @@ Corrections:
 - If the struck reading notes a reset and the correction doesn't, how the hands were left stays unknown. If either found the clock stopped, no drift is measured up to that visit.
 - A correction that reads a time from a stopped clock leaves it going from that figure. The stoppage still counts.
 - A correction keeps the struck reading's place in the order, even if its typed time would put it ahead of a reading that really came first. The figures of a reading that was made between two that one correction joins aren't used.
-- A correction can be struck and corrected in its turn. A reading that's struck out whole counts for nothing.
+- A correction can be struck and corrected in its turn. A reading that's struck out whole counts for nothing. If its strike was widened, a reading that corrected it still counts, by itself.
 
 Rates:
 - Drift is measured in stretches, each from how one visit left the hands to how the next time check found them. A run is the time between stoppages and adjustments.

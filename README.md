@@ -14,13 +14,14 @@ To put a mistyped reading right, strike out only its figures, and enter the visi
 ## What's proved
 No call to the server can break these (src/state.stet):
 - Keepers report only on their own clocks. Nobody reports in another's name, ahead of time, or on a retired clock.
-- Only the restorer strikes out a reading, or changes a clock, its keeper or anyone's name.
+- Only the restorer strikes out a reading or widens a strike, or changes a clock, its keeper or anyone's name.
 - A reading is numbered and dated as it's entered, and a strike says who made it and when.
-- A reading or a strike is never changed or removed, and a clock is never deleted.
+- A reading or a strike is never changed or removed, and a clock is never deleted. A reading's second strike can only widen its first, from the figures to all of it.
 
 The rest follow a clock from its saved rows to the board. Opening its log (src/access.stet):
 - A clock's details and log are opened for the restorer and its keeper, and for nobody else. Who keeps a clock, and how many readings and strikes it has, are outside that proof.
-- The log has each of the clock's readings once, with its own strike, and nothing else. The page is sent them all, with the struck ones marked (src/readings.stet).
+- The log has each of the clock's readings once, with its own strike, and nothing else. If that was widened, it has just the second, so no figure depends on the first.
+- The page is sent every reading, with each of its strikes' kind, reason and time as they were saved (src/readings.stet).
 
 Making visits of the readings (src/visits.stet):
 - The visits are just those that the rules for strikes and corrections give, as src/corrections.stet states them. That covers which readings are joined, and each visit's time, summer time, figures and work.
@@ -54,6 +55,7 @@ Every change is checked against the rules in src/state.stet before it's saved. O
 - That two clocks with the same last 28 days and different pasts get the same rate and verdict, on generated logs.
 - The chart's line "Had nobody reset it", which is compared with a simulated clock's own drift.
 - That a log whose visits were corrected in full gives the same answers as a faultless one, and that no correction makes a perfect clock drift or loses a stretch that could be measured. Both are tried on generated logs, as is refusing a minute that's taken.
+- That a log whose strikes were widened gives the same board and charts as one that was struck out whole at first, on generated logs (src/widening.tests).
 - That a check-in saves what was sent, that each call that should work does, that nobody joins without an invitation, and that a keeper can't tell what's in another clock's log.
 - The whole page: which clocks it lists as overdue or only looking right, the line through what's struck, and where the charts draw their marks. It's tried with stale screens, lost replies, people acting at once, restarts and other time zones.
 

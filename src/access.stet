@@ -46,11 +46,12 @@ pub fn tower(db: State, user: User, id: Str) -> Tower {
   find_tower(db, user, id) else fail calls.not_found("That isn't one of your clocks.")
 }
 
+// If a strike was widened, this has only the second, so no figure can depend on the first.
 pub data Entry { number: Int, reading: Reading, strike: Strike? }
 
 // The clock's whole log, in the order that the readings were made.
 pub fn Tower.entries(self, db: State) -> List<Entry> {
-  // It has each of the clock's readings once, with that reading's own strike, and nothing else.
+  // It has each of the clock's readings once, with that reading's last strike, and nothing else.
   claim every number: Int {
     if db.readings.row((@id, number)) is not none {
       any entry in result { entry.number == number }
@@ -75,14 +76,22 @@ pub fn Tower.entries(self, db: State) -> List<Entry> {
       @has_saved(db, entry) and _rest.rows_left().get((@id, entry.number)) is none
     }
 
-    strike = db.strikes.get(row.key()).map(stored => @open(stored))
-    entries.push(Entry { number: row.key().1, reading: @open(row.value()), strike })
+    number = row.key().1
+    strike = @strikes(db, number).last()
+    entries.push(Entry { number, reading: @open(row.value()), strike })
   }
 
   // A correction goes before the reading that it replaces, as it does anyway if that was made some
   // seconds past the minute.
   entries.sort_by(entry => (entry.reading.made_at, entry.strike is not none))
   entries
+}
+
+// A reading's strikes, in the order that they were made. A second one widens the first.
+pub fn Tower.strikes(self, db: State, number: Int) -> List<Strike> {
+  first = db.strikes.get((@id, number)) else return []
+  second = db.widenings.get((@id, number)) else return [@open(first)]
+  [@open(first), @open(second)]
 }
 
 fn Tower.open<T: Copy + Owned>(self, stored: Private<T>) -> T {
@@ -99,6 +108,7 @@ pub spec fn are_numbered_apart(entries: [Entry]) -> Bool {
 
 spec fn Tower.has_saved(self, db: State, entry: Entry) -> Bool {
   key = (@id, entry.number)
+  last_strike = db.strikes.row(key).map(first => db.widenings.row(key) else first)
   db.readings.row(key) == Private(@reader.owner, entry.reading)
-    and db.strikes.row(key) == entry.strike.map(strike => Private(@reader.owner, strike))
+    and last_strike == entry.strike.map(strike => Private(@reader.owner, strike))
 }

@@ -45,7 +45,8 @@ test "a keeper can't tell what's in another clock's log, or what was struck from
     report = Report { finding: :stopped, note: "The door was unlocked." }
     _ = worlds.secretly(owner: josef, outsiders: [copy marie, anonymous()], () => {
       josef.send(Server.readings.check_in(telc, report, none))
-      restorer.post_call(Server.readings.strike_out(telc, 1, :figures, "Misread"))
+      restorer.send(Server.readings.strike_out(telc, 1, :figures, "Misread"))
+      restorer.post_call(Server.readings.strike_out(telc, 1, :everything, "Wrong tower"))
     })
 
     expect marie.send(Server.readings.check_in(telc, Report { finding: :stopped }, none)) fails _

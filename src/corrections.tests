@@ -157,7 +157,7 @@ test "a typed time is refused just when the log shows a reading for it that isn'
     Cast { restorer, josef, telc, .. } = cast()
     for (pause, action) in actions {
       wait(1s * pause)
-      standing = josef.send(Server.readings.log(telc)).filter(row => row.strike is none)
+      standing = josef.send(Server.readings.log(telc)).filter(row => row.strikes.is_empty())
       match action {
         :check_in_now => josef.send(Server.readings.check_in(telc, found(0), none))
         :strike_newest(scope) => if standing.first() is some(row) {

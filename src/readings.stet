@@ -20,7 +20,7 @@ pub data LogRow {
   entered_at: Moment,
   author: Text,
   report: Report,
-  strike: ShownStrike?,
+  strikes: List<ShownStrike>,  // A second one widens the first.
 }
 
 // Gives the newest readings first, including those that are struck out.
@@ -35,18 +35,17 @@ export query log(user: User, db: State, id: Text) -> List<LogRow> {
   }
 
   claim if succeeds {
-    every row in result {
-      (row.strike is none) == (db.strikes.row((id, row.number)) is none)
-    }
+    every row in result { shows_every_strike(db, id, row) }
   }
 
-  access.tower(db, user, id).entries(db).reversed().map(entry => LogRow {
+  tower = access.tower(db, user, id)
+  tower.entries(db).reversed().map(entry => LogRow {
     number: entry.number,
     made_at: entry.reading.made_at,
     entered_at: entry.reading.entered_at,
     author: account.name_of(db, entry.reading.author_id),
     report: entry.reading.report,
-    strike: entry.strike.map(strike => shown(db, strike)),
+    strikes: tower.strikes(db, entry.number).map(strike => shown(db, strike)),
   })
 }
 
@@ -100,8 +99,9 @@ fn past_moment(db: State, tower: Tower, typed: LocalTime, now: Moment) -> Moment
 fn bad_time(message: Str) -> calls.CallError { calls.invalid(message, field: "earlier") }
 
 // A reading never changes, so its number is enough to say what the restorer was looking at.
+// Striking out all of one whose figures are struck widens that strike.
 export mutation strike_out(
-  _: Staff,
+  staff: Staff,
   edit db: State,
   edit tx: Tx,
   id: Text,
@@ -110,8 +110,31 @@ export mutation strike_out(
   reason: StrikeReason,
 ) {
   if not db.readings.has((id, number)) { fail calls.not_found("There's no such reading.") }
-  if db.strikes.has((id, number)) { fail calls.invalid("That reading is already struck out.") }
 
-  strike = Strike { scope, reason, restorer_id: tx.user_id, at: tx.now }
-  db.strikes.insert((id, number), Private(id, strike))
+  so_far = access.tower(db, User.of_staff(staff), id).strikes(db, number).map(it => it.scope)
+  strike = Private(id, Strike { scope, reason, restorer_id: tx.user_id, at: tx.now })
+  match (so_far, scope) {
+    ([], _) => db.strikes.insert((id, number), strike)
+    ([:figures], :everything) => db.widenings.insert((id, number), strike)
+    ([:figures], :figures) => fail calls.invalid("That reading's figures are already struck out.")
+    else => fail calls.invalid("That reading is already struck out.")
+  }
+}
+
+// ## What's proved
+
+spec fn shows_every_strike(db: State, id: Text, row: LogRow) -> Bool {
+  first = db.strikes.row((id, row.number)) else return row.strikes.is_empty()
+  second = db.widenings.row((id, row.number))
+    else return row.strikes.size == 1 and is_shown_as(id, first, row.strikes[0])
+  row.strikes.size == 2
+    and is_shown_as(id, first, row.strikes[0])
+    and is_shown_as(id, second, row.strikes[1])
+}
+
+spec fn is_shown_as(id: Text, saved: Private<Strike>, sent: ShownStrike) -> Bool {
+  any strike: Strike {
+    saved == Private(id, strike)
+      and (sent.scope, sent.reason, sent.at) == (strike.scope, strike.reason, strike.at)
+  }
 }

@@ -130,15 +130,15 @@ test "only the restorer strikes out a reading, once, and it stays in the log" {
     expect anonymous().send(striking) fails e and e.kind is :signed_out
 
     restorer.send(striking)
-    expect restorer.send(Server.readings.strike_out(telc, 1, :everything, "Again")) fails e
-      and e.message == "That reading is already struck out."
+    expect restorer.send(Server.readings.strike_out(telc, 1, :figures, "Again")) fails e
+      and e.message == "That reading's figures are already struck out."
     expect restorer.send(Server.readings.strike_out(telc, 2, :figures, "Early")) fails e
       and e.message == "There's no such reading."
 
     [row] = josef.send(Server.readings.log(telc)) else panic("there's one reading")
     expect row.report == on_time
-    expect row.strike
-      is some(ShownStrike { scope: :figures, reason: "Misread", restorer: "Restorer", .. })
+    expect row.strikes
+      is [ShownStrike { scope: :figures, reason: "Misread", restorer: "Restorer", .. }]
   })
 }
 

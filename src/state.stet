@@ -1,7 +1,7 @@
 // What the server saves, and the rules that it follows. Rows are held in memory, and each change is
 // synced to a log on disk before the reply is sent.
 import server/members
-import server/private_rows { Private }
+import server/private_rows { Private, Reader }
 import server/saved_state
 import server/store
 import ../share/clock_details { Details }
@@ -32,6 +32,8 @@ pub type State {
   pub keepers: store.Table<Text, Text> = store.Table(),  // the keeper's user id, by clock id
   pub readings: store.Table<ReadingKey, Private<Reading>> = store.Table(),
   pub strikes: store.Table<ReadingKey, Private<Strike>> = store.Table(),
+  // A second strike, of the whole reading, where the first was only of its figures.
+  pub widenings: store.Table<ReadingKey, Private<Strike>> = store.Table(),
 }
 
 pub State is store.Tables
@@ -55,7 +57,7 @@ pub State is saved_state.Stored {
   // This runs after every change, and nothing is saved if a rule is broken. Each `proved require`
   // also has `stet prove` show that no mutation can break that rule.
   fn rules(before: State, after: State, edit tx: saved_state.Tx) {
-    State { names, clocks, keepers, readings, strikes } = after
+    State { names, clocks, keepers, readings, strikes, widenings } = after
     is_restorer = roles.is_restorer(tx.role)
 
     only_own_name = names.all_changes(before.names, (member_id, _, _) => member_id == tx.user_id)
@@ -113,22 +115,43 @@ pub State is saved_state.Stored {
     kept_readings = tx.keeps_rule("a reading is never changed or removed", readings_stay)
     proved require kept_readings
 
-    restorer_strikes =
-      strikes.all_changes(before.strikes, (key, _, _) => { is_restorer and readings.has(key) })
+    restorer_strikes = strikes.all_changes(before.strikes, (key, _, _) => {
+      is_restorer and readings.has(key)
+    }) and widenings.all_changes(before.widenings, (_, _, _) => is_restorer)
+
     kept_striker = tx.keeps_rule("only the restorer can strike out a reading", restorer_strikes)
     proved require kept_striker
 
-    are_signed = strikes.all_changes(before.strikes, ((clock_id, _), _, row) => {
-      stored = row else return true
-      strike = stored.read(private_rows.read_as(clock_id)) else return false
-      strike.restorer_id == tx.user_id and strike.at == tx.now
+    strikes_signed = strikes.all_changes(before.strikes, ((clock_id, _), _, row) => {
+      is_signed(row, private_rows.read_as(clock_id), tx)
     })
 
+    widenings_signed = widenings.all_changes(before.widenings, ((clock_id, _), _, row) => {
+      is_signed(row, private_rows.read_as(clock_id), tx)
+    })
+
+    are_signed = strikes_signed and widenings_signed
     kept_signed = tx.keeps_rule("a strike says who made it, and when", are_signed)
     proved require kept_signed
 
     strikes_stay = strikes.all_old_rows(before.strikes, _ => false)
+      and widenings.all_old_rows(before.widenings, _ => false)
     kept_strikes = tx.keeps_rule("a strike is never changed or taken back", strikes_stay)
     proved require kept_strikes
+
+    are_wider = widenings.all_changes(before.widenings, (key, _, row) => {
+      (some(first), some(second)) = (before.strikes.get(key), row) else return false
+      reader = private_rows.read_as(key.0)
+      first.read(reader)?.scope == :figures and second.read(reader)?.scope == :everything
+    })
+
+    kept_wider = tx.keeps_rule("a second strike only widens one of the figures", are_wider)
+    proved require kept_wider
   }
+}
+
+fn is_signed(row: Private<Strike>?, reader: Reader, tx: saved_state.Tx) -> Bool {
+  stored = row else return true
+  strike = stored.read(reader) else return false
+  strike.restorer_id == tx.user_id and strike.at == tx.now
 }

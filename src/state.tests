@@ -13,11 +13,16 @@ fn reading(clock_id: Str, author_id: Str, made_at: Moment = now) -> Private<Read
   Private(clock_id, Reading { report, made_at, entered_at: now, author_id })
 }
 
-fn strike(reason: StrikeReason) -> Private<Strike> {
-  Private("telc", Strike { scope: :figures, reason, restorer_id: "restorer", at: now })
+fn strike(
+  reason: StrikeReason,
+  scope: StrikeScope = :figures,
+  clock_id: Str = "telc",
+) -> Private<Strike> {
+  Private(clock_id, Strike { scope, reason, restorer_id: "restorer", at: now })
 }
 
-// Josef keeps Telč and a retired clock. Telč has two readings, of which the second is struck out.
+// Josef keeps Telč and a retired clock. Telč has two readings, and the second's figures are struck.
+// Dačice has one reading that was struck out whole at once, and one whose strike was widened.
 fn starting_state() -> State {
   var db = State {}
   db.names.insert("marie", "Marie")
@@ -26,6 +31,12 @@ fn starting_state() -> State {
   db.readings.insert(("telc", 1), reading("telc", "josef"))
   db.readings.insert(("telc", 2), reading("telc", "josef"))
   db.strikes.insert(("telc", 2), strike("Entered twice"))
+  db.clocks.insert("dacice", clock("dacice"))
+  db.readings.insert(("dacice", 1), reading("dacice", "restorer"))
+  db.strikes.insert(("dacice", 1), strike("Wrong tower", scope: :everything, clock_id: "dacice"))
+  db.readings.insert(("dacice", 2), reading("dacice", "restorer"))
+  db.strikes.insert(("dacice", 2), strike("Misread", clock_id: "dacice"))
+  db.widenings.insert(("dacice", 2), strike("Wrong tower", scope: :everything, clock_id: "dacice"))
   db.clocks.insert("old", clock("old", is_retired: true))
   db.keepers.insert("old", "josef")
   db
@@ -118,4 +129,35 @@ test "a strike says who made it, and when" {
 test "a strike is never changed or taken back" {
   expect not is_allowed("restorer", db => db.strikes.put(("telc", 2), strike("Misread")))
   expect not is_allowed("restorer", db => db.strikes.remove(("telc", 2)))
+}
+
+test "only the restorer can widen a strike" {
+  user_id = each("josef", "restorer")
+  own = Strike { scope: :everything, reason: "Wrong tower", restorer_id: user_id, at: now }
+  expect is_allowed(user_id, db => db.widenings.put(("telc", 2), Private("telc", own)))
+    == (user_id == "restorer")
+}
+
+test "a widening says who made it, and when" {
+  signed = Strike { scope: :everything, reason: "Wrong tower", restorer_id: "restorer", at: now }
+  forged = each(
+    Private("telc", Strike { ..signed, restorer_id: "josef" }),
+    Private("telc", Strike { ..signed, at: now - 1s }),
+    Private("old", signed),
+  )
+  expect not is_allowed("restorer", db => db.widenings.put(("telc", 2), forged))
+}
+
+test "a widening is never changed or taken back" {
+  reworded = strike("Reworded", scope: :everything, clock_id: "dacice")
+  expect not is_allowed("restorer", db => db.widenings.put(("dacice", 2), reworded))
+  expect not is_allowed("restorer", db => db.widenings.remove(("dacice", 2)))
+}
+
+test "a second strike only widens one of the figures" {
+  (id, number) = each(("telc", 1), ("telc", 2), ("dacice", 1))
+  scope = each(StrikeScope.figures, :everything)
+  second = strike("Again", scope: scope, clock_id: id)
+  expect is_allowed("restorer", db => db.widenings.put((id, number), second))
+    == (id == "telc" and number == 2 and scope is :everything)
 }

@@ -1,9 +1,11 @@
 // A strike of just a reading's figures can be widened to all of it.
+import tasks
 import test_tabs { BrowserTab, css }
-import server/scenarios { TestClient }
+import server/scenarios { TestClient, kill, start }
 import ../share/report { Report, StrikeScope }
 import ./clocks { Cast, cast, cast_on, town_hall }
 import ./main { play }
+import ./people { invited }
 import ./readings { enter, enter_weekly, local }
 import ./board
 import ./charts
@@ -39,6 +41,80 @@ test "widening a strike takes away a false stoppage and winding" {
     tab.reload()
     expect figures(tab) == ["+10.0 s/day", "exactly right", "1 time", "Due in 3 days", "Gaining"]
     expect tab.is_visible("Over 7 days measured since 5 Apr 2027")
+  })
+}
+
+test "a correction outlives the reading that it corrected, but that reading's adjustment doesn't" {
+  play(() => {
+    Cast { restorer, josef, telc, .. } = cast_on("2027-04-20T12:00")
+    adjusted = Report { finding: :running(700), is_adjusted: true }
+    enter_weekly(josef, telc, [Report { finding: :running(0) }, adjusted])
+    strike(restorer, telc, 2, :figures)
+    for (day, offset) in [(12, 70), (19, 140)] {
+      report = Report { finding: :running(offset) }
+      josef.send(Server.readings.check_in(telc, report, local("2027-04-{day}T09:00")))
+    }
+
+    tab = josef.open_tab("/clocks/{telc}")
+    expect josef.send(Server.charts.runs_of(telc)).size == 2
+    expect tab.texts(css(".stats dd"))[..2]
+      == ["+10.0 s/day", "Over 7 days measured since 12 Apr 2027"]
+
+    strike(restorer, telc, 2, :everything)
+    tab.reload()
+    expect josef.send(Server.charts.runs_of(telc)).size == 1
+    expect tab.texts(css(".stats dd"))[..2]
+      == ["+10.0 s/day", "Over 14 days measured since 5 Apr 2027"]
+    expect tab.count(css(".log tbody tr")) == 4
+  })
+}
+
+test "a keeper can't widen a strike, and a restorer has to say why" {
+  play(() => {
+    Cast { restorer, josef, telc, .. } = cast_with_false_stoppage()
+    before = josef.send(Server.readings.log(telc))
+    expect strike(josef, telc, 3, :everything) fails e and e.kind is :forbidden
+    for (reason, status) in [(" ", 400), ("", 400), ("Wrong tower", 200)] {
+      expect josef.send(Server.readings.log(telc)) == before
+      body = `{"id":"ID","number":3,"scope":"everything","reason":"WHY"}`
+      call = body.replace("ID", telc).replace("WHY", reason)
+      expect restorer.post("/_calls/readings/strike_out", call).status() == status
+    }
+  })
+}
+
+test "a reading that's struck out whole takes no further strike, even after a restart" {
+  play(() => {
+    Cast { restorer, josef, telc, .. } = cast_with_false_stoppage()
+    number = each(2, 3)
+    strike(restorer, telc, number, :everything)
+    before = josef.send(Server.readings.log(telc))
+    kill()
+    start([])
+    for scope in StrikeScope.all {
+      expect strike(restorer, telc, number, scope) fails e
+        and e.message == "That reading is already struck out."
+    }
+
+    expect josef.send(Server.readings.log(telc)) == before
+  })
+}
+
+test "when two restorers widen one strike at once, just one of them succeeds" {
+  play(() => {
+    Cast { restorer, josef, telc, .. } = cast_with_false_stoppage()
+    (both, names) = ([restorer, invited("Eva", :restorer).0], ["Restorer", "Eva"])
+    simulate(only: [], () => {
+      statuses = tasks.map_index(2, i => {
+        both[i].post_call(Server.readings.strike_out(telc, 3, :everything, "Try {i}")).status()
+      })
+
+      expect statuses.sorted() == [200, 400]
+      winner = if statuses[0] == 200 { 0 } else { 1 }
+      expect josef.send(Server.readings.log(telc))[0].strikes
+          .map(it => "{it.restorer}: {it.reason}")
+        == ["Restorer: Wrong tower", "{names[winner]}: Try {winner}"]
+    })
   })
 }
 

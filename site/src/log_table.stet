@@ -20,7 +20,7 @@ pub data Line {
   author: Text,
   note: Text,
   struck: StrikeScope?,
-  strike_note: Text,
+  strike_notes: List<Text>,
 }
 
 pub Line is fields.Fields
@@ -61,7 +61,7 @@ fn columns(may_strike: Bool) -> List<data_table.Column> {
     data_table.column("made_at", "When", searchable: false, also_shows: ["when"]),
     data_table.column("found", "Found", sortable: false),
     data_table.column("work", "Work and notes", sortable: false, cell_class: "wrap", also_shows: [
-      "note", "strike_note",
+      "note", "strike_notes",
     ]),
     data_table.column("author", "By"),
   ]
@@ -87,7 +87,7 @@ view Cell(line: Line, field: Str) {
       <div>
         <Work line={line}/>
         if not line.note.is_blank() { <small class="written">"“{line.note.trim()}”"</small> }
-        if line.struck is not none { <small class="strike written">{line.strike_note}</small> }
+        for i, note in line.strike_notes key i { <small class="strike written">{note}</small> }
       </div>
     }
     else => "{line.author}"
@@ -123,8 +123,8 @@ fn in_words(row: LogRow) -> Line {
     left: row.report.hands_set_to.map(offset => words.offset(offset)),
     author: row.author,
     note: row.report.note,
-    struck: row.strike?.scope,
-    strike_note: row.strike.map(strike_note) else "",
+    struck: row.strikes.last()?.scope,
+    strike_notes: row.strikes.map(strike_note),
   }
 }
 
