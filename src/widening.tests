@@ -1,7 +1,7 @@
 // A strike of just a reading's figures can be widened to all of it.
 import tasks
 import test_tabs { BrowserTab, css }
-import server/scenarios { TestClient, kill, start }
+import server/scenarios { TestClient, becomes_true, kill, start, wait }
 import ../share/report { Report, StrikeScope }
 import ./clocks { Cast, cast, cast_on, town_hall }
 import ./main { play }
@@ -115,6 +115,79 @@ test "when two restorers widen one strike at once, just one of them succeeds" {
           .map(it => "{it.restorer}: {it.reason}")
         == ["Restorer: Wrong tower", "{names[winner]}: Try {winner}"]
     })
+  })
+}
+
+// ## Through the page
+
+test "the restorer widens a strike from its line, and everyone sees both strikes" {
+  play(() => {
+    Cast { josef, telc, .. } = cast_with_false_stoppage()
+    wait(24h)
+    office = invited("Eva", :restorer).0.open_tab("/clocks/{telc}")
+    tower = josef.open_tab("/clocks/{telc}")
+    expect office.count(css("del")) == 0 and not tower.is_visible("Strike the rest of reading 3")
+
+    office.click("Strike the rest of reading 3")
+    expect not office.is_visible("Only its figures")
+    office.type("Reason", " ")
+    office.click("Strike it out")
+    expect office.is_visible("Say why, in up to 300 characters.")
+    office.type("Reason", "None of it was here")
+    office.click("Strike it out")
+    expect becomes_true(5s, () => tower.is_visible("Gaining"))
+
+    for tab in [office, tower] {
+      expect figures(tab) == ["+10.0 s/day", "exactly right", "1 time", "Due in 2 days", "Gaining"]
+      expect tab.texts(css("del")) == ["15 Apr 2027, 09:00", "Stopped", "Wound"]
+      expect tab.texts(css(".strike")) == [
+        "Figures struck out by Restorer on 16 Apr 2027: Wrong tower",
+        "Struck out by Eva on 17 Apr 2027: None of it was here",
+      ]
+    }
+
+    expect office.texts(css(".log tbody button")) == ["Strike out", "Strike out"]
+  })
+}
+
+test "the log can be searched for either strike's reason" {
+  play(() => {
+    Cast { restorer, josef, telc, .. } = cast_with_false_stoppage()
+    restorer.send(Server.readings.strike_out(telc, 3, :everything, "None of it was here"))
+    tab = josef.open_tab("/clocks/{telc}")
+    tab.type(css("input[type=search]"), each("Wrong tower", "was here"))
+    wait(1s)
+    expect tab.count(css(".log tbody tr")) == 1 and tab.count(css(".strike")) == 2
+  })
+}
+
+test "the dialog still starts with only the figures, even after a widening" {
+  play(() => {
+    Cast { restorer, telc, .. } = cast_with_false_stoppage()
+    tab = restorer.open_tab("/clocks/{telc}")
+    for button in ["Strike out reading 2", "Strike the rest of reading 2", "Strike out reading 1"] {
+      tab.click(button)
+      expect tab.value("Reason") == ""
+      tab.type("Reason", "Misread")
+      tab.click("Strike it out")
+    }
+
+    expect restorer.send(Server.readings.log(telc)).map(row => row.strikes.map(it => it.scope))
+      == [[:figures], [:figures, :everything], [:figures]]
+  })
+}
+
+test "a dialog that was open while someone else widened the strike is refused" {
+  play(() => {
+    Cast { restorer, telc, .. } = cast_with_false_stoppage()
+    tab = invited("Eva", :restorer).0.open_tab("/clocks/{telc}")
+    tab.click("Strike the rest of reading 3")
+    tab.type("Reason", "Too late")
+    strike(restorer, telc, 3, :everything)
+    tab.click("Strike it out")
+    expect tab.is_visible("That reading is already struck out.")
+    expect restorer.send(Server.readings.log(telc))[0].strikes.map(it => it.restorer)
+      == ["Restorer", "Restorer"]
   })
 }
 

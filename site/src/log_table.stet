@@ -1,4 +1,4 @@
-// A clock's log, where the restorer can strike out a reading.
+// A clock's log, where the restorer can strike out a reading, or the rest of one.
 import fields
 import extra/data_table
 import ../../share/czech_time
@@ -46,6 +46,14 @@ pub view LogTable(clock_id: Text, rows: List<LogRow>, may_strike: Bool) {
         >
           "Strike out"
         </button>
+      } else if line.struck == :figures {
+        <button
+          class="ghost small"
+          aria-label="Strike the rest of reading {line.number}"
+          on.click={@striking = line}
+        >
+          "Strike the rest"
+        </button>
       }
     }
   </data_table.Table>
@@ -65,7 +73,7 @@ fn columns(may_strike: Bool) -> List<data_table.Column> {
     ]),
     data_table.column("author", "By"),
   ]
-  if may_strike { shown.push(data_table.actions_column("Actions", width: 110)) }
+  if may_strike { shown.push(data_table.actions_column("Actions", width: 140)) }
   shown
 }
 
