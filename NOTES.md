@@ -33,9 +33,10 @@ Readings:
 - All dates and times are Czech, wherever the reader is.
 - A reading may be entered up to 365 days late, and takes its place by when it was made. A typed time is refused if the log shows a reading in that minute that isn't struck out, or if summer time skipped it. In the hour that autumn repeats, it means the first.
 - Check-ins made "just now" are accepted however close together, in the order made. Each is dated when it reaches the server, even if the form was filled in hours earlier with no signal.
-- Check-ins have no limit, and a log is never shortened.
+- Check-ins have no limit, and a log is never shortened. Stet's server does refuse one person's changes beyond 100,000 in a day.
 - A clock can be up to six hours fast or slow, which is all that a twelve-hour dial can show.
 - A stopped clock counts as going again once someone sets its hands or reads a time from it.
+- The strike dialog starts with "Only its figures". If the figures were struck while it was open, "All of it" widens that strike.
 - If only a reading's figures are struck, the log draws a line through just those, both as found and as left.
 
 Corrections:
