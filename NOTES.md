@@ -1,7 +1,7 @@
 # Notes
 
 ## Open questions
-- **Should a reset from before a run's first stretch count, once all of the run's stretches are recent and make 28 days?** The ticket says both that resets are then counted as they always were, and that no earlier reset may count in the verdict. We do both: it's in the count that's shown, but doesn't help to make the clock "Only looks right". So a clock that was reset at its first reading, and once more in the next four weeks, shows 2 resets and is "Gaining" or "Losing". We could leave that reset out of the count too.
+- **Should a reset from before a run's first stretch count, once all of the run's stretches are recent and make 28 days?** The ticket says both that resets are then counted as they always were, and that no earlier reset may count in the verdict. We do both: it's in the count that's shown, but doesn't help to make the clock "Only looks right". So a gaining clock that was reset at its first reading, and again at its fourth weekly check, shows 2 resets and is "Gaining". We could leave that reset out of the count too.
 
 ## Rules that always hold
 Who may do what:

@@ -7,7 +7,11 @@ import ./layout { Field }
 import ./log_table { Line }
 
 pub view StrikeDialog(clock_id: Text, line: Line, on.close) {
-  question = if line.struck is none { "Strike out this reading?" } else { "Strike out the rest of this reading?" }
+  question = if line.struck is none {
+    "Strike out this reading?"
+  } else {
+    "Strike out the rest of this reading?"
+  }
 
   <dialog.Dialog aria-label={question} on.close={on.close()}>
     <form
