@@ -1,11 +1,11 @@
 # Notes
 
 ## Open questions
-- **Should a reset from before a run's first stretch count, once all of the run's stretches are recent and make 28 days?** The ticket says both that resets are then counted as they always were, and that no earlier reset may count in the verdict. We do both: it's in the count that's shown, but doesn't help to make the clock "Only looks right". So a gaining clock that was reset at its first reading, and again at its fourth weekly check, shows 2 resets and is "Gaining". We could leave that reset out of the count too.
+- **Should a learned worth be forgotten when a clock gets a new pendulum or rating nut?** The ticket takes the latest three adjustments that went as expected, however old. So changing the pitch or the length changes nothing once one has, and the old nut counts in the advice until three more have.
 
 ## Rules that always hold
 Who may do what:
-- The restorer sees every clock and may report on any. Only the restorer adds, edits or retires a clock, chooses its keeper, and invites people.
+- The restorer sees every clock and may report on any. Only the restorer adds, edits or retires a clock, sets its thread pitch, chooses its keeper, and invites people.
 - A keeper sees only the clocks that they keep now, and reports only on those. A clock's instructions may say where the tower's key is kept.
 - Someone who isn't signed in sees nothing, and nobody joins without an invitation.
 - Only the restorer can strike out a reading or widen a strike.
@@ -22,9 +22,14 @@ The log:
 The figures:
 - Resetting the hands never counts as drift, and nor does the hour of summer time.
 - No rate is calculated across a stoppage or a pendulum adjustment.
-- Once the recent stretches make 28 days, no earlier stretch or reset counts in the clock's true rate, verdict or advice.
+- Once the recent stretches make 28 days, no earlier stretch or reset counts in the clock's true rate, count of resets or verdict. An earlier stretch counts in the advice only through a turn's worth and its limit.
 - A figure that's struck out is never used.
-- A clock whose mistyped figures were struck, and the visit entered again in full, has the rate, charts, resets and verdict that it would have had if that visit had been entered rightly for that time.
+- A clock whose mistyped figures were struck, and the visit entered again in full, has the rate, charts, resets, verdict, adjustments and advice that it would have had if that visit had been entered rightly for that time.
+
+Regulating:
+- Advice never raises a gaining clock's bob or lowers a losing one's. At the worth shown, an advised number of turns always brings the rate nearer zero.
+- A learned worth rests only on that clock's own adjustments, and never on a struck figure, or a rate across a stoppage or an adjustment.
+- Turns and pitch change no rate, count of resets or verdict.
 
 ## Other rules that a user would notice
 The page is in English, as the brief is.
@@ -36,13 +41,14 @@ Readings:
 - Check-ins have no limit, and a log is never shortened. Stet's server does refuse one person's changes beyond 100,000 in a day.
 - A clock can be up to six hours fast or slow, which is all that a twelve-hour dial can show.
 - A stopped clock counts as going again once someone sets its hands or reads a time from it.
+- An adjustment may say whether the bob was raised or lowered, and by how many turns of the nut, in eighths from ⅛ to 10. It gives both or neither, and they start blank. With neither, its size is unknown. Turns with no adjustment are refused.
 - The strike dialog starts with "Only its figures". If the figures were struck while it was open, "All of it" widens that strike.
-- If only a reading's figures are struck, the log draws a line through just those, both as found and as left.
+- If only a reading's figures are struck, the log draws a line through just those: the dial as found and as left, and the turns. An adjustment that it notes is then of unknown size.
 
 Corrections:
 - A reading whose typed time is the minute that the log shows for a reading with struck figures is its correction. Together they are one visit, at the typed time, and both stay in the log.
 - It corrects every such reading that was entered before it, unless an earlier correction of that reading still stands. A check-in made "just now" corrects nothing.
-- The visit's figures are the correction's, both as found and as left. A reset, stoppage, adjustment or winding that either notes counts, once.
+- The visit's figures are the correction's: the dial as found and as left, and the turns. A reset, stoppage, adjustment or winding that either notes counts, once.
 - If the struck reading notes a reset and the correction doesn't, how the hands were left stays unknown. If either found the clock stopped, no drift is measured up to that visit.
 - A correction that reads a time from a stopped clock leaves it going from that figure. The stoppage still counts.
 - A correction keeps the struck reading's place in the order, even if its typed time would put it ahead of a reading that really came first. The figures of a reading that was made between two that one correction joins aren't used.
@@ -52,17 +58,37 @@ Rates:
 - Drift is measured in stretches, each from how one visit left the hands to how the next time check found them. A run is the time between stoppages and adjustments.
 - The recent stretches are the current run's, taken whole from the latest backwards until they make at least 672 hours, or the run has no more. Time that wasn't measured doesn't count.
 - The true rate is their drift over their time. A run's average is all of its drift over all of its measured time. Both are to the nearest tenth of a second a day, and a tie is rounded away from zero.
+- A rate is firm if it rests on at least 120 measured hours, or on more than 60 s of drift. Gains and losses cancel in that drift.
 - The charts go back to the last adjustment, but a run starts afresh at a stoppage too. The chart of bars draws each run's average, and the true rate over just the recent stretches. The table of runs gives the averages.
 - The chart's line "Had nobody reset it" also has the drift between checks that aren't compared. It leaves out any gap with a reset of unknown size, or with a reset and a change of summer time.
 - Stretches under six hours are left out, since a second's misreading would swamp the rate. They aren't joined, so checks at 8:00, 12:00 and 16:00 measure nothing.
 - Nothing is measured across a change of summer time, since nobody can tell that hour from drift. A check from 02:00 to 02:59 on the night that autumn repeats that hour is compared with no other.
 
 Verdicts:
-- The verdict, its explanation and the advice about the bob rest on the true rate, and on the recent stretches' drift and time.
+- The verdict and its explanation rest on the true rate, and on the recent stretches' drift and time.
 - A clock is keeping time if its true rate is within its tolerance, which the restorer sets for each clock.
 - Otherwise it only looks right if it was last left within a minute of the time, though it has drifted by more than a minute and been reset at least twice. Any other is gaining or losing.
-- If every stretch of the run is recent, all of the run's resets are counted. Otherwise only those after the visit that begins the earliest recent stretch are. Once the recent stretches make 28 days, the verdict goes by only those in either case.
+- Until the recent stretches make 28 days, all of the run's resets are counted. From then on, only those after the visit that begins the earliest of them are.
 - A reset that's made at a stoppage or an adjustment isn't counted in the run that follows. Nor is one at the later visit that gets a stopped clock going again.
+
+Adjustments:
+- A clock's screen lists every adjustment, newest first, with its date, move, both rates and outcome. A rate is given even if it isn't firm.
+- The rate before is the true rate of the run that it ends. The rate after is that of the run that it begins, over the earliest whole stretches that make 28 days, or else all. So an outcome can change until those days have been measured.
+- It's "Not measured" if its size is unknown, that visit found the clock stopped, or either rate is missing or isn't firm.
+- Otherwise it's "As expected" if the rate changed by at least 2.0 s/day the right way, "Went the wrong way" if it changed that much the other way, or else "No clear effect". Raising the bob makes a clock faster.
+
+A turn's worth:
+- It's learned from the latest three adjustments that went as expected, or as many as there are: their total change over their total turns, ignoring signs.
+- With none, it's estimated as 43,200 × thread pitch ÷ pendulum length, if both are known. The pitch is from 0.25 to 10.00 mm, in hundredths.
+- It uses the rates as shown, and is rounded as a rate is. The clock's screen gives it, as estimated or as learned from so many adjustments.
+
+Advice:
+- A clock in service gets advice if it has a true rate and isn't keeping time. It shows on the clock's screen, the keeper's card and the check-in form.
+- If the rate isn't firm, the advice is to leave the nut alone and check again.
+- Otherwise, with no worth, it says which way to move the bob, and by how many millimetres if the pendulum's length is known.
+- Otherwise it's the true rate over the worth as shown, to the nearest eighth of a turn, with a tie going to the smaller. If that's zero, it says that less than an eighth is needed.
+- It never exceeds 10 turns, or twice the total turns that a learned worth rests on. If it's cut short, it says that more may be needed.
+- "To regulate", on the board, has each clock with advice and a firm rate, even one that needs less than an eighth. They're furthest from zero first, and then by name.
 
 Winding:
 - Winding is due a set number of days after the day it was last wound, and is overdue from the day after that. Until a winding is reported, the days count from when the clock was added.
