@@ -20,7 +20,7 @@ pub data Condition {
   gain: Int,
   measured_over: time.Seconds,
   measured_from: Moment?,  // when the earliest of them began
-  is_whole_run: Bool,      // If every stretch is recent, `resets` has all of the run's.
+  is_whole_run: Bool,      // Until they make 28 days, `resets` has all of the run's.
   resets: Int,
   dial: Offset?,  // how the hands were last left
   last_checked: Moment?,

@@ -35,13 +35,9 @@ pub fn condition(log: [Visit], tolerance: Tolerance) -> Condition {
 
   run = runs.current(log)
   recent = run.recent()
-  is_whole_run = recent.stretches.size == run.stretches.size
+  is_whole_run = recent.length() < recent_time
   run_start = if run.opener is some(opener) { opener + 1 } else { 0 }
-  recent_start = if recent.length() < recent_time {
-    run_start
-  } else {
-    recent.stretches[0].from + 1
-  }
+  counted_from = if is_whole_run { run_start } else { recent.stretches[0].from + 1 }
 
   figures = Condition {
     verdict: :unknown,
@@ -50,17 +46,14 @@ pub fn condition(log: [Visit], tolerance: Tolerance) -> Condition {
     measured_over: recent.length(),
     measured_from: recent.stretches.first().map(stretch => log[stretch.from].at),
     is_whole_run,
-    resets: count_resets(log, since: if is_whole_run { run_start } else { recent_start }),
+    resets: count_resets(log, since: counted_from),
     dial: last_seen(log)?.left(),
     last_checked: log.last_where(visit => visit.finding is not :not_checked)?.at,
   }
 
-  // A whole run's count can have resets from before its first stretch. After 28 days, those are no
-  // longer held against the clock.
-  recent_resets = count_resets(log, since: recent_start)
   Condition {
     ..figures,
-    verdict: if is_standing(log) { :stopped } else { judge(figures, recent_resets, tolerance) },
+    verdict: if is_standing(log) { :stopped } else { judge(figures, tolerance) },
   }
 }
 
@@ -86,7 +79,7 @@ fn count_resets(log: [Visit], since: Size) -> Int {
   resets
 }
 
-fn judge(figures: Condition, recent_resets: Int, tolerance: Tolerance) -> Verdict {
+fn judge(figures: Condition, tolerance: Tolerance) -> Verdict {
   // However right its dial is kept, a clock is only passed on its rate.
   claim (result is :keeping_time)
     == (figures.rate is some(known) and -10 * tolerance <= known.units <= 10 * tolerance)
@@ -95,7 +88,7 @@ fn judge(figures: Condition, recent_resets: Int, tolerance: Tolerance) -> Verdic
   if is_within(rate, tolerance) { return :keeping_time }
 
   looks_right = figures.dial is some(offset) and offset.abs() <= unnoticed
-  if looks_right and figures.gain.abs() > unnoticed and recent_resets >= habitual_resets {
+  if looks_right and figures.gain.abs() > unnoticed and figures.resets >= habitual_resets {
     return :only_looks_right
   }
 
@@ -142,24 +135,24 @@ spec fn is_judged_from(
   recent = run.stretches[first..]
   in_run = resets_since(log, if run.opener is some(opener) { opener + 1 } else { 0 })
   in_recent = if recent.first() is some(it) { resets_since(log, it.from + 1) } else { 0 }
-  held_against = if shown.measured_over >= 672h { in_recent } else { in_run }
   runs.have_rate(recent, shown.rate)
     and shown.gain == recent.sum(it => it.gain)
     and shown.measured_over == recent.sum(it => it.length)
     and shown.measured_from
       == (if recent.first() is some(it) { log.get(it.from)?.at } else { none })
-    and shown.is_whole_run == (first == 0)
-    and shown.resets == (if first == 0 { in_run } else { in_recent })
-    and shown.verdict == due_verdict(log, tolerance, shown, held_against)
+    and shown.is_whole_run == (shown.measured_over < 672h)
+    and shown.resets == (if shown.measured_over < 672h { in_run } else { in_recent })
+    and shown.verdict == due_verdict(log, tolerance, shown)
 }
 
-// The drift and the time are those of some of these stretches, and it takes two resets since the
-// first of them began to say that the clock only looks right.
+// The drift, the time and the resets are those of some of these stretches, and it takes two of
+// those resets to say that the clock only looks right.
 spec fn rests_only_on(log: [Visit], latest: [Stretch], shown: Condition) -> Bool {
   any i in 0..latest.size {
     shown.gain == latest[i..].sum(it => it.gain)
       and shown.measured_over == latest[i..].sum(it => it.length)
-      and if shown.verdict is :only_looks_right { resets_since(log, latest[i].from + 1) >= 2 }
+      and shown.resets == resets_since(log, latest[i].from + 1)
+      and if shown.verdict is :only_looks_right { shown.resets >= 2 }
   }
 }
 
@@ -192,11 +185,11 @@ spec fn is_still_stopped(log: [Visit]) -> Bool {
   }
 }
 
-spec fn due_verdict(log: [Visit], tolerance: Tolerance, shown: Condition, resets: Int) -> Verdict {
+spec fn due_verdict(log: [Visit], tolerance: Tolerance, shown: Condition) -> Verdict {
   if is_still_stopped(log) { return :stopped }
   rate = shown.rate else return :unknown
   if -10 * tolerance <= rate.units <= 10 * tolerance { return :keeping_time }
-  if shown.dial is some(-60..=60) and shown.gain is not -60..=60 and resets >= 2 {
+  if shown.dial is some(-60..=60) and shown.gain is not -60..=60 and shown.resets >= 2 {
     return :only_looks_right
   }
 

@@ -49,13 +49,13 @@ test "a stretch is taken whole, and one that's a minute short of 28 days isn't e
   expect short.rate == 20.8 and short.measured_over == 24h * 35 - 1m
 }
 
-test "a reset before a run's first stretch is counted, but after 28 days it decides no verdict" {
+test "a reset before a run's first stretch only counts until 28 days are measured" {
   three_weeks = [reset(0, 0), checked(7, 70), checked(14, 140), reset(21, 210)]
   expect condition(three_weeks, 3) is Condition { verdict: :only_looks_right, resets: 2, .. }
   expect condition(three_weeks + [checked(28, 60)], 3)
-    is Condition { verdict: :gaining, resets: 2, .. }
+    is Condition { verdict: :gaining, resets: 1, .. }
   expect condition(three_weeks + [reset(28, 60)], 3)
-    is Condition { verdict: :only_looks_right, resets: 3, .. }
+    is Condition { verdict: :only_looks_right, resets: 2, .. }
 }
 
 test "a clock is stopped until its hands are set or a time is read from it" {
@@ -116,6 +116,5 @@ test "after 28 measured days, a clock is judged the same whatever its past was" 
   turning_point = each(reset(0, 500), Visit { ..wound(0), hands: :set_to(0) })
   with_past = condition(before + [turning_point] + since, 3)
   without = condition([checked(0, 0)] + since, 3)
-  expect (with_past.rate, with_past.gain, with_past.measured_over, with_past.verdict)
-    == (without.rate, without.gain, without.measured_over, without.verdict)
+  expect with_past == without
 }

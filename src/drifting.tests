@@ -131,15 +131,14 @@ fn Movement.runs(self) -> List<(Rate?, Duration)> {
 
 fn Movement.condition(self) -> Condition {
   lately = @going.lately()
-  is_whole_run = lately.watched == @going.watched
   Condition {
     verdict: @verdict(),
     rate: @going.rate(),
     gain: lately.pace * lately.hours(),
     measured_over: 1h * lately.hours(),
     measured_from: lately.watched.first().map(((from, _)) => @start + 1h * from),
-    is_whole_run,
-    resets: if is_whole_run { @going.reset_at.size } else { lately.reset_at.size },
+    is_whole_run: lately.hours() < 28 * 24,
+    resets: lately.reset_at.size,
     dial: @last_left,
     last_checked: @checked_at.map(hour => @start + 1h * hour),
   }

@@ -114,3 +114,14 @@ test "the recent stretches don't reach back past an adjustment" {
       == ["Over 7 days measured since 11 Oct 2027", "Since any stoppage or adjustment"]
   })
 }
+
+test "a reset at the first reading leaves the count once 28 days are measured" {
+  play(() => {
+    Cast { josef, telc, .. } = cast_on("2027-05-04T12:00")
+    enter_weekly(josef, telc, [reset(30), found(70), found(140), found(210), reset(280)])
+    tab = josef.open_tab("/clocks/{telc}")
+    expect figures(tab) == ["+10.0 s/day", "1 time", "Gaining"]
+    expect captions(tab)
+      == ["Over 28 days measured since 5 Apr 2027", "After the visit on 5 Apr 2027"]
+  })
+}
