@@ -8,13 +8,25 @@ pub type Note = Text where it.char_count() <= 500, "Keep the note to 500 charact
 // How the clock was on arrival, before anything was touched.
 pub type Finding = running(Offset) | stopped | not_checked
 
+pub type Direction = raise | lower
+
+// Turns of the rating nut are counted in eighths.
+pub const most_eighths = 80
+
+pub type Eighths = Int where 1 <= it <= most_eighths, "Give from ⅛ to 10 turns."
+
+// Which way the bob is moved, and by how much of the nut.
+pub data Move { direction: Direction, eighths: Eighths }
+
 pub data Report {
   finding: Finding,
   hands_set_to: Offset? = none,  // Setting a stopped clock's hands also restarts it.
   is_adjusted: Bool = false,
   is_wound: Bool = false,
   note: Note = "",
+  move: Move? = none,  // An adjustment without one is of unknown size.
 }
+  where move is none or is_adjusted, "Only an adjustment of the pendulum has turns."
 
 pub fn Report.says_nothing(self) -> Bool {
   @finding is :not_checked

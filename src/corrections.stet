@@ -92,6 +92,7 @@ pub spec fn is_visit_of(entries: [Entry], latest: Entry, visit: Visit) -> Bool {
     },
     hands,
     is_adjusted: is_noted(entries, latest, :adjustment),
+    move: if latest.strike is none { said.move } else { none },
     is_wound: is_noted(entries, latest, :winding),
     season: czech_time.season(latest.reading.made_at),
   }

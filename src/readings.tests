@@ -6,6 +6,7 @@ import ../share/report { Finding, Offset }
 import ./clocks { Cast, cast }
 import ./main { play }
 import ./people { invited }
+import ./visits { lowered, raised }
 
 with scenarios
 
@@ -92,6 +93,28 @@ test "a report has to say something" {
     ] {
       josef.send(Server.readings.check_in(telc, report, none))
     }
+  })
+}
+
+test "turns are from ⅛ to 10, and need both a direction and an adjustment" {
+  play(() => {
+    Cast { josef, telc, .. } = cast()
+    for (work, status) in [
+      (`"is_adjusted":true,"move":{"direction":"raise","eighths":0}`, 400),
+      (`"is_adjusted":true,"move":{"direction":"raise","eighths":81}`, 400),
+      (`"is_adjusted":true,"move":{"eighths":4}`, 400),
+      (`"is_adjusted":true,"move":{"direction":"raise"}`, 400),
+      (`"is_adjusted":false,"move":{"direction":"raise","eighths":4}`, 400),
+      (`"is_adjusted":true,"move":{"direction":"raise","eighths":1}`, 200),
+      (`"is_adjusted":true,"move":{"direction":"lower","eighths":80}`, 200),
+    ] {
+      body = `{"id":"ID","report":{"finding":"stopped",WORK},"earlier":null}`
+      call = body.replace("WORK", work).replace(`"ID"`, "\"{telc}\"")
+      expect josef.post("/_calls/readings/check_in", call).status() == status
+    }
+
+    expect josef.send(Server.readings.log(telc)).map(row => row.report.move)
+      == [lowered(80), raised(1)]
   })
 }
 

@@ -2,7 +2,7 @@
 // worked out from these visits, and never from the readings themselves.
 import zone { LocalTime }
 import ../share/czech_time { Season }
-import ../share/report { Finding, Offset }
+import ../share/report { Finding, Move, Offset }
 import ./access { Entry, are_numbered_apart }
 import ./corrections {
   Event, corrects, could_correct, counts, gives_place, is_among, is_extent_of, is_last_word,
@@ -20,6 +20,7 @@ pub data Visit {
   finding: Finding,
   hands: Hands = :untouched,
   is_adjusted: Bool = false,
+  move: Move? = none,
   is_wound: Bool = false,
   season: Season? = :winter,
 }
@@ -145,6 +146,7 @@ fn corrected(struck: [Visit], correction: Visit) -> Visit {
 
   // Its time and figures are the correction's, unless a stoppage or a reset leaves one unknown.
   claim result.at == correction.at and result.season == correction.season
+  claim result.move == correction.move
   claim result.found() == if was_stopped { none } else { correction.found() }
   claim result.left()
     == if was_reset and correction.hands is :untouched { none } else { correction.left() }
@@ -181,12 +183,13 @@ fn what_stands(entry: Entry) -> Visit? {
   // A reading that isn't struck passes on its own figures.
   claim if result is some(kept) and entry.strike is none {
     kept.finding == said.finding
+      and kept.move == said.move
       and if said.hands_set_to is some(offset) { kept.hands == :set_to(offset) }
   }
 
   // A figure that's struck out is never used.
   claim if result is some(kept) and entry.strike is not none {
-    kept.finding is not :running(_) and kept.hands is not :set_to(_)
+    kept.finding is not :running(_) and kept.hands is not :set_to(_) and kept.move is none
   }
 
   // Striking out figures never hides a reset, a stoppage, an adjustment or a winding.
@@ -209,6 +212,7 @@ fn what_stands(entry: Entry) -> Visit? {
     finding: report.finding,
     hands: if report.hands_set_to is some(offset) { :set_to(offset) } else { :untouched },
     is_adjusted: report.is_adjusted,
+    move: report.move,
     is_wound: report.is_wound,
     season: czech_time.season(entry.reading.made_at),
   }
@@ -221,6 +225,7 @@ fn Visit.without_figures(self) -> Visit {
     ..self,
     finding: if @finding is :running(_) { :not_checked } else { @finding },
     hands: if @hands is :set_to(_) { :set_to_unknown } else { @hands },
+    move: none,
   }
 }
 
@@ -273,6 +278,7 @@ spec fn visit_at(told: [Account], position: Int) -> Visit {
     ..visit,
     finding: if visit.finding is :stopped { :stopped } else { :not_checked },
     hands: if visit.hands is :untouched { :untouched } else { :set_to_unknown },
+    move: none,
   }
 }
 
@@ -322,11 +328,12 @@ spec fn invents_no_work(entries: [Entry], log: [Visit]) -> Bool {
 
 // Each of the visit's figures is in a reading for that very time which isn't struck.
 spec fn has_no_struck_figure(entries: [Entry], visit: Visit) -> Bool {
-  (visit.found() is none and visit.left() is none) or any entry in entries {
+  (visit.found() is none and visit.left() is none and visit.move is none) or any entry in entries {
     said = entry.reading.report
     entry.strike is none
       and entry.reading.made_at == visit.at
       and (if visit.found() is some(found) { said.finding == :running(found) })
+      and (if visit.move is some(move) { said.move == move })
       and (if visit.left() is some(left) {
         said.hands_set_to == left or (said.hands_set_to is none and said.finding == :running(left))
       })

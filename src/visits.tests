@@ -1,5 +1,5 @@
 import time
-import ../share/report { Report, StrikeScope }
+import ../share/report { Eighths, Report, StrikeScope }
 import ./assessment
 import ./runs
 import ./state { Reading, Strike }
@@ -26,8 +26,18 @@ pub fn wound(number: Int) -> Visit {
 pub fn stopped(number: Int) -> Visit { Visit { at: day(number), finding: :stopped } }
 pub fn restarted(number: Int) -> Visit { Visit { ..stopped(number), hands: :set_to(0) } }
 
+pub fn raised(eighths: Eighths) -> Move { Move { direction: :raise, eighths } }
+pub fn lowered(eighths: Eighths) -> Move { Move { direction: :lower, eighths } }
+
 fn full_entry(scope: StrikeScope?, at: Moment = day(0)) -> Entry {
-  report = Report { finding: :running(45), hands_set_to: -5, is_adjusted: true, is_wound: true }
+  report = Report {
+    finding: :running(45),
+    hands_set_to: -5,
+    is_adjusted: true,
+    move: raised(4),
+    is_wound: true,
+  }
+
   Entry {
     number: 1,
     reading: Reading { report, made_at: at, entered_at: day(300), author_id: "josef" },
@@ -41,10 +51,10 @@ fn full_entry(scope: StrikeScope?, at: Moment = day(0)) -> Entry {
 }
 
 test "a strike takes away a reading's figures, or all of it" {
-  whole = Visit { ..reset(0, 45, to: -5), is_adjusted: true, is_wound: true }
+  whole = Visit { ..reset(0, 45, to: -5), is_adjusted: true, move: raised(4), is_wound: true }
   expect from_log([full_entry(none)]) == [whole]
   expect from_log([full_entry(:figures)])
-    == [Visit { ..whole, finding: :not_checked, hands: :set_to_unknown }]
+    == [Visit { ..whole, finding: :not_checked, hands: :set_to_unknown, move: none }]
   expect from_log([full_entry(:everything)]).is_empty()
 }
 
@@ -103,6 +113,18 @@ test "work that a correction leaves out still counts, however often it's correct
   expect book.visits() == [Visit { ..work, finding: :running(70) }]
 }
 
+test "a corrected visit has only its correction's turns" {
+  var book = Book {}
+  book.add(
+    :typed(day(0)),
+    Report { ..only_a_look, is_adjusted: true, move: raised(4) },
+    struck: :figures,
+  )
+  (is_adjusted, move) = each<(Bool, Move?)>((true, lowered(2)), (true, none), (false, none))
+  book.add(:typed(day(0)), Report { ..only_a_look, is_adjusted, move })
+  expect book.visits() == [Visit { ..adjusted(0, 70), move }]
+}
+
 test "a correction that reads a time from a stopped clock leaves it going, after a stoppage" {
   var book = Book {}
   book.add(:typed(day(0)), Report { finding: :running(0) })
@@ -133,13 +155,19 @@ test "a reading doesn't correct one that was entered after it" {
 test "a reading between two that one correction joins keeps its work, but not its figures" {
   var book = Book {}
   book.add(:just_now(day(0) + 10s), wrong_reset, struck: :figures)
-  book.add(:just_now(day(0) + 20s), Report { ..only_a_look, is_wound: true })
+  book.add(:just_now(day(0) + 20s), Report {
+    ..only_a_look,
+    is_wound: true,
+    is_adjusted: true,
+    move: raised(4),
+  })
+
   book.add(:just_now(day(0) + 30s), wrong_reset, struck: :figures)
   book.add(:just_now(day(0) + 40s), Report { finding: :running(0) })
   book.add(:typed(day(0)), right_reset)
   expect book.visits() == [
     reset(0, 70),
-    Visit { ..wound(0), at: day(0) + 20s },
+    Visit { ..wound(0), at: day(0) + 20s, is_adjusted: true },
     Visit { ..checked(0, 0), at: day(0) + 40s },
   ]
 }
@@ -159,7 +187,7 @@ test "a reading from autumn's second hour can be corrected, and stays after thos
 type Second = Int where 0 <= it < 60
 
 // An attempt at a report, with any figures at all, and perhaps without the work.
-data Slip { found: Offset, left: Offset, notes_work: Bool }
+data Slip { found: Offset, left: Offset, move: Move?, notes_work: Bool }
 
 fn mistyped(right: Report, slip: Slip) -> Report {
   if not slip.notes_work { return Report { finding: :running(slip.found) } }
@@ -167,6 +195,7 @@ fn mistyped(right: Report, slip: Slip) -> Report {
     ..right,
     finding: if right.finding is :stopped { :stopped } else { :running(slip.found) },
     hands_set_to: right.hands_set_to.map(_ => slip.left),
+    move: if right.is_adjusted { slip.move } else { none },
   }
 }
 
@@ -289,7 +318,7 @@ test "a perfect clock shows no drift, whatever is reset, mistyped and corrected"
           if step is :check_in(_) {
             book.add(:just_now(now), right)
           } else {
-            slip = Slip { found: 700, left: -500, notes_work: true }
+            slip = Slip { found: 700, left: -500, move: none, notes_work: true }
             book.add(:just_now(now), mistyped(right, slip), struck: :figures)
             owed = Report { finding: owed?.finding else :running(on_arrival), hands_set_to: dial }
           }
