@@ -7,6 +7,7 @@ import ./account { sign_in_by_form }
 import ./clocks { Cast, cast }
 import ./main { play }
 import ./readings
+import ./visits { lowered, raised }
 
 with scenarios, test_tabs
 
@@ -54,6 +55,39 @@ test "a keeper restarts a clock, adjusts it, and finds it right, on a fresh form
       Report { finding: :not_checked, is_adjusted: true },
       Report { finding: :stopped, hands_set_to: 0 },
     ]
+  })
+}
+
+test "an adjustment's turns are saved and shown in the log, and start blank each time" {
+  play(() => {
+    Cast { josef, telc, .. } = cast()
+    tab = josef.open_tab("/clocks/{telc}")
+    for (direction, turns) in [("Raised", "⅛"), ("Lowered", "1⅜"), ("Raised", "10")] {
+      click_all(tab, ["Check in", "Didn't check", "Adjusted the pendulum"])
+      expect tab.value("The bob was") == "" and tab.value("By how many turns") == ""
+      tab.type("The bob was", direction)
+      tab.type("By how many turns", turns)
+      tab.click("Save reading")
+      expect tab.has_text(css(".log tbody"), "Pendulum adjusted · {direction} {turns}")
+    }
+
+    expect reports(josef, telc).map(it => it.move) == [raised(80), lowered(11), raised(1)]
+  })
+}
+
+test "half of a move is refused, and none is sent once the adjustment is unticked" {
+  play(() => {
+    Cast { josef, telc, .. } = cast()
+    tab = josef.open_tab("/clocks/{telc}/check-in")
+    click_all(tab, ["Exactly right", "Adjusted the pendulum"])
+    (field, choice) = each(("The bob was", "Raised"), ("By how many turns", "½"))
+    tab.type(field, choice)
+    tab.click("Save reading")
+    expect tab.is_visible("Say both which way the bob went and by how many turns, or neither.")
+    expect reports(josef, telc).is_empty()
+
+    click_all(tab, ["Adjusted the pendulum", "Save reading"])
+    expect reports(josef, telc) == [Report { finding: :running(0) }]
   })
 }
 
@@ -105,5 +139,19 @@ test "a reload doesn't drop the reset from a form that's half filled in" {
     tab.click("Save reading")
     expect reports(josef, telc)
       == [Report { finding: :running(30), hands_set_to: 0, is_wound: true }]
+  })
+}
+
+test "nor does it drop the turns" {
+  play(() => {
+    Cast { josef, telc, .. } = cast()
+    tab = josef.open_tab("/clocks/{telc}/check-in")
+    click_all(tab, ["Exactly right", "Adjusted the pendulum"])
+    tab.type("The bob was", "Lowered")
+    tab.type("By how many turns", "¾")
+    tab.reload()
+    tab.click("Save reading")
+    expect reports(josef, telc)
+      == [Report { finding: :running(0), is_adjusted: true, move: lowered(6) }]
   })
 }

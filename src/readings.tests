@@ -255,6 +255,25 @@ test "a struck restart has a line through its figure, and not through the stoppa
   })
 }
 
+test "struck turns have a line through them, and the adjustment doesn't" with test_tabs {
+  play(() => {
+    Cast { restorer, josef, telc, .. } = cast()
+    work = Report { finding: :not_checked, is_adjusted: true, move: raised(4), is_wound: true }
+    enter(josef, telc, 8, Report { ..work, hands_set_to: 5 })
+    enter(josef, telc, 9, Report { ..work, move: lowered(9) })
+    for number in [1, 2] {
+      restorer.send(Server.readings.strike_out(telc, number, :figures, "Mistyped"))
+    }
+
+    tab = josef.open_tab("/clocks/{telc}")
+    expect tab.texts(css("del")) == ["Lowered 1⅛", "5 s fast", "Raised ½"]
+    expect tab.has_text(
+      css(".log tbody"),
+      "Hands reset, left 5 s fast · Pendulum adjusted · Raised ½ · Wound",
+    )
+  })
+}
+
 test "whatever a reading says, the line goes through just what its strike takes away"
     with test_tabs {
   play(() => {

@@ -1,7 +1,7 @@
 // What the check-in form asks. Keepers say "fast" or "slow", so that nobody has to guess a sign.
 import calls
 import zone { LocalTime }
-import ../../share/report { Note, Offset, Report }
+import ../../share/report { Direction, Eighths, Move, Note, Offset, Report }
 
 pub table Found | label: Str {
   fast          | "Fast"
@@ -26,6 +26,8 @@ pub data Answers {
   left: Left = :right,
   left_by: Seconds?,
   is_adjusted: Bool,
+  direction: Direction?,
+  eighths: Eighths?,
   is_wound: Bool,
   note: Note,
   earlier: LocalTime?,
@@ -42,6 +44,7 @@ pub fn Answers.report(self) -> Report {
     },
     hands_set_to: if @is_reset { @left_offset() } else { none },
     is_adjusted: @is_adjusted,
+    move: if @is_adjusted { @move() } else { none },
     is_wound: @is_wound,
     note: @note,
   }
@@ -52,6 +55,14 @@ fn Answers.left_offset(self) -> Offset {
     :right => 0
     :fast => given(@left_by)
     :slow => -given(@left_by)
+  }
+}
+
+fn Answers.move(self) -> Move? {
+  match (@direction, @eighths) {
+    (some(direction), some(eighths)) => Move { direction, eighths }
+    (none, none) => none
+    else => fail calls.invalid("Say both which way the bob went and by how many turns, or neither.")
   }
 }
 

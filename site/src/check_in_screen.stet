@@ -1,10 +1,12 @@
 // The form that a keeper fills in at the top of the tower, usually on a phone.
 import router
 import widgets/toasts
+import ../../share/report { Direction, most_eighths }
 import ../../src/board
 import ../../src/readings
 import ./check_in_answers { Answers, Found, Left }
 import ./layout { Field, Shell }
+import ./words
 
 view CheckInScreen(id: Text) at "/clocks/{id}/check-in" in Shell {
   live clock = await Server.board.one(id)
@@ -71,6 +73,7 @@ view FoundFields(edit found: Found?) {
 view WorkFields(was_stopped: Bool) {
   var is_reset = false
   var left = Left.right
+  var is_adjusted = false
 
   <fieldset class="stack">
     <legend>"What did you do?"</legend>
@@ -96,8 +99,40 @@ view WorkFields(was_stopped: Bool) {
         }
       </div>
     }
-    <label><input type="checkbox" name="is_adjusted"/> "Adjusted the pendulum"</label>
+    <label>
+      <input type="checkbox" name="is_adjusted" checked={edit @is_adjusted}/>
+      "Adjusted the pendulum"
+    </label>
+    if @is_adjusted { <MoveFields/> }
   </fieldset>
+}
+
+// These start blank, and not at the advice, so that the log only has what was really done.
+view MoveFields() {
+  <div class="follow-up">
+    <div>
+      <label>
+        "The bob was"
+        <select name="direction">
+          <option value=""></option>
+          for direction in Direction.all key direction {
+            <option value={direction.name}>{words.moved(direction)}</option>
+          }
+        </select>
+      </label>
+    </div>
+    <div>
+      <label>
+        "By how many turns"
+        <select name="eighths">
+          <option value=""></option>
+          for eighths in 1..=most_eighths {
+            <option value="{eighths}">{words.turns(eighths)}</option>
+          }
+        </select>
+      </label>
+    </div>
+  </div>
 }
 
 view TimeFields() {

@@ -17,6 +17,7 @@ pub data Line {
   is_found_a_figure: Bool,
   work: Text,
   left: Text?,  // how the hands were left, which `work` gives unless it's exactly right
+  move: Text?,  // which `work` gives too
   author: Text,
   note: Text,
   struck: StrikeScope?,
@@ -104,15 +105,26 @@ view Cell(line: Line, field: Str) {
 
 // If only the figures are struck, the work around them still stands.
 view Work(line: Line) {
-  if line.struck == :figures
-      and line.left is some(figure)
-      and line.work.cut_text(figure) is (before, some(after)) {
-    {before}
-    <del>{figure}</del>
-    {after}
+  if line.struck == :figures {
+    for i, piece in pieces(line) key i { <Struck is_struck={piece.is_figure} text={piece.text}/> }
   } else {
     <Struck is_struck={line.struck == :everything} text={line.work}/>
   }
+}
+
+data Piece { text: Text, is_figure: Bool = false }
+
+// Cuts the work at each of its figures.
+fn pieces(line: Line) -> List<Piece> {
+  var found = List<Piece>(), rest: Str = line.work
+  for figure in [line.left, line.move] {
+    text = figure else continue
+    (before, some(after)) = rest.cut_text(text) else continue
+    found.extend([Piece { text: before }, Piece { text, is_figure: true }])
+    rest = after
+  }
+
+  found + [Piece { text: rest }]
 }
 
 view Struck(is_struck: Bool, text: Str) {
@@ -129,6 +141,7 @@ fn in_words(row: LogRow) -> Line {
     is_found_a_figure: row.report.finding is :running(_),
     work: work(row.report),
     left: row.report.hands_set_to.map(offset => words.offset(offset)),
+    move: row.report.move.map(move => words.move(move)),
     author: row.author,
     note: row.report.note,
     struck: row.strikes.last()?.scope,
@@ -153,6 +166,7 @@ fn work(report: Report) -> Text {
   }
 
   if report.is_adjusted { done.push("Pendulum adjusted") }
+  if report.move is some(move) { done.push(words.move(move)) }
   if report.is_wound { done.push("Wound") }
   done.join(" · ")
 }

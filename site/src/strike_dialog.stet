@@ -51,7 +51,9 @@ view ScopeChoice() {
       <input type="radio" name="scope" value="figures" checked aria-label="Only its figures"/>
       <span>
         "Only its figures"
-        <small>"Any reset, stoppage, adjustment or winding that it notes still counts."</small>
+        <small>
+          "Those are its seconds and turns. Any reset, stoppage, adjustment or winding that it notes still counts."
+        </small>
       </span>
     </label>
     <label>

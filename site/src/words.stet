@@ -3,7 +3,7 @@ import zone
 import ../../share/condition { Condition, Winding }
 import ../../share/czech_time
 import ../../share/rate { Rate }
-import ../../share/report { Offset }
+import ../../share/report { Direction, Move, Offset }
 
 // Gives the size of a number of seconds, without its sign.
 pub fn amount(seconds: Int) -> Text {
@@ -31,6 +31,21 @@ fn signed(rate: Rate) -> Text {
 pub fn daily(rate: Rate?) -> Text {
   if rate is some(known) { "{signed(known)} s/day" } else { "—" }
 }
+
+const fractions: [Str] = ["", "⅛", "¼", "⅜", "½", "⅝", "¾", "⅞"]
+
+// Gives a number of turns, such as 1⅜.
+pub fn turns(eighths: Size) -> Text {
+  (whole, fraction) = (eighths / 8, fractions[eighths % 8])
+  if 0 < eighths < 8 { "{fraction}" } else { "{whole}{fraction}" }
+}
+
+pub table moved(direction: Direction) -> Str {
+  :raise => "Raised"
+  :lower => "Lowered"
+}
+
+pub fn move(made: Move) -> Text { "{moved(made.direction)} {turns(made.eighths)}" }
 
 pub fn span(length: Duration) -> Text {
   if length < 48h { (length / 1h).with_noun("hour", "hours") } else { days((length + 12h) / 24h) }
@@ -69,4 +84,5 @@ expect [0, 59, -60, 125].map(offset)
   == ["exactly right", "59 s fast", "1 min slow", "2 min 5 s fast"]
 
 expect daily(-0.4) == "−0.4 s/day" and daily(0.0) == "0.0 s/day" and daily(12.0) == "+12.0 s/day"
+expect [1, 2, 3, 4, 5, 6, 7, 8, 11, 80].map(it => turns(it)).join(" ") == "⅛ ¼ ⅜ ½ ⅝ ¾ ⅞ 1 1⅜ 10"
 expect span(30h) == "30 hours" and span(167h) == "7 days"
