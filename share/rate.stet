@@ -17,6 +17,9 @@ expect per_day(1, 96h) == 0.3 and per_day(-1, 96h) == -0.3
 
 pub fn is_within(rate: Rate, tolerance: Tolerance) -> Bool { rate.units.abs() <= tolerance * 10 }
 
+// Whether a rate rests on enough time, or enough drift, to turn the nut by.
+pub fn is_firm(gain: Int, length: Duration) -> Bool { length >= 120h or gain.abs() > 60 }
+
 // Whether that's the gain over the time, to the nearest tenth. A tie goes away from zero.
 pub spec fn is_rate_of(rate: Rate, gain: Int, seconds: Int) -> Bool {
   twice_the_error = 2 * (rate.units * seconds - gain * 10 * 24 * 60 * 60)

@@ -3,6 +3,7 @@ import server/backend
 import server/http
 import ./account
 import ./account_mail
+import ./adjustments
 import ./board
 import ./charts
 import ./clocks
@@ -21,6 +22,7 @@ pub fn config() -> http.Config {
 // A file's add_routes serves its queries and mutations.
 pub fn add(edit router: backend.Router) {
   account.add_routes(edit router)
+  adjustments.add_routes(edit router)
   board.add_routes(edit router)
   charts.add_routes(edit router)
   clocks.add_routes(edit router)

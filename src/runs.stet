@@ -46,6 +46,23 @@ pub fn Run.recent(self) -> Run {
   Run { opener: @opener, closer: @closer, stretches: @stretches[first..] }
 }
 
+// The same run with just its first 28 days, in whole stretches.
+pub fn Run.earliest(self) -> Run {
+  claim any end in 0..=@stretches.size {
+    @is_earliest_until(end) and result.stretches == @stretches[..end]
+  }
+
+  var end = 0
+  while end < @stretches.size and @stretches[..end].sum(it => it.length) < recent_time {
+    invariant every sooner in 0..end { @stretches[..sooner].sum(it => it.length) < 672h }
+
+    end += 1
+  }
+
+  prove @is_earliest_until(end)
+  Run { opener: @opener, closer: @closer, stretches: @stretches[..end] }
+}
+
 pub fn current(log: [Visit]) -> Run {
   claim result.closer == log.size and result.is_true_to(log)
 
@@ -74,7 +91,17 @@ pub fn all(log: [Visit]) -> List<Run> {
 
 fn breaks_run(visit: Visit) -> Bool { visit.finding is :stopped or visit.is_adjusted }
 
-fn closed_by(log: [Visit], closer: Size) -> Run {
+// The run that follows a stoppage or an adjustment.
+pub fn opened_by(log: [Visit], opener: Size) -> Run {
+  require opener < log.size and breaks_run(log[opener])
+  claim result.opener == opener and result.is_true_to(log)
+  claim result.closer == log.size or is_break(log[result.closer])
+
+  next = opener + 1
+  closed_by(log, if log[next..].find_where(breaks_run) is some(later) { next + later } else { log.size })
+}
+
+pub fn closed_by(log: [Visit], closer: Size) -> Run {
   require closer <= log.size
   claim result.closer == closer and result.is_true_to(log)
 
@@ -153,6 +180,13 @@ pub spec fn Run.is_recent_from(self, first: Int) -> Bool {
     and every later in first + 1..@stretches.size {
       @stretches[later..].sum(it => it.length) < 672h
     }
+}
+
+// The earliest stretches are the fewest of the first that make 28 days, or else all of the run's.
+pub spec fn Run.is_earliest_until(self, end: Int) -> Bool {
+  0 <= end <= @stretches.size
+    and (end == @stretches.size or @stretches[..end].sum(it => it.length) >= 672h)
+    and every sooner in 0..end { @stretches[..sooner].sum(it => it.length) < 672h }
 }
 
 // A rate is all of the stretches' drift over all of their time, in whole seconds.

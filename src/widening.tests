@@ -7,6 +7,7 @@ import ./clocks { Cast, cast, cast_on, town_hall }
 import ./main { play }
 import ./people { invited }
 import ./readings { enter, enter_weekly, local }
+import ./adjustments
 import ./board
 import ./charts
 
@@ -243,5 +244,7 @@ test "however a log was struck, its answers are those of the widest strikes, mad
     [own, twins] = restorer.send(Server.board.list()) else panic("there are two clocks")
     expect own.condition == twins.condition and own.winding == twins.winding
     expect restorer.send(Server.charts.runs_of(telc)) == restorer.send(Server.charts.runs_of(twin))
+    expect restorer.send(Server.adjustments.newest_first(telc))
+      == restorer.send(Server.adjustments.newest_first(twin))
   })
 }

@@ -1,8 +1,10 @@
 // All about one clock.
 import ../../src/account
+import ../../src/adjustments
 import ../../src/board { Summary }
 import ../../src/charts
 import ../../src/readings
+import ./adjustments_table { AdjustmentsTable }
 import ./badges { VerdictBadge, WindingDue }
 import ./dial { Dial }
 import ./drift_charts { DriftCharts }
@@ -16,6 +18,7 @@ import ./words
 view ClockScreen(id: Text) at "/clocks/{id}" in Shell {
   live clock = await Server.board.one(id)
   live runs = await Server.charts.runs_of(id)
+  live adjusted = await Server.adjustments.newest_first(id)
   live log = await Server.readings.log(id)
   live is_restorer = await Server.account.is_restorer()
 
@@ -37,6 +40,10 @@ view ClockScreen(id: Text) at "/clocks/{id}" in Shell {
       condition={@clock.condition}
       tolerance={@clock.details.tolerance}
     />
+    <section>
+      <h2>"Adjustments"</h2>
+      <AdjustmentsTable adjustments={@adjusted}/>
+    </section>
     <RunsTable runs={@runs}/>
     if not @clock.details.instructions.is_blank() {
       <section>
