@@ -6,6 +6,7 @@ pub type PlaceName = Text
 pub type WindingDays = Int where 1 <= it <= 366, "Enter from 1 to 366 days."
 pub type Tolerance = Int where 1 <= it <= 600, "Enter from 1 to 600 seconds."
 pub type PendulumLength = Int where 100 <= it <= 30_000, "Enter from 100 to 30,000 millimetres."
+pub type Pitch = Decimal(2) where 0.25 <= it <= 10.00, "Enter from 0.25 to 10.00 millimetres."
 pub type Instructions = Text where it.char_count() <= 2_000, "Keep this to 2,000 characters."
 
 pub data Details {
@@ -15,6 +16,7 @@ pub data Details {
   tolerance: Tolerance = 3,  // how many seconds a day it may gain or lose
   pendulum_mm: PendulumLength? = none,
   instructions: Instructions = "",
+  pitch_mm: Pitch? = none,  // how far one turn of the rating nut moves the bob
 }
 
 pub fn Details.title(self) -> Text { "{@town}, {@building}" }

@@ -11,3 +11,9 @@ pub table Outcome | label: Str {
 
 // What one adjustment did. A rate is given even if it isn't firm.
 pub data Adjustment { at: Moment, move: Move?, before: Rate?, after: Rate?, outcome: Outcome }
+
+// `eighths` is the total of those adjustments' turns.
+pub type Basis = estimated | learned(adjustments: Int, eighths: Int)
+
+// How much one turn of the nut changes the rate.
+pub data Worth { per_turn: Rate, basis: Basis } where per_turn > 0.0

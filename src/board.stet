@@ -3,11 +3,14 @@ import fields
 import server/backend { Now, User }
 import ../share/clock_details { Details }
 import ../share/condition { Condition, Winding }
+import ../share/regulation { Worth }
 import ./access { Tower }
 import ./account
+import ./adjustments
 import ./assessment
 import ./state { State, TowerClock }
 import ./visits
+import ./worth
 
 pub data Summary {
   key id: Text,
@@ -16,6 +19,7 @@ pub data Summary {
   is_retired: Bool,
   condition: Condition,
   winding: Winding,
+  worth: Worth?,
 }
 
 pub Summary is fields.Fields
@@ -42,6 +46,7 @@ fn summary(db: State, tower: Tower, now: Moment) -> Summary {
   claim assessment.is_winding_of(
     own_log, clock.details.winding_days, clock.added_at, now, result.winding,
   )
+  claim worth.is_worth_of(adjustments.all(own_log), clock.details, result.worth)
 
   TowerClock { details, added_at, is_retired } = tower.clock
   log = visits.from_log(tower.entries(db))
@@ -52,5 +57,6 @@ fn summary(db: State, tower: Tower, now: Moment) -> Summary {
     is_retired,
     condition: assessment.condition(log, details.tolerance),
     winding: assessment.winding(log, details.winding_days, added_at, now),
+    worth: worth.of(adjustments.all(log), details),
   }
 }

@@ -1,5 +1,6 @@
 import test_tabs { css }
 import server/scenarios { TestClient, anonymous, wait }
+import ../share/clock_details { Pitch }
 import ../share/czech_time
 import ../share/report { Report }
 import ./account { signed_in }
@@ -60,6 +61,20 @@ test "a keeper can't add or edit a clock, even their own" {
   })
 }
 
+test "the server takes a pitch from 0.25 to 10.00 mm, in hundredths" {
+  play(() => {
+    restorer = signed_in("restorer")
+    for (pitch, status) in [
+      ("0.24", 400), ("10.01", 400), ("1.005", 400), ("0.25", 200), ("10.00", 200),
+    ] {
+      body = `{"setup":{"details":{"town":"Telč","building":"St James","pitch_mm":"PITCH"}}}`
+      expect restorer.post("/_calls/clocks/add", body.replace("PITCH", pitch)).status() == status
+    }
+
+    expect restorer.send(Server.board.list()).map(it => it.details.pitch_mm) == [0.25, 10.00]
+  })
+}
+
 test "a clock isn't given to someone who is disabled or unknown" {
   play(() => {
     (restorer, (_, josef_id)) = (signed_in("restorer"), invited("Josef"))
@@ -109,6 +124,7 @@ test "the restorer adds a clock, and its keeper can read its instructions" with 
     tab.type("Days between windings", "0")
     tab.type("Tolerance, in seconds a day", "5")
     tab.type("Pendulum length, in mm (optional)", "994")
+    tab.type("Thread pitch, in mm (optional)", "1.25")
     tab.type("Instructions for the keeper (optional)", "Ask for the key.")
     tab.click("Add this clock")
     expect tab.is_visible("Enter from 1 to 366 days.")
@@ -122,6 +138,7 @@ test "the restorer adds a clock, and its keeper can read its instructions" with 
       winding_days: 1,
       tolerance: 5,
       pendulum_mm: 994,
+      pitch_mm: 1.25,
       instructions: "Ask for the key.",
     }
 
@@ -129,6 +146,22 @@ test "the restorer adds a clock, and its keeper can read its instructions" with 
     his = josef.open_tab(tab.address())
     expect his.is_visible("Ask for the key.") and his.is_visible("Due tomorrow")
     expect not his.is_visible("Edit")
+  })
+}
+
+test "a pitch that's out of range is explained, and a blank one is removed" with test_tabs {
+  play(() => {
+    Cast { restorer, telc, .. } = cast()
+    change_setup(restorer, telc, setup => { setup.details.pitch_mm = 1.00 })
+    tab = restorer.open_tab("/clocks/{telc}/edit")
+    tab.type("Thread pitch, in mm (optional)", each("0.24", "10.01"))
+    tab.click("Save")
+    expect tab.is_visible("Enter from 0.25 to 10.00 millimetres.")
+    expect restorer.send(Server.board.one(telc)).details.pitch_mm == 1.00
+
+    tab.type("Thread pitch, in mm (optional)", "")
+    tab.click("Save")
+    expect restorer.send(Server.board.one(telc)).details.pitch_mm is none
   })
 }
 

@@ -1,9 +1,12 @@
 // Regulating a clock by turns of its nut. These scenes read back what its screens say.
+import calls { Edit }
 import test_tabs { BrowserTab, css }
 import server/scenarios
+import ../share/clock_details { Details }
 import ../share/report { Move, Offset, Report }
 import ./adjustments
-import ./clocks { Cast, cast_on }
+import ./board
+import ./clocks { Cast, Setup, cast_on, change_setup, town_hall }
 import ./main { play }
 import ./people { invited }
 import ./readings { enter_weekly, local }
@@ -17,11 +20,17 @@ fn turned(offset: Offset, move: Move?) -> Report {
   Report { ..reset(offset), is_adjusted: true, move }
 }
 
-// The clock was exactly right on 5 April, and then had these weekly reports.
+// The clock has a pendulum of 994 mm and a pitch of 1 mm. It was exactly right on 5 April, and then
+// had these weekly reports.
 fn cast_after(reports: [Report]) -> Cast {
   people = cast_on("2027-08-01T12:00")
+  people.set_up(details => { details.pitch_mm = 1.00 })
   enter_weekly(people.josef, people.telc, [Report { finding: :running(0) }] + reports)
   people
+}
+
+fn Cast.set_up(self, make_edit: fn(edit Details)) {
+  change_setup(@restorer, @telc, setup => make_edit(edit setup.details))
 }
 
 fn Cast.screen(self) -> BrowserTab { @josef.open_tab("/clocks/{@telc}") }
@@ -33,29 +42,66 @@ fn Cast.enter(self, when: Str, report: Report) {
 fn rate(tab: BrowserTab) -> Text { tab.texts(css(".stats dt + dd"))[0] }
 fn listed(tab: BrowserTab) -> List<Text> { tab.texts(css(".adjustments tbody tr")) }
 
-test "an adjustment is measured by the check that follows it" {
+fn worth(tab: BrowserTab) -> Text {
+  tab.texts(css(".worth"))[0].replace("A turn of the nut is worth ", "")
+}
+
+const estimate = "43.5 s/day, estimated from the thread pitch and the pendulum's length."
+
+test "until a turn's worth is learned, it's estimated from the pitch" {
+  play(() => {
+    people = cast_after([reset(-140)])
+    expect rate(people.screen()) == "−20.0 s/day" and worth(people.screen()) == estimate
+
+    people.set_up(details => { details.pitch_mm = none })
+    expect worth(people.screen()).starts_with("A turn's worth isn't known yet.")
+  })
+}
+
+test "a coarser thread makes a turn worth more" {
+  play(() => {
+    people = cast_after([reset(-35)])
+    people.set_up(details => { details.pitch_mm = 2.00 })
+    expect worth(people.screen()).starts_with("86.9 s/day, estimated")
+  })
+}
+
+test "an adjustment is measured by the check that follows it, with or without the pitch and length" {
   play(() => {
     people = cast_after([turned(-140, raised(4))])
+    if each(false, true) {
+      people.set_up(details => { (details.pitch_mm, details.pendulum_mm) = (none, none) })
+    }
+
     expect listed(people.screen()) == ["12 Apr 2027 Raised ½ −20.0 s/day — Not measured"]
 
     people.enter("2027-04-19T09:00", reset(-56))
     expect listed(people.screen()) == ["12 Apr 2027 Raised ½ −20.0 s/day −8.0 s/day As expected"]
+    expect worth(people.screen()) == "24.0 s/day, learned from 1 adjustment."
+  })
+}
+
+test "a second adjustment puts the clock right, and adds to what's learned" {
+  play(() => {
+    tab = cast_after([turned(-140, raised(4)), turned(-56, raised(3)), reset(14)]).screen()
+    expect rate(tab) == "+2.0 s/day" and worth(tab) == "25.1 s/day, learned from 2 adjustments."
   })
 }
 
 test "an adjustment may go the wrong way, or have no clear effect" {
   play(() => {
-    (found, outcome) = each(
-      (-224, "−32.0 s/day Went the wrong way"),
-      (-127, "−18.1 s/day No clear effect"),
-      (-126, "−18.0 s/day As expected"),
+    (found, outcome, per_turn) = each<(Offset, Str, Str)>(
+      (-224, "−32.0 s/day Went the wrong way", estimate),
+      (-127, "−18.1 s/day No clear effect", estimate),
+      (-126, "−18.0 s/day As expected", "4.0 s/day, learned from 1 adjustment."),
     )
     tab = cast_after([turned(-140, raised(4)), reset(found)]).screen()
     expect listed(tab) == ["12 Apr 2027 Raised ½ −20.0 s/day {outcome}"]
+    expect worth(tab) == per_turn
   })
 }
 
-test "every adjustment is listed, newest first" {
+test "every adjustment is listed, newest first, and the last three give the worth" {
   play(() => {
     tab = cast_after([
       turned(-700, raised(8)),
@@ -70,6 +116,7 @@ test "every adjustment is listed, newest first" {
       "19 Apr 2027 Raised ½ −50.0 s/day −30.0 s/day As expected",
       "12 Apr 2027 Raised 1 −100.0 s/day −50.0 s/day As expected",
     ]
+    expect worth(tab) == "40.6 s/day, learned from 3 adjustments."
   })
 }
 
@@ -79,7 +126,7 @@ test "an adjustment is judged by the four weeks on each side of it" {
     fast = [reset(52), reset(53), reset(52), reset(53)]
     tab = cast_after(right + slow + [turned(-140, raised(4))] + right + fast).screen()
     expect listed(tab) == ["31 May 2027 Raised ½ −20.0 s/day 0.0 s/day As expected"]
-    expect rate(tab) == "+7.5 s/day"
+    expect rate(tab) == "+7.5 s/day" and worth(tab) == "40.0 s/day, learned from 1 adjustment."
   })
 }
 
@@ -99,6 +146,7 @@ test "struck turns leave an adjustment of unknown size, until a correction gives
     people.enter("2027-04-12T09:00", turned(-140, raised(2)))
     tab.reload()
     expect listed(tab) == ["12 Apr 2027 Raised ¼ −20.0 s/day −8.0 s/day As expected"]
+    expect worth(tab) == "48.0 s/day, learned from 1 adjustment."
   })
 }
 
@@ -108,6 +156,7 @@ test "a correction with no adjustment leaves one of unknown size, until the stri
     people.enter("2027-04-12T09:00", reset(-140))
     tab = people.screen()
     expect listed(tab) == ["12 Apr 2027 Size unknown −20.0 s/day −8.0 s/day Not measured"]
+    expect worth(tab) == estimate
 
     people.restorer.send(Server.readings.strike_out(people.telc, 2, :everything, "No adjustment"))
     tab.reload()
@@ -123,9 +172,30 @@ test "an adjustment that's made to a stopped clock isn't measured" {
   })
 }
 
-test "another clock's keeper can't ask for the adjustments" {
+test "another clock's keeper can't ask for the adjustments or the worth" {
   play(() => {
     (Cast { telc, .. }, (marie, _)) = (cast_after([turned(-140, raised(4))]), invited("Marie"))
     expect marie.send(Server.adjustments.newest_first(telc)) fails e and e.kind is :not_found
+    expect marie.send(Server.board.one(telc)) fails e and e.kind is :not_found
+  })
+}
+
+test "a keeper can't set the pitch" {
+  play(() => {
+    Cast { restorer, josef, telc, .. } = cast_after([])
+    saved = restorer.send(Server.clocks.setup_of(telc))
+    coarser = Setup { ..saved, details: Details { ..saved.details, pitch_mm: 2.00 } }
+    expect josef.send(Server.clocks.update(telc, Edit.of(saved, coarser))) fails e
+      and e.kind is :forbidden
+    expect restorer.send(Server.clocks.setup_of(telc)) == saved
+  })
+}
+
+test "a clock learns nothing from its keeper's other clock" {
+  play(() => {
+    Cast { restorer, josef, josef_id, .. } = cast_after([turned(-140, raised(4)), reset(-56)])
+    dacice = restorer.send(Server.clocks.add(town_hall("Dačice", josef_id)))
+    enter_weekly(josef, dacice, [reset(0), reset(-140), reset(-56)])
+    expect josef.send(Server.board.list()).map(it => it.worth?.per_turn) == [24.0, none]
   })
 }

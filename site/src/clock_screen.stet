@@ -42,6 +42,7 @@ view ClockScreen(id: Text) at "/clocks/{id}" in Shell {
     />
     <section>
       <h2>"Adjustments"</h2>
+      <p class="worth">{explanation.worth(@clock.worth)}</p>
       <AdjustmentsTable adjustments={@adjusted}/>
     </section>
     <RunsTable runs={@runs}/>

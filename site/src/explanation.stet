@@ -2,6 +2,7 @@
 import ../../share/clock_details { Details, PendulumLength }
 import ../../share/condition { Condition }
 import ../../share/rate { Rate }
+import ../../share/regulation { Worth }
 import ./words
 
 pub fn reason(condition: Condition, details: Details) -> Text {
@@ -17,6 +18,17 @@ pub fn reason(condition: Condition, details: Details) -> Text {
 fn drift(condition: Condition) -> Text {
   verb = if condition.gain > 0 { "gained" } else { "lost" }
   "{verb} {words.amount(condition.gain)} in {words.span(condition.measured_over)}"
+}
+
+pub fn worth(known: Worth?) -> Text {
+  Worth { per_turn, basis } = known
+    else return "A turn's worth isn't known yet. That takes an adjustment that goes as expected, or else both the thread pitch and the pendulum's length."
+  source = match basis {
+    :estimated => "estimated from the thread pitch and the pendulum's length"
+    :learned(adjustments, _) => "learned from {adjustments.with_noun("adjustment", "adjustments")}"
+  }
+
+  "A turn of the nut is worth {per_turn} s/day, {source}."
 }
 
 pub fn remedy(condition: Condition, details: Details) -> Text? {

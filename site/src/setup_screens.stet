@@ -91,6 +91,12 @@ view SetupFields(edit setup: Draft<Setup>, everyone: List<Person>) {
       type="number"
       value={edit @setup.details.pendulum_mm}
     />
+    <Field
+      label="Thread pitch, in mm (optional)"
+      type="number"
+      step="0.01"
+      value={edit @setup.details.pitch_mm}
+    />
   </div>
   <div>
     <label>
