@@ -1,6 +1,6 @@
 // Regulating a clock by its rating nut, as the server works it out and the page shows it.
 import ./rate { Rate }
-import ./report { Move }
+import ./report { Direction, Move }
 
 pub table Outcome | label: Str {
   as_expected     | "As expected"
@@ -17,3 +17,9 @@ pub type Basis = estimated | learned(adjustments: Int, eighths: Int)
 
 // How much one turn of the nut changes the rate.
 pub data Worth { per_turn: Rate, basis: Basis } where per_turn > 0.0
+
+pub type Advice =
+  | check_again  // The rate isn't firm.
+  | move_bob(Direction)  // A turn's worth isn't known.
+  | under_an_eighth
+  | turn(move: Move, is_cut_short: Bool)

@@ -3,10 +3,11 @@ import fields
 import server/backend { Now, User }
 import ../share/clock_details { Details }
 import ../share/condition { Condition, Winding }
-import ../share/regulation { Worth }
+import ../share/regulation { Advice, Worth }
 import ./access { Tower }
 import ./account
 import ./adjustments
+import ./advice
 import ./assessment
 import ./state { State, TowerClock }
 import ./visits
@@ -20,6 +21,7 @@ pub data Summary {
   condition: Condition,
   winding: Winding,
   worth: Worth?,
+  advice: Advice?,
 }
 
 pub Summary is fields.Fields
@@ -47,16 +49,29 @@ fn summary(db: State, tower: Tower, now: Moment) -> Summary {
     own_log, clock.details.winding_days, clock.added_at, now, result.winding,
   )
   claim worth.is_worth_of(adjustments.all(own_log), clock.details, result.worth)
+  claim if clock.is_retired {
+    result.advice is none
+  } else {
+    advice.is_advice_for(result.condition, result.worth, result.advice)
+  }
+
+  // This is of the very rate and worth that are sent with the advice.
+  claim if result.advice is some(given) {
+    advice.does_no_harm(given, result.condition.rate, result.worth)
+  }
 
   TowerClock { details, added_at, is_retired } = tower.clock
   log = visits.from_log(tower.entries(db))
+  keeping = assessment.condition(log, details.tolerance)
+  per_turn = worth.of(adjustments.all(log), details)
   Summary {
     id: tower.id,
     details,
     keeper: db.keepers.get(tower.id).map(id => account.name_of(db, id)),
     is_retired,
-    condition: assessment.condition(log, details.tolerance),
+    condition: keeping,
     winding: assessment.winding(log, details.winding_days, added_at, now),
-    worth: worth.of(adjustments.all(log), details),
+    worth: per_turn,
+    advice: if is_retired { none } else { advice.of(keeping, per_turn) },
   }
 }

@@ -42,6 +42,9 @@ fn Cast.enter(self, when: Str, report: Report) {
 fn rate(tab: BrowserTab) -> Text { tab.texts(css(".stats dt + dd"))[0] }
 fn listed(tab: BrowserTab) -> List<Text> { tab.texts(css(".adjustments tbody tr")) }
 
+fn verdict(tab: BrowserTab) -> Text { tab.texts(css(".verdict .badge"))[0] }
+fn advice(tab: BrowserTab) -> Text { tab.texts(css(".advice")).join(" | ") }
+
 fn worth(tab: BrowserTab) -> Text {
   tab.texts(css(".worth"))[0].replace("A turn of the nut is worth ", "")
 }
@@ -52,9 +55,11 @@ test "until a turn's worth is learned, it's estimated from the pitch" {
   play(() => {
     people = cast_after([reset(-140)])
     expect rate(people.screen()) == "−20.0 s/day" and worth(people.screen()) == estimate
+    expect advice(people.screen()) == "Raise the bob by ½ a turn."
 
     people.set_up(details => { details.pitch_mm = none })
     expect worth(people.screen()).starts_with("A turn's worth isn't known yet.")
+    expect advice(people.screen()) == "Raising the bob by about 0.46 mm should correct it."
   })
 }
 
@@ -63,6 +68,31 @@ test "a coarser thread makes a turn worth more" {
     people = cast_after([reset(-35)])
     people.set_up(details => { details.pitch_mm = 2.00 })
     expect worth(people.screen()).starts_with("86.9 s/day, estimated")
+    expect advice(people.screen()) == "Less than an eighth of a turn is needed."
+  })
+}
+
+test "no more than ten turns are advised" {
+  play(() => {
+    expect advice(cast_after([reset(-3_500)]).screen())
+      == "Raise the bob by 10 turns. More may be needed."
+  })
+}
+
+const check_again = "It's too soon to be sure of the rate, so leave the nut alone and check again."
+
+test "the nut is left alone until the rate is firm" {
+  play(() => {
+    (when, found, expected) = each<(Str, Offset, Str)>(
+      ("2027-04-06T09:00", -60, check_again),
+      ("2027-04-06T09:00", -61, "Raise the bob by 1⅜ turns."),
+      ("2027-04-10T08:59", -25, check_again),
+      ("2027-04-10T09:00", -25, "Raise the bob by ⅛ of a turn."),
+    )
+    people = cast_after([])
+    people.enter(when, reset(found))
+    tab = people.screen()
+    expect verdict(tab) == "Losing" and advice(tab) == expected
   })
 }
 
@@ -74,10 +104,12 @@ test "an adjustment is measured by the check that follows it, with or without th
     }
 
     expect listed(people.screen()) == ["12 Apr 2027 Raised ½ −20.0 s/day — Not measured"]
+    expect advice(people.screen()) == ""
 
     people.enter("2027-04-19T09:00", reset(-56))
     expect listed(people.screen()) == ["12 Apr 2027 Raised ½ −20.0 s/day −8.0 s/day As expected"]
     expect worth(people.screen()) == "24.0 s/day, learned from 1 adjustment."
+    expect advice(people.screen()) == "Raise the bob by ⅜ of a turn."
   })
 }
 
@@ -85,19 +117,25 @@ test "a second adjustment puts the clock right, and adds to what's learned" {
   play(() => {
     tab = cast_after([turned(-140, raised(4)), turned(-56, raised(3)), reset(14)]).screen()
     expect rate(tab) == "+2.0 s/day" and worth(tab) == "25.1 s/day, learned from 2 adjustments."
+    expect verdict(tab) == "Keeping time" and advice(tab) == ""
   })
 }
 
 test "an adjustment may go the wrong way, or have no clear effect" {
   play(() => {
-    (found, outcome, per_turn) = each<(Offset, Str, Str)>(
-      (-224, "−32.0 s/day Went the wrong way", estimate),
-      (-127, "−18.1 s/day No clear effect", estimate),
-      (-126, "−18.0 s/day As expected", "4.0 s/day, learned from 1 adjustment."),
+    (found, outcome, per_turn, turns) = each<(Offset, Str, Str, Str)>(
+      (-224, "−32.0 s/day Went the wrong way", estimate, "¾ of a turn."),
+      (-127, "−18.1 s/day No clear effect", estimate, "⅜ of a turn."),
+      (
+        -126,
+        "−18.0 s/day As expected",
+        "4.0 s/day, learned from 1 adjustment.",
+        "1 turn. More may be needed.",
+      ),
     )
     tab = cast_after([turned(-140, raised(4)), reset(found)]).screen()
     expect listed(tab) == ["12 Apr 2027 Raised ½ −20.0 s/day {outcome}"]
-    expect worth(tab) == per_turn
+    expect worth(tab) == per_turn and advice(tab) == "Raise the bob by {turns}"
   })
 }
 
@@ -117,6 +155,7 @@ test "every adjustment is listed, newest first, and the last three give the wort
       "12 Apr 2027 Raised 1 −100.0 s/day −50.0 s/day As expected",
     ]
     expect worth(tab) == "40.6 s/day, learned from 3 adjustments."
+    expect advice(tab) == "Lower the bob by ⅛ of a turn."
   })
 }
 
@@ -127,6 +166,7 @@ test "an adjustment is judged by the four weeks on each side of it" {
     tab = cast_after(right + slow + [turned(-140, raised(4))] + right + fast).screen()
     expect listed(tab) == ["31 May 2027 Raised ½ −20.0 s/day 0.0 s/day As expected"]
     expect rate(tab) == "+7.5 s/day" and worth(tab) == "40.0 s/day, learned from 1 adjustment."
+    expect advice(tab) == "Lower the bob by ⅛ of a turn."
   })
 }
 
@@ -147,6 +187,7 @@ test "struck turns leave an adjustment of unknown size, until a correction gives
     tab.reload()
     expect listed(tab) == ["12 Apr 2027 Raised ¼ −20.0 s/day −8.0 s/day As expected"]
     expect worth(tab) == "48.0 s/day, learned from 1 adjustment."
+    expect advice(tab) == "Raise the bob by ⅛ of a turn."
   })
 }
 

@@ -77,7 +77,7 @@ view Verdict(clock: Summary) {
     } else {
       <VerdictBadge verdict={clock.condition.verdict}/>
       " {explanation.reason(clock.condition, clock.details)}"
-      if explanation.remedy(clock.condition, clock.details) is some(remedy) { " {remedy}" }
+      if explanation.remedy(clock) is some(remedy) { " " <strong class="advice">{remedy}</strong> }
     }
   </p>
 }

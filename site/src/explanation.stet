@@ -3,6 +3,8 @@ import ../../share/clock_details { Details, PendulumLength }
 import ../../share/condition { Condition }
 import ../../share/rate { Rate }
 import ../../share/regulation { Worth }
+import ../../share/report { Direction }
+import ../../src/board { Summary }
 import ./words
 
 pub fn reason(condition: Condition, details: Details) -> Text {
@@ -31,10 +33,21 @@ pub fn worth(known: Worth?) -> Text {
   "A turn of the nut is worth {per_turn} s/day, {source}."
 }
 
-pub fn remedy(condition: Condition, details: Details) -> Text? {
-  if condition.verdict is :keeping_time { return none }
-  rate = try condition.rate
-  movement = if rate > 0.0 { "Lowering" } else { "Raising" }
+pub fn remedy(clock: Summary) -> Text? {
+  match try clock.advice {
+    :check_again => "It's too soon to be sure of the rate, so leave the nut alone and check again."
+    :move_bob(direction) => by_length(direction, try clock.condition.rate, clock.details)
+    :under_an_eighth => "Less than an eighth of a turn is needed."
+    :turn(move, is_cut_short) => {
+      verb = if move.direction is :raise { "Raise" } else { "Lower" }
+      more = if is_cut_short { " More may be needed." } else { "" }
+      "{verb} the bob by {words.turns_in_full(move.eighths)}.{more}"
+    }
+  }
+}
+
+fn by_length(direction: Direction, rate: Rate, details: Details) -> Text {
+  movement = if direction is :raise { "Raising" } else { "Lowering" }
   length = details.pendulum_mm else return "{movement} the bob a little should correct it."
   "{movement} the bob by about {bob_travel(rate, length).to_fixed(2)} mm should correct it."
 }

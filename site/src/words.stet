@@ -40,6 +40,15 @@ pub fn turns(eighths: Size) -> Text {
   if 0 < eighths < 8 { "{fraction}" } else { "{whole}{fraction}" }
 }
 
+pub fn turns_in_full(eighths: Size) -> Text {
+  match eighths {
+    4 => "½ a turn"
+    1..=7 => "{turns(eighths)} of a turn"
+    8 => "1 turn"
+    else => "{turns(eighths)} turns"
+  }
+}
+
 pub table moved(direction: Direction) -> Str {
   :raise => "Raised"
   :lower => "Lowered"
