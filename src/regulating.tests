@@ -1,7 +1,7 @@
 // Regulating a clock by turns of its nut. These scenes read back what its screens say.
 import calls { Edit }
 import test_tabs { BrowserTab, css }
-import server/scenarios
+import server/scenarios { becomes_true }
 import ../share/clock_details { Details }
 import ../share/report { Move, Offset, Report }
 import ./adjustments
@@ -45,6 +45,8 @@ fn listed(tab: BrowserTab) -> List<Text> { tab.texts(css(".adjustments tbody tr"
 fn verdict(tab: BrowserTab) -> Text { tab.texts(css(".verdict .badge"))[0] }
 fn advice(tab: BrowserTab) -> Text { tab.texts(css(".advice")).join(" | ") }
 
+fn to_regulate(tab: BrowserTab) -> List<Text> { tab.texts(css(".to-regulate li")) }
+
 fn worth(tab: BrowserTab) -> Text {
   tab.texts(css(".worth"))[0].replace("A turn of the nut is worth ", "")
 }
@@ -69,6 +71,8 @@ test "a coarser thread makes a turn worth more" {
     people.set_up(details => { details.pitch_mm = 2.00 })
     expect worth(people.screen()).starts_with("86.9 s/day, estimated")
     expect advice(people.screen()) == "Less than an eighth of a turn is needed."
+    expect to_regulate(people.restorer.open_tab("/"))
+      == ["Telč, Town hall Josef Less than an eighth of a turn is needed. −5.0 s/day"]
   })
 }
 
@@ -93,6 +97,7 @@ test "the nut is left alone until the rate is firm" {
     people.enter(when, reset(found))
     tab = people.screen()
     expect verdict(tab) == "Losing" and advice(tab) == expected
+    expect to_regulate(people.restorer.open_tab("/")).is_empty() == (expected == check_again)
   })
 }
 
@@ -238,5 +243,59 @@ test "a clock learns nothing from its keeper's other clock" {
     dacice = restorer.send(Server.clocks.add(town_hall("Dačice", josef_id)))
     enter_weekly(josef, dacice, [reset(0), reset(-140), reset(-56)])
     expect josef.send(Server.board.list()).map(it => it.worth?.per_turn) == [24.0, none]
+  })
+}
+
+// ## Where the advice shows
+
+test "the advice is on the keeper's card, the check-in form and the board, until it's followed" {
+  play(() => {
+    Cast { restorer, josef, telc, .. } = cast_after([reset(-140)])
+    (office, tower) = (restorer.open_tab("/"), josef.open_tab("/"))
+    expect to_regulate(office) == ["Telč, Town hall Josef Raise the bob by ½ a turn. −20.0 s/day"]
+    expect advice(tower) == "Raise the bob by ½ a turn."
+
+    tower.click("Check in")
+    expect advice(tower) == "Raise the bob by ½ a turn."
+    expect tower.has_text(css("main"), "Its true rate so far is −20.0 s/day.")
+    for target in ["Didn't check", "Adjusted the pendulum"] { tower.click(target) }
+    expect tower.value("The bob was") == "" and tower.value("By how many turns") == ""
+    tower.click("Save reading")
+
+    expect becomes_true(5s, () => office.is_visible("No clock is known to need regulating."))
+    for address in ["/", "/clocks/{telc}", "/clocks/{telc}/check-in"] {
+      tower.visit(address)
+      expect advice(tower) == ""
+    }
+  })
+}
+
+test "the board lists the clocks to regulate, furthest from zero first and then by name" {
+  play(() => {
+    restorer = cast_after([reset(-140)]).restorer
+    for (town, found) in [
+      ("Znojmo", -700), ("Třešť", -140), ("Čáslav", 140), ("Brno", 28), ("Cheb", 7),
+    ] {
+      id = restorer.send(Server.clocks.add(town_hall(town, none)))
+      enter_weekly(restorer, id, [reset(0), reset(found)])
+    }
+
+    expect to_regulate(restorer.open_tab("/")) == [
+      "Znojmo, Town hall No keeper Raising the bob a little should correct it. −100.0 s/day",
+      "Čáslav, Town hall No keeper Lowering the bob a little should correct it. +20.0 s/day",
+      "Telč, Town hall Josef Raise the bob by ½ a turn. −20.0 s/day",
+      "Třešť, Town hall No keeper Raising the bob a little should correct it. −20.0 s/day",
+      "Brno, Town hall No keeper Lowering the bob a little should correct it. +4.0 s/day",
+    ]
+  })
+}
+
+test "a retired clock gets no advice anywhere" {
+  play(() => {
+    Cast { restorer, telc, .. } = cast_after([reset(-140)])
+    change_setup(restorer, telc, setup => { setup.is_retired = true })
+    for address in ["/", "/clocks/{telc}", "/clocks/{telc}/check-in"] {
+      expect advice(restorer.open_tab(address)) == ""
+    }
   })
 }

@@ -60,6 +60,7 @@ view Board(clocks: List<Summary>) {
         <Stopped clocks={clocks.filter(clock => clock.condition.verdict is :stopped)}/>
       </section>
     </div>
+    <ToRegulate clocks={clocks.filter(clock => clock.advice is some(given) and given is not :check_again)}/>
     <section>
       <h2>"All clocks"</h2>
       <p class="muted period">
@@ -70,16 +71,19 @@ view Board(clocks: List<Summary>) {
   }
 }
 
-view Disguised(clocks: List<Summary>) {
-  live worst_first = clocks.sorted_by(clock => -(clock.condition.rate?.units else 0).abs())
+// Clocks that are equally far out stay in the order of their names.
+fn worst_first(clocks: [Summary]) -> List<Summary> {
+  clocks.sorted_by(clock => -(clock.condition.rate?.units else 0).abs())
+}
 
+view Disguised(clocks: List<Summary>) {
   <section class="only-look-right">
     <h2>"Only look right because they're reset"</h2>
     if clocks.is_empty() {
       <p class="muted">"No clock's drift is being hidden by resets."</p>
     } else {
       <ul class="list">
-        for clock in @worst_first {
+        for clock in worst_first(clocks) {
           <li>
             <Dial condition={clock.condition}/>
             <div>
@@ -93,6 +97,24 @@ view Disguised(clocks: List<Summary>) {
       <small class="muted">
         "Each dial is drawn at noon. Its red hand shows the drift that the resets have hidden."
       </small>
+    }
+  </section>
+}
+
+view ToRegulate(clocks: List<Summary>) {
+  <section class="to-regulate">
+    <h2>"To regulate"</h2>
+    if clocks.is_empty() {
+      <p class="muted">"No clock is known to need regulating."</p>
+    } else {
+      <ul class="list">
+        for clock in worst_first(clocks) {
+          <KeptClock clock={clock}>
+            <span class="advice">{explanation.remedy(clock) else ""}</span>
+            <strong>{words.daily(clock.condition.rate)}</strong>
+          </KeptClock>
+        }
+      </ul>
     }
   </section>
 }

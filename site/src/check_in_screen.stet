@@ -5,6 +5,7 @@ import ../../share/report { Direction, most_eighths }
 import ../../src/board
 import ../../src/readings
 import ./check_in_answers { Answers, Found, Left }
+import ./explanation
 import ./layout { Field, Shell }
 import ./words
 
@@ -25,6 +26,12 @@ view CheckInScreen(id: Text) at "/clocks/{id}/check-in" in Shell {
     </hgroup>
     if not @clock.details.instructions.is_blank() {
       <p class="alert written">{@clock.details.instructions}</p>
+    }
+    if explanation.remedy(@clock) is some(remedy) {
+      <p>
+        "Its true rate so far is {words.daily(@clock.condition.rate)}. "
+        <strong class="advice">{remedy}</strong>
+      </p>
     }
     <form
       key={id}

@@ -31,6 +31,7 @@ view ClockCard(clock: Summary) {
       </hgroup>
     </header>
     <p><VerdictBadge verdict={condition.verdict}/> " {explanation.reason(condition, details)}"</p>
+    if explanation.remedy(clock) is some(remedy) { <p><strong class="advice">{remedy}</strong></p> }
     <dl>
       <div>
         <dt>"True rate"</dt>
