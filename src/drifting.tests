@@ -1,12 +1,15 @@
 // A simulated clock that really drifts, whose keeper reports late, mistypes and corrects. What the
 // app should say is worked out from the clock itself, with none of the app's code.
 import server/scenarios { wait }
-import ../share/clock_details { Tolerance }
+import ../share/clock_details { Details, Tolerance }
 import ../share/condition { Condition, Verdict }
 import ../share/czech_time
 import ../share/rate { Rate }
-import ../share/report { Offset, Report, StrikeScope }
+import ../share/regulation { Adjustment, Advice, Outcome, Worth }
+import ../share/report { Direction, Move, Offset, Report, StrikeScope }
 import ./account { signed_in }
+import ./adjustments
+import ./advice
 import ./assessment
 import ./board
 import ./charts
@@ -14,12 +17,13 @@ import ./clocks { Cast, cast, change_setup }
 import ./main { play }
 import ./readings
 import ./runs
-import ./visits { Book, day }
+import ./visits { Book, day, raised }
+import ./worth
 
 type Pace = Int where -3 <= it <= 3  // seconds gained in an hour
 type Hours = Int where 1 <= it <= 100
 type Setting = Int where -90 <= it <= 90
-type Work = nothing | reset(Setting) | adjust(Pace) | restart(Setting, Pace)
+type Work = nothing | reset(Setting) | adjust(Pace, Move?) | restart(Setting, Pace)
 
 // All but the first are mistyped, and have their figures struck.
 type Fate = right | never_corrected | corrected | corrected_twice | corrected_without_work
@@ -39,6 +43,15 @@ data Call {
 // A pace of 1 is just within this.
 const tolerance: Tolerance = 24
 
+// A turn of this nut is estimated at 54 seconds a day.
+const details = Details {
+  town: "Telč",
+  building: "Town hall",
+  tolerance,
+  pendulum_mm: 1_000,
+  pitch_mm: 1.25,
+}
+
 // ## What really happens
 
 // `watched` has the first and last hour of each part of the run that the reports which stand let
@@ -50,6 +63,8 @@ fn TrueRun.hours(self) -> Int { @watched.sum(((from, to)) => to - from) }
 fn TrueRun.rate(self) -> Rate? {
   if @hours() == 0 { none } else { Rate.units(@pace * 240) }
 }
+
+fn TrueRun.is_firm(self) -> Bool { @hours() >= 120 or @pace.abs() * @hours() > 60 }
 
 // Forgets the oldest part for as long as 28 days are left. With that many, it also forgets the
 // resets up to their start.
@@ -66,12 +81,16 @@ fn TrueRun.lately(self) -> TrueRun {
   run
 }
 
+// `run` is the position of the run that it ended, and `move` is what the reports that stand say.
+data Turning { hour: Int, run: Size, move: Move? }
+
 // Times are in hours from the start. `known_at` is when the log last said how the hands were left,
 // unless something has been done since.
 data Movement {
   start: Moment,
   going: TrueRun,
   ended: List<TrueRun> = [],
+  turnings: List<Turning> = [],
   hour: Int = 0,
   dial: Offset = 0,
   known_at: Int? = none,
@@ -97,11 +116,21 @@ fn Movement.visit(edit self, call: Call) -> Report {
   match call.work {
     :nothing => {}
     :reset(_) => @going.reset_at.push(@hour)
-    :adjust(_) => if @known_at != @hour { @known_at = none }
+    :adjust(_, _) => if @known_at != @hour { @known_at = none }
     :restart(_, _) => @checked_at = @hour
   }
 
-  if call.work is :adjust(pace) | :restart(_, pace) {
+  if call.work is :adjust(_, move) {
+    (right.is_adjusted, right.move) = (true, move)
+    is_lost = call.fate is :never_corrected | :corrected_without_work
+    @turnings.push(Turning {
+      hour: @hour,
+      run: @ended.size,
+      move: if is_lost { none } else { move },
+    })
+  }
+
+  if call.work is :adjust(pace, _) | :restart(_, pace) {
     @ended.push(replace(edit @going, TrueRun { pace }))
   }
 
@@ -112,7 +141,7 @@ fn Movement.visit(edit self, call: Call) -> Report {
     }
   }
 
-  Report { ..right, is_adjusted: call.work is :adjust(_) }
+  right
 }
 
 fn Movement.read_dial(edit self) {
@@ -156,6 +185,58 @@ fn Movement.verdict(self) -> Verdict {
   if pace > 0 { :gaining } else { :losing }
 }
 
+fn Movement.adjustments(self) -> List<Adjustment> {
+  all = @ended + [@going]
+  @turnings.map(turning => {
+    (before, after) = (all[turning.run], all[turning.run + 1])
+    outcome: Outcome = match turning.move?.direction {
+      none => :not_measured
+      some(_) if not before.is_firm() or not after.is_firm() => :not_measured
+      some(_) if after.pace == before.pace => :no_clear_effect
+      some(:raise) if after.pace > before.pace => :as_expected
+      some(:lower) if after.pace < before.pace => :as_expected
+      else => :wrong_way
+    }
+
+    at = @start + 1h * turning.hour
+    Adjustment { at, move: turning.move, before: before.rate(), after: after.rate(), outcome }
+  })
+}
+
+fn Movement.worth(self) -> Worth {
+  var count = 0, tenths = 0, eighths = 0
+  for it in @adjustments().reversed() {
+    Adjustment { move: some(move), before: some(before), after: some(after), .. } = it else continue
+    if it.outcome is not :as_expected or count == 3 { continue }
+    count += 1
+    tenths += (after.units - before.units).abs()
+    eighths += move.eighths
+  }
+
+  if count == 0 { return Worth { per_turn: 54.0, basis: :estimated } }
+  per_turn = Rate.units((16 * tenths + eighths) / (2 * eighths))
+  Worth { per_turn, basis: :learned(adjustments: count, eighths: eighths) }
+}
+
+// Turns the nut an eighth at a time, for as long as that helps.
+fn Movement.advice(self) -> Advice? {
+  if @verdict() is :unknown | :keeping_time { return none }
+  if not @going.lately().is_firm() { return :check_again }
+
+  Worth { per_turn, basis } = @worth()
+  var needed = 0, error = 8 * 240 * @going.pace.abs()
+  while (error - per_turn.units).abs() < error {
+    needed += 1
+    error -= per_turn.units
+  }
+
+  if needed == 0 { return :under_an_eighth }
+  var eighths = min(needed, 80)
+  if basis is :learned(_, total) { eighths = min(eighths, 2 * total) }
+  direction: Direction = if @going.pace < 0 { :raise } else { :lower }
+  :turn(move: Move { direction, eighths }, is_cut_short: eighths != needed)
+}
+
 // ## What's reported
 
 data CheckIn { hour: Int, is_typed: Bool = true, report: Report, struck: StrikeScope? = none }
@@ -166,6 +247,7 @@ fn attempts(call: Call, hour: Int, right: Report) -> List<CheckIn> {
     ..right,
     finding: if right.finding is :running(_) { :running(call.wrong_figure) } else { right.finding },
     hands_set_to: right.hands_set_to.map(_ => call.wrong_figure),
+    move: if right.is_adjusted { raised(77) } else { none },
   }
 
   slip = CheckIn { hour, report: wrong, struck: :figures }
@@ -220,6 +302,26 @@ test "so does one that goes for months with no stoppage or adjustment" (pace: Pa
   }))
 }
 
+// Nor do they often leave both sides of an adjustment firm.
+test "so does one that's regulated again and again" (
+  pace: Pace,
+  drawn: Calls,
+  moves: List<(Pace, Move)>,
+) {
+  var calls = drawn.map(call => Call {
+    ..call,
+    after: max(call.after, 101 - call.after),
+    skips_check: false,
+    work: if call.work is :reset(_) { call.work } else { :nothing },
+  })
+
+  for i, (new_pace, move) in moves {
+    if 3 * i + 2 < calls.size { calls[3 * i + 2].work = :adjust(new_pace, move) }
+  }
+
+  expect_true_rates(pace, calls)
+}
+
 fn expect_true_rates(pace: Pace, calls: [Call]) {
   start = day(65)  // Summer time begins a week later.
   var movement = Movement { start, going: TrueRun { pace } }, book = Book {}
@@ -230,7 +332,12 @@ fn expect_true_rates(pace: Pace, calls: [Call]) {
 
   log = book.visits()
   expect runs.all(log).map(run => (run.rate(), run.length())) == movement.runs()
-  expect assessment.condition(log, tolerance) == movement.condition()
+  expect adjustments.all(log) == movement.adjustments()
+
+  (keeping, per_turn) =
+    (assessment.condition(log, tolerance), worth.of(adjustments.all(log), details))
+  expect keeping == movement.condition()
+  expect per_turn == movement.worth() and advice.of(keeping, per_turn) == movement.advice()
 }
 
 type FewCalls = List<Call> where it.size <= 10
@@ -276,7 +383,7 @@ test "a clock only looks right, though none of its resets was reported rightly a
 // Makes the calls' reports to the server, and expects its answers to be the true ones.
 fn keep_on_server(pace: Pace, calls: [Call]) -> Condition {
   Cast { restorer, telc, .. } = cast()
-  change_setup(restorer, telc, setup => { setup.details.tolerance = tolerance })
+  change_setup(restorer, telc, setup => { setup.details = details })
   start = Clock.now().round_down(1h)
   var movement = Movement { start, going: TrueRun { pace } }, person = restorer
   for index, entry in movement.keep(calls) {
@@ -299,6 +406,8 @@ fn keep_on_server(pace: Pace, calls: [Call]) -> Condition {
 
   [summary] = person.send(Server.board.list()) else panic("there's one clock")
   expect summary.condition == movement.condition()
+  expect person.send(Server.adjustments.newest_first(telc)) == movement.adjustments().reversed()
+  expect summary.worth == movement.worth() and summary.advice == movement.advice()
   expect summary.winding.due
     == czech_time.date(start + 1h * (movement.wound_at else 0)).plus_days(7)
   summary.condition
