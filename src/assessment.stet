@@ -213,3 +213,40 @@ pub spec fn is_winding_of(
     and shown.days_left == due_day - day_of(now)
     and shown.is_overdue() == (day_of(now) > due_day)
 }
+
+// Whatever turns are reported, the rate, the count of resets and the verdict are the same. Nor can
+// the pitch change them, since the visits and the tolerance leave only one answer.
+pub proof fn turns_change_no_condition(
+  log: [Visit],
+  other: [Visit],
+  tolerance: Tolerance,
+  one: Condition,
+  two: Condition,
+) {
+  require runs.differ_only_in_turns(log, other)
+  require is_condition_of(log, tolerance, one) and is_condition_of(other, tolerance, two)
+  claim one == two
+
+  runs.turns_change_no_run(log, other, log.size)
+
+  // The same visits show the dial.
+  prove log.find_last_where(it => shows_dial(it)) == other.find_last_where(it => shows_dial(it))
+  prove log.find_last_where(it => it.finding is not :not_checked)
+    == other.find_last_where(it => it.finding is not :not_checked)
+  prove one.dial == two.dial and one.last_checked == two.last_checked
+
+  // The same stretches are recent.
+  prove runs.current(log) == runs.current(other)
+  prove one.gain == two.gain and one.measured_over == two.measured_over
+  prove one.rate == two.rate
+
+  // The same visits are resets, and not restarts.
+  prove every end in 0..=log.size {
+    is_still_stopped(log[..end]) == is_still_stopped(other[..end])
+  }
+
+  prove every i in 0..log.size { moves_going_hands(log, i) == moves_going_hands(other, i) }
+  prove every since in 0..=log.size { resets_since(log, since) == resets_since(other, since) }
+  prove one.resets == two.resets
+  prove is_still_stopped(log) == is_still_stopped(other)
+}

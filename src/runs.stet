@@ -98,12 +98,17 @@ pub fn opened_by(log: [Visit], opener: Size) -> Run {
   claim result.closer == log.size or is_break(log[result.closer])
 
   next = opener + 1
-  closed_by(log, if log[next..].find_where(breaks_run) is some(later) { next + later } else { log.size })
+  closed_by(
+    log,
+    if log[next..].find_where(breaks_run) is some(later) { next + later } else { log.size },
+  )
 }
 
 pub fn closed_by(log: [Visit], closer: Size) -> Run {
   require closer <= log.size
   claim result.closer == closer and result.is_true_to(log)
+  claim result.stretches
+    == ending_within(log, (result.opener else 0) + 1, min(closer + 1, log.size))
 
   opener = log[..closer].find_last_where(breaks_run)
   var stretches = List<Stretch>()
@@ -114,6 +119,8 @@ pub fn closed_by(log: [Visit], closer: Size) -> Run {
       (opener else 0) <= earlier.from and earlier.to < to and ending_at(log, earlier.to) == earlier
     }
 
+    invariant stretches == ending_within(log, (opener else 0) + 1, to)
+
     if ending_at(log, to) is some(stretch) { stretches.push(stretch) }
   }
 
@@ -123,6 +130,11 @@ pub fn closed_by(log: [Visit], closer: Size) -> Run {
 // ## What's proved
 
 spec fn is_break(visit: Visit) -> Bool { visit.finding is :stopped or visit.is_adjusted }
+
+spec fn ending_within(log: [Visit], start: Int, end: Int) -> [Stretch] {
+  if not 0 <= start < end <= log.size { return [] }
+  ending_within(log, start, end - 1) + if ending_at(log, end - 1) is some(it) { [it] } else { [] }
+}
 
 pub spec fn Run.is_true_to(self, log: [Visit]) -> Bool {
   @closer <= log.size
@@ -194,4 +206,28 @@ pub spec fn have_rate(stretches: [Stretch], rate: Rate?) -> Bool {
   known = rate else return stretches.is_empty()
   not stretches.is_empty()
     and is_rate_of(known, stretches.sum(it => it.gain), stretches.sum(it => it.length).seconds())
+}
+
+// Whether the two logs differ in nothing but their adjustments' turns.
+pub spec fn differ_only_in_turns(log: [Visit], other: [Visit]) -> Bool {
+  log.size == other.size
+    and every i in 0..log.size { other[i] == Visit { ..log[i], move: other[i].move } }
+}
+
+pub proof fn turns_change_no_run(log: [Visit], other: [Visit], closer: Size) {
+  require differ_only_in_turns(log, other) and closer <= log.size
+  claim closed_by(log, closer) == closed_by(other, closer)
+
+  start = (closed_by(log, closer).opener else 0) + 1
+  turns_change_no_stretch(log, other, start, min(closer + 1, log.size))
+}
+
+proof fn turns_change_no_stretch(log: [Visit], other: [Visit], start: Int, end: Int) {
+  require differ_only_in_turns(log, other)
+  claim ending_within(log, start, end) == ending_within(other, start, end)
+
+  if 0 <= start < end <= log.size {
+    prove ending_at(log, end - 1) == ending_at(other, end - 1)
+    turns_change_no_stretch(log, other, start, end - 1)
+  }
 }
