@@ -19,7 +19,7 @@ pub type Basis = estimated | learned(adjustments: Int, eighths: Int)
 pub data Worth { per_turn: Rate, basis: Basis } where per_turn > 0.0
 
 pub type Advice =
-  | check_again  // The rate isn't firm.
+  | check_again          // The rate isn't firm.
   | move_bob(Direction)  // A turn's worth isn't known.
   | under_an_eighth
   | turn(move: Move, is_cut_short: Bool)

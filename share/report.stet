@@ -25,8 +25,7 @@ pub data Report {
   is_wound: Bool = false,
   note: Note = "",
   move: Move? = none,  // An adjustment without one is of unknown size.
-}
-  where move is none or is_adjusted, "Only an adjustment of the pendulum has turns."
+} where move is none or is_adjusted, "Only an adjustment of the pendulum has turns."
 
 pub fn Report.says_nothing(self) -> Bool {
   @finding is :not_checked

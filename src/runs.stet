@@ -97,11 +97,8 @@ pub fn opened_by(log: [Visit], opener: Size) -> Run {
   claim result.opener == opener and result.is_true_to(log)
   claim result.closer == log.size or is_break(log[result.closer])
 
-  next = opener + 1
-  closed_by(
-    log,
-    if log[next..].find_where(breaks_run) is some(later) { next + later } else { log.size },
-  )
+  between = log[opener + 1..].find_where(breaks_run) else return current(log)
+  closed_by(log, opener + 1 + between)
 }
 
 pub fn closed_by(log: [Visit], closer: Size) -> Run {

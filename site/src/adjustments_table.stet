@@ -36,7 +36,9 @@ pub view AdjustmentsTable(adjustments: List<Adjustment>) {
       }
     }
   </data_table.Table>
-  if @table.page_count > 1 { <data_table.Footer table={@table} label="Pages of adjustments"/> }
+  if @table.page_count > 1 {
+    <data_table.Footer table={@table} label="Pages of adjustments"/>
+  }
 }
 
 fn in_words(adjustments: [Adjustment]) -> List<Line> {

@@ -60,7 +60,7 @@ view Board(clocks: List<Summary>) {
         <Stopped clocks={clocks.filter(clock => clock.condition.verdict is :stopped)}/>
       </section>
     </div>
-    <ToRegulate clocks={clocks.filter(clock => clock.advice is some(given) and given is not :check_again)}/>
+    <ToRegulate clocks={clocks.filter(needs_regulating)}/>
     <section>
       <h2>"All clocks"</h2>
       <p class="muted period">
@@ -70,6 +70,9 @@ view Board(clocks: List<Summary>) {
     </section>
   }
 }
+
+// Only a rate that isn't firm gets the advice to check again.
+fn needs_regulating(clock: Summary) -> Bool { clock.advice is some(it) and it is not :check_again }
 
 // Clocks that are equally far out stay in the order of their names.
 fn worst_first(clocks: [Summary]) -> List<Summary> {
