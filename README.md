@@ -1,11 +1,11 @@
 # How the Clocks Are Keeping
 
-A tower clock restorer's board. Village keepers check in with how fast or slow their clock is, and what they did to it. The app works out each clock's true rate over its last four measured weeks, allowing for every reset, and charts its drift since the last adjustment. The restorer sees which clocks only look right because they're reset, which are overdue for winding, and how far to move each bob.
+A tower clock restorer's board. Village keepers check in with how fast or slow their clock is, and what they did to it. The app works out each clock's true rate over its last four measured weeks, allowing for every reset, and charts its drift since the last adjustment. The restorer sees which clocks only look right because they're reset, which are overdue for winding, and which to regulate. The app learns what a turn of each clock's rating nut is worth from the adjustments that keepers report, and tells them how far to turn it.
 
     stet build
     SMTP=log ADMIN_EMAIL=you@example.com ADMIN_PASSWORD=… tmp/main    # then open http://127.0.0.1:8080
 
-Sign in with those details as the restorer, invite the keepers under People, and add the clocks. With SMTP=log, the server prints each invitation's link instead of mailing it. A paper log can be copied in, up to a year back. Any restorer can demote or disable another.
+Sign in with those details as the restorer, invite the keepers under People, and add the clocks. With SMTP=log, the server prints each invitation's link instead of mailing it. A paper log can be copied in, up to a year back. Give a clock's thread pitch and pendulum length to get advice in turns before any adjustment has been measured. Any restorer can demote or disable another.
 
 Gains and losses can still cancel within those weeks. A clock that loses 20 s a day for two of them, and gains 20 s a day for the other two, is "Keeping time", and only its charts show otherwise.
 
@@ -24,7 +24,7 @@ The rest follow a clock from its saved rows to the board. Opening its log (src/a
 - The page is sent every reading, with each of its strikes' kind, reason and time as they were saved (src/readings.stet).
 
 Making visits of the readings (src/visits.stet):
-- The visits are just those that the rules for strikes and corrections give, as src/corrections.stet states them. That covers which readings are joined, and each visit's time, summer time, figures and work.
+- The visits are just those that the rules for strikes and corrections give, as src/corrections.stet states them. That covers which readings are joined, and each visit's time, summer time, figures and work. An adjustment's turns are among its figures.
 - They're in the order that they were made. A corrected visit has the place of the first reading that it corrects.
 - No struck figure reaches a visit. No reset, stoppage, adjustment or winding is lost, unless its reading is struck out whole. None is made up, apart from the restart of a stopped clock whose correction reads a time.
 - No drift is measured across a reading that notes a reset, a stoppage or an adjustment, unless it's struck out whole. A correction counts at its visit's place, and not at its typed time.
@@ -35,36 +35,44 @@ Measuring (src/stretches.stet, src/runs.stet):
 - A run has an average rate if it has any stretch. That's its gain over its time in whole seconds, to the nearest tenth of a second a day. So is the rate of each bar that's sent for the chart (src/charts.stet).
 
 Judging (src/assessment.stet, src/board.stet):
-- The true rate is that of the recent stretches, which are the fewest of the current run's latest that make 28 days, or else all of them. Once they make 28 days, no earlier stretch or reset counts in the rate or the verdict.
+- The true rate is that of the recent stretches, which are the fewest of the current run's latest that make 28 days, or else all of them. Once they make 28 days, no earlier stretch or reset counts in the rate, the count of resets or the verdict.
+- Visits that differ only in their turns give the same true rate, count of resets and verdict. The pitch has no part in those.
 - Each verdict, including "Only looks right", is given exactly when NOTES.md says. The gain, the resets and the dial that it rests on are proved too.
 - A clock whose drift over its recent stretches is within its tolerance is never said to gain, lose or only look right. One that's over by a twentieth of a second a day is never passed. Gains and losses within those stretches cancel, so this says nothing of how it's going this week.
 - Winding is overdue exactly from the day after it's due, counting from the last winding in the log, or else from when the clock was added.
 - The board that's sent has every clock that its reader may see. A clock's summary is worked out from its own log and settings.
 
+Regulating (src/adjustments.stet, src/worth.stet, src/advice.stet):
+- Each visit that adjusted the pendulum is listed once, in order, with the move, rates and outcome that NOTES.md gives it. Its rates are from the runs on either side, so neither crosses a stoppage or an adjustment, or uses a struck figure.
+- A turn's worth is learned from that clock's own latest three adjustments that went as expected, or else estimated, and is rounded as NOTES.md says.
+- Which clocks get advice, and its direction, turns and limit, are exactly as NOTES.md says. A retired clock gets none.
+- Advice never raises a gaining clock's bob or lowers a losing one's. At the worth that's sent with it, an advised number of turns always brings the rate nearer zero. That doesn't say that the real nut is worth as much.
+
 Where the proofs stop:
 - They take Czech dates, minutes and summer time from share/czech_time.stet on trust, and also Stet's store and its sign-in.
 - They're about calls that return, and don't rule out a panic. The rules about changes say nothing of rows that an older build saved.
-- They end at the server. For the board and the charts, they cover making one clock's summary and one run's bars. That each query passes on the right ones is only tested, and so are the figures and names in the log that's sent.
+- They end at the server. For the board, the charts and the adjustments, they cover making one clock's summary, one run's bars and one log's adjustments. That each query passes on the right ones is only tested, and so are the figures and names in the log that's sent.
 
 ## What's checked as it runs
 Every change is checked against the rules in src/state.stet before it's saved. One of those isn't also proved: only the restorer can give someone else a name when they have none.
 
 ## What's only tested
-- Czech time, which is compared with the law on summer time, and the advice about the bob.
-- The whole way from check-ins to the board and the charts, on a simulated clock that drifts while its keeper reports late, mistypes and corrects (src/drifting.tests). Another is visited around each change of summer time (src/summer_time.tests).
-- That two clocks with the same last 28 days and different pasts get the same rate and verdict, on generated logs.
+- Czech time, which is compared with the law on summer time, and the millimetres that are advised when a turn's worth isn't known.
+- The whole way from check-ins to the board, the charts, the adjustments and the advice, on a simulated clock that drifts while its keeper reports late, mistypes and corrects (src/drifting.tests). Another is visited around each change of summer time (src/summer_time.tests).
+- That two clocks with the same last 28 days and different pasts get the same rate, count of resets and verdict, on generated logs.
 - The chart's line "Had nobody reset it", which is compared with a simulated clock's own drift.
 - That a log whose visits were corrected in full gives the same answers as a faultless one, and that no correction makes a perfect clock drift or loses a stretch that could be measured. Both are tried on generated logs, as is refusing a minute that's taken.
-- That a log whose strikes were widened gives the same board and charts as one that was struck out whole at first, on generated logs (src/widening.tests).
+- That a log whose strikes were widened gives the same board, charts and adjustments as one that was struck out whole at first, on generated logs (src/widening.tests).
 - That a check-in saves what was sent, that each call that should work does, that nobody joins without an invitation, and that a keeper can't tell what's in another clock's log.
-- The whole page: which clocks it lists as overdue or only looking right, the line through what's struck, and where the charts draw their marks. It's tried with stale screens, lost replies, people acting at once, restarts and other time zones.
+- That data from before turns and pitches opens, with its adjustments unmeasured (test/old_data.py).
+- The whole page: which clocks it lists as overdue, only looking right or to regulate, the words of the advice, the line through what's struck, and where the charts draw their marks. It's tried with stale screens, lost replies, people acting at once, restarts and other time zones.
 
 `stet prove` checks the proofs. `stet test --scripts` runs the tests, and needs Node 22.15 or later, Python 3 and Chromium.
 
 ## Reading the code
-NOTES.md has the rules and the open questions. The server is in src/: begin with state.stet, and then follow a log through visits, stretches, runs and assessment.stet. The lemmas in src/proofs/ can be skipped. The page starts in site/src/app.stet, and share/ has what both use.
+NOTES.md has the rules and the open questions. The server is in src/: begin with state.stet, and then follow a log through visits, stretches, runs and assessment.stet, and on to adjustments, worth and advice.stet. The lemmas in src/proofs/ can be skipped. The page starts in site/src/app.stet, and share/ has what both use.
 
-The page uses Stet's look, data tables, dialogs, menus, toasts, tooltips and icons. Stet has no part for charts, so they're plain SVG. We left out the widget for relative times, since its title is in the browser's zone; the combobox, since a restorer's few keepers fit in a select; tabs, since the two charts are meant to be compared; and zoomable, since it would magnify a chart's labels and move its axes out of view.
+The page uses Stet's look, data tables, dialogs, menus, toasts, tooltips and icons. Stet has no part for charts, so they're plain SVG. We left out the widget for relative times, since its title is in the browser's zone; the combobox, since a restorer's few keepers fit in a select, and turns are easier to pick than to type as fractions; tabs, since the two charts are meant to be compared; and zoomable, since it would magnify a chart's labels and move its axes out of view.
 
 ## Putting it online
 Stet's pages are experimental.
