@@ -7,6 +7,7 @@ import ./clocks { Cast, cast, town_hall }
 import ./main { play }
 import ./people { invited }
 import ./readings
+import ./visits { raised }
 
 // This fails if a keeper can see or change what's another's, or use what's only for the restorer.
 // It finds each export by itself.
@@ -62,6 +63,8 @@ fn set_up_users(name: Str) -> Customer {
   report = Report { finding: :running(12), note: "Seen by {name}" }
   keeper.send(Server.readings.check_in(id, report, none))
   keeper.send(Server.readings.check_in(id, Report { ..report, finding: :not_checked }, none))
+  adjustment = Report { ..report, is_adjusted: true, move: raised(4) }
+  keeper.send(Server.readings.check_in(id, adjustment, none))
 
   (signed_out, (leaver, leaver_id)) = (joined("old-{name}"), invited("left-{name}", :restorer))
   expect signed_out.post("/_calls/sign_out", "").status() == 204
