@@ -1,7 +1,7 @@
 # Notes
 
 ## Open questions
-- **Should a learned worth be forgotten when a clock gets a new pendulum or rating nut?** The ticket takes the latest three adjustments that went as expected, however old. So changing the pitch or the length changes nothing once one has, and the old nut counts in the advice until three more have.
+- **What should "Month by month" give as the rate of a month that was measured on both sides of a stoppage or an adjustment?** The ticket asks for the month's drift over its time, but the brief says that no rate is calculated across either. The brief's rule is kept, so that line has its time and drift, and a dash for its rate. It could instead give a rate for each side.
 
 ## Rules that always hold
 Who may do what:
@@ -23,8 +23,9 @@ The figures:
 - Resetting the hands never counts as drift, and nor does the hour of summer time.
 - No rate is calculated across a stoppage or a pendulum adjustment.
 - Once the recent stretches make 28 days, no earlier stretch or reset counts in the clock's true rate, count of resets or verdict. An earlier stretch counts in the advice only through a turn's worth and its limit.
+- No stretch counts in more than one month, and the table of months changes no true rate, verdict or advice.
 - A figure that's struck out is never used.
-- A clock whose mistyped figures were struck, and the visit entered again in full, has the rate, charts, resets, verdict, adjustments and advice that it would have had if that visit had been entered rightly for that time.
+- A clock whose mistyped figures were struck, and the visit entered again in full, has the rate, charts, months, resets, verdict, adjustments and advice that it would have had if that visit had been entered rightly for that time.
 
 Regulating:
 - Advice never raises a gaining clock's bob or lowers a losing one's. At the worth shown, an advised number of turns always brings the rate nearer zero.
@@ -63,6 +64,13 @@ Rates:
 - The chart's line "Had nobody reset it" also has the drift between checks that aren't compared. It leaves out any gap with a reset of unknown size, or with a reset and a change of summer time.
 - Stretches under six hours are left out, since a second's misreading would swamp the rate. They aren't joined, so checks at 8:00, 12:00 and 16:00 measure nothing.
 - Nothing is measured across a change of summer time, since nobody can tell that hour from drift. A check from 02:00 to 02:59 on the night that autumn repeats that hour is compared with no other.
+
+Month by month:
+- A clock's screen has this table for everyone who may see it, even once the clock is retired. It draws on the whole log. With no stretch, there's no table.
+- A stretch belongs, whole, to the Czech calendar month in which it ends, so a month can have more time measured than it has days.
+- There's a line for each month, from the latest that has a stretch back to the earliest that has one. Only the newest 24 are shown, and a month with no stretch counts among them.
+- A line gives the month and year, the time measured, the drift in seconds, and the rate, which is that drift over that time. It's rounded as other rates are, and marked "rough" if it isn't firm.
+- A month with no stretch has three dashes. One with stretches from more than one run has a dash for its rate, and a line under the table then says why. A stoppage or an adjustment before its first stretch or after its last takes nothing away.
 
 Verdicts:
 - The verdict and its explanation rest on the true rate, and on the recent stretches' drift and time.
