@@ -7,6 +7,7 @@ import ./adjustments
 import ./board
 import ./charts
 import ./clocks
+import ./months
 import ./people
 import ./readings
 import ./reset
@@ -26,6 +27,7 @@ pub fn add(edit router: backend.Router) {
   board.add_routes(edit router)
   charts.add_routes(edit router)
   clocks.add_routes(edit router)
+  months.add_routes(edit router)
   people.add_routes(edit router)
   readings.add_routes(edit router)
   reset.add_routes(edit router)

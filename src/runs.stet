@@ -89,7 +89,7 @@ pub fn all(log: [Visit]) -> List<Run> {
   found
 }
 
-fn breaks_run(visit: Visit) -> Bool { visit.finding is :stopped or visit.is_adjusted }
+pub fn breaks_run(visit: Visit) -> Bool { visit.finding is :stopped or visit.is_adjusted }
 
 // The run that follows a stoppage or an adjustment.
 pub fn opened_by(log: [Visit], opener: Size) -> Run {
