@@ -3,6 +3,7 @@ import ../../src/account
 import ../../src/adjustments
 import ../../src/board { Summary }
 import ../../src/charts
+import ../../src/months
 import ../../src/readings
 import ./adjustments_table { AdjustmentsTable }
 import ./badges { VerdictBadge, WindingDue }
@@ -11,6 +12,7 @@ import ./drift_charts { DriftCharts }
 import ./explanation
 import ./layout { Shell }
 import ./log_table { LogTable }
+import ./months_table { MonthsTable }
 import ./runs_table { RunsTable }
 import ./time_ago { TimeAgo }
 import ./words
@@ -18,6 +20,7 @@ import ./words
 view ClockScreen(id: Text) at "/clocks/{id}" in Shell {
   live clock = await Server.board.one(id)
   live runs = await Server.charts.runs_of(id)
+  live monthly = await Server.months.newest_first(id)
   live adjusted = await Server.adjustments.newest_first(id)
   live log = await Server.readings.log(id)
   live is_restorer = await Server.account.is_restorer()
@@ -40,6 +43,7 @@ view ClockScreen(id: Text) at "/clocks/{id}" in Shell {
       condition={@clock.condition}
       tolerance={@clock.details.tolerance}
     />
+    <MonthsTable months={@monthly}/>
     <section>
       <h2>"Adjustments"</h2>
       <p class="worth">{explanation.worth(@clock.worth)}</p>

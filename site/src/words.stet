@@ -1,4 +1,5 @@
 // Puts the figures into a keeper's words.
+import time { YearMonth }
 import zone
 import ../../share/condition { Condition, Winding }
 import ../../share/czech_time
@@ -23,13 +24,16 @@ pub fn dial(seconds: Offset?) -> Text {
   if seconds is some(known) { offset(known) } else { "—" }
 }
 
-fn signed(rate: Rate) -> Text {
-  sign = if rate > 0.0 { "+" } else if rate < 0.0 { "−" } else { "" }
-  "{sign}{rate.abs()}"
+fn sign(number: Int) -> Str {
+  if number > 0 { "+" } else if number < 0 { "−" } else { "" }
 }
 
 pub fn daily(rate: Rate?) -> Text {
-  if rate is some(known) { "{signed(known)} s/day" } else { "—" }
+  if rate is some(known) { "{sign(known.units)}{known.abs()} s/day" } else { "—" }
+}
+
+pub fn drift(seconds: Int?) -> Text {
+  if seconds is some(known) { "{sign(known)}{known.abs()} s" } else { "—" }
 }
 
 const fractions: [Str] = ["", "⅛", "¼", "⅜", "½", "⅝", "¾", "⅞"]
@@ -62,6 +66,8 @@ pub fn span(length: Duration) -> Text {
 
 pub fn days(count: Int) -> Text { count.with_noun("day", "days") }
 
+pub fn month(shown: YearMonth) -> Text { zone.format("%B %Y", shown.first_day().start_of_day()) }
+
 pub fn rate_period(condition: Condition) -> Text? {
   from = try condition.measured_from
   "Over {span(condition.measured_over)} measured since {czech_time.full_date(from)}"
@@ -93,5 +99,6 @@ expect [0, 59, -60, 125].map(offset)
   == ["exactly right", "59 s fast", "1 min slow", "2 min 5 s fast"]
 
 expect daily(-0.4) == "−0.4 s/day" and daily(0.0) == "0.0 s/day" and daily(12.0) == "+12.0 s/day"
+expect drift(-126) == "−126 s" and drift(0) == "0 s" and drift(210) == "+210 s"
 expect [1, 2, 3, 4, 5, 6, 7, 8, 11, 80].map(it => turns(it)).join(" ") == "⅛ ¼ ⅜ ½ ⅝ ¾ ⅞ 1 1⅜ 10"
 expect span(30h) == "30 hours" and span(167h) == "7 days"
