@@ -1,9 +1,11 @@
 // A simulated clock that really drifts, whose keeper reports late, mistypes and corrects. What the
 // app should say is worked out from the clock itself, with none of the app's code.
+import time { YearMonth }
 import server/scenarios { wait }
 import ../share/clock_details { Details, Tolerance }
 import ../share/condition { Condition, Verdict }
 import ../share/czech_time
+import ../share/month { MonthLine }
 import ../share/rate { Rate }
 import ../share/regulation { Adjustment, Advice, Outcome, Worth }
 import ../share/report { Direction, Move, Offset, Report, StrikeScope }
@@ -15,6 +17,7 @@ import ./board
 import ./charts
 import ./clocks { Cast, cast, change_setup }
 import ./main { play }
+import ./months
 import ./readings
 import ./runs
 import ./visits { Book, day, raised }
@@ -156,6 +159,33 @@ fn Movement.read_dial(edit self) {
 // Each run's rate, and the time that it's measured over.
 fn Movement.runs(self) -> List<(Rate?, Duration)> {
   (@ended + [@going]).map(run => (run.rate(), 1h * run.hours()))
+}
+
+// Each run has one pace, so a month that's all in one run has that run's rate.
+fn Movement.months(self) -> List<MonthLine> {
+  all = @ended + [@going]
+  ends = all.flat_map(run => run.watched.map(((_, to)) => @month_at(to)))
+  (some(first), some(last)) = (ends.first(), ends.last()) else return []
+  first.through(last).reversed().map(month => {
+    var parts = all.map(run => TrueRun {
+      pace: run.pace,
+      watched: run.watched.filter(((_, to)) => @month_at(to) == month),
+    })
+
+    parts.retain(part => part.hours() > 0)
+    if parts.is_empty() { return MonthLine { month } }
+    MonthLine {
+      month,
+      measured_over: 1h * parts.sum(part => part.hours()),
+      gain: parts.sum(part => part.pace * part.hours()),
+      rate: if parts is [only] { only.rate() } else { none },
+      is_rough: parts is [only] and not only.is_firm(),
+    }
+  })
+}
+
+fn Movement.month_at(self, hour: Int) -> YearMonth {
+  czech_time.date(@start + 1h * hour).year_month()
 }
 
 fn Movement.condition(self) -> Condition {
@@ -333,6 +363,7 @@ fn expect_true_rates(pace: Pace, calls: [Call]) {
   log = book.visits()
   expect runs.all(log).map(run => (run.rate(), run.length())) == movement.runs()
   expect adjustments.all(log) == movement.adjustments()
+  expect months.lines(log) == movement.months()
 
   (keeping, per_turn) =
     (assessment.condition(log, tolerance), worth.of(adjustments.all(log), details))
@@ -407,6 +438,7 @@ fn keep_on_server(pace: Pace, calls: [Call]) -> Condition {
   [summary] = person.send(Server.board.list()) else panic("there's one clock")
   expect summary.condition == movement.condition()
   expect person.send(Server.adjustments.newest_first(telc)) == movement.adjustments().reversed()
+  expect person.send(Server.months.newest_first(telc)) == movement.months()
   expect summary.worth == movement.worth() and summary.advice == movement.advice()
   expect summary.winding.due
     == czech_time.date(start + 1h * (movement.wound_at else 0)).plus_days(7)

@@ -10,6 +10,7 @@ import ./readings { enter, enter_weekly, local }
 import ./adjustments
 import ./board
 import ./charts
+import ./months
 
 with scenarios, test_tabs
 
@@ -246,5 +247,7 @@ test "however a log was struck, its answers are those of the widest strikes, mad
     expect restorer.send(Server.charts.runs_of(telc)) == restorer.send(Server.charts.runs_of(twin))
     expect restorer.send(Server.adjustments.newest_first(telc))
       == restorer.send(Server.adjustments.newest_first(twin))
+    expect restorer.send(Server.months.newest_first(telc))
+      == restorer.send(Server.months.newest_first(twin))
   })
 }
