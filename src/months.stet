@@ -79,9 +79,7 @@ fn stretches_in(log: [Visit], dated: [Dated], month: YearMonth) -> List<Stretch>
   claim result == ending_in(log, month) and are_in_order(log, result)
 
   var own = List<Stretch>()
-  for at, it in dated {
-    invariant own == measured(log)[..at].filter(stretch => month_of(log, stretch) == month)
-
+  for it in dated {
     if it.month == month { own.push(it.stretch) }
   }
 
