@@ -1,6 +1,6 @@
 #!/usr/bin/env python3
 """Gives the built server a year of daily checks on twenty clocks at once, kills it, and then
-expects the board to have each clock's true rate."""
+expects the board, and each of its months, to have each clock's true rate."""
 import datetime
 import tempfile
 import time
@@ -33,6 +33,11 @@ with tempfile.TemporaryDirectory() as data:
         started = time.monotonic()
         board = call("board/list")
         print(f"The board took {(time.monotonic() - started) * 1000:.0f} ms.")
+        months = [call("months/newest_first", id=clock["id"]) for clock in board]
 
 found = {int(clock["details"]["town"]): float(clock["condition"]["rate"]) for clock in board}
 assert found == {rate: rate for rate in TRUE_RATES}, found
+for clock, lines in zip(board, months):
+    # The 360 days touch 12 or 13 months, depending on today's date.
+    assert len(lines) in (12, 13), lines
+    assert {float(line["rate"]) for line in lines} == {int(clock["details"]["town"])}, lines
