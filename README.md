@@ -1,13 +1,13 @@
 # How the Clocks Are Keeping
 
-A tower clock restorer's board. Village keepers check in with how fast or slow their clock is, and what they did to it. The app works out each clock's true rate over its last four measured weeks, allowing for every reset, and charts its drift since the last adjustment. The restorer sees which clocks only look right because they're reset, which are overdue for winding, and which to regulate. The app learns what a turn of each clock's rating nut is worth from the adjustments that keepers report, and tells them how far to turn it.
+A tower clock restorer's board. Village keepers check in with how fast or slow their clock is, and what they did to it. The app works out each clock's true rate over its last four measured weeks, allowing for every reset, and charts its drift since the last adjustment. The restorer sees which clocks only look right because they're reset, which are overdue for winding, and which to regulate. The app learns what a turn of each clock's rating nut is worth from the adjustments that keepers report, and tells them how far to turn it. A clock's screen also gives its drift month by month, for up to two years, so that a season can be compared with the last year's. A month that was measured on both sides of a stoppage or an adjustment has no rate.
 
     stet build
     SMTP=log ADMIN_EMAIL=you@example.com ADMIN_PASSWORD=… tmp/main    # then open http://127.0.0.1:8080
 
 Sign in with those details as the restorer, invite the keepers under People, and add the clocks. With SMTP=log, the server prints each invitation's link instead of mailing it. A paper log can be copied in, up to a year back. Give a clock's thread pitch and pendulum length to get advice in turns before any adjustment has been measured. Any restorer can demote or disable another.
 
-Gains and losses can still cancel within those weeks. A clock that loses 20 s a day for two of them, and gains 20 s a day for the other two, is "Keeping time", and only its charts show otherwise.
+Gains and losses can still cancel within those weeks. A clock that loses 20 s a day for two of them, and gains 20 s a day for the other two, is "Keeping time", and only its charts show otherwise. They cancel within a month's line in the same way.
 
 A learned worth isn't forgotten when a clock gets a new pendulum or rating nut. Once an adjustment has gone as expected, changing the pitch or the length doesn't change the worth, and the old nut counts in the advice until three more adjustments have gone as expected.
 
@@ -50,29 +50,35 @@ Regulating (src/adjustments.stet, src/worth.stet, src/advice.stet):
 - Which clocks get advice, and its direction, turns and limit, are exactly as NOTES.md says. A retired clock gets none.
 - Advice never raises a gaining clock's bob or lowers a losing one's. At the worth that's sent with it, an advised number of turns always brings the rate nearer zero. That doesn't say that the real nut is worth as much.
 
+Month by month (src/months.stet):
+- The lines go back a month at a time from the latest that has a stretch, to the earliest or until there are 24. With no stretch, there are none.
+- A line's time and drift are those of just the stretches that end in its Czech month, so no stretch counts in two. With fewer than 24 lines, their drifts add up to that of all the log's stretches.
+- A line has a rate exactly when it has stretches with no stoppage or adjustment between them. That's their drift over their time, rounded as other rates are, and it's rough exactly when it isn't firm.
+- The table has no part in a true rate, verdict or advice, which are proved above to follow from the log and the clock's settings.
+
 Where the proofs stop:
 - They take Czech dates, minutes and summer time from share/czech_time.stet on trust, and also Stet's store and its sign-in.
 - They're about calls that return, and don't rule out a panic. The rules about changes say nothing of rows that an older build saved.
-- They end at the server. For the board, the charts and the adjustments, they cover making one clock's summary, one run's bars and one log's adjustments. That each query passes on the right ones is only tested, and so are the figures and names in the log that's sent.
+- They end at the server. For the board, the charts, the adjustments and the months, they cover making one clock's summary, one run's bars, and one log's adjustments and months. That each query passes on the right ones is only tested, and so are the figures and names in the log that's sent.
 
 ## What's checked as it runs
 Every change is checked against the rules in src/state.stet before it's saved. One of those isn't also proved: only the restorer can give someone else a name when they have none.
 
 ## What's only tested
 - Czech time, which is compared with the law on summer time, and the millimetres that are advised when a turn's worth isn't known.
-- The whole way from check-ins to the board, the charts, the adjustments and the advice, on a simulated clock that drifts while its keeper reports late, mistypes and corrects (src/drifting.tests). Another is visited around each change of summer time (src/summer_time.tests).
+- The whole way from check-ins to the board, the charts, the months, the adjustments and the advice, on a simulated clock that drifts while its keeper reports late, mistypes and corrects (src/drifting.tests). Another is visited around each change of summer time (src/summer_time.tests).
 - That two clocks with the same last 28 days and different pasts get the same rate, count of resets and verdict, on generated logs.
 - The chart's line "Had nobody reset it", which is compared with a simulated clock's own drift.
 - That a log whose visits were corrected in full gives the same answers as a faultless one, and that no correction makes a perfect clock drift or loses a stretch that could be measured. Both are tried on generated logs, as is refusing a minute that's taken.
-- That a log whose strikes were widened gives the same board, charts and adjustments as one that was struck out whole at first, on generated logs (src/widening.tests).
+- That a log whose strikes were widened gives the same board, charts, months and adjustments as one that was struck out whole at first, on generated logs (src/widening.tests).
 - That a check-in saves what was sent, that each call that should work does, that nobody joins without an invitation, and that a keeper can't tell what's in another clock's log.
 - That data from before turns and pitches opens, with its adjustments unmeasured (test/old_data.py).
-- The whole page: which clocks it lists as overdue, only looking right or to regulate, the words of the advice, the line through what's struck, and where the charts draw their marks. It's tried with stale screens, lost replies, people acting at once, restarts and other time zones.
+- The whole page: which clocks it lists as overdue, only looking right or to regulate, the words of the advice, how the months are written and that they fit a phone, the line through what's struck, and where the charts draw their marks. It's tried with stale screens, lost replies, people acting at once, restarts and other time zones.
 
 `stet prove` checks the proofs. `stet test --scripts` runs the tests, and needs Node 22.15 or later, Python 3 and Chromium.
 
 ## Reading the code
-NOTES.md has the rules and the open questions. The server is in src/: begin with state.stet, and then follow a log through visits, stretches, runs and assessment.stet, and on to adjustments, worth and advice.stet. The lemmas in src/proofs/ can be skipped. The page starts in site/src/app.stet, and share/ has what both use.
+NOTES.md has the rules and the open questions. The server is in src/: begin with state.stet, and then follow a log through visits, stretches, runs and assessment.stet, and on to adjustments, worth and advice.stet. months.stet adds up the same stretches by month. The lemmas in src/proofs/ can be skipped. The page starts in site/src/app.stet, and share/ has what both use.
 
 The page uses Stet's look, data tables, dialogs, menus, toasts, tooltips and icons. Stet has no part for charts, so they're plain SVG. We left out the widget for relative times, since its title is in the browser's zone; the combobox, since a restorer's few keepers fit in a select, and turns are easier to pick than to type as fractions; tabs, since the two charts are meant to be compared; and zoomable, since it would magnify a chart's labels and move its axes out of view.
 
