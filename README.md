@@ -20,27 +20,30 @@ No call to the server can break these (src/state.stet):
 - A reading is numbered and dated as it's entered, and a strike says who made it and when.
 - A reading or a strike is never changed or removed, and a clock is never deleted. A reading's second strike can only widen its first, from the figures to all of it.
 
-The rest follow a clock from its saved rows to the board. Opening its log (src/access.stet):
+The rest follow a clock from its saved readings to the board. A *visit* is a reading together with any corrections of it. A *stretch* goes from how one visit left the hands to how the next time check found them, and is at least six hours long. A *run* is the time between stoppages and adjustments. A rate is *firm* if it rests on at least 120 hours, or on more than 60 s of drift.
+
+Opening a clock's log (src/access.stet):
 - A clock's details and log are opened for the restorer and its keeper, and for nobody else. Who keeps a clock, and how many readings and strikes it has, are outside that proof.
-- The log has each of the clock's readings once, with its own strike, and nothing else. If that was widened, it has just the second, so no figure depends on the first.
+- The log has each of the clock's readings once, with its own strike, and nothing else. A widened strike counts as if the reading had been struck out whole at first.
 - The page is sent every reading, with each of its strikes' kind, reason and time as they were saved (src/readings.stet).
 
 Making visits of the readings (src/visits.stet):
 - The visits are just those that the rules for strikes and corrections give, as src/corrections.stet states them. That covers which readings are joined, and each visit's time, summer time, figures and work. An adjustment's turns are among its figures.
-- They're in the order that they were made. A corrected visit has the place of the first reading that it corrects.
+- They're in the order that they were made. A correction takes the place in that order of the first reading that it corrects, whatever time was typed.
 - No struck figure reaches a visit. No reset, stoppage, adjustment or winding is lost, unless its reading is struck out whole. None is made up, apart from the restart of a stopped clock whose correction reads a time.
-- No drift is measured across a reading that notes a reset, a stoppage or an adjustment, unless it's struck out whole. A correction counts at its visit's place, and not at its typed time.
+- No drift is measured across a reading that notes a reset, a stoppage or an adjustment, unless it's struck out whole.
 
 Measuring (src/stretches.stet, src/runs.stet):
 - If the reports are true and leave out no reset, the gain between two checks is the movement's own, however the hands were reset and whenever summer time changed.
+- Nothing should be measured across a change of summer time. What's proved is only that a check in summer time is never compared with one in winter time. Two checks with both a spring and an autumn change between them are still compared, so an unreported move of the hands by the hour can count as drift (see REVIEWS.md).
 - Each stoppage or adjustment ends a run. A run has every stretch in it that can be measured, once, with no stoppage or adjustment in or between them.
 - A run has an average rate if it has any stretch. That's its gain over its time in whole seconds, to the nearest tenth of a second a day. So is the rate of each bar that's sent for the chart (src/charts.stet).
 
 Judging (src/assessment.stet, src/board.stet):
-- The true rate is that of the recent stretches, which are the fewest of the current run's latest that make 28 days, or else all of them. Once they make 28 days, no earlier stretch or reset counts in the rate, the count of resets or the verdict.
+- The true rate is that of the recent stretches. Those are the current run's, counted back from the latest until they make 28 days or there are no more. Once they make 28 days, no earlier stretch or reset counts in the rate, the count of resets or the verdict.
 - Visits that differ only in their turns give the same true rate, count of resets and verdict. The pitch has no part in those.
 - Each verdict, including "Only looks right", is given exactly when NOTES.md says. The gain, the resets and the dial that it rests on are proved too.
-- A clock whose drift over its recent stretches is within its tolerance is never said to gain, lose or only look right. One that's over by a twentieth of a second a day is never passed. Gains and losses within those stretches cancel, so this says nothing of how it's going this week.
+- A clock whose drift over its recent stretches is within its tolerance is never said to gain, lose or only look right. One that's over by a twentieth of a second a day or more is never said to keep time. Gains and losses within those stretches cancel, and they may be months old, so this says nothing of how it's going this week.
 - Winding is overdue exactly from the day after it's due, counting from the last winding in the log, or else from when the clock was added.
 - The board that's sent has every clock that its reader may see. A clock's summary is worked out from its own log and settings.
 
@@ -53,11 +56,12 @@ Regulating (src/adjustments.stet, src/worth.stet, src/advice.stet):
 Month by month (src/months.stet):
 - The lines go back a month at a time from the latest that has a stretch, to the earliest or until there are 24. With no stretch, there are none.
 - A line's time and drift are those of just the stretches that end in its Czech month, so no stretch counts in two. With fewer than 24 lines, their drifts add up to that of all the log's stretches.
-- A line has a rate exactly when it has stretches with no stoppage or adjustment between them. That's their drift over their time, rounded as other rates are, and it's rough exactly when it isn't firm.
+- A line has a rate exactly when it has a stretch, and all of its stretches are in one run. That's their drift over their time, rounded as other rates are, and it's rough exactly when it isn't firm.
 - The table has no part in a true rate, verdict or advice, which are proved above to follow from the log and the clock's settings.
 
 Where the proofs stop:
 - They take Czech dates, minutes and summer time from share/czech_time.stet on trust, and also Stet's store and its sign-in.
+- They don't cover who becomes a restorer. That a keeper can't invite anyone or change a role is only tested.
 - They're about calls that return, and don't rule out a panic. The rules about changes say nothing of rows that an older build saved.
 - They end at the server. For the board, the charts, the adjustments and the months, they cover making one clock's summary, one run's bars, and one log's adjustments and months. That each query passes on the right ones is only tested, and so are the figures and names in the log that's sent.
 
@@ -68,7 +72,7 @@ Every change is checked against the rules in src/state.stet before it's saved. O
 - Czech time, which is compared with the law on summer time, and the millimetres that are advised when a turn's worth isn't known.
 - The whole way from check-ins to the board, the charts, the months, the adjustments and the advice, on a simulated clock that drifts while its keeper reports late, mistypes and corrects (src/drifting.tests). Another is visited around each change of summer time (src/summer_time.tests).
 - That two clocks with the same last 28 days and different pasts get the same rate, count of resets and verdict, on generated logs.
-- The chart's line "Had nobody reset it", which is compared with a simulated clock's own drift.
+- The chart's line "Had nobody reset it", which is compared with a simulated clock's own drift in winter time. It can be an hour out after a change of summer time (see REVIEWS.md).
 - That a log whose visits were corrected in full gives the same answers as a faultless one, and that no correction makes a perfect clock drift or loses a stretch that could be measured. Both are tried on generated logs, as is refusing a minute that's taken.
 - That a log whose strikes were widened gives the same board, charts, months and adjustments as one that was struck out whole at first, on generated logs (src/widening.tests).
 - That a check-in saves what was sent, that each call that should work does, that nobody joins without an invitation, and that a keeper can't tell what's in another clock's log.
