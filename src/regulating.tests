@@ -6,7 +6,7 @@ import ../share/clock_details { Details }
 import ../share/report { Move, Offset, Report }
 import ./adjustments
 import ./board
-import ./clocks { Cast, Setup, cast_on, change_setup, town_hall }
+import ./clocks { Cast, Setup, cast, cast_on, change_setup, town_hall }
 import ./main { play }
 import ./people { invited }
 import ./readings { enter_weekly, local }
@@ -14,7 +14,8 @@ import ./visits { lowered, raised }
 
 with scenarios, test_tabs
 
-fn reset(offset: Offset) -> Report { Report { finding: :running(offset), hands_set_to: 0 } }
+pub fn seen(offset: Offset) -> Report { Report { finding: :running(offset) } }
+pub fn reset(offset: Offset) -> Report { Report { ..seen(offset), hands_set_to: 0 } }
 
 fn turned(offset: Offset, move: Move?) -> Report {
   Report { ..reset(offset), is_adjusted: true, move }
@@ -27,6 +28,19 @@ fn cast_after(reports: [Report]) -> Cast {
   people.set_up(details => { details.pitch_mm = 1.00 })
   enter_weekly(people.josef, people.telc, [Report { finding: :running(0) }] + reports)
   people
+}
+
+// The same clock, with just these reports.
+pub fn cast_in_2026(reports: [(Str, Report)]) -> Cast {
+  people = cast()
+  people.set_up(details => { (details.pendulum_mm, details.pitch_mm) = (994, 1.00) })
+  enter_in_2026(people, reports)
+  people
+}
+
+// Each is for 09:00 on a day such as "11-02".
+pub fn enter_in_2026(people: Cast, reports: [(Str, Report)]) {
+  for (day, report) in reports { people.enter("2026-{day}T09:00", report) }
 }
 
 fn Cast.set_up(self, make_edit: fn(edit Details)) {
@@ -243,6 +257,89 @@ test "a clock learns nothing from its keeper's other clock" {
     dacice = restorer.send(Server.clocks.add(town_hall("Dačice", josef_id)))
     enter_weekly(josef, dacice, [reset(0), reset(-140), reset(-56)])
     expect josef.send(Server.board.list()).map(it => it.worth?.per_turn) == [24.0, none]
+  })
+}
+
+// ## Checks that disagree
+
+const disagreeing =
+  "The recent checks disagree, so leave the nut alone and look through the log for a mistake."
+
+// Gives a clock's verdict, true rate and advice.
+pub fn judged(people: Cast) -> List<Text> {
+  tab = people.screen()
+  [verdict(tab), rate(tab), advice(tab)]
+}
+
+fn cast_with_wild_reading() -> Cast {
+  right = ["11-02", "11-09", "11-16", "11-23"].map(day => (day, seen(0)))
+  cast_in_2026(right + [("11-30", reset(-7_200))])
+}
+
+test "no screen has the nut turned for one wild reading, with or without the pitch" {
+  play(() => {
+    people = cast_with_wild_reading()
+    if each(false, true) {
+      people.set_up(details => { details.pitch_mm = none })
+    }
+
+    expect judged(people) == ["Losing", "−257.1 s/day", disagreeing]
+    for address in ["/", "/clocks/{people.telc}/check-in"] {
+      expect advice(people.josef.open_tab(address)) == disagreeing
+    }
+
+    expect to_regulate(people.restorer.open_tab("/"))
+      == ["Telč, Town hall Josef {disagreeing} −257.1 s/day"]
+  })
+}
+
+test "the checks disagree for as long as the wild reading is recent" {
+  play(() => {
+    people = cast_with_wild_reading()
+    for day in ["12-07", "12-14", "12-21"] {
+      enter_in_2026(people, [(day, seen(0))])
+      expect judged(people) == ["Losing", "−257.1 s/day", disagreeing]
+    }
+
+    enter_in_2026(people, [("12-28", seen(0))])
+    expect judged(people) == ["Keeping time", "0.0 s/day", ""]
+  })
+}
+
+// The clock is found this far out in each of three weeks, and then in a fourth.
+fn cast_after_november(usual: Offset, last: Offset) -> Cast {
+  weeks = ["11-09", "11-16", "11-23"].map(day => (day, reset(usual)))
+  cast_in_2026([("11-02", seen(0))] + weeks + [("11-30", reset(last))])
+}
+
+test "one stretch may change the rate by 20.0 s/day, and no more" {
+  play(() => {
+    (usual, last, shown, advised) = each<(Offset, Offset, Str, Str)>(
+      (70, 631, "+30.0 s/day", "Lower the bob by ¾ of a turn."),
+      (70, 632, "+30.1 s/day", disagreeing),
+      (-70, -631, "−30.0 s/day", "Raise the bob by ¾ of a turn."),
+      (-70, -632, "−30.1 s/day", disagreeing),
+      (-1_400, -1_400, "−200.0 s/day", "Raise the bob by 4⅝ turns."),
+    )
+    expect judged(cast_after_november(usual, last))[1..] == [shown, advised]
+  })
+}
+
+test "striking out the wild figures brings the advice back" {
+  play(() => {
+    people = cast_after_november(70, 632)
+    people.restorer.send(Server.readings.strike_out(people.telc, 5, :figures, "Misread"))
+    expect judged(people)[1..] == ["+10.0 s/day", "Lower the bob by ¼ of a turn."]
+  })
+}
+
+test "a wild reading is only caught with 120 other hours to compare" {
+  play(() => {
+    (time, advised) =
+      each<(Str, Str)>(("09:00", disagreeing), ("08:59", "Raise the bob by 2¼ turns."))
+    people = cast_in_2026([("11-02", seen(0)), ("11-08", seen(-600))])
+    people.enter("2026-11-07T{time}", seen(0))
+    expect judged(people) == ["Losing", "−100.0 s/day", advised]
   })
 }
 
