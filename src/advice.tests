@@ -1,6 +1,6 @@
 import ../share/report { Offset }
 import ./assessment
-import ./visits { checked, lowered, raised, stopped }
+import ./visits { Visit, checked, day, lowered, raised, reset, stopped }
 
 // The advice for a clock that's this far out after ten days.
 fn after_ten_days(offset: Offset, worth: Worth?) -> Advice? {
@@ -33,4 +33,33 @@ test "advice is only cut short if it would have been over its limit" {
   worth = Worth { per_turn: 8.0, basis: :learned(adjustments: 2, eighths: eighths) }
   expect after_ten_days(10 * most, worth) == in_full(lowered(most))
   expect after_ten_days(10 * most + 10, worth) == cut_short(lowered(most))
+}
+
+// ## A clock with a steady pace, one of whose checks is wild
+
+type Pace = Int where -3 <= it <= 3  // seconds gained in an hour
+type Hours = Int where 6 <= it <= 168
+
+// These all come before summer time does.
+type Gaps = List<Hours> where it.size <= 4
+
+test "however wild one check is, following the advice leaves a clock near its right rate" (
+  pace: Pace,
+  before: Gaps,
+  wild_gap: Hours,
+  wild: Offset,
+  after: Gaps,
+) {
+  var log: List<Visit> = [checked(0, 0)], at = day(0)
+  for i, hours in [120] + before + [wild_gap] + after {
+    at += 1h * hours
+    log.push(Visit { ..reset(0, if i == before.size + 1 { wild } else { pace * hours }), at })
+  }
+
+  // An eighth of a turn is worth 5 s/day.
+  some(:turn(move, _)) = of(assessment.condition(log, 3), estimated(40.0)) else return
+  new_rate = 24 * pace + if move.direction is :raise { 5 * move.eighths } else { -5 * move.eighths }
+
+  // It may be misled by 20 s/day, and by half an eighth in rounding.
+  expect new_rate.abs() <= 22
 }

@@ -9,6 +9,7 @@ import ./account
 import ./adjustments
 import ./advice
 import ./assessment
+import ./runs
 import ./state { State, TowerClock }
 import ./visits
 import ./worth
@@ -58,6 +59,14 @@ fn summary(db: State, tower: Tower, now: Moment) -> Summary {
   // This is of the very rate and worth that are sent with the advice.
   claim if result.advice is some(given) {
     advice.does_no_harm(given, result.condition.rate, result.worth)
+  }
+
+  // Nobody is told to move the bob while the recent stretches disagree.
+  spec run = runs.current(own_log)
+  claim every first in 0..=run.stretches.size {
+    if run.is_recent_from(first) and runs.disagree(run.stretches[first..]) {
+      result.advice is not some(:move_bob(_) | :under_an_eighth | :turn(_, _))
+    }
   }
 
   TowerClock { details, added_at, is_retired } = tower.clock

@@ -205,6 +205,20 @@ pub spec fn have_rate(stretches: [Stretch], rate: Rate?) -> Bool {
     and is_rate_of(known, stretches.sum(it => it.gain), stretches.sum(it => it.length).seconds())
 }
 
+// Leaving out one of them, with at least 120 hours still measured, would change their rate by more
+// than 20.0 s/day.
+pub spec fn disagree(stretches: [Stretch]) -> Bool {
+  (gain, length) = (stretches.sum(it => it.gain), stretches.sum(it => it.length))
+  any odd in stretches {
+    length - odd.length >= 120h and any rate: Rate {
+      is_rate_of(rate, gain, length.seconds()) and any without: Rate {
+        is_rate_of(without, gain - odd.gain, (length - odd.length).seconds())
+          and (rate.units - without.units).abs() > 200
+      }
+    }
+  }
+}
+
 // Whether the two logs differ in nothing but their adjustments' turns.
 pub spec fn differ_only_in_turns(log: [Visit], other: [Visit]) -> Bool {
   log.size == other.size
