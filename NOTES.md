@@ -29,6 +29,7 @@ The figures:
 
 Regulating:
 - Advice never raises a gaining clock's bob or lowers a losing one's. At the worth shown, an advised number of turns always brings the rate nearer zero.
+- Nobody is told to move the bob while the recent stretches disagree.
 - A learned worth rests only on that clock's own adjustments, and never on a struck figure, or a rate across a stoppage or an adjustment.
 - Turns and pitch change no rate, count of resets or verdict.
 
@@ -92,11 +93,13 @@ A turn's worth:
 
 Advice:
 - A clock in service gets advice if it has a true rate and isn't keeping time. It shows on the clock's screen, the keeper's card and the check-in form.
+- The recent stretches disagree if leaving out any one of them, with at least 120 hours still measured, would change the true rate by more than 20.0 s/day. The rates are compared as rounded, and no earlier stretch takes the place of the one that's left out.
+- If they disagree, the only advice is to leave the nut alone and look through the log for a mistake. That changes no rate, verdict, outcome or worth.
 - If the rate isn't firm, the advice is to leave the nut alone and check again.
 - Otherwise, with no worth, it says which way to move the bob, and by how many millimetres if the pendulum's length is known.
 - Otherwise it's the true rate over the worth as shown, to the nearest eighth of a turn, with a tie going to the smaller. If that's zero, it says that less than an eighth is needed.
 - It never exceeds 10 turns, or twice the total turns that a learned worth rests on. If it's cut short, it says that more may be needed.
-- "To regulate", on the board, has each clock with advice and a firm rate, even one that needs less than an eighth. They're furthest from zero first, and then by name.
+- "To regulate", on the board, has each clock with advice and a firm rate, even one that needs less than an eighth, or whose recent stretches disagree. They're furthest from zero first, and then by name.
 
 Winding:
 - Winding is due a set number of days after the day it was last wound, and is overdue from the day after that. Until a winding is reported, the days count from when the clock was added.

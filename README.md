@@ -9,6 +9,8 @@ Sign in with those details as the restorer, invite the keepers under People, and
 
 Gains and losses can still cancel within those weeks. A clock that loses 20 s a day for two of them, and gains 20 s a day for the other two, is "Keeping time", and only its charts show otherwise. They cancel within a month's line in the same way.
 
+If leaving out one recent stretch would change a clock's true rate by more than 20.0 s/day, the checks *disagree*, and the only advice is to leave the nut alone and look for a mistake. A wild reading still counts in the rates, the verdict, an adjustment's outcome and a turn's worth until it's struck out. It isn't caught with under 120 other hours to compare.
+
 A learned worth isn't forgotten when a clock gets a new pendulum or rating nut. Once an adjustment has gone as expected, changing the pitch or the length doesn't change the worth, and the old nut counts in the advice until three more adjustments have gone as expected.
 
 To put a mistyped reading right, strike out only its figures, and enter the visit again for the minute that the log shows. A typed time is refused while the log shows a reading in that minute that isn't struck out. So where two check-ins made "just now" share a minute, both have to be struck before that minute can be entered again, and one correction then stands for both. If none of a reading belonged there after all, "Strike the rest" on its line widens the strike.
@@ -51,6 +53,7 @@ Regulating (src/adjustments.stet, src/worth.stet, src/advice.stet):
 - Each visit that adjusted the pendulum is listed once, in order, with the move, rates and outcome that NOTES.md gives it. Its rates are from the runs on either side, so neither crosses a stoppage or an adjustment, or uses a struck figure.
 - A turn's worth is learned from that clock's own latest three adjustments that went as expected, or else estimated, and is rounded as NOTES.md says.
 - Which clocks get advice, and its direction, turns and limit, are exactly as NOTES.md says. A retired clock gets none.
+- Nobody is told to move the bob while the recent stretches disagree. A clock that gets advice is told that they disagree exactly when NOTES.md says that they do.
 - Advice never raises a gaining clock's bob or lowers a losing one's. At the worth that's sent with it, an advised number of turns always brings the rate nearer zero. That doesn't say that the real nut is worth as much.
 
 Month by month (src/months.stet):
@@ -71,6 +74,7 @@ Every change is checked against the rules in src/state.stet before it's saved. O
 ## What's only tested
 - Czech time, which is compared with the law on summer time, and the millimetres that are advised when a turn's worth isn't known.
 - The whole way from check-ins to the board, the charts, the months, the adjustments and the advice, on a simulated clock that drifts while its keeper reports late, mistypes and corrects (src/drifting.tests). Another is visited around each change of summer time (src/summer_time.tests).
+- That following the advice leaves a steady clock within 22 s/day of right, however wild one of its checks is, on generated logs with 120 other hours.
 - That two clocks with the same last 28 days and different pasts get the same rate, count of resets and verdict, on generated logs.
 - The chart's line "Had nobody reset it", which is compared with a simulated clock's own drift in winter time. It can be an hour out after a change of summer time (see REVIEWS.md).
 - That a log whose visits were corrected in full gives the same answers as a faultless one, and that no correction makes a perfect clock drift or loses a stretch that could be measured. Both are tried on generated logs, as is refusing a minute that's taken.

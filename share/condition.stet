@@ -22,7 +22,8 @@ pub data Condition {
   measured_from: Moment?,  // when the earliest of them began
   is_whole_run: Bool,      // Until they make 28 days, `resets` has all of the run's.
   resets: Int,
-  dial: Offset?,  // how the hands were last left
+  checks_disagree: Bool,  // Leaving out one of the stretches would change the rate by too much.
+  dial: Offset?,          // how the hands were last left
   last_checked: Moment?,
 }
 

@@ -29,3 +29,8 @@ pub spec fn is_rate_of(rate: Rate, gain: Int, seconds: Int) -> Bool {
     -seconds <= twice_the_error < seconds
   }
 }
+
+pub proof fn only_one_rate(one: Rate, two: Rate, gain: Int, seconds: Int) {
+  require is_rate_of(one, gain, seconds) and is_rate_of(two, gain, seconds)
+  claim one == two
+}

@@ -20,6 +20,7 @@ pub data Worth { per_turn: Rate, basis: Basis } where per_turn > 0.0
 
 pub type Advice =
   | check_again          // The rate isn't firm.
+  | look_for_mistake     // The recent stretches disagree.
   | move_bob(Direction)  // A turn's worth isn't known.
   | under_an_eighth
   | turn(move: Move, is_cut_short: Bool)

@@ -10,6 +10,7 @@ pub fn of(condition: Condition, worth: Worth?) -> Advice? {
 
   if condition.verdict is :keeping_time { return none }
   rate = try condition.rate
+  if condition.checks_disagree { return :look_for_mistake }
   if not is_firm(condition.gain, condition.measured_over) { return :check_again }
 
   direction: Direction = if rate > 0.0 { :lower } else { :raise }
@@ -36,6 +37,7 @@ fn limit(worth: Worth) -> Int {
 pub spec fn is_advice_for(condition: Condition, worth: Worth?, shown: Advice?) -> Bool {
   rate = condition.rate else return shown is none
   if condition.verdict is :keeping_time { return shown is none }
+  if condition.checks_disagree { return shown == :look_for_mistake }
   if condition.measured_over < 120h and condition.gain is -60..=60 { return shown == :check_again }
 
   direction: Direction = if rate.units > 0 { :lower } else { :raise }
@@ -61,7 +63,7 @@ spec fn is_enough(eighths: Int, rate: Rate, worth: Worth) -> Bool {
 pub spec fn does_no_harm(given: Advice, rate: Rate?, worth: Worth?) -> Bool {
   now = rate?.units else return false
   match given {
-    :check_again | :under_an_eighth => true
+    :check_again | :look_for_mistake | :under_an_eighth => true
     :move_bob(direction) => if direction is :raise { now <= 0 } else { now >= 0 }
     :turn(move, _) => {
       per_turn = worth?.per_turn.units else return false

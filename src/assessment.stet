@@ -3,7 +3,7 @@ import time
 import ../share/clock_details { Tolerance, WindingDays }
 import ../share/condition { Condition, Verdict, Winding }
 import ../share/czech_time
-import ../share/rate { is_within }
+import ../share/rate { is_within, only_one_rate }
 import ./runs { Run, recent_time }
 import ./stretches { Stretch }
 import ./visits { Visit }
@@ -47,6 +47,7 @@ pub fn condition(log: [Visit], tolerance: Tolerance) -> Condition {
     measured_from: recent.stretches.first().map(stretch => log[stretch.from].at),
     is_whole_run,
     resets: count_resets(log, since: counted_from),
+    checks_disagree: recent.disagrees(),
     dial: last_seen(log)?.left(),
     last_checked: log.last_where(visit => visit.finding is not :not_checked)?.at,
   }
@@ -142,6 +143,7 @@ spec fn is_judged_from(
       == (if recent.first() is some(it) { log.get(it.from)?.at } else { none })
     and shown.is_whole_run == (shown.measured_over < 672h)
     and shown.resets == (if shown.measured_over < 672h { in_run } else { in_recent })
+    and shown.checks_disagree == runs.disagree(recent)
     and shown.verdict == due_verdict(log, tolerance, shown)
 }
 
@@ -238,6 +240,10 @@ pub proof fn turns_change_no_condition(
   // The same stretches are recent.
   prove runs.current(log) == runs.current(other)
   prove one.gain == two.gain and one.measured_over == two.measured_over
+  if (one.rate, two.rate) is (some(a), some(b)) {
+    only_one_rate(a, b, one.gain, one.measured_over.seconds())
+  }
+
   prove one.rate == two.rate
 
   // The same visits are resets, and not restarts.

@@ -11,6 +11,7 @@ test "a clock that's reset at every visit shows its true drift" {
     measured_from: day(0),
     is_whole_run: true,
     resets: 2,
+    checks_disagree: false,
     dial: 5,
     last_checked: day(14),
   }

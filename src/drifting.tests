@@ -198,6 +198,7 @@ fn Movement.condition(self) -> Condition {
     measured_from: lately.watched.first().map(((from, _)) => @start + 1h * from),
     is_whole_run: lately.hours() < 28 * 24,
     resets: lately.reset_at.size,
+    checks_disagree: false,  // A run has one pace, so any of its stretches give the same rate.
     dial: @last_left,
     last_checked: @checked_at.map(hour => @start + 1h * hour),
   }

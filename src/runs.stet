@@ -7,6 +7,10 @@ import ./visits { Visit }
 // A clock is judged by this much of its latest measured time, which is 28 days.
 pub const recent_time = 672h
 
+// One stretch may pull the rate this far from what the others give, if they make this much time.
+const most_pull: Rate = 20.0
+const enough_to_compare = 120h
+
 // `opener` is the position in the log of the stoppage or adjustment that the run follows, if there
 // is one. `closer` is that of the one that ended it, or else the log's size.
 pub type Run {
@@ -24,6 +28,18 @@ pub fn Run.rate(self) -> Rate? {
   claim have_rate(@stretches, result)
 
   if @stretches.is_empty() { none } else { per_day(@gain(), @length()) }
+}
+
+// Whether the rate leans so hard on one stretch that a check is likely to be wrong.
+pub fn Run.disagrees(self) -> Bool {
+  claim result == disagree(@stretches)
+
+  rate = @rate() else return false
+  (gain, length) = (@gain(), @length())
+  @stretches.any(odd => {
+    rest = length - odd.length
+    rest >= enough_to_compare and (rate - per_day(gain - odd.gain, rest)).abs() > most_pull
+  })
 }
 
 // The same run with just its recent stretches, each of which is taken whole.

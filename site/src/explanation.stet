@@ -36,6 +36,8 @@ pub fn worth(known: Worth?) -> Text {
 pub fn remedy(clock: Summary) -> Text? {
   match try clock.advice {
     :check_again => "It's too soon to be sure of the rate, so leave the nut alone and check again."
+    :look_for_mistake =>
+      "The recent checks disagree, so leave the nut alone and look through the log for a mistake."
     :move_bob(direction) => by_length(direction, try clock.condition.rate, clock.details)
     :under_an_eighth => "Less than an eighth of a turn is needed."
     :turn(move, is_cut_short) => {
