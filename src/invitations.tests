@@ -1,4 +1,5 @@
 // What becomes of the invitations that a restorer sent, once they're disabled or made a keeper.
+import tasks
 import server/scenarios { TestClient, anonymous, checkpoint, kill, start }
 import ./account { mailed_code, signed_in }
 import ./board
@@ -82,5 +83,102 @@ test "an invitation to be a restorer can be withdrawn by hand" {
     jan = invite(restorer, "Jan", :restorer)
     restorer.send(Server.people.withdraw(id_of(restorer, "Jan")))
     expect not accept(jan) and listed(restorer) == ["Restorer"]
+  })
+}
+
+test "an invitation that's sent just as its sender is removed doesn't outlast them" {
+  play(() => {
+    (restorer, (eva, eva_id)) = (signed_in("restorer"), invited("Eva", :restorer))
+    how = each(Leaving.disabled, :demoted)
+    simulate(only: [], () => {
+      _ = tasks.map_index(2, i => {
+        if i == 0 { return remove(restorer, eva_id, how) }
+        _ = eva.post_call(Server.people.invite("Jan", "jan@example.com", :restorer))
+      })
+    })
+
+    expect listed(restorer) == ["Eva", "Restorer"]
+  })
+}
+
+// ## People who come and go in any order
+
+// Eva and Filip begin as restorers. The first restorer, who stays one, changes the accounts.
+type Who = eva | filip | jan | karel
+
+type Step =
+  | invite(sender: Who, guest: Who, role: Role)
+  | accept(Who)
+  | withdraw(Who)
+  | remove(Who, Leaving)
+  | restore(Who, Leaving)
+  | restart
+
+// `sender` is who last invited them, until they accept. Disabling them ends their link.
+data Known { role: Role, is_disabled: Bool = false, sender: Who? = none, has_link: Bool = false }
+
+// `codes` has the last link that each was sent, whether or not it still works.
+data Model { known: Map<Who, Known>, codes: Map<Who, Text> = Map() }
+
+fn Model.is_restorer(self, who: Who) -> Bool {
+  @known.get(who) is some(Known { role: :restorer, is_disabled: false, sender: none, .. })
+}
+
+fn Model.take_step(edit self, staff: TestClient, step: Step) {
+  match step {
+    :invite(sender, guest, role) => {
+      is_taken = @known.get(guest) is some(it) and (it.sender is none or it.is_disabled)
+      if is_taken or not @is_restorer(sender) { return }
+      @codes[guest] = invite(signed_in(sender.name), guest.name, role)
+      @known[guest] = Known { role, sender, has_link: true }
+    }
+    :accept(who) => {
+      code = @codes.get(who) else return
+      expect accept(code) == (@known.get(who)?.has_link == true)
+      if edit @known.get(who) is some(it) and it.has_link { it = Known { role: it.role } }
+    }
+    :withdraw(who) => if @known.get(who)?.sender is not none {
+      staff.send(Server.people.withdraw(id_of(staff, who.name)))
+      _ = @known.swap_remove(who)
+    }
+    :remove(who, how) => if edit @known.get(who) is some(it) {
+      remove(staff, id_of(staff, who.name), how)
+      if how is :disabled {
+        (it.is_disabled, it.has_link) = (true, false)
+      } else {
+        it.role = :keeper
+      }
+    }
+    :restore(who, how) => if edit @known.get(who) is some(it) {
+      restore(staff, id_of(staff, who.name), how)
+      if how is :disabled { it.is_disabled = false } else { it.role = :restorer }
+    }
+    :restart => {
+      kill()
+      start([])
+    }
+  }
+
+  // An invitation only lasts while its last sender is a restorer.
+  restorers = Who.all.filter(who => @is_restorer(who))
+  @known.retain((_, it) => it.sender is none or restorers.any(who => who == it.sender))
+}
+
+type Steps = List<Step> where it.size <= 20
+
+test "a link works just while its last sender has been a restorer ever since" (steps: Steps) {
+  play(() => {
+    staff = signed_in("restorer")
+    var model = Model { known: Map() }
+    for who in [Who.eva, :filip] {
+      _ = invited(who.name, :restorer)
+      model.known[who] = Known { role: :restorer }
+    }
+
+    opening = [Step.invite(:eva, :jan, :restorer), :invite(:filip, :karel, :keeper)]
+    for step in opening + steps + Who.all.map(who => Step.accept(who)) {
+      model.take_step(staff, step)
+      expect listed(staff) == ["Restorer"] + model.known.keys().map(who => Text(who.name)).sorted()
+    }
   })
 }
