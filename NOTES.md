@@ -8,6 +8,7 @@ Who may do what:
 - The restorer sees every clock and may report on any. Only the restorer adds, edits or retires a clock, sets its thread pitch, chooses its keeper, and invites people.
 - A keeper sees only the clocks that they keep now, and reports only on those. A clock's instructions may say where the tower's key is kept.
 - Someone who isn't signed in sees nothing, and nobody joins without an invitation.
+- Nobody joins by an invitation whose last sender has since been disabled or made a keeper, unless it's from before senders were saved.
 - Only the restorer can strike out a reading or widen a strike.
 
 The log:
@@ -107,4 +108,5 @@ Winding:
 People:
 - A clock has one keeper or none. A new keeper sees its whole log, and the old one no longer does.
 - Disabling someone, or withdrawing their invitation, leaves their clocks with no keeper. Their readings keep their name.
+- Disabling a restorer, or making them a keeper, withdraws every invitation that they were the last to send and that hasn't been accepted, for either role. That's just as if each were withdrawn by hand, and restoring the restorer brings none back. Changing an invited person's name or role doesn't count as sending.
 - Only the restorer can change a name, so that no keeper can pass for someone else in a log.

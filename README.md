@@ -5,7 +5,9 @@ A tower clock restorer's board. Village keepers check in with how fast or slow t
     stet build
     SMTP=log ADMIN_EMAIL=you@example.com ADMIN_PASSWORD=… tmp/main    # then open http://127.0.0.1:8080
 
-Sign in with those details as the restorer, invite the keepers under People, and add the clocks. With SMTP=log, the server prints each invitation's link instead of mailing it. A paper log can be copied in, up to a year back. Give a clock's thread pitch and pendulum length to get advice in turns before any adjustment has been measured. Any restorer can demote or disable another.
+Sign in with those details as the restorer, invite the keepers under People, and add the clocks. With SMTP=log, the server prints each invitation's link instead of mailing it. A paper log can be copied in, up to a year back. Give a clock's thread pitch and pendulum length to get advice in turns before any adjustment has been measured.
+
+Any restorer can demote or disable another, which withdraws the open invitations that they were the last to send. People who have joined stay. So do invitations from before the app saved who sent them, until they're sent again, so look through People for those.
 
 Gains and losses can still cancel within those weeks. A clock that loses 20 s a day for two of them, and gains 20 s a day for the other two, is "Keeping time", and only its charts show otherwise. They cancel within a month's line in the same way.
 
@@ -19,6 +21,7 @@ To put a mistyped reading right, strike out only its figures, and enter the visi
 No call to the server can break these (src/state.stet):
 - Keepers report only on their own clocks. Nobody reports in another's name, ahead of time, or on a retired clock.
 - Only the restorer strikes out a reading or widens a strike, or changes a clock, its keeper or anyone's name.
+- An invitation's sender is only saved in the name of the restorer who's making the call.
 - A reading is numbered and dated as it's entered, and a strike says who made it and when.
 - A reading or a strike is never changed or removed, and a clock is never deleted. A reading's second strike can only widen its first, from the figures to all of it.
 
@@ -80,7 +83,8 @@ Every change is checked against the rules in src/state.stet before it's saved. O
 - That a log whose visits were corrected in full gives the same answers as a faultless one, and that no correction makes a perfect clock drift or loses a stretch that could be measured. Both are tried on generated logs, as is refusing a minute that's taken.
 - That a log whose strikes were widened gives the same board, charts, months and adjustments as one that was struck out whole at first, on generated logs (src/widening.tests).
 - That a check-in saves what was sent, that each call that should work does, that nobody joins without an invitation, and that a keeper can't tell what's in another clock's log.
-- That data from before turns and pitches opens, with its adjustments unmeasured (test/old_data.py).
+- That nobody joins by an invitation whose last sender has since been disabled or made a keeper, as people come and go in generated orders (src/invitations.tests).
+- That data from before turns and pitches opens, with its adjustments unmeasured, and that an invitation with no saved sender stays (test/old_data.py).
 - The whole page: which clocks it lists as overdue, only looking right or to regulate, the words of the advice, how the months are written and that they fit a phone, the line through what's struck, and where the charts draw their marks. It's tried with stale screens, lost replies, people acting at once, restarts and other time zones.
 
 `stet prove` checks the proofs. `stet test --scripts` runs the tests, and needs Node 22.15 or later, Python 3 and Chromium.

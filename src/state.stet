@@ -34,6 +34,8 @@ pub type State {
   pub strikes: store.Table<ReadingKey, Private<Strike>> = store.Table(),
   // A second strike, of the whole reading, where the first was only of its figures.
   pub widenings: store.Table<ReadingKey, Private<Strike>> = store.Table(),
+  // Who last invited each person, by user id. Older builds didn't save this.
+  pub inviters: store.Table<Text, Text> = store.Table(),
 }
 
 pub State is store.Tables
@@ -57,7 +59,7 @@ pub State is saved_state.Stored {
   // This runs after every change, and nothing is saved if a rule is broken. Each `proved require`
   // also has `stet prove` show that no mutation can break that rule.
   fn rules(before: State, after: State, edit tx: saved_state.Tx) {
-    State { names, clocks, keepers, readings, strikes, widenings } = after
+    State { names, clocks, keepers, readings, strikes, widenings, inviters } = after
     is_restorer = roles.is_restorer(tx.role)
 
     only_own_name = names.all_changes(before.names, (member_id, _, _) => member_id == tx.user_id)
@@ -66,6 +68,13 @@ pub State is saved_state.Stored {
     names_stay = names.all_old_rows(before.names, _ => false)
     kept_names = tx.keeps_rule("only the restorer can change a name", is_restorer or names_stay)
     proved require kept_names
+
+    are_own_invitations = inviters.all_changes(before.inviters, (_, _, sender_id) => {
+      is_restorer and (sender_id is none or sender_id == tx.user_id)
+    })
+
+    kept_senders = tx.keeps_rule("an invitation says which restorer sent it", are_own_invitations)
+    proved require kept_senders
 
     same_clocks = clocks.all_changes(before.clocks, (_, _, _) => false)
       and keepers.all_changes(before.keepers, (_, _, _) => false)

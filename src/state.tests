@@ -26,6 +26,7 @@ fn strike(
 fn starting_state() -> State {
   var db = State {}
   db.names.insert("marie", "Marie")
+  db.inviters.insert("marie", "eva")
   db.clocks.insert("telc", clock("telc"))
   db.keepers.insert("telc", "josef")
   db.readings.insert(("telc", 1), reading("telc", "josef"))
@@ -61,6 +62,14 @@ test "only the restorer can change a name" {
   user_id = each("marie", "restorer")
   expect is_allowed(user_id, db => db.names.put("marie", "Josef")) == (user_id == "restorer")
   expect is_allowed(user_id, db => db.names.remove("marie")) == (user_id == "restorer")
+}
+
+test "an invitation says which restorer sent it" {
+  user_id = each("josef", "restorer")
+  may = user_id == "restorer"
+  expect is_allowed(user_id, db => db.inviters.put("marie", user_id)) == may
+  expect is_allowed(user_id, db => db.inviters.remove("marie")) == may
+  expect not is_allowed(user_id, db => db.inviters.put("jan", "eva"))
 }
 
 test "only the restorer changes a clock or its keeper" {
