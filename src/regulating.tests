@@ -65,6 +65,15 @@ fn worth(tab: BrowserTab) -> Text {
   tab.texts(css(".worth"))[0].replace("A turn of the nut is worth ", "")
 }
 
+// Gives a clock's verdict, true rate and advice.
+pub fn judged(people: Cast) -> List<Text> {
+  tab = people.screen()
+  [verdict(tab), rate(tab), advice(tab)]
+}
+
+pub fn rate_period(people: Cast) -> Text { people.screen().texts(css(".stats dd"))[1] }
+pub fn month_lines(people: Cast) -> List<Text> { people.screen().texts(css(".months tbody tr")) }
+
 const estimate = "43.5 s/day, estimated from the thread pitch and the pendulum's length."
 
 test "until a turn's worth is learned, it's estimated from the pitch" {
@@ -264,12 +273,6 @@ test "a clock learns nothing from its keeper's other clock" {
 
 const disagreeing =
   "The recent checks disagree, so leave the nut alone and look through the log for a mistake."
-
-// Gives a clock's verdict, true rate and advice.
-pub fn judged(people: Cast) -> List<Text> {
-  tab = people.screen()
-  [verdict(tab), rate(tab), advice(tab)]
-}
 
 fn cast_with_wild_reading() -> Cast {
   right = ["11-02", "11-09", "11-16", "11-23"].map(day => (day, seen(0)))

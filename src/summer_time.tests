@@ -8,6 +8,7 @@ import ./account { signed_in }
 import ./clocks { Cast, cast }
 import ./main { play }
 import ./readings { local }
+import ./regulating { cast_in_2026, enter_in_2026, judged, month_lines, rate_period, reset, seen }
 import ./runs
 import ./visits { Book }
 
@@ -57,6 +58,28 @@ test "a clock that gains five minutes a day isn't said to lose when summer time 
     put_right(josef, telc, "2026-03-22T09:00", 300)
     put_right(josef, telc, "2026-03-29T10:00", 2_100 - 3_600)
     expect rate_and_verdict(josef, telc) == ["+300.0 s/day", "Only looks right"]
+  })
+}
+
+test "nothing is measured across two changes, though both checks are in winter time"
+    with scenarios, test_tabs {
+  play(() => {
+    wound = Report { finding: :not_checked, is_wound: true }
+    people = cast_in_2026([("03-20", seen(0)), ("06-01", wound), ("10-26", reset(3_600))])
+    expect judged(people) == ["No rate yet", "—", ""] and month_lines(people).is_empty()
+
+    enter_in_2026(people, [("11-02", seen(70))])
+    expect judged(people)[1] == "+10.0 s/day"
+    expect rate_period(people) == "Over 7 days measured since 26 Oct 2026"
+    expect month_lines(people) == ["November 2026 7 days +70 s +10.0 s/day"]
+  })
+}
+
+test "a whole summer can be measured in one stretch" with scenarios, test_tabs {
+  play(() => {
+    people = cast_in_2026([("03-30", seen(0)), ("10-24", seen(208))])
+    expect judged(people) == ["Keeping time", "+1.0 s/day", ""]
+    expect rate_period(people) == "Over 208 days measured since 30 Mar 2026"
   })
 }
 
