@@ -2,7 +2,7 @@
 // compares them with the law, and not with the zone's own data.
 
 // Summer time begins and ends at 01:00 UTC, on the last Sundays of March and October.
-fn change_in(year: Int, month: Int) -> Moment {
+pub fn change_in(year: Int, month: Int) -> Moment {
   last_day = time.Date.of(year, month, 31) else panic("both months have 31 days")
   days_since_sunday = (last_day.day_number() + 4) % 7  // 1 January 1970 was a Thursday.
   last_day.start_of_day() - 24h * days_since_sunday + 1h
@@ -10,14 +10,14 @@ fn change_in(year: Int, month: Int) -> Moment {
 
 fn expect_lawful(at: Moment) {
   year = time.date(at).year
-  is_summer = change_in(year, 3) <= at < change_in(year, 10)
-  shown = at + if is_summer { 2h } else { 1h }
+  expect is_summer(at) == (change_in(year, 3) <= at < change_in(year, 10))
+  shown = at + if is_summer(at) { 2h } else { 1h }
   expect date(at) == time.date(shown)
   expect minute(at) == LocalTime.read("{shown}".first_bytes("2027-01-01T00:00".size))
 
   is_shown_twice = change_in(year, 10) - 1h <= at < change_in(year, 10) + 1h
   expect (season(at) is none) == is_shown_twice
-  expect is_shown_twice or (season(at) == :summer) == is_summer
+  expect is_shown_twice or (season(at) == :summer) == is_summer(at)
 
   is_repeated = change_in(year, 10) <= at < change_in(year, 10) + 1h
   expect moment(minute(at)) == at.round_down(1m) - if is_repeated { 1h } else { 0s }

@@ -2,15 +2,16 @@
 import test_tabs { css }
 import time
 import server/scenarios { TestClient, wait }
-import ../share/czech_time
+import ../share/czech_time { change_in }
 import ../share/report { Offset, Report }
 import ./account { signed_in }
 import ./clocks { Cast, cast }
 import ./main { play }
+import ./months
 import ./readings { local }
 import ./regulating { cast_in_2026, enter_in_2026, judged, month_lines, rate_period, reset, seen }
 import ./runs
-import ./visits { Book }
+import ./visits { Book, Visit, day }
 
 // Enters a visit at which the clock was found this far out, and was put right.
 fn put_right(person: TestClient, clock_id: Str, when: Str, found: Offset) {
@@ -145,5 +146,69 @@ test "only the movement's own drift is measured around a change, however the vis
     if is_checked and to - from >= 24 and (to < -4 or from >= 4) {
       expect stretches.any(it => log[it.to].at == changed_at + 15m * to)
     }
+  }
+}
+
+// ## A simulated clock, which may go for over a year between visits
+
+type DailyPace = Int where -3 <= it <= 3
+type Days = Int where 1 <= it <= 400
+type Work = look | wind | reset
+
+// A keeper who is `prompt` moves the hands by the hour at the first change, and doesn't report it.
+data Spell { days: Days, is_prompt: Bool, work: Work }
+
+// More than this could take the dial over six hours out, which no report can say.
+type Spells = List<Spell> where it.size <= 12
+
+// This goes by the law, and not by the app's seasons.
+fn changes_between(from: Moment, to: Moment) -> Int {
+  var count = 0
+  for year in time.date(from).year..=time.date(to).year {
+    count += [3, 10].count(month => from < change_in(year, month) <= to)
+  }
+
+  count
+}
+
+// The clock starts right, in winter. There's a visit at the end of each spell.
+fn kept_for_years(pace: DailyPace, spells: [Spell]) -> List<Visit> {
+  var book = Book {}, today = 0, drift = 0, shows_summer = false
+  book.add(:typed(day(0)), seen(0))
+  for spell in spells {
+    (from, to) = (day(today), day(today + spell.days))
+    if spell.is_prompt and changes_between(from, to) > 0 {
+      shows_summer = not czech_time.is_summer(from)
+    }
+
+    today += spell.days
+    drift += pace * spell.days
+    is_summer = czech_time.is_summer(to)
+    dial = drift + (if shows_summer { 3_600 } else { 0 }) - (if is_summer { 3_600 } else { 0 })
+    book.add(:typed(to), match spell.work {
+      :look => seen(dial)
+      :wind => Report { finding: :not_checked, is_wound: true }
+      :reset => reset(dial)
+    })
+
+    if spell.work is :reset { (drift, shows_summer) = (0, is_summer) }
+  }
+
+  book.visits()
+}
+
+test "two checks are compared just if no change is between them, however far apart they are" (
+  pace: DailyPace,
+  spells: Spells,
+) {
+  log = kept_for_years(pace, spells)
+  checks = log.filter(visit => visit.found() is not none).map(visit => visit.at)
+  pairs = List.filled_by(checks.size - 1, i => (checks[i], checks[i + 1]))
+  run = runs.current(log)
+  expect run.stretches.map(it => (log[it.from].at, log[it.to].at))
+    == pairs.filter(((from, to)) => changes_between(from, to) == 0)
+
+  for rate in [run.rate(), run.recent().rate()] + months.lines(log).map(line => line.rate) {
+    expect rate is none or rate?.units == 10 * pace
   }
 }

@@ -8,7 +8,7 @@ import ./corrections {
   Event, corrects, could_correct, counts, gives_place, is_among, is_extent_of, is_last_word,
   is_noted, is_original, is_settled_before, is_visit_of, notes, place_of, speaks_for,
 }
-import ./stretches { is_measurable }
+import ./stretches { ending_at, is_measurable }
 
 part proofs/accounts
 part proofs/log
@@ -63,6 +63,7 @@ pub fn from_log(entries: [Entry]) -> List<Visit> {
   claim loses_no_work(entries, result) and invents_no_work(entries, result)
   claim every visit in result { has_no_struck_figure(entries, visit) }
   claim is_in_time_order(entries, result)
+  claim every visit in result { visit.season == czech_time.season(visit.at) }
 
   in_order = accounts_in_order(entries)
   var log = List<Visit>(), reached: Place? = none
@@ -370,4 +371,13 @@ pub proof fn nothing_is_measured_across(
   }
 
   work_interrupts(entries, accounts_in_order(entries), from_log(entries), entry, event, from, to)
+}
+
+// Summer time is kept all through a stretch or not at all, so no change falls inside one.
+pub proof fn no_stretch_crosses_summer_time(entries: [Entry], to: Size, at: Moment) {
+  require are_numbered_apart(entries) and to < from_log(entries).size
+  spec log = from_log(entries)
+  claim if ending_at(log, to) is some(stretch) and log[stretch.from].at <= at <= log[to].at {
+    czech_time.is_summer(at) == czech_time.is_summer(log[to].at)
+  }
 }
