@@ -65,7 +65,7 @@ Rates:
 - The charts go back to the last adjustment, but a run starts afresh at a stoppage too. The chart of bars draws each run's average, and the true rate over just the recent stretches. The table of runs gives the averages.
 - The chart's line "Had nobody reset it" also has the drift between checks that aren't compared. It leaves out any gap with a reset of unknown size, or with a reset and a change of summer time.
 - Stretches under six hours are left out, since a second's misreading would swamp the rate. They aren't joined, so checks at 8:00, 12:00 and 16:00 measure nothing.
-- Nothing is measured across a change of summer time, since nobody can tell that hour from drift. A check from 02:00 to 02:59 on the night that autumn repeats that hour is compared with no other.
+- Nothing is measured between two checks that have any change of summer time between them, however many, since nobody can tell that hour from drift. A check from 02:00 to 02:59 on the night that autumn repeats that hour is compared with no other.
 
 Month by month:
 - A clock's screen has this table for everyone who may see it, even once the clock is retired. It draws on the whole log. With no stretch, there's no table.

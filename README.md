@@ -40,7 +40,7 @@ Making visits of the readings (src/visits.stet):
 
 Measuring (src/stretches.stet, src/runs.stet):
 - If the reports are true and leave out no reset, the gain between two checks is the movement's own, however the hands were reset and whenever summer time changed.
-- Nothing should be measured across a change of summer time. What's proved is only that a check in summer time is never compared with one in winter time. Two checks with both a spring and an autumn change between them are still compared, so an unreported move of the hands by the hour can count as drift (see REVIEWS.md).
+- No change of summer time falls inside a stretch, however long it is (src/visits.stet).
 - Each stoppage or adjustment ends a run. A run has every stretch in it that can be measured, once, with no stoppage or adjustment in or between them.
 - A run has an average rate if it has any stretch. That's its gain over its time in whole seconds, to the nearest tenth of a second a day. So is the rate of each bar that's sent for the chart (src/charts.stet).
 
@@ -76,7 +76,7 @@ Every change is checked against the rules in src/state.stet before it's saved. O
 
 ## What's only tested
 - Czech time, which is compared with the law on summer time, and the millimetres that are advised when a turn's worth isn't known.
-- The whole way from check-ins to the board, the charts, the months, the adjustments and the advice, on a simulated clock that drifts while its keeper reports late, mistypes and corrects (src/drifting.tests). Another is visited around each change of summer time (src/summer_time.tests).
+- The whole way from check-ins to the board, the charts, the months, the adjustments and the advice, on a simulated clock that drifts while its keeper reports late, mistypes and corrects (src/drifting.tests). Another is visited around each change of summer time, and a third goes for up to 400 days between visits (src/summer_time.tests).
 - That following the advice leaves a steady clock within 22 s/day of right, however wild one of its checks is, on generated logs with 120 other hours.
 - That two clocks with the same last 28 days and different pasts get the same rate, count of resets and verdict, on generated logs.
 - The chart's line "Had nobody reset it", which is compared with a simulated clock's own drift in winter time. It can be an hour out after a change of summer time (see REVIEWS.md).

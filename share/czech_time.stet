@@ -15,13 +15,14 @@ pub fn moment(local: LocalTime) -> Moment? {
 
 pub fn is_summer(at: Moment) -> Bool { prague.offset_at(at).dst }
 
-pub type Season = winter | summer
+// The time from one change to the next. `ends` tells one year's winter or summer from another's.
+pub data Season { is_summer: Bool, ends: Moment? }
 
-// Whether summer time was being kept. It's none for a time that autumn repeats, since one that's
-// typed can't say which of the two hours it means, and may be out of order with any other.
+// It's none for a time that autumn repeats, since one that's typed can't say which of the two hours
+// it means, and may be out of order with any other.
 pub fn season(at: Moment) -> Season? {
   if prague.to_moment(prague.to_local(at)) is :ambiguous(_, _) { return none }
-  if is_summer(at) { :summer } else { :winter }
+  Season { is_summer: is_summer(at), ends: prague.next_change(at) }
 }
 
 pub fn date(at: Moment) -> time.Date { prague.to_local(at).date }

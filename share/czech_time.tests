@@ -17,7 +17,9 @@ fn expect_lawful(at: Moment) {
 
   is_shown_twice = change_in(year, 10) - 1h <= at < change_in(year, 10) + 1h
   expect (season(at) is none) == is_shown_twice
-  expect is_shown_twice or (season(at) == :summer) == is_summer(at)
+  ends =
+    [change_in(year, 3), change_in(year, 10), change_in(year + 1, 3)].first_where(it => it > at)
+  expect is_shown_twice or season(at) == Season { is_summer: is_summer(at), ends }
 
   is_repeated = change_in(year, 10) <= at < change_in(year, 10) + 1h
   expect moment(minute(at)) == at.round_down(1m) - if is_repeated { 1h } else { 0s }

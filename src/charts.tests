@@ -5,7 +5,7 @@ import ../share/report { Report }
 import ./clocks { Cast, cast }
 import ./main { play }
 import ./readings { enter, enter_weekly_resets, local }
-import ./visits { checked, day, reset, wound }
+import ./visits { checked, day, reset, summer, winter, wound }
 
 with scenarios, test_tabs
 
@@ -145,8 +145,8 @@ test "there's nothing to chart straight after an adjustment, even one made at a 
 
 test "the line for no resets skips a reset of unknown size, and one for summer time" {
   between = each(
-    Visit { ..wound(2), hands: :set_to(0), season: :winter },
-    Visit { ..reset(2, -3_590), season: :summer },
+    Visit { ..wound(2), hands: :set_to(0), season: winter },
+    Visit { ..reset(2, -3_590), season: summer },
   )
   log = [checked(0, 5), checked(1, 15), between, Visit { ..checked(3, 10), season: between.season }]
   expect spans(log, runs.current(log).stretches).map(span => span.unreset) == [5, 15]
@@ -170,7 +170,12 @@ test "the line for no resets is where the dial would have been, however the chec
   for (hours, work) in calls {
     at += 1h * hours
     dial += pace * hours
-    var visit = Visit { at, finding: if work is :wind { :not_checked } else { :running(dial) } }
+    var visit = Visit {
+      at,
+      finding: if work is :wind { :not_checked } else { :running(dial) },
+      season: winter,
+    }
+
     if work is :reset(to) { (dial, visit.hands) = (to, :set_to(to)) }
     log.push(visit)
   }

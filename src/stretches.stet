@@ -63,7 +63,7 @@ spec fn is_truthful(log: [Visit], drifted: [Int], pushed: [Int], is_summer: [Boo
     and pushed.size == log.size + 1
     and every i in 0..log.size {
       hour = if is_summer[i] { 3_600 } else { 0 }
-      (if log[i].season is some(season) { is_summer[i] == (season is :summer) })
+      (if log[i].season is some(season) { is_summer[i] == season.is_summer })
         and (if log[i].finding is :running(found) { found == drifted[i] + pushed[i] - hour })
         and (if log[i].hands is :set_to(left) { left == drifted[i] + pushed[i + 1] - hour })
         and (if log[i].hands is :untouched { pushed[i + 1] == pushed[i] })

@@ -1,4 +1,4 @@
-import ./visits { adjusted, checked, day, reset, restarted, stopped, wound }
+import ./visits { adjusted, checked, day, reset, restarted, stopped, summer, winter, wound }
 
 // Gives each stretch's gain in seconds, and its length in hours.
 fn measured(log: [Visit]) -> List<(Int, Int)> {
@@ -39,13 +39,13 @@ test "a check that comes with an adjustment ends one stretch and begins the next
 
 test "checks under six hours apart aren't compared" {
   gap = each(0s, 2m, 6h - 1s, 6h)
-  again = Visit { at: day(0) + gap, finding: :running(45) }
+  again = Visit { at: day(0) + gap, finding: :running(45), season: winter }
   expect measured([reset(0, 45), again]).is_empty() == (gap != 6h)
 }
 
 test "the hour of summer time isn't drift" {
-  not_yet_changed = Visit { ..checked(1, -3_590), season: :summer }
-  already_changed = Visit { ..checked(1, 10), season: :summer }
+  not_yet_changed = Visit { ..checked(1, -3_590), season: summer }
+  already_changed = Visit { ..checked(1, 10), season: summer }
   expect measured([checked(0, 0), not_yet_changed]).is_empty()
   expect measured([reset(0, 0, to: 3_600), already_changed]).is_empty()
   expect measured([checked(0, 0), already_changed]).is_empty()

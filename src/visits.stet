@@ -22,7 +22,7 @@ pub data Visit {
   is_adjusted: Bool = false,
   move: Move? = none,
   is_wound: Bool = false,
-  season: Season? = :winter,
+  season: Season?,
 }
 
 // How far out the hands were on arrival, if that's known.
@@ -376,6 +376,7 @@ pub proof fn nothing_is_measured_across(
 // Summer time is kept all through a stretch or not at all, so no change falls inside one.
 pub proof fn no_stretch_crosses_summer_time(entries: [Entry], to: Size, at: Moment) {
   require are_numbered_apart(entries) and to < from_log(entries).size
+
   spec log = from_log(entries)
   claim if ending_at(log, to) is some(stretch) and log[stretch.from].at <= at <= log[to].at {
     czech_time.is_summer(at) == czech_time.is_summer(log[to].at)

@@ -7,8 +7,12 @@ import ./state { Reading, Strike }
 // Day 0 is Friday 15 January 2027, at 09:00 in Czech time.
 pub fn day(number: Int) -> Moment { Moment.from_seconds(1_800_000_000) + 24h * number }
 
+// A visit that's made by hand is in the winter of day 0, whatever its own day, unless a test says.
+pub const winter = czech_time.season(day(0))
+pub const summer = czech_time.season(day(100))
+
 pub fn checked(number: Int, offset: Offset) -> Visit {
-  Visit { at: day(number), finding: :running(offset) }
+  Visit { at: day(number), finding: :running(offset), season: winter }
 }
 
 pub fn reset(number: Int, offset: Offset, to: Offset = 0) -> Visit {
@@ -20,10 +24,13 @@ pub fn adjusted(number: Int, offset: Offset) -> Visit {
 }
 
 pub fn wound(number: Int) -> Visit {
-  Visit { at: day(number), finding: :not_checked, is_wound: true }
+  Visit { at: day(number), finding: :not_checked, is_wound: true, season: winter }
 }
 
-pub fn stopped(number: Int) -> Visit { Visit { at: day(number), finding: :stopped } }
+pub fn stopped(number: Int) -> Visit {
+  Visit { at: day(number), finding: :stopped, season: winter }
+}
+
 pub fn restarted(number: Int) -> Visit { Visit { ..stopped(number), hands: :set_to(0) } }
 
 pub fn raised(eighths: Eighths) -> Move { Move { direction: :raise, eighths } }
@@ -60,7 +67,7 @@ test "a strike takes away a reading's figures, or all of it" {
 
 test "a visit knows whether it was in summer time" {
   (march_27, march_28) = (full_entry(none, at: day(71)), full_entry(none, at: day(72)))
-  expect from_log([march_27, march_28]).map(visit => visit.season) == [:winter, :summer]
+  expect from_log([march_27, march_28]).map(visit => visit.season) == [winter, summer]
 }
 
 test "the first visit keeps its figures, however early it is" {
