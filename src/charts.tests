@@ -17,6 +17,12 @@ fn box_of(tab: BrowserTab, selector: Str) -> Text {
   ["x", "y", "width", "height"].map(name => tab.attribute(css(selector), name) else "0").join(" ")
 }
 
+// Gives where "Had nobody reset it" begins and ends over each stretch, in seconds.
+pub fn unreset_line(people: Cast) -> List<(Int, Int)> {
+  drawn = people.josef.send(Server.charts.runs_of(people.telc)).flat_map(run => run.spans)
+  drawn.map(span => (span.unreset, span.unreset + span.gain))
+}
+
 pub fn rates_in_key(tab: BrowserTab) -> List<Text> { tab.texts(css("span.mean, span.true-rate")) }
 
 test "the chart goes back to the last adjustment, and no rate crosses its stoppage" {

@@ -5,6 +5,7 @@ import server/scenarios { TestClient, wait }
 import ../share/czech_time { change_in }
 import ../share/report { Offset, Report }
 import ./account { signed_in }
+import ./charts { unreset_line }
 import ./clocks { Cast, cast }
 import ./main { play }
 import ./months
@@ -81,6 +82,42 @@ test "a whole summer can be measured in one stretch" with scenarios, test_tabs {
     people = cast_in_2026([("03-30", seen(0)), ("10-24", seen(208))])
     expect judged(people) == ["Keeping time", "+1.0 s/day", ""]
     expect rate_period(people) == "Over 208 days measured since 30 Mar 2026"
+  })
+}
+
+test "a perfect clock's line stays at 0, though its hands are put right a day late"
+    with scenarios, test_tabs {
+  play(() => {
+    people = cast_in_2026([
+      ("03-15", seen(0)),
+      ("03-22", seen(0)),
+      ("03-29", seen(-3_600)),
+      ("03-30", reset(-3_600)),
+      ("06-30", seen(0)),
+      ("10-18", seen(0)),
+      ("10-25", reset(3_600)),
+      ("11-01", seen(0)),
+      ("12-20", seen(0)),
+    ])
+    expect unreset_line(people) == List.filled(6, (0, 0))
+
+    tab = people.josef.open_tab("/clocks/{people.telc}")
+    expect tab.count(css("line.unreset[y1='0%'][y2='0%']")) == 6
+    expect tab.texts(css(".offsets .amount")).last() == "0"
+    expect tab.is_visible("“Had nobody reset it” leaves out the hour of summer time.")
+  })
+}
+
+test "after a change, the line goes on from where it stood" with scenarios, test_tabs {
+  play(() => {
+    people = cast_in_2026([
+      ("10-11", seen(0)),
+      ("10-18", seen(70)),
+      ("10-25", seen(3_740)),
+      ("10-26", reset(3_750)),
+      ("11-02", seen(70)),
+    ])
+    expect unreset_line(people) == [(0, 70), (70, 80), (80, 150)]
   })
 }
 
