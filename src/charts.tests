@@ -23,6 +23,8 @@ pub fn unreset_line(people: Cast) -> List<(Int, Int)> {
   drawn.map(span => (span.unreset, span.unreset + span.gain))
 }
 
+pub fn current_spans(log: [Visit]) -> List<Span> { spans(log, runs.current(log).stretches) }
+
 pub fn rates_in_key(tab: BrowserTab) -> List<Text> { tab.texts(css("span.mean, span.true-rate")) }
 
 test "the chart goes back to the last adjustment, and no rate crosses its stoppage" {
@@ -155,7 +157,7 @@ test "the line for no resets skips a reset of unknown size, and one for summer t
     Visit { ..reset(2, -3_590), season: summer },
   )
   log = [checked(0, 5), checked(1, 15), between, Visit { ..checked(3, 10), season: between.season }]
-  expect spans(log, runs.current(log).stretches).map(span => span.unreset) == [5, 15]
+  expect current_spans(log).map(span => span.unreset) == [5, 15]
 }
 
 // ## A simulated clock, whose drift is known whether or not it's measured
@@ -186,7 +188,7 @@ test "the line for no resets is where the dial would have been, however the chec
     log.push(visit)
   }
 
-  drawn = spans(log, runs.current(log).stretches)
+  drawn = current_spans(log)
   for span in drawn {
     expect span.unreset == drawn[0].left + pace * ((span.from - drawn[0].from) / 1h)
   }

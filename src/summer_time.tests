@@ -5,7 +5,7 @@ import server/scenarios { TestClient, wait }
 import ../share/czech_time { change_in }
 import ../share/report { Offset, Report }
 import ./account { signed_in }
-import ./charts { unreset_line }
+import ./charts { current_spans, unreset_line }
 import ./clocks { Cast, cast }
 import ./main { play }
 import ./months
@@ -143,6 +143,11 @@ fn Call.quarter(self) -> Int {
   }
 }
 
+// Keeps one call for each time.
+fn in_order(calls: [Call]) -> List<Call> {
+  Map.of(calls, call => (call.quarter(), call)).values().sorted_by(call => call.quarter())
+}
+
 // Returns the log of a keeper who reads the dial rightly, and reports every reset.
 fn kept(changed_at: Moment, summer_after: Bool, pace: Pace, calls: [Call]) -> Book {
   var book = Book {}, pushed = 0
@@ -171,7 +176,7 @@ test "only the movement's own drift is measured around a change, however the vis
   drawn: List<Call>,
 ) {
   changed_at = time.parse(change.at) else panic("that's a time")
-  calls = Map.of(drawn, call => (call.quarter(), call)).values().sorted_by(call => call.quarter())
+  calls = in_order(drawn)
   log = kept(changed_at, change.summer_after, pace, calls).visits()
   stretches = runs.current(log).stretches
   for stretch in stretches { expect stretch.gain == pace * (stretch.length / 15m) }
@@ -183,6 +188,27 @@ test "only the movement's own drift is measured around a change, however the vis
     if is_checked and to - from >= 24 and (to < -4 or from >= 4) {
       expect stretches.any(it => log[it.to].at == changed_at + 15m * to)
     }
+  }
+}
+
+test "the line for no resets moves only by the movement's own drift, around a change" (
+  change: Change,
+  pace: Pace,
+  drawn: List<Call>,
+) {
+  changed_at = time.parse(change.at) else panic("that's a time")
+
+  // There's always a stretch on each side of the change.
+  look = Call { time: :near(0), entered: :typed, skips_check: false, is_reset: false }
+  outer = [-1_900, -1_800, 1_800, 1_900].map(quarter => Call { ..look, time: :far(quarter) })
+  calls = in_order(drawn + outer)
+  spans = current_spans(kept(changed_at, change.summer_after, pace, calls).visits())
+  for i in 1..spans.size {
+    (before, after) = (spans[i - 1], spans[i])
+    (from, to) = ((before.to - changed_at) / 15m, (after.from - changed_at) / 15m)
+    has_blind_reset = calls.any(it => from < it.quarter() <= to and it.skips_check and it.is_reset)
+    drift = if from < 0 <= to or has_blind_reset { 0 } else { pace * (to - from) }
+    expect after.unreset == before.unreset + before.gain + drift
   }
 }
 
@@ -247,5 +273,17 @@ test "two checks are compared just if no change is between them, however far apa
 
   for rate in [run.rate(), run.recent().rate()] + months.lines(log).map(line => line.rate) {
     expect rate is none or rate?.units == 10 * pace
+  }
+}
+
+test "over the years, the line for no resets moves only by the drift that's measured" (
+  pace: DailyPace,
+  spells: Spells,
+) {
+  spans = current_spans(kept_for_years(pace, spells))
+  var days = 0
+  for span in spans {
+    expect span.unreset == spans[0].left + pace * days
+    days += (span.to - span.from) / 24h
   }
 }
