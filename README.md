@@ -13,6 +13,8 @@ Gains and losses can still cancel within those weeks. A clock that loses 20 s a 
 
 If leaving out one recent stretch would change a clock's true rate by more than 20.0 s/day, the checks *disagree*, and the only advice is to leave the nut alone and look for a mistake. A wild reading still counts in the rates, the verdict, an adjustment's outcome and a turn's worth until it's struck out. It isn't caught with under 120 other hours to compare.
 
+Nothing is measured across a change of summer time, and the chart's line "Had nobody reset it" leaves out that gap. The line does begin where the dial stood, so if a run's first stretch begins with the hands an hour out, so does the line.
+
 A learned worth isn't forgotten when a clock gets a new pendulum or rating nut. Once an adjustment has gone as expected, changing the pitch or the length doesn't change the worth, and the old nut counts in the advice until three more adjustments have gone as expected.
 
 To put a mistyped reading right, strike out only its figures, and enter the visit again for the minute that the log shows. A typed time is refused while the log shows a reading in that minute that isn't struck out. So where two check-ins made "just now" share a minute, both have to be struck before that minute can be entered again, and one correction then stands for both. If none of a reading belonged there after all, "Strike the rest" on its line widens the strike.
@@ -79,7 +81,7 @@ Every change is checked against the rules in src/state.stet before it's saved. O
 - The whole way from check-ins to the board, the charts, the months, the adjustments and the advice, on a simulated clock that drifts while its keeper reports late, mistypes and corrects (src/drifting.tests). Another is visited around each change of summer time, and a third goes for up to 400 days between visits (src/summer_time.tests).
 - That following the advice leaves a steady clock within 22 s/day of right, however wild one of its checks is, on generated logs with 120 other hours.
 - That two clocks with the same last 28 days and different pasts get the same rate, count of resets and verdict, on generated logs.
-- The chart's line "Had nobody reset it", which is compared with a simulated clock's own drift in winter time. It can be an hour out after a change of summer time (see REVIEWS.md).
+- The chart's line "Had nobody reset it", which is compared with a simulated clock's own drift in one winter, around each change of summer time, and over years.
 - That a log whose visits were corrected in full gives the same answers as a faultless one, and that no correction makes a perfect clock drift or loses a stretch that could be measured. Both are tried on generated logs, as is refusing a minute that's taken.
 - That a log whose strikes were widened gives the same board, charts, months and adjustments as one that was struck out whole at first, on generated logs (src/widening.tests).
 - That a check-in saves what was sent, that each call that should work does, that nobody joins without an invitation, and that a keeper can't tell what's in another clock's log.

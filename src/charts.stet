@@ -59,13 +59,12 @@ fn spans(log: [Visit], stretches: [Stretch]) -> List<Span> {
 }
 
 // How far the dial moved by itself between two stretches, which no rate counts. It's none if the
-// hands were reset by an unknown amount, or around a change of summer time, where a reset is mostly
-// the hour.
+// hands were reset by an unknown amount, or summer time changed.
 fn gain_between(log: [Visit], from: Size, to: Size) -> Int? {
+  if log[from].season != log[to].season { return none }
   var pushed = 0
   for visit in log[from..=to] {
     if visit.hands is :untouched { continue }
-    if log[from].season != log[to].season { return none }
     pushed += Int(try visit.left()) - (try visit.found())
   }
 

@@ -20,6 +20,7 @@ line.reset { stroke-width: 1; stroke-dasharray: 1 3 }
 
 figcaption { display: flex; flex-wrap: wrap; gap: .25rem 1rem; justify-content: center; color: var(--muted-foreground); font-size: .85rem }
 figcaption span { display: flex; gap: .4rem; align-items: center }
+figcaption small { flex-basis: 100%; text-align: center; font-size: inherit }
 figcaption span::before { content: ""; width: .9rem; height: 2px; background: var(--mark) }
 figcaption .block::before { height: .7rem }
 figcaption .true-rate::before { height: 3px }

@@ -119,6 +119,7 @@ view DialChart(runs: List<ShownRun>) {
     <figcaption>
       <span class="shown">"What the dial showed"</span>
       <span class="unreset">"Had nobody reset it"</span>
+      <small>"“Had nobody reset it” leaves out the hour of summer time."</small>
     </figcaption>
   </figure>
 }
