@@ -3,9 +3,10 @@
 import test_tabs
 import server/scenarios
 import ../share/report { Offset }
-import ./charts { unreset_line }
+import ./charts { current_spans, unreset_line }
 import ./main { play }
 import ./regulating { cast_in_2026, enter_in_2026, judged, month_lines, rate_period, seen }
+import ./visits { Visit, checked, day, wound }
 
 test "the week in which a dial passes six hours out isn't measured" with scenarios, test_tabs {
   play(() => {
@@ -32,4 +33,57 @@ test "six hours from how the hands were left is measured, and a second more isn'
     shown = judged(cast_in_2026([("11-02", seen(left)), ("11-09", seen(found))]))
     expect shown[1] == rate and (shown[0] == "No rate yet") == (rate == "—")
   })
+}
+
+// ## A simulated clock, whose hands are never far from six hours fast
+
+type Pace = Int where -3 <= it <= 3  // seconds gained in an hour
+type Hours = Int where 1 <= it <= 12
+type Beyond = Int where -40 <= it <= 40  // seconds more than six hours
+type Work = look | wind | reset(Beyond)
+
+// These all come before summer time does.
+type Calls = List<(Hours, Work)> where it.size <= 140
+
+fn as_entered(beyond: Int) -> Offset {
+  if beyond > 0 { beyond - 21_600 } else { beyond + 21_600 }
+}
+
+test "the bars and the line have only the movement's own drift, however often it passes the edge" (
+  pace: Pace,
+  start: Beyond,
+  calls: Calls,
+) {
+  var log: List<Visit> = [checked(0, as_entered(start))], at = day(0)
+  var beyond: Int = start, last_left: Int = start, left_at = day(0)
+  var measurable = List<(Moment, Moment)>(), passed_by = List<Moment>()
+  for (hours, work) in calls {
+    at += 1h * hours
+    beyond += pace * hours
+    if work is :wind {
+      log.push(Visit { ..wound(0), at })
+      continue
+    }
+
+    if (beyond > 0) != (last_left > 0) {
+      passed_by.push(at)
+    } else if at - left_at >= 6h {
+      measurable.push((left_at, at))
+    }
+
+    var visit = Visit { ..checked(0, as_entered(beyond)), at }
+    if work is :reset(to) { (beyond, visit.hands) = (to, :set_to(as_entered(to))) }
+    (last_left, left_at) = (beyond, at)
+    log.push(visit)
+  }
+
+  spans = current_spans(log)
+  expect spans.map(span => (span.from, span.to)) == measurable
+  for span in spans { expect span.gain == pace * ((span.to - span.from) / 1h) }
+  for i in 1..spans.size {
+    (before, after) = (spans[i - 1], spans[i])
+    is_left_out = passed_by.any(it => before.to < it <= after.from)
+    drift = if is_left_out { 0 } else { pace * ((after.from - before.to) / 1h) }
+    expect after.unreset == before.unreset + before.gain + drift
+  }
 }

@@ -88,6 +88,28 @@ pub proof fn resets_never_count_as_drift(
   if ending_at(log, to) is some(stretch) { stays_level(pushed, stretch.from + 1, to) }
 }
 
+// A dial can't show twelve hours, so the reports may only be true of `seeming`, which is that far
+// from the real drift any number of times. Unless the movement really drifted by six hours or more
+// in one stretch, the gain is still its own.
+pub proof fn the_dials_edge_never_counts_as_drift(
+  log: [Visit],
+  drifted: [Int],
+  seeming: [Int],
+  pushed: [Int],
+  is_summer: [Bool],
+  to: Size,
+) {
+  require to < log.size and is_truthful(log, seeming, pushed, is_summer)
+  require drifted.size == log.size
+    and every i in 0..log.size { (seeming[i] - drifted[i]) % 43_200 == 0 }
+  claim if ending_at(log, to) is some(stretch) {
+    real = drifted[to] - drifted[stretch.from]
+    stretch.gain == real or real.abs() >= 21_600
+  }
+
+  resets_never_count_as_drift(log, seeming, pushed, is_summer, to)
+}
+
 proof fn stays_level(values: [Int], from: Int, to: Int) {
   require 0 <= from <= to < values.size
   require every i in from..to { values[i + 1] == values[i] }
