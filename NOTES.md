@@ -63,7 +63,8 @@ Rates:
 - The true rate is their drift over their time. A run's average is all of its drift over all of its measured time. Both are to the nearest tenth of a second a day, and a tie is rounded away from zero.
 - A rate is firm if it rests on at least 120 measured hours, or on more than 60 s of drift. Gains and losses cancel in that drift.
 - The charts go back to the last adjustment, but a run starts afresh at a stoppage too. The chart of bars draws each run's average, and the true rate over just the recent stretches. The table of runs gives the averages.
-- The chart's line "Had nobody reset it" begins where the dial stood at the start of each run's first stretch. It also has the drift in the gap between one stretch and the next. It leaves out the whole of a gap that has a reset of unknown size or a change of summer time, and goes on from where it stood. The chart says that it leaves the hour out.
+- Where a check finds the dial more than six hours from how it was last left, nothing is measured up to it, since the dial has more likely passed six hours out. The reading is still accepted, and can begin a stretch.
+- The chart's line "Had nobody reset it" begins where the dial stood at the start of each run's first stretch. It also has the drift in the gap between one stretch and the next. It leaves out the whole of a gap that has a reset of unknown size, a change of summer time or such a jump of the dial, and goes on from where it stood. The chart says that it leaves the hour out.
 - Stretches under six hours are left out, since a second's misreading would swamp the rate. They aren't joined, so checks at 8:00, 12:00 and 16:00 measure nothing.
 - Nothing is measured between two checks that have any change of summer time between them, however many, since nobody can tell that hour from drift. A check from 02:00 to 02:59 on the night that autumn repeats that hour is compared with no other.
 

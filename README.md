@@ -15,6 +15,8 @@ If leaving out one recent stretch would change a clock's true rate by more than 
 
 Nothing is measured across a change of summer time, and the chart's line "Had nobody reset it" leaves out that gap. The line does begin where the dial stood, so if a run's first stretch begins with the hands an hour out, so does the line.
 
+A dial that drifts past six hours slow has to be entered as nearly six hours fast. So where a check finds it more than six hours from how it was last left, the reading is accepted, but nothing is measured up to it, and the chart's line leaves that gap out. A clock that really drifts that far between two checks is either not measured, or taken to have gone the shorter way round the dial.
+
 A learned worth isn't forgotten when a clock gets a new pendulum or rating nut. Once an adjustment has gone as expected, changing the pitch or the length doesn't change the worth, and the old nut counts in the advice until three more adjustments have gone as expected.
 
 To put a mistyped reading right, strike out only its figures, and enter the visit again for the minute that the log shows. A typed time is refused while the log shows a reading in that minute that isn't struck out. So where two check-ins made "just now" share a minute, both have to be struck before that minute can be entered again, and one correction then stands for both. If none of a reading belonged there after all, "Strike the rest" on its line widens the strike.
@@ -27,7 +29,7 @@ No call to the server can break these (src/state.stet):
 - A reading is numbered and dated as it's entered, and a strike says who made it and when.
 - A reading or a strike is never changed or removed, and a clock is never deleted. A reading's second strike can only widen its first, from the figures to all of it.
 
-The rest follow a clock from its saved readings to the board. A *visit* is a reading together with any corrections of it. A *stretch* goes from how one visit left the hands to how the next time check found them, and is at least six hours long. A *run* is the time between stoppages and adjustments. A rate is *firm* if it rests on at least 120 hours, or on more than 60 s of drift.
+The rest follow a clock from its saved readings to the board. A *visit* is a reading together with any corrections of it. A *stretch* goes from how one visit left the hands to how the next time check found them, is at least six hours long, and has at most six hours of drift. A *run* is the time between stoppages and adjustments. A rate is *firm* if it rests on at least 120 hours, or on more than 60 s of drift.
 
 Opening a clock's log (src/access.stet):
 - A clock's details and log are opened for the restorer and its keeper, and for nobody else. Who keeps a clock, and how many readings and strikes it has, are outside that proof.
@@ -41,7 +43,7 @@ Making visits of the readings (src/visits.stet):
 - No drift is measured across a reading that notes a reset, a stoppage or an adjustment, unless it's struck out whole.
 
 Measuring (src/stretches.stet, src/runs.stet):
-- If the reports are true and leave out no reset, the gain between two checks is the movement's own, however the hands were reset and whenever summer time changed.
+- If the reports are true and leave out no reset, the gain between two checks is the movement's own, however the hands were reset and whenever summer time changed. That holds for a dial that passes six hours out too, so long as the movement drifted by less than six hours between them.
 - No change of summer time falls inside a stretch, however long it is (src/visits.stet).
 - Each stoppage or adjustment ends a run. A run has every stretch in it that can be measured, once, with no stoppage or adjustment in or between them.
 - A run has an average rate if it has any stretch. That's its gain over its time in whole seconds, to the nearest tenth of a second a day. So is the rate of each bar that's sent for the chart (src/charts.stet).
@@ -81,7 +83,7 @@ Every change is checked against the rules in src/state.stet before it's saved. O
 - The whole way from check-ins to the board, the charts, the months, the adjustments and the advice, on a simulated clock that drifts while its keeper reports late, mistypes and corrects (src/drifting.tests). Another is visited around each change of summer time, and a third goes for up to 400 days between visits (src/summer_time.tests).
 - That following the advice leaves a steady clock within 22 s/day of right, however wild one of its checks is, on generated logs with 120 other hours.
 - That two clocks with the same last 28 days and different pasts get the same rate, count of resets and verdict, on generated logs.
-- The chart's line "Had nobody reset it", which is compared with a simulated clock's own drift in one winter, around each change of summer time, and over years.
+- The chart's line "Had nobody reset it", which is compared with a simulated clock's own drift in one winter, around each change of summer time, over years, and at the edge of the dial (src/dial_edge.tests).
 - That a log whose visits were corrected in full gives the same answers as a faultless one, and that no correction makes a perfect clock drift or loses a stretch that could be measured. Both are tried on generated logs, as is refusing a minute that's taken.
 - That a log whose strikes were widened gives the same board, charts, months and adjustments as one that was struck out whole at first, on generated logs (src/widening.tests).
 - That a check-in saves what was sent, that each call that should work does, that nobody joins without an invitation, and that a keeper can't tell what's in another clock's log.

@@ -5,7 +5,7 @@ import ../share/rate { is_rate_of, per_day }
 import ./access
 import ./runs { Run }
 import ./state { State }
-import ./stretches { Stretch }
+import ./stretches { Stretch, gain_from, is_passed_over }
 import ./visits { Visit }
 
 // Gives the oldest run first.
@@ -58,17 +58,18 @@ fn spans(log: [Visit], stretches: [Stretch]) -> List<Span> {
   found
 }
 
-// How far the dial moved by itself between two stretches, which no rate counts. It's none if the
-// hands were reset by an unknown amount, or summer time changed.
+// How far the dial moved by itself between two stretches, which no rate counts. It's none if summer
+// time changed, the hands were reset by an unknown amount, or the dial passed six hours out.
 fn gain_between(log: [Visit], from: Size, to: Size) -> Int? {
   if log[from].season != log[to].season { return none }
-  var pushed = 0
-  for visit in log[from..=to] {
-    if visit.hands is :untouched { continue }
-    pushed += Int(try visit.left()) - (try visit.found())
+  var gain = 0, left = try log[from].left()
+  for visit in log[from + 1..to + 1] {
+    if is_passed_over(visit) { continue }
+    gain += try gain_from(left, try visit.found())
+    left = try visit.left()
   }
 
-  Int(try log[to].left()) - (try log[from].found()) - pushed
+  gain
 }
 
 // ## What's proved

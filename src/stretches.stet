@@ -1,6 +1,7 @@
 // Measuring drift. A stretch goes from how one visit left the hands to how the next time check
 // found them. A reset is always between two stretches and never inside one, so it can't count as
 // drift.
+import ../share/report { Offset }
 import ./visits { Visit }
 
 // Over less than this, misreading the dial by a second would swamp the rate.
@@ -27,7 +28,7 @@ pub fn ending_at(log: [Visit], to: Size) -> Stretch? {
   found = try log[to].found()
   from = try log[..to].find_last_where(visit => not is_passed_over(visit))
   left = try log[from].left()
-  (gain, length) = (Int(found) - left, log[to].at - log[from].at)
+  (gain, length) = (try gain_from(left, found), log[to].at - log[from].at)
 
   // Across a change of summer time, nobody can tell the hour from drift.
   is_one_season = log[from].season is not none and log[from].season == log[to].season
@@ -35,8 +36,12 @@ pub fn ending_at(log: [Visit], to: Size) -> Stretch? {
   Stretch { from, to, gain, length }
 }
 
+// A dial that passes six hours slow is next read as six hours fast, so one that seems to have moved
+// by more than six hours has more likely gone a little the other way.
+pub fn gain_from(left: Offset, found: Offset) -> Offset? { Offset.of(Int(found) - left) }
+
 // A visit just to wind the clock doesn't interrupt a stretch.
-fn is_passed_over(visit: Visit) -> Bool {
+pub fn is_passed_over(visit: Visit) -> Bool {
   visit.finding is :not_checked and visit.hands is :untouched and not visit.is_adjusted
 }
 
@@ -44,8 +49,9 @@ fn is_passed_over(visit: Visit) -> Bool {
 
 pub spec fn is_measurable(log: [Visit], from: Int, to: Int) -> Bool {
   0 <= from < to < log.size
-    and log[from].left() is not none
-    and log[to].finding is :running(_)
+    and log[from].left() is some(left)
+    and log[to].finding is :running(found)
+    and -21_600 <= found - left <= 21_600
     and log[to].at - log[from].at >= 6h
     and log[from].season is not none
     and log[from].season == log[to].season
