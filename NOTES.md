@@ -1,7 +1,7 @@
 # Notes
 
 ## Open questions
-- **What should "Month by month" give as the rate of a month that was measured on both sides of a stoppage or an adjustment?** The ticket asks for the month's drift over its time, but the brief says that no rate is calculated across either. The brief's rule is kept, so that line has its time and drift, and a dash for its rate. It could instead give a rate for each side.
+- **Where should "Had nobody reset it" begin, if a run's first stretch begins with the hands still an hour out after a change of summer time?** The ticket has the line go on from where it stood, but this one hasn't stood anywhere yet. It begins at the dial, as it does in every run, so it shows no drift but stays an hour from 0. It could instead begin at the run's first check.
 
 ## Rules that always hold
 Who may do what:

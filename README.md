@@ -11,6 +11,8 @@ Any restorer can demote or disable another, which withdraws the open invitations
 
 Gains and losses can still cancel within those weeks. A clock that loses 20 s a day for two of them, and gains 20 s a day for the other two, is "Keeping time", and only its charts show otherwise. They cancel within a month's line in the same way.
 
+A verdict only knows what was measured, and never lapses. A clock that was last checked a year ago can still be "Keeping time", and so can one whose resets hide drift in gaps that are under six hours or end with no time check. Nor does the board list a dial for being wrong, even by the hour of summer time. Only "Dial last left" says so.
+
 If leaving out one recent stretch would change a clock's true rate by more than 20.0 s/day, the checks *disagree*, and the only advice is to leave the nut alone and look for a mistake. A wild reading still counts in the rates, the verdict, an adjustment's outcome and a turn's worth until it's struck out. It isn't caught with under 120 other hours to compare.
 
 Nothing is measured across a change of summer time, and the chart's line "Had nobody reset it" leaves out that gap. The line does begin where the dial stood, so if a run's first stretch begins with the hands an hour out, so does the line.
@@ -20,6 +22,8 @@ A dial that drifts past six hours slow has to be entered as nearly six hours fas
 A learned worth isn't forgotten when a clock gets a new pendulum or rating nut. Once an adjustment has gone as expected, changing the pitch or the length doesn't change the worth, and the old nut counts in the advice until three more adjustments have gone as expected.
 
 To put a mistyped reading right, strike out only its figures, and enter the visit again for the minute that the log shows. A typed time is refused while the log shows a reading in that minute that isn't struck out. So where two check-ins made "just now" share a minute, both have to be struck before that minute can be entered again, and one correction then stands for both. If none of a reading belonged there after all, "Strike the rest" on its line widens the strike.
+
+A reading that's over 365 days old can be struck, but not entered again. A check-in made "just now" is dated when it reaches the server, even if it waited hours for a signal. It never corrects another, so if a keeper sends one again to mend a slip, strike out all of the first, or its reset or adjustment counts twice.
 
 ## What's proved
 No call to the server can break these (src/state.stet):

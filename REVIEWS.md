@@ -1,5 +1,7 @@
 # Reviews
 
+Nothing below is still open. The three bugs are mended, no turns are advised while the recent checks disagree, and a removed restorer's invitations are withdrawn. The owner settled the other questions as built, and README.md gives those limits.
+
 ## 8 January 2027, after "Month by month"
 I found two bugs, both about summer time, and none in the table of months itself.
 
