@@ -29,7 +29,7 @@ A reading that's over 365 days old can be struck, but not entered again. A check
 No call to the server can break these (src/state.stet):
 - Keepers report only on their own clocks. Nobody reports in another's name, ahead of time, or on a retired clock.
 - Only the restorer strikes out a reading or widens a strike, or changes a clock, its keeper or anyone's name.
-- An invitation's sender is only saved in the name of the restorer who's making the call.
+- An invitation's sender is only ever saved as the restorer who's making the call. That each invitation saves one, and is withdrawn when they're removed, is only tested.
 - A reading is numbered and dated as it's entered, and a strike says who made it and when.
 - A reading or a strike is never changed or removed, and a clock is never deleted. A reading's second strike can only widen its first, from the figures to all of it.
 
@@ -85,7 +85,7 @@ Every change is checked against the rules in src/state.stet before it's saved. O
 ## What's only tested
 - Czech time, which is compared with the law on summer time, and the millimetres that are advised when a turn's worth isn't known.
 - The whole way from check-ins to the board, the charts, the months, the adjustments and the advice, on a simulated clock that drifts while its keeper reports late, mistypes and corrects (src/drifting.tests). Another is visited around each change of summer time, and a third goes for up to 400 days between visits (src/summer_time.tests).
-- That following the advice leaves a steady clock within 22 s/day of right, however wild one of its checks is, on generated logs with 120 other hours.
+- That following the advice leaves a steady clock's rate no more than 20 s/day and half an eighth of a turn from zero, however wild one of its checks is, on generated logs with 120 other hours.
 - That two clocks with the same last 28 days and different pasts get the same rate, count of resets and verdict, on generated logs.
 - The chart's line "Had nobody reset it", which is compared with a simulated clock's own drift in one winter, around each change of summer time, over years, and at the edge of the dial (src/dial_edge.tests).
 - That a log whose visits were corrected in full gives the same answers as a faultless one, and that no correction makes a perfect clock drift or loses a stretch that could be measured. Both are tried on generated logs, as is refusing a minute that's taken.
