@@ -98,7 +98,7 @@ Every change is checked against the rules in src/state.stet before it's saved. O
 `stet prove` checks the proofs. `stet test --scripts` runs the tests, and needs Node 22.15 or later, Python 3 and Chromium.
 
 ## Reading the code
-NOTES.md has the rules and the open questions. The server is in src/: begin with state.stet, and then follow a log through visits, stretches, runs and assessment.stet, and on to adjustments, worth and advice.stet. months.stet adds up the same stretches by month. The lemmas in src/proofs/ can be skipped. The page starts in site/src/app.stet, and share/ has what both use.
+NOTES.md has the rules. The server is in src/: begin with state.stet, and then follow a log through visits, stretches, runs and assessment.stet, and on to adjustments, worth and advice.stet. months.stet adds up the same stretches by month. The lemmas in src/proofs/ can be skipped. The page starts in site/src/app.stet, and share/ has what both use.
 
 The page uses Stet's look, data tables, dialogs, menus, toasts, tooltips and icons. Stet has no part for charts, so they're plain SVG. We left out the widget for relative times, since its title is in the browser's zone; the combobox, since a restorer's few keepers fit in a select, and turns are easier to pick than to type as fractions; tabs, since the two charts are meant to be compared; and zoomable, since it would magnify a chart's labels and move its axes out of view.
 
