@@ -3,9 +3,9 @@ import test_tabs { BrowserTab, css, open_blank_tab }
 import server/scenarios { wait }
 import ../share/report { Report }
 import ./account { sign_in_by_form }
-import ./clocks { Cast, cast }
 import ./main { play }
-import ./readings { local }
+import ./readings
+import ./scenes { Cast, cast, local }
 
 with scenarios, test_tabs
 

@@ -3,10 +3,11 @@ import server/scenarios { anonymous }
 import server/two_worlds
 import ../share/report { Report }
 import ./account { joined, signed_in }
-import ./clocks { Cast, cast, town_hall }
+import ./clocks
 import ./main { play }
 import ./people { invited }
 import ./readings
+import ./scenes { Cast, cast, town_hall }
 import ./visits { raised }
 
 // This fails if a keeper can see or change what's another's, or use what's only for the restorer.

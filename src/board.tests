@@ -3,10 +3,11 @@ import test_tabs { css }
 import server/scenarios { TestClient, becomes_true, kill, start, wait }
 import ../share/report { Report }
 import ./account { signed_in }
-import ./clocks { Cast, Setup, cast, change_setup, town_hall }
+import ./clocks { Setup }
 import ./main { play }
 import ./people { invited }
-import ./readings { enter, enter_weekly_resets, local }
+import ./readings
+import ./scenes { Cast, cast, change_setup, enter, enter_weekly_resets, local, town_hall }
 
 with scenarios, test_tabs
 

@@ -2,9 +2,9 @@
 import test_tabs { BrowserTab, css }
 import server/scenarios
 import ../share/report { Report }
-import ./clocks { Cast, cast }
 import ./main { play }
-import ./readings { enter, enter_weekly_resets, local }
+import ./readings
+import ./scenes { Cast, cast, enter, enter_weekly_resets, local }
 import ./visits { checked, day, reset, summer, winter, wound }
 
 with scenarios, test_tabs

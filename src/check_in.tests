@@ -4,9 +4,9 @@ import time
 import server/scenarios { TestClient, wait }
 import ../share/report { Report }
 import ./account { sign_in_by_form }
-import ./clocks { Cast, cast }
 import ./main { play }
 import ./readings
+import ./scenes { Cast, cast }
 import ./visits { lowered, raised }
 
 with scenarios, test_tabs

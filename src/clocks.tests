@@ -1,44 +1,14 @@
 import test_tabs { css }
-import server/scenarios { TestClient, anonymous, wait }
-import ../share/clock_details { Pitch }
-import ../share/czech_time
+import server/scenarios { anonymous, wait }
 import ../share/report { Report }
 import ./account { signed_in }
 import ./board
 import ./main { play }
 import ./people { id_of, invited }
 import ./readings
+import ./scenes { Cast, cast, change_setup, town_hall }
 
 with scenarios
-
-pub fn town_hall(town: Str, keeper_id: Text?) -> Setup {
-  Setup { details: Details { town, building: "Town hall" }, keeper_id }
-}
-
-// Most scenes begin with the restorer, and Josef, who keeps the clock in Telč.
-pub data Cast { restorer: TestClient, josef: TestClient, josef_id: Text, telc: Text }
-
-pub fn cast() -> Cast {
-  (restorer, (josef, josef_id)) = (signed_in("restorer"), invited("Josef"))
-  telc = restorer.send(Server.clocks.add(town_hall("Telč", josef_id)))
-  Cast { restorer, josef, josef_id, telc }
-}
-
-// The same at a later Czech time, and with a seconds pendulum.
-pub fn cast_on(when: Str) -> Cast {
-  start = czech_time.moment(readings.local(when)) else panic("that hour isn't skipped")
-  wait(start - Clock.now())
-  people = cast()
-  change_setup(people.restorer, people.telc, setup => { setup.details.pendulum_mm = 994 })
-  people
-}
-
-pub fn change_setup(restorer: TestClient, id: Str, make_edit: fn(edit Setup)) {
-  saved = restorer.send(Server.clocks.setup_of(id))
-  var changed = copy saved
-  make_edit(edit changed)
-  _ = restorer.send(Server.clocks.update(id, Edit.of(saved, changed)))
-}
 
 test "the restorer sees every clock, a keeper their own, and a stranger none" {
   play(() => {

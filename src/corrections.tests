@@ -3,21 +3,14 @@ import test_tabs { BrowserTab, css }
 import time
 import server/scenarios { TestClient, wait }
 import ../share/czech_time
-import ../share/report { Offset, Report, StrikeScope }
+import ../share/report { Report, StrikeScope }
 import ./account { signed_in }
 import ./charts
-import ./clocks { Cast, cast }
 import ./main { play }
-import ./readings { enter, local }
+import ./readings
+import ./scenes { Cast, cast, enter, found, local, reset, strike }
 
 with scenarios, test_tabs
-
-fn found(offset: Offset) -> Report { Report { finding: :running(offset) } }
-fn reset(offset: Offset) -> Report { Report { ..found(offset), hands_set_to: 0 } }
-
-fn strike(restorer: TestClient, clock_id: Str, number: Int) {
-  restorer.send(Server.readings.strike_out(clock_id, number, :figures, "Mistyped"))
-}
 
 // The rate, the dial, the resets and the verdict.
 fn figures(tab: BrowserTab) -> List<Text> {
@@ -28,7 +21,7 @@ fn strike_mistyped_second_week(restorer: TestClient, clock_id: Str) {
   enter(restorer, clock_id, 1, found(0))
   enter(restorer, clock_id, 8, reset(70))
   enter(restorer, clock_id, 15, reset(700))
-  strike(restorer, clock_id, 3)
+  strike(restorer, clock_id, 3, :figures)
 }
 
 test "a correction brings back the dial, the verdict and the clock's place on the board" {
@@ -59,7 +52,7 @@ test "the week after a correction is measured, and a correction can be corrected
       expect tab.count(css(".bar[data-tip='{tip} s/day']")) == 1
     }
 
-    strike(restorer, telc, 4)
+    strike(restorer, telc, 4, :figures)
     enter(josef, telc, 15, reset(49))
     tab.reload()
     expect figures(tab) == ["+12.0 s/day", "exactly right", "3 times", "Only looks right"]
@@ -72,7 +65,7 @@ test "a corrected adjustment begins one run, whether or not the correction notes
     Cast { restorer, josef, telc, .. } = cast()
     enter(josef, telc, 1, found(0))
     enter(josef, telc, 8, Report { ..found(700), is_adjusted: true })
-    strike(restorer, telc, 2)
+    strike(restorer, telc, 2, :figures)
     enter(josef, telc, 8, Report { ..found(70), is_adjusted: each(true, false) })
     enter(josef, telc, 15, found(77))
 
@@ -88,7 +81,7 @@ test "a corrected restart is one stoppage, and the rate is measured from it" {
   play(() => {
     Cast { restorer, josef, telc, .. } = cast()
     enter(josef, telc, 8, Report { finding: :stopped, hands_set_to: 500 })
-    strike(restorer, telc, 1)
+    strike(restorer, telc, 1, :figures)
     enter(josef, telc, 8, Report { finding: :stopped, hands_set_to: 5 })
     enter(josef, telc, 15, found(19))
 
@@ -104,7 +97,7 @@ test "a reading that was made just now is corrected by the minute that the log s
     josef.send(Server.readings.check_in(telc, found(0), local("2027-02-22T10:00")))
     wait(20s)
     josef.send(Server.readings.check_in(telc, reset(700), none))
-    strike(restorer, telc, 2)
+    strike(restorer, telc, 2, :figures)
     josef.send(Server.readings.check_in(telc, reset(70), local("2027-03-01T10:00")))
 
     expect figures(josef.open_tab("/clocks/{telc}"))
@@ -196,7 +189,7 @@ test "a reading in autumn's second hour takes the minute that it shows, and no o
     typing = Server.readings.check_in(telc, found(0), local("2027-10-31T02:30"))
     for number in [1, 2] {
       expect restorer.send(typing) fails e and e.message == taken
-      strike(restorer, telc, number)
+      strike(restorer, telc, number, :figures)
     }
 
     restorer.send(typing)

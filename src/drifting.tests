@@ -15,11 +15,11 @@ import ./advice
 import ./assessment
 import ./board
 import ./charts
-import ./clocks { Cast, cast, change_setup }
 import ./main { play }
 import ./months
 import ./readings
 import ./runs
+import ./scenes { Cast, cast, change_setup }
 import ./visits { Book, day, raised }
 import ./worth
 

@@ -3,11 +3,12 @@ import tasks
 import server/scenarios { TestClient, anonymous, checkpoint, kill, start }
 import ./account { mailed_code, signed_in }
 import ./board
-import ./clocks { town_hall }
+import ./clocks
 import ./main { play }
 import ./people { id_of, invited }
 import ./reset
 import ./roles { Role }
+import ./scenes { town_hall }
 
 with scenarios
 

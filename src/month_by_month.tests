@@ -4,28 +4,20 @@ import time
 import server/scenarios { anonymous, becomes_true, wait }
 import ../share/report { Offset, Report }
 import ./account { sign_in_by_form, signed_in }
-import ./clocks { Cast, cast_on, change_setup, town_hall }
+import ./clocks
 import ./main { play }
 import ./months
 import ./people { invited }
-import ./readings { enter_weekly, local }
+import ./readings
+import ./scenes { Cast, cast_on, change_setup, enter_weekly, found, local, reset, town_hall }
 import ./visits { lowered }
 
 with scenarios, test_tabs
-
-fn found(offset: Offset) -> Report { Report { finding: :running(offset) } }
-fn reset(offset: Offset) -> Report { Report { ..found(offset), hands_set_to: 0 } }
-
-fn Cast.enter(self, when: Str, report: Report) {
-  @josef.send(Server.readings.check_in(@telc, report, local(when)))
-}
 
 // Each is a day in 2027, and what a check found at 09:00 before it reset the hands.
 fn Cast.check(self, checks: [(Str, Offset)]) {
   for (day, offset) in checks { @enter("2027-{day}T09:00", reset(offset)) }
 }
-
-fn Cast.screen(self) -> BrowserTab { @josef.open_tab("/clocks/{@telc}") }
 
 // The clock had these reports on the Mondays from 5 April.
 fn cast_after(reports: [Report]) -> Cast {

@@ -1,11 +1,11 @@
-import test_tabs { css, open_tab }
+import test_tabs { css }
 import server/scenarios { TestClient, anonymous, checkpoint, wait }
 import ./account { mailed_code, signed_in }
-import ./clocks { Cast, cast, town_hall }
 import ./main { play }
 import ./people
 import ./reset
 import ./roles { Role }
+import ./scenes { Cast, cast, town_hall }
 
 // Returns someone whom the restorer has invited, and their account's id.
 pub fn invited(name: Str, role: Role = :keeper) -> (TestClient, Text) {

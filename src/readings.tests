@@ -1,39 +1,14 @@
 import tasks
 import test_tabs { BrowserTab, css }
 import time
-import server/scenarios { TestClient, anonymous, becomes_true, kill, start }
+import server/scenarios { anonymous, becomes_true, kill, start }
 import ../share/report { Finding, Offset }
-import ./clocks { Cast, cast }
 import ./main { play }
 import ./people { invited }
+import ./scenes { Cast, cast, enter, enter_weekly_resets, local }
 import ./visits { lowered, raised }
 
 with scenarios
-
-// Scenes begin on Monday 1 March 2027, just after 10:00 in Czech time.
-pub fn local(text: Str) -> LocalTime { LocalTime.read(text) else panic("that isn't a time") }
-
-// Reports a visit at 09:00 on a day of February 2027.
-pub fn enter(person: TestClient, clock_id: Str, day: Int, report: Report) {
-  person.send(Server.readings.check_in(clock_id, report, local("2027-02-{day.zero_pad(2)}T09:00")))
-}
-
-// The clock gains 70, 84 and then 98 seconds in a week, and is put back each time that it's wound.
-pub fn enter_weekly_resets(person: TestClient, clock_id: Str) {
-  wound = Report { finding: :running(5), is_wound: true }
-  enter(person, clock_id, 5, wound)
-  enter(person, clock_id, 12, Report { ..wound, finding: :running(75), hands_set_to: 0 })
-  enter(person, clock_id, 19, Report { ..wound, finding: :running(84), hands_set_to: -30 })
-  enter(person, clock_id, 26, Report { ..wound, finding: :running(68), hands_set_to: -12 })
-}
-
-// Reports a visit at 09:00 on each Monday from 5 April 2027.
-pub fn enter_weekly(person: TestClient, clock_id: Str, reports: [Report]) {
-  first = czech_time.moment(local("2027-04-05T09:00")) else panic("that hour isn't skipped")
-  for week, report in reports {
-    person.send(Server.readings.check_in(clock_id, report, czech_time.minute(first + 168h * week)))
-  }
-}
 
 const on_time = Report { finding: :running(0) }
 

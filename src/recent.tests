@@ -1,16 +1,14 @@
 // A clock is judged by its recent stretches, so its past can't hide how it's going now.
 import test_tabs { BrowserTab, css }
 import server/scenarios
-import ../share/report { Offset, Report }
+import ../share/report { Report }
 import ./charts { has_line, rates_in_key }
-import ./clocks { Cast, cast_on }
 import ./main { play }
-import ./readings { enter_weekly }
+import ./readings
+import ./scenes { Cast, cast_on, enter_weekly, found, reset }
 
 with scenarios, test_tabs
 
-fn found(offset: Offset) -> Report { Report { finding: :running(offset) } }
-fn reset(offset: Offset) -> Report { Report { ..found(offset), hands_set_to: 0 } }
 fn weeks(count: Size, report: Report) -> List<Report> { List.filled(count, report) }
 
 // Returns the screen of a clock that was exactly right on 5 April, and then had these weekly

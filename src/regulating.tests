@@ -3,29 +3,23 @@ import calls { Edit }
 import test_tabs { BrowserTab, css }
 import server/scenarios { becomes_true }
 import ../share/clock_details { Details }
-import ../share/report { Move, Offset, Report }
+import ../share/report { Offset, Report }
 import ./adjustments
 import ./board
-import ./clocks { Cast, Setup, cast, cast_on, change_setup, town_hall }
+import ./clocks { Setup }
 import ./main { play }
 import ./people { invited }
-import ./readings { enter_weekly, local }
+import ./readings
+import ./scenes { Cast, cast, cast_on, change_setup, enter_weekly, found, reset, town_hall, turned }
 import ./visits { lowered, raised }
 
 with scenarios, test_tabs
-
-pub fn seen(offset: Offset) -> Report { Report { finding: :running(offset) } }
-pub fn reset(offset: Offset) -> Report { Report { ..seen(offset), hands_set_to: 0 } }
-
-fn turned(offset: Offset, move: Move?) -> Report {
-  Report { ..reset(offset), is_adjusted: true, move }
-}
 
 // The clock has a pendulum of 994 mm and a pitch of 1 mm. It was exactly right on 5 April, and then
 // had these weekly reports.
 fn cast_after(reports: [Report]) -> Cast {
   people = cast_on("2027-08-01T12:00")
-  people.set_up(details => { details.pitch_mm = 1.00 })
+  people.change_details(details => { details.pitch_mm = 1.00 })
   enter_weekly(people.josef, people.telc, [Report { finding: :running(0) }] + reports)
   people
 }
@@ -33,7 +27,7 @@ fn cast_after(reports: [Report]) -> Cast {
 // The same clock, with just these reports.
 pub fn cast_in_2026(reports: [(Str, Report)]) -> Cast {
   people = cast()
-  people.set_up(details => { (details.pendulum_mm, details.pitch_mm) = (994, 1.00) })
+  people.change_details(details => { (details.pendulum_mm, details.pitch_mm) = (994, 1.00) })
   enter_in_2026(people, reports)
   people
 }
@@ -41,16 +35,6 @@ pub fn cast_in_2026(reports: [(Str, Report)]) -> Cast {
 // Each is for 09:00 on a day such as "11-02".
 pub fn enter_in_2026(people: Cast, reports: [(Str, Report)]) {
   for (day, report) in reports { people.enter("2026-{day}T09:00", report) }
-}
-
-fn Cast.set_up(self, make_edit: fn(edit Details)) {
-  change_setup(@restorer, @telc, setup => make_edit(edit setup.details))
-}
-
-fn Cast.screen(self) -> BrowserTab { @josef.open_tab("/clocks/{@telc}") }
-
-fn Cast.enter(self, when: Str, report: Report) {
-  @josef.send(Server.readings.check_in(@telc, report, local(when)))
 }
 
 fn rate(tab: BrowserTab) -> Text { tab.texts(css(".stats dt + dd"))[0] }
@@ -82,7 +66,7 @@ test "until a turn's worth is learned, it's estimated from the pitch" {
     expect rate(people.screen()) == "−20.0 s/day" and worth(people.screen()) == estimate
     expect advice(people.screen()) == "Raise the bob by ½ a turn."
 
-    people.set_up(details => { details.pitch_mm = none })
+    people.change_details(details => { details.pitch_mm = none })
     expect worth(people.screen()).starts_with("A turn's worth isn't known yet.")
     expect advice(people.screen()) == "Raising the bob by about 0.46 mm should correct it."
   })
@@ -91,7 +75,7 @@ test "until a turn's worth is learned, it's estimated from the pitch" {
 test "a coarser thread makes a turn worth more" {
   play(() => {
     people = cast_after([reset(-35)])
-    people.set_up(details => { details.pitch_mm = 2.00 })
+    people.change_details(details => { details.pitch_mm = 2.00 })
     expect worth(people.screen()).starts_with("86.9 s/day, estimated")
     expect advice(people.screen()) == "Less than an eighth of a turn is needed."
     expect to_regulate(people.restorer.open_tab("/"))
@@ -110,14 +94,14 @@ const check_again = "It's too soon to be sure of the rate, so leave the nut alon
 
 test "the nut is left alone until the rate is firm" {
   play(() => {
-    (when, found, expected) = each<(Str, Offset, Str)>(
+    (when, offset, expected) = each<(Str, Offset, Str)>(
       ("2027-04-06T09:00", -60, check_again),
       ("2027-04-06T09:00", -61, "Raise the bob by 1⅜ turns."),
       ("2027-04-10T08:59", -25, check_again),
       ("2027-04-10T09:00", -25, "Raise the bob by ⅛ of a turn."),
     )
     people = cast_after([])
-    people.enter(when, reset(found))
+    people.enter(when, reset(offset))
     tab = people.screen()
     expect verdict(tab) == "Losing" and advice(tab) == expected
     expect to_regulate(people.restorer.open_tab("/")).is_empty() == (expected == check_again)
@@ -128,7 +112,7 @@ test "an adjustment is measured by the check that follows it, with or without th
   play(() => {
     people = cast_after([turned(-140, raised(4))])
     if each(false, true) {
-      people.set_up(details => { (details.pitch_mm, details.pendulum_mm) = (none, none) })
+      people.change_details(details => { (details.pitch_mm, details.pendulum_mm) = (none, none) })
     }
 
     expect listed(people.screen()) == ["12 Apr 2027 Raised ½ −20.0 s/day — Not measured"]
@@ -151,7 +135,7 @@ test "a second adjustment puts the clock right, and adds to what's learned" {
 
 test "an adjustment may go the wrong way, or have no clear effect" {
   play(() => {
-    (found, outcome, per_turn, turns) = each<(Offset, Str, Str, Str)>(
+    (offset, outcome, per_turn, turns) = each<(Offset, Str, Str, Str)>(
       (-224, "−32.0 s/day Went the wrong way", estimate, "¾ of a turn."),
       (-127, "−18.1 s/day No clear effect", estimate, "⅜ of a turn."),
       (
@@ -161,7 +145,7 @@ test "an adjustment may go the wrong way, or have no clear effect" {
         "1 turn. More may be needed.",
       ),
     )
-    tab = cast_after([turned(-140, raised(4)), reset(found)]).screen()
+    tab = cast_after([turned(-140, raised(4)), reset(offset)]).screen()
     expect listed(tab) == ["12 Apr 2027 Raised ½ −20.0 s/day {outcome}"]
     expect worth(tab) == per_turn and advice(tab) == "Raise the bob by {turns}"
   })
@@ -275,7 +259,7 @@ const disagreeing =
   "The recent checks disagree, so leave the nut alone and look through the log for a mistake."
 
 fn cast_with_wild_reading() -> Cast {
-  right = ["11-02", "11-09", "11-16", "11-23"].map(day => (day, seen(0)))
+  right = ["11-02", "11-09", "11-16", "11-23"].map(day => (day, found(0)))
   cast_in_2026(right + [("11-30", reset(-7_200))])
 }
 
@@ -283,7 +267,7 @@ test "no screen has the nut turned for one wild reading, with or without the pit
   play(() => {
     people = cast_with_wild_reading()
     if each(false, true) {
-      people.set_up(details => { details.pitch_mm = none })
+      people.change_details(details => { details.pitch_mm = none })
     }
 
     expect judged(people) == ["Losing", "−257.1 s/day", disagreeing]
@@ -300,11 +284,11 @@ test "the checks disagree for as long as the wild reading is recent" {
   play(() => {
     people = cast_with_wild_reading()
     for day in ["12-07", "12-14", "12-21"] {
-      enter_in_2026(people, [(day, seen(0))])
+      enter_in_2026(people, [(day, found(0))])
       expect judged(people) == ["Losing", "−257.1 s/day", disagreeing]
     }
 
-    enter_in_2026(people, [("12-28", seen(0))])
+    enter_in_2026(people, [("12-28", found(0))])
     expect judged(people) == ["Keeping time", "0.0 s/day", ""]
   })
 }
@@ -312,7 +296,7 @@ test "the checks disagree for as long as the wild reading is recent" {
 // The clock is found this far out in each of three weeks, and then in a fourth.
 fn cast_after_november(usual: Offset, last: Offset) -> Cast {
   weeks = ["11-09", "11-16", "11-23"].map(day => (day, reset(usual)))
-  cast_in_2026([("11-02", seen(0))] + weeks + [("11-30", reset(last))])
+  cast_in_2026([("11-02", found(0))] + weeks + [("11-30", reset(last))])
 }
 
 test "one stretch may change the rate by 20.0 s/day, and no more" {
@@ -340,8 +324,8 @@ test "a wild reading is only caught with 120 other hours to compare" {
   play(() => {
     (time, advised) =
       each<(Str, Str)>(("09:00", disagreeing), ("08:59", "Raise the bob by 2¼ turns."))
-    people = cast_in_2026([("11-02", seen(0)), ("11-08", seen(-600))])
-    people.enter("2026-11-07T{time}", seen(0))
+    people = cast_in_2026([("11-02", found(0)), ("11-08", found(-600))])
+    people.enter("2026-11-07T{time}", found(0))
     expect judged(people) == ["Losing", "−100.0 s/day", advised]
   })
 }
@@ -373,11 +357,11 @@ test "the advice is on the keeper's card, the check-in form and the board, until
 test "the board lists the clocks to regulate, furthest from zero first and then by name" {
   play(() => {
     restorer = cast_after([reset(-140)]).restorer
-    for (town, found) in [
+    for (town, offset) in [
       ("Znojmo", -700), ("Třešť", -140), ("Čáslav", 140), ("Brno", 28), ("Cheb", 7),
     ] {
       id = restorer.send(Server.clocks.add(town_hall(town, none)))
-      enter_weekly(restorer, id, [reset(0), reset(found)])
+      enter_weekly(restorer, id, [reset(0), reset(offset)])
     }
 
     expect to_regulate(restorer.open_tab("/")) == [

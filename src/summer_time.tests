@@ -6,12 +6,12 @@ import ../share/czech_time { change_in }
 import ../share/report { Offset, Report }
 import ./account { signed_in }
 import ./charts { current_spans, unreset_line }
-import ./clocks { Cast, cast }
 import ./main { play }
 import ./months
-import ./readings { local }
-import ./regulating { cast_in_2026, enter_in_2026, judged, month_lines, rate_period, reset, seen }
+import ./readings
+import ./regulating { cast_in_2026, enter_in_2026, judged, month_lines, rate_period }
 import ./runs
+import ./scenes { Cast, cast, found, local, reset }
 import ./visits { Book, Visit, day }
 
 // Enters a visit at which the clock was found this far out, and was put right.
@@ -67,10 +67,10 @@ test "nothing is measured across two changes, though both checks are in winter t
     with scenarios, test_tabs {
   play(() => {
     wound = Report { finding: :not_checked, is_wound: true }
-    people = cast_in_2026([("03-20", seen(0)), ("06-01", wound), ("10-26", reset(3_600))])
+    people = cast_in_2026([("03-20", found(0)), ("06-01", wound), ("10-26", reset(3_600))])
     expect judged(people) == ["No rate yet", "—", ""] and month_lines(people).is_empty()
 
-    enter_in_2026(people, [("11-02", seen(70))])
+    enter_in_2026(people, [("11-02", found(70))])
     expect judged(people)[1] == "+10.0 s/day"
     expect rate_period(people) == "Over 7 days measured since 26 Oct 2026"
     expect month_lines(people) == ["November 2026 7 days +70 s +10.0 s/day"]
@@ -79,7 +79,7 @@ test "nothing is measured across two changes, though both checks are in winter t
 
 test "a whole summer can be measured in one stretch" with scenarios, test_tabs {
   play(() => {
-    people = cast_in_2026([("03-30", seen(0)), ("10-24", seen(208))])
+    people = cast_in_2026([("03-30", found(0)), ("10-24", found(208))])
     expect judged(people) == ["Keeping time", "+1.0 s/day", ""]
     expect rate_period(people) == "Over 208 days measured since 30 Mar 2026"
   })
@@ -89,15 +89,15 @@ test "a perfect clock's line stays at 0, though its hands are put right a day la
     with scenarios, test_tabs {
   play(() => {
     people = cast_in_2026([
-      ("03-15", seen(0)),
-      ("03-22", seen(0)),
-      ("03-29", seen(-3_600)),
+      ("03-15", found(0)),
+      ("03-22", found(0)),
+      ("03-29", found(-3_600)),
       ("03-30", reset(-3_600)),
-      ("06-30", seen(0)),
-      ("10-18", seen(0)),
+      ("06-30", found(0)),
+      ("10-18", found(0)),
       ("10-25", reset(3_600)),
-      ("11-01", seen(0)),
-      ("12-20", seen(0)),
+      ("11-01", found(0)),
+      ("12-20", found(0)),
     ])
     expect unreset_line(people) == List.filled(6, (0, 0))
 
@@ -111,11 +111,11 @@ test "a perfect clock's line stays at 0, though its hands are put right a day la
 test "after a change, the line goes on from where it stood" with scenarios, test_tabs {
   play(() => {
     people = cast_in_2026([
-      ("10-11", seen(0)),
-      ("10-18", seen(70)),
-      ("10-25", seen(3_740)),
+      ("10-11", found(0)),
+      ("10-18", found(70)),
+      ("10-25", found(3_740)),
       ("10-26", reset(3_750)),
-      ("11-02", seen(70)),
+      ("11-02", found(70)),
     ])
     expect unreset_line(people) == [(0, 70), (70, 80), (80, 150)]
   })
@@ -237,7 +237,7 @@ fn changes_between(from: Moment, to: Moment) -> Int {
 // The clock starts right, in winter. There's a visit at the end of each spell.
 fn kept_for_years(pace: DailyPace, spells: [Spell]) -> List<Visit> {
   var book = Book {}, today = 0, drift = 0, shows_summer = false
-  book.add(:typed(day(0)), seen(0))
+  book.add(:typed(day(0)), found(0))
   for spell in spells {
     (from, to) = (day(today), day(today + spell.days))
     if spell.is_prompt and changes_between(from, to) > 0 {
@@ -249,7 +249,7 @@ fn kept_for_years(pace: DailyPace, spells: [Spell]) -> List<Visit> {
     is_summer = czech_time.is_summer(to)
     dial = drift + (if shows_summer { 3_600 } else { 0 }) - (if is_summer { 3_600 } else { 0 })
     book.add(:typed(to), match spell.work {
-      :look => seen(dial)
+      :look => found(dial)
       :wind => Report { finding: :not_checked, is_wound: true }
       :reset => reset(dial)
     })

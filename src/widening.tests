@@ -1,22 +1,19 @@
 // A strike of just a reading's figures can be widened to all of it.
 import tasks
 import test_tabs { BrowserTab, css }
-import server/scenarios { TestClient, becomes_true, kill, start, wait }
+import server/scenarios { becomes_true, kill, start, wait }
 import ../share/report { Report, StrikeScope }
-import ./clocks { Cast, cast, cast_on, town_hall }
-import ./main { play }
-import ./people { invited }
-import ./readings { enter, enter_weekly, local }
 import ./adjustments
 import ./board
 import ./charts
+import ./clocks
+import ./main { play }
 import ./months
+import ./people { invited }
+import ./readings
+import ./scenes { Cast, cast, cast_on, enter, enter_weekly, local, strike, town_hall }
 
 with scenarios, test_tabs
-
-fn strike(restorer: TestClient, clock_id: Str, number: Int, scope: StrikeScope) {
-  restorer.send(Server.readings.strike_out(clock_id, number, scope, "Wrong tower"))
-}
 
 // The third reading was meant for another clock, and only its figures are struck. It's 16 April.
 fn cast_with_false_stoppage() -> Cast {
@@ -115,7 +112,7 @@ test "when two restorers widen one strike at once, just one of them succeeds" {
       winner = if statuses[0] == 200 { 0 } else { 1 }
       expect josef.send(Server.readings.log(telc))[0].strikes
           .map(it => "{it.restorer}: {it.reason}")
-        == ["Restorer: Wrong tower", "{names[winner]}: Try {winner}"]
+        == ["Restorer: A mistake", "{names[winner]}: Try {winner}"]
     })
   })
 }
@@ -143,7 +140,7 @@ test "the restorer widens a strike from its line, and everyone sees both strikes
       expect figures(tab) == ["+10.0 s/day", "exactly right", "1 time", "Due in 2 days", "Gaining"]
       expect tab.texts(css("del")) == ["15 Apr 2027, 09:00", "Stopped", "Wound"]
       expect tab.texts(css(".strike")) == [
-        "Figures struck out by Restorer on 16 Apr 2027: Wrong tower",
+        "Figures struck out by Restorer on 16 Apr 2027: A mistake",
         "Struck out by Eva on 17 Apr 2027: None of it was here",
       ]
     }
@@ -157,7 +154,7 @@ test "the log can be searched for either strike's reason" {
     Cast { restorer, josef, telc, .. } = cast_with_false_stoppage()
     restorer.send(Server.readings.strike_out(telc, 3, :everything, "None of it was here"))
     tab = josef.open_tab("/clocks/{telc}")
-    tab.type(css("input[type=search]"), each("Wrong tower", "was here"))
+    tab.type(css("input[type=search]"), each("A mistake", "was here"))
     wait(1s)
     expect tab.count(css(".log tbody tr")) == 1 and tab.count(css(".strike")) == 2
   })

@@ -1,0 +1,100 @@
+// What the scenes share: their people and clocks, the reports that those people make, and the ways
+// to enter them. To test a rule with no server, build its log from the visits in visits.tests.
+import calls { Edit }
+import test_tabs { BrowserTab }
+import zone { LocalTime }
+import server/scenarios { TestClient, wait }
+import ../share/clock_details { Details }
+import ../share/czech_time
+import ../share/report { Move, Offset, Report, StrikeScope }
+import ./account { signed_in }
+import ./clocks { Setup }
+import ./people { invited }
+import ./readings
+
+// ## People and clocks
+
+// Most scenes begin with the restorer, and Josef, who keeps the clock in Telč.
+pub data Cast { restorer: TestClient, josef: TestClient, josef_id: Text, telc: Text }
+
+// It's Monday 1 March 2027, just after 10:00 in Czech time.
+pub fn cast() -> Cast {
+  (restorer, (josef, josef_id)) = (signed_in("restorer"), invited("Josef"))
+  telc = restorer.send(Server.clocks.add(town_hall("Telč", josef_id)))
+  Cast { restorer, josef, josef_id, telc }
+}
+
+// The same at a later Czech time, and with a seconds pendulum.
+pub fn cast_on(when: Str) -> Cast {
+  start = czech_time.moment(local(when)) else panic("that hour isn't skipped")
+  wait(start - Clock.now())
+  people = cast()
+  people.change_details(details => { details.pendulum_mm = 994 })
+  people
+}
+
+pub fn town_hall(town: Str, keeper_id: Text?) -> Setup {
+  Setup { details: Details { town, building: "Town hall" }, keeper_id }
+}
+
+pub fn change_setup(restorer: TestClient, id: Str, make_edit: fn(edit Setup)) {
+  saved = restorer.send(Server.clocks.setup_of(id))
+  var changed = copy saved
+  make_edit(edit changed)
+  _ = restorer.send(Server.clocks.update(id, Edit.of(saved, changed)))
+}
+
+pub fn Cast.change_details(self, make_edit: fn(edit Details)) {
+  change_setup(@restorer, @telc, setup => make_edit(edit setup.details))
+}
+
+// Telč's screen, as Josef sees it.
+pub fn Cast.screen(self) -> BrowserTab { @josef.open_tab("/clocks/{@telc}") }
+
+// ## Reports
+
+// The clock is found this far out, and isn't touched.
+pub fn found(offset: Offset) -> Report { Report { finding: :running(offset) } }
+
+// It's found this far out, and is left exactly right.
+pub fn reset(offset: Offset) -> Report { Report { ..found(offset), hands_set_to: 0 } }
+
+// It's reset, and its bob is moved too.
+pub fn turned(offset: Offset, move: Move?) -> Report {
+  Report { ..reset(offset), is_adjusted: true, move }
+}
+
+// ## Entering and striking them
+
+pub fn local(text: Str) -> LocalTime { LocalTime.read(text) else panic("that isn't a time") }
+
+// Reports a visit at 09:00 on a day of February 2027.
+pub fn enter(person: TestClient, clock_id: Str, day: Int, report: Report) {
+  person.send(Server.readings.check_in(clock_id, report, local("2027-02-{day.zero_pad(2)}T09:00")))
+}
+
+// Josef reports a visit to Telč.
+pub fn Cast.enter(self, when: Str, report: Report) {
+  @josef.send(Server.readings.check_in(@telc, report, local(when)))
+}
+
+// Reports a visit at 09:00 on each Monday from 5 April 2027.
+pub fn enter_weekly(person: TestClient, clock_id: Str, reports: [Report]) {
+  first = czech_time.moment(local("2027-04-05T09:00")) else panic("that hour isn't skipped")
+  for week, report in reports {
+    person.send(Server.readings.check_in(clock_id, report, czech_time.minute(first + 168h * week)))
+  }
+}
+
+// The clock gains 70, 84 and then 98 seconds in a week, and is put back each time that it's wound.
+pub fn enter_weekly_resets(person: TestClient, clock_id: Str) {
+  wound = Report { finding: :running(5), is_wound: true }
+  enter(person, clock_id, 5, wound)
+  enter(person, clock_id, 12, Report { ..wound, finding: :running(75), hands_set_to: 0 })
+  enter(person, clock_id, 19, Report { ..wound, finding: :running(84), hands_set_to: -30 })
+  enter(person, clock_id, 26, Report { ..wound, finding: :running(68), hands_set_to: -12 })
+}
+
+pub fn strike(restorer: TestClient, clock_id: Str, number: Int, scope: StrikeScope) {
+  restorer.send(Server.readings.strike_out(clock_id, number, scope, "A mistake"))
+}
