@@ -8,6 +8,7 @@ import ./main { play }
 import ./people { invited }
 import ./readings
 import ./scenes { Cast, cast, change_setup, enter, enter_weekly_resets, local, town_hall }
+import ./screens { dial, rate, resets, verdict, winding }
 
 with scenarios, test_tabs
 
@@ -54,14 +55,14 @@ test "the board picks out the clocks that only look right, are overdue or have s
 test "an open board follows the calendar, and the keepers' reports" {
   play(() => {
     Cast { restorer, josef, telc, .. } = cast()
-    winding = Report { finding: :not_checked, is_wound: true }
-    enter(josef, telc, 22, winding)
+    wound = Report { finding: :not_checked, is_wound: true }
+    enter(josef, telc, 22, wound)
     wait(13h + 59m)
 
     tab = restorer.open_tab("/")
     expect tab.is_visible("No clock is overdue.")
     expect becomes_true(2m, () => tab.texts(css(".overdue span")) == ["1 day overdue"])
-    josef.send(Server.readings.check_in(telc, winding, none))
+    josef.send(Server.readings.check_in(telc, wound, none))
     expect becomes_true(5s, () => tab.is_visible("No clock is overdue."))
   })
 }
@@ -150,7 +151,8 @@ test "a new clock shows no figures, and another keeper can't open it" {
   play(() => {
     Cast { josef, telc, .. } = cast()
     tab = josef.open_tab("/clocks/{telc}")
-    expect tab.texts(css(".stats dt + dd")) == ["—", "—", "0 times", "Due in 7 days"]
+    expect rate(tab) == "—" and dial(tab) == "—" and resets(tab) == "0 times"
+    expect winding(tab) == "Due in 7 days"
     expect tab.is_visible("No rate yet") and tab.count(css(".minute-hand")) == 0
     expect invited("Marie").0
       .open_tab("/clocks/{telc}")
@@ -165,8 +167,8 @@ test "restarting a stopped clock the next day isn't a reset that hides its drift
     enter(josef, telc, 2, Report { finding: :not_checked, hands_set_to: 0 })
     enter(josef, telc, 9, Report { finding: :running(70), hands_set_to: 0 })
     tab = josef.open_tab("/clocks/{telc}")
-    expect tab.texts(css(".stats dt + dd"))[..3] == ["+10.0 s/day", "exactly right", "1 time"]
-    expect tab.texts(css(".verdict .badge")) == ["Gaining"]
+    expect verdict(tab) == "Gaining" and rate(tab) == "+10.0 s/day" and dial(tab) == "exactly right"
+    expect resets(tab) == "1 time"
   })
 }
 

@@ -5,6 +5,7 @@ import ../share/report { Report }
 import ./main { play }
 import ./readings
 import ./scenes { Cast, cast, enter, enter_weekly_resets, local }
+import ./screens { rate }
 import ./visits { checked, day, reset, summer, winter, wound }
 
 with scenarios, test_tabs
@@ -54,7 +55,7 @@ test "the chart goes back to the last adjustment, and no rate crosses its stoppa
     expect rates_in_key(tab) == ["Average", "True rate, −8.0 s/day"]
     expect tab.attribute(css(".rates .stoppage"), "x1") == "50%"
 
-    expect tab.texts(css(".stats dd"))[0] == "−8.0 s/day"
+    expect rate(tab) == "−8.0 s/day"
     expect tab.texts(css(".runs th")).last() == "Average rate"
     expect tab.texts(css(".runs tbody tr")) == [
       "15 Feb 2027 Stoppage 10 days −8.0 s/day",

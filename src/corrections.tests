@@ -1,5 +1,5 @@
 // A reading is put right by striking out its figures and entering it again.
-import test_tabs { BrowserTab, css }
+import test_tabs { css }
 import time
 import server/scenarios { TestClient, wait }
 import ../share/czech_time
@@ -9,13 +9,9 @@ import ./charts
 import ./main { play }
 import ./readings
 import ./scenes { Cast, cast, enter, found, local, reset, strike }
+import ./screens { dial, rate, resets, verdict }
 
 with scenarios, test_tabs
-
-// The rate, the dial, the resets and the verdict.
-fn figures(tab: BrowserTab) -> List<Text> {
-  tab.texts(css(".stats dt + dd"))[..3] + tab.texts(css(".verdict .badge"))
-}
 
 fn strike_mistyped_second_week(restorer: TestClient, clock_id: Str) {
   enter(restorer, clock_id, 1, found(0))
@@ -31,7 +27,8 @@ test "a correction brings back the dial, the verdict and the clock's place on th
     enter(josef, telc, 15, reset(70))
 
     tab = restorer.open_tab("/clocks/{telc}")
-    expect figures(tab) == ["+10.0 s/day", "exactly right", "2 times", "Only looks right"]
+    expect verdict(tab) == "Only looks right" and rate(tab) == "+10.0 s/day"
+    expect dial(tab) == "exactly right" and resets(tab) == "2 times"
     expect tab.is_visible("Over 14 days measured since 1 Feb 2027")
       and tab.count(css(".log tbody tr")) == 4
     expect restorer.open_tab("/").texts(css(".only-look-right a")) == ["Telč, Town hall"]
@@ -46,7 +43,8 @@ test "the week after a correction is measured, and a correction can be corrected
     enter(josef, telc, 22, reset(133))
 
     tab = josef.open_tab("/clocks/{telc}")
-    expect figures(tab) == ["+13.0 s/day", "exactly right", "3 times", "Only looks right"]
+    expect verdict(tab) == "Only looks right" and rate(tab) == "+13.0 s/day"
+    expect dial(tab) == "exactly right" and resets(tab) == "3 times"
     expect tab.is_visible("Over 21 days measured since 1 Feb 2027") and tab.count(css(".bar")) == 3
     for tip in ["1 Feb to 8 Feb: +10.0", "8 Feb to 15 Feb: +10.0", "15 Feb to 22 Feb: +19.0"] {
       expect tab.count(css(".bar[data-tip='{tip} s/day']")) == 1
@@ -55,7 +53,8 @@ test "the week after a correction is measured, and a correction can be corrected
     strike(restorer, telc, 4, :figures)
     enter(josef, telc, 15, reset(49))
     tab.reload()
-    expect figures(tab) == ["+12.0 s/day", "exactly right", "3 times", "Only looks right"]
+    expect verdict(tab) == "Only looks right" and rate(tab) == "+12.0 s/day"
+    expect dial(tab) == "exactly right" and resets(tab) == "3 times"
     expect tab.is_visible("Over 21 days measured since 1 Feb 2027")
   })
 }
@@ -71,7 +70,8 @@ test "a corrected adjustment begins one run, whether or not the correction notes
 
     expect josef.send(Server.charts.runs_of(telc)).size == 2
     tab = josef.open_tab("/clocks/{telc}")
-    expect figures(tab) == ["+1.0 s/day", "1 min 17 s fast", "0 times", "Keeping time"]
+    expect verdict(tab) == "Keeping time" and rate(tab) == "+1.0 s/day"
+    expect dial(tab) == "1 min 17 s fast" and resets(tab) == "0 times"
     expect tab.texts(css(".runs tbody tr"))
       == ["8 Feb 2027 Adjustment 7 days +1.0 s/day", "1 Feb 2027 First reading 7 days +10.0 s/day"]
   })
@@ -86,7 +86,8 @@ test "a corrected restart is one stoppage, and the rate is measured from it" {
     enter(josef, telc, 15, found(19))
 
     tab = josef.open_tab("/clocks/{telc}")
-    expect figures(tab) == ["+2.0 s/day", "19 s fast", "0 times", "Keeping time"]
+    expect verdict(tab) == "Keeping time" and rate(tab) == "+2.0 s/day" and dial(tab) == "19 s fast"
+    expect resets(tab) == "0 times"
     expect josef.send(Server.charts.runs_of(telc)).count(run => run.cause is :stoppage) == 1
   })
 }
@@ -100,8 +101,9 @@ test "a reading that was made just now is corrected by the minute that the log s
     strike(restorer, telc, 2, :figures)
     josef.send(Server.readings.check_in(telc, reset(70), local("2027-03-01T10:00")))
 
-    expect figures(josef.open_tab("/clocks/{telc}"))
-      == ["+10.0 s/day", "exactly right", "1 time", "Gaining"]
+    tab = josef.open_tab("/clocks/{telc}")
+    expect verdict(tab) == "Gaining" and rate(tab) == "+10.0 s/day" and dial(tab) == "exactly right"
+    expect resets(tab) == "1 time"
   })
 }
 
@@ -113,7 +115,8 @@ test "if a correction leaves a reset out, the reset counts and the next week can
     enter(josef, telc, 22, reset(133))
 
     tab = josef.open_tab("/clocks/{telc}")
-    expect figures(tab) == ["+10.0 s/day", "exactly right", "3 times", "Only looks right"]
+    expect verdict(tab) == "Only looks right" and rate(tab) == "+10.0 s/day"
+    expect dial(tab) == "exactly right" and resets(tab) == "3 times"
     expect tab.is_visible("Over 14 days measured since 1 Feb 2027")
   })
 }
@@ -131,10 +134,11 @@ test "a typed time is refused in the minute of a reading that was made just now"
     same_minute = Server.readings.check_in(telc, found(0), local("2027-03-01T10:00"))
     expect restorer.send(same_minute) fails e and e.message == taken
 
-    winding = Report { finding: :not_checked, is_wound: true }
-    josef.send(Server.readings.check_in(telc, winding, none))
+    wound = Report { finding: :not_checked, is_wound: true }
+    josef.send(Server.readings.check_in(telc, wound, none))
     tab = josef.open_tab("/clocks/{telc}")
-    expect figures(tab) == ["+10.0 s/day", "exactly right", "1 time", "Gaining"]
+    expect verdict(tab) == "Gaining" and rate(tab) == "+10.0 s/day" and dial(tab) == "exactly right"
+    expect resets(tab) == "1 time"
     expect tab.count(css(".log tbody tr")) == 3
   })
 }

@@ -5,19 +5,24 @@ import server/scenarios
 import ../share/report { Offset }
 import ./charts { current_spans, unreset_line }
 import ./main { play }
-import ./regulating { cast_in_2026, enter_in_2026, judged, month_lines, rate_period }
+import ./regulating { cast_in_2026, enter_in_2026 }
 import ./scenes { found }
+import ./screens { advice, month_lines, rate, rate_period, verdict }
 import ./visits { Visit, checked, day, wound }
 
 test "the week in which a dial passes six hours out isn't measured" with scenarios, test_tabs {
   play(() => {
     people = cast_in_2026([("11-02", found(-21_560)), ("11-09", found(21_570))])
-    expect judged(people) == ["No rate yet", "—", ""] and month_lines(people).is_empty()
+    tab = people.screen()
+    expect verdict(tab) == "No rate yet" and rate(tab) == "—" and advice(tab) == ""
+    expect month_lines(tab).is_empty()
 
     enter_in_2026(people, [("10-26", found(-21_490)), ("11-16", found(21_500))])
-    expect judged(people) == ["Losing", "−10.0 s/day", "Raise the bob by ¼ of a turn."]
-    expect rate_period(people) == "Over 14 days measured since 26 Oct 2026"
-    expect month_lines(people) == ["November 2026 14 days −140 s −10.0 s/day"]
+    tab.reload()
+    expect verdict(tab) == "Losing" and rate(tab) == "−10.0 s/day"
+    expect advice(tab) == "Raise the bob by ¼ of a turn."
+    expect rate_period(tab) == "Over 14 days measured since 26 Oct 2026"
+    expect month_lines(tab) == ["November 2026 14 days −140 s −10.0 s/day"]
     expect unreset_line(people) == [(-21_490, -21_560), (-21_560, -21_630)]
   })
 }
@@ -25,14 +30,14 @@ test "the week in which a dial passes six hours out isn't measured" with scenari
 test "six hours from how the hands were left is measured, and a second more isn't"
     with scenarios, test_tabs {
   play(() => {
-    (left, offset, rate) = each<(Offset, Offset, Str)>(
+    (left, offset, expected) = each<(Offset, Offset, Str)>(
       (0, 21_600, "+3085.7 s/day"),
       (-1, 21_600, "—"),
       (0, -21_600, "−3085.7 s/day"),
       (1, -21_600, "—"),
     )
-    shown = judged(cast_in_2026([("11-02", found(left)), ("11-09", found(offset))]))
-    expect shown[1] == rate and (shown[0] == "No rate yet") == (rate == "—")
+    tab = cast_in_2026([("11-02", found(left)), ("11-09", found(offset))]).screen()
+    expect rate(tab) == expected and (verdict(tab) == "No rate yet") == (expected == "—")
   })
 }
 

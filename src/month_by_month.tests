@@ -10,6 +10,7 @@ import ./months
 import ./people { invited }
 import ./readings
 import ./scenes { Cast, cast_on, change_setup, enter_weekly, found, local, reset, town_hall }
+import ./screens { month_lines, rate }
 import ./visits { lowered }
 
 with scenarios, test_tabs
@@ -26,9 +27,7 @@ fn cast_after(reports: [Report]) -> Cast {
   people
 }
 
-fn lines(tab: BrowserTab) -> List<Text> { tab.texts(css(".months tbody tr")) }
 fn footnotes(tab: BrowserTab) -> List<Text> { tab.texts(css(".months > p")) }
-fn true_rate(tab: BrowserTab) -> Text { tab.texts(css(".stats dt + dd"))[0] }
 
 // It gains in April, and loses in May.
 fn spring() -> List<Report> {
@@ -44,8 +43,8 @@ test "each month has its own rate, whether or not the hands are reset" {
     tab = cast_after(if each(true, false) { spring() } else { never_reset }).screen()
     expect tab.is_visible("Month by month")
     expect tab.texts(css(".months th")) == ["Month", "Measured", "Drift", "Rate"]
-    expect lines(tab) == [may, april] and footnotes(tab).is_empty()
-    expect true_rate(tab) == "+2.5 s/day"
+    expect month_lines(tab) == [may, april] and footnotes(tab).is_empty()
+    expect rate(tab) == "+2.5 s/day"
   })
 }
 
@@ -57,13 +56,13 @@ test "a month ends at Czech midnight, for a reader in New York too" {
     people.enter("2027-04-24T00:00", reset(0))
     people.enter(when, reset(70))
     expected: List<Text> = ["{month} 2027 7 days +70 s +10.0 s/day"]
-    expect lines(people.screen()) == expected
+    expect month_lines(people.screen()) == expected
 
     abroad = open_blank_tab(browser: "New York")
     abroad.set_time_zone("America/New_York")
     abroad.visit("/clocks/{people.telc}")
     sign_in_by_form(abroad, "restorer", "a-password")
-    expect lines(abroad) == expected
+    expect month_lines(abroad) == expected
   })
 }
 
@@ -72,10 +71,10 @@ test "a rate is marked rough until it's firm" {
     people = cast_after([])
     people.check([("06-01", 0), ("06-02", 10), ("06-05", -9)])
     tab = people.screen()
-    expect lines(tab) == ["June 2027 4 days +1 s +0.3 s/day rough"]
+    expect month_lines(tab) == ["June 2027 4 days +1 s +0.3 s/day rough"]
 
     people.check([("06-06", 0)])
-    expect becomes_true(5s, () => lines(tab) == ["June 2027 5 days +1 s +0.2 s/day"])
+    expect becomes_true(5s, () => month_lines(tab) == ["June 2027 5 days +1 s +0.2 s/day"])
   })
 }
 
@@ -88,7 +87,7 @@ test "there's no table without a stretch, and a month in which none ends has das
     people.enter("2027-07-05T09:00", Report { finding: :not_checked, is_wound: true })
     tab = people.screen()
     expect footnotes(tab).is_empty()
-    expect lines(tab) == [
+    expect month_lines(tab) == [
       "June 2027 63 days −126 s −2.0 s/day",
       "May 2027 — — —",
       "April 2027 7 days +70 s +10.0 s/day",
@@ -100,10 +99,10 @@ test "struck figures leave the table, and their correction enters it" {
   play(() => {
     people = cast_after(spring())
     people.restorer.send(Server.readings.strike_out(people.telc, 5, :figures, "Misread"))
-    expect lines(people.screen()) == [april]
+    expect month_lines(people.screen()) == [april]
 
     people.check([("05-03", -49)])
-    expect lines(people.screen()) == ["May 2027 14 days −84 s −6.0 s/day", april]
+    expect month_lines(people.screen()) == ["May 2027 14 days −84 s −6.0 s/day", april]
   })
 }
 
@@ -111,7 +110,7 @@ test "the hour of summer time counts in no month" {
   play(() => {
     people = cast_after([])
     people.check([("10-18", 0), ("10-25", 70), ("11-01", 3_670), ("11-08", 56)])
-    expect lines(people.screen())
+    expect month_lines(people.screen())
       == ["November 2027 7 days +56 s +8.0 s/day", "October 2027 7 days +70 s +10.0 s/day"]
   })
 }
@@ -121,8 +120,8 @@ test "an adjustment at a month's last check leaves both months their rates" {
     var reports = spring()
     reports[3] = Report { ..reports[3], is_adjusted: true, move: lowered(2) }
     tab = cast_after(reports).screen()
-    expect lines(tab) == [may, april] and footnotes(tab).is_empty()
-    expect true_rate(tab) == "−5.0 s/day"
+    expect month_lines(tab) == [may, april] and footnotes(tab).is_empty()
+    expect rate(tab) == "−5.0 s/day"
   })
 }
 
@@ -135,7 +134,7 @@ test "no month's rate is calculated across an adjustment or a stoppage, and the 
     var reports = spring()
     reports[2] = on_19_april
     tab = cast_after(reports).screen()
-    expect lines(tab) == [may, expected]
+    expect month_lines(tab) == [may, expected]
     expect footnotes(tab)
       == ["A month has no rate if it was measured on both sides of a stoppage or an adjustment."]
   })
@@ -158,15 +157,15 @@ test "the newest 24 months are shown, even once it's retired, and never to anoth
     }
 
     (restorer, josef) = (signed_in("restorer"), signed_in("Josef"))
-    shown = lines(josef.open_tab("/clocks/{telc}"))
+    shown = month_lines(josef.open_tab("/clocks/{telc}"))
     expect shown.size == 24
     expect shown[0] == "May 2029 30 days 0 s 0.0 s/day"
     expect shown[1] == "April 2029 7 days 0 s 0.0 s/day"  // Summer time began after 17 March.
     expect shown[23] == "June 2027 31 days 0 s 0.0 s/day"
 
     change_setup(restorer, telc, setup => { setup.is_retired = true })
-    expect lines(josef.open_tab("/clocks/{telc}")) == shown
-    expect lines(restorer.open_tab("/clocks/{telc}")) == shown
+    expect month_lines(josef.open_tab("/clocks/{telc}")) == shown
+    expect month_lines(restorer.open_tab("/clocks/{telc}")) == shown
 
     (marie, marie_id) = invited("Marie")
     _ = restorer.send(Server.clocks.add(town_hall("Dačice", marie_id)))

@@ -6,6 +6,7 @@ import ../share/report { Finding, Offset }
 import ./main { play }
 import ./people { invited }
 import ./scenes { Cast, cast, enter, enter_weekly_resets, local }
+import ./screens { dial, rate, resets, winding }
 import ./visits { lowered, raised }
 
 with scenarios
@@ -208,14 +209,15 @@ test "a reading that's struck out whole counts for nothing" with test_tabs {
     enter_weekly_resets(josef, telc)
     enter(josef, telc, 28, Report { finding: :stopped, is_adjusted: true, is_wound: true })
     tab = restorer.open_tab("/clocks/{telc}")
-    expect tab.texts(css(".stats dt + dd")) == ["—", "—", "0 times", "Due in 6 days"]
+    expect rate(tab) == "—" and dial(tab) == "—" and resets(tab) == "0 times"
+    expect winding(tab) == "Due in 6 days"
 
     strike_by_form(tab, 5, "All of it", " ")
     expect tab.is_visible("Say why, in up to 300 characters.")
     tab.type("Reason", "Meant for Dačice")
     tab.click("Strike it out")
-    expect tab.texts(css(".stats dt + dd"))
-      == ["+12.0 s/day", "12 s slow", "3 times", "Due in 4 days"]
+    expect rate(tab) == "+12.0 s/day" and dial(tab) == "12 s slow" and resets(tab) == "3 times"
+    expect winding(tab) == "Due in 4 days"
     expect tab.texts(css("del")) == ["28 Feb 2027, 09:00", "Stopped", "Pendulum adjusted · Wound"]
   })
 }

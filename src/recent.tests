@@ -6,6 +6,7 @@ import ./charts { has_line, rates_in_key }
 import ./main { play }
 import ./readings
 import ./scenes { Cast, cast_on, enter_weekly, found, reset }
+import ./screens { rate, rate_period, resets, resets_period, verdict }
 
 with scenarios, test_tabs
 
@@ -23,21 +24,13 @@ fn screen_after(reports: [Report], struck: Int? = none) -> BrowserTab {
   restorer.open_tab("/clocks/{telc}")
 }
 
-// The rate, the resets and the verdict.
-fn figures(tab: BrowserTab) -> List<Text> {
-  [rate, _, resets, ..] = tab.texts(css(".stats dt + dd")) else panic("there are three figures")
-  [rate, resets, tab.texts(css(".verdict .badge"))[0]]
-}
-
-// What the rate and the resets are said to cover.
-fn captions(tab: BrowserTab) -> List<Text> { tab.texts(css(".stats > div:nth-child(odd) dd + dd")) }
-
 test "24 good weeks don't hide four bad ones" {
   play(() => {
     tab = screen_after(weeks(24, found(0)) + weeks(4, reset(-140)))
-    expect figures(tab) == ["−20.0 s/day", "4 times", "Only looks right"]
-    expect captions(tab)
-      == ["Over 28 days measured since 20 Sep 2027", "After the visit on 20 Sep 2027"]
+    expect verdict(tab) == "Only looks right" and rate(tab) == "−20.0 s/day"
+    expect resets(tab) == "4 times"
+    expect rate_period(tab) == "Over 28 days measured since 20 Sep 2027"
+    expect resets_period(tab) == "After the visit on 20 Sep 2027"
     expect tab.texts(css(".verdict")) == [
       "Only looks right It has lost 9 min 20 s in 28 days, which 4 resets have hidden. Raising the bob by about 0.46 mm should correct it.",
     ]
@@ -62,7 +55,8 @@ test "24 good weeks don't hide four bad ones" {
 test "eight weeks of losing don't cancel eight of gaining" {
   play(() => {
     tab = screen_after(weeks(8, reset(-140)) + weeks(8, reset(140)))
-    expect figures(tab) == ["+20.0 s/day", "4 times", "Only looks right"]
+    expect verdict(tab) == "Only looks right" and rate(tab) == "+20.0 s/day"
+    expect resets(tab) == "4 times"
     expect tab.has_text(css(".verdict"), "in 28 days")
     expect tab.has_text(css(".verdict"), "Lowering the bob by about 0.46 mm")
     expect rates_in_key(tab) == ["Average, 0.0 s/day", "True rate, +20.0 s/day"]
@@ -72,7 +66,7 @@ test "eight weeks of losing don't cancel eight of gaining" {
 test "the first bad week is a quarter of the rate" {
   play(() => {
     tab = screen_after(weeks(24, found(0)) + [reset(-140)])
-    expect figures(tab) == ["−5.0 s/day", "1 time", "Losing"]
+    expect verdict(tab) == "Losing" and rate(tab) == "−5.0 s/day" and resets(tab) == "1 time"
     expect tab.has_text(css(".verdict"), "It has lost 2 min 20 s in 28 days.")
   })
 }
@@ -80,7 +74,7 @@ test "the first bad week is a quarter of the rate" {
 test "four good weeks clear a clock of its old drift and resets" {
   play(() => {
     tab = screen_after(weeks(8, reset(70)) + [found(7), found(14), found(21), found(28)])
-    expect figures(tab) == ["+1.0 s/day", "0 times", "Keeping time"]
+    expect verdict(tab) == "Keeping time" and rate(tab) == "+1.0 s/day" and resets(tab) == "0 times"
     expect rates_in_key(tab) == ["Average, +7.0 s/day", "True rate, +1.0 s/day"]
   })
 }
@@ -88,10 +82,11 @@ test "four good weeks clear a clock of its old drift and resets" {
 test "time that couldn't be measured doesn't count towards the 28 days" {
   play(() => {
     tab = screen_after(weeks(24, found(0)) + weeks(4, reset(-140)), struck: 27)
-    expect figures(tab) == ["−10.0 s/day", "4 times", "Only looks right"]
+    expect verdict(tab) == "Only looks right" and rate(tab) == "−10.0 s/day"
+    expect resets(tab) == "4 times"
     expect tab.has_text(css(".verdict"), "It has lost 4 min 40 s in 28 days")
-    expect captions(tab)
-      == ["Over 28 days measured since 6 Sep 2027", "After the visit on 6 Sep 2027"]
+    expect rate_period(tab) == "Over 28 days measured since 6 Sep 2027"
+    expect resets_period(tab) == "After the visit on 6 Sep 2027"
 
     // The true rate is drawn over the four bars, and not over the gap between them.
     expect tab.count(css("line.true-rate")) == 4
@@ -106,10 +101,10 @@ test "the recent stretches don't reach back past an adjustment" {
     tab = screen_after(
       weeks(24, found(0)) + [slow, slow, Report { ..slow, is_adjusted: true }, slow]
     )
-    expect figures(tab) == ["−20.0 s/day", "1 time", "Losing"]
+    expect verdict(tab) == "Losing" and rate(tab) == "−20.0 s/day" and resets(tab) == "1 time"
     expect tab.has_text(css(".verdict"), "It has lost 2 min 20 s in 7 days.")
-    expect captions(tab)
-      == ["Over 7 days measured since 11 Oct 2027", "Since any stoppage or adjustment"]
+    expect rate_period(tab) == "Over 7 days measured since 11 Oct 2027"
+    expect resets_period(tab) == "Since any stoppage or adjustment"
   })
 }
 
@@ -118,8 +113,8 @@ test "a reset at the first reading leaves the count once 28 days are measured" {
     Cast { josef, telc, .. } = cast_on("2027-05-04T12:00")
     enter_weekly(josef, telc, [reset(30), found(70), found(140), found(210), reset(280)])
     tab = josef.open_tab("/clocks/{telc}")
-    expect figures(tab) == ["+10.0 s/day", "1 time", "Gaining"]
-    expect captions(tab)
-      == ["Over 28 days measured since 5 Apr 2027", "After the visit on 5 Apr 2027"]
+    expect verdict(tab) == "Gaining" and rate(tab) == "+10.0 s/day" and resets(tab) == "1 time"
+    expect rate_period(tab) == "Over 28 days measured since 5 Apr 2027"
+    expect resets_period(tab) == "After the visit on 5 Apr 2027"
   })
 }

@@ -11,6 +11,7 @@ import ./main { play }
 import ./people { invited }
 import ./readings
 import ./scenes { Cast, cast, cast_on, change_setup, enter_weekly, found, reset, town_hall, turned }
+import ./screens { advice, rate, verdict }
 import ./visits { lowered, raised }
 
 with scenarios, test_tabs
@@ -37,26 +38,13 @@ pub fn enter_in_2026(people: Cast, reports: [(Str, Report)]) {
   for (day, report) in reports { people.enter("2026-{day}T09:00", report) }
 }
 
-fn rate(tab: BrowserTab) -> Text { tab.texts(css(".stats dt + dd"))[0] }
 fn listed(tab: BrowserTab) -> List<Text> { tab.texts(css(".adjustments tbody tr")) }
-
-fn verdict(tab: BrowserTab) -> Text { tab.texts(css(".verdict .badge"))[0] }
-fn advice(tab: BrowserTab) -> Text { tab.texts(css(".advice")).join(" | ") }
 
 fn to_regulate(tab: BrowserTab) -> List<Text> { tab.texts(css(".to-regulate li")) }
 
 fn worth(tab: BrowserTab) -> Text {
   tab.texts(css(".worth"))[0].replace("A turn of the nut is worth ", "")
 }
-
-// Gives a clock's verdict, true rate and advice.
-pub fn judged(people: Cast) -> List<Text> {
-  tab = people.screen()
-  [verdict(tab), rate(tab), advice(tab)]
-}
-
-pub fn rate_period(people: Cast) -> Text { people.screen().texts(css(".stats dd"))[1] }
-pub fn month_lines(people: Cast) -> List<Text> { people.screen().texts(css(".months tbody tr")) }
 
 const estimate = "43.5 s/day, estimated from the thread pitch and the pendulum's length."
 
@@ -270,7 +258,8 @@ test "no screen has the nut turned for one wild reading, with or without the pit
       people.change_details(details => { details.pitch_mm = none })
     }
 
-    expect judged(people) == ["Losing", "−257.1 s/day", disagreeing]
+    tab = people.screen()
+    expect verdict(tab) == "Losing" and rate(tab) == "−257.1 s/day" and advice(tab) == disagreeing
     for address in ["/", "/clocks/{people.telc}/check-in"] {
       expect advice(people.josef.open_tab(address)) == disagreeing
     }
@@ -285,11 +274,13 @@ test "the checks disagree for as long as the wild reading is recent" {
     people = cast_with_wild_reading()
     for day in ["12-07", "12-14", "12-21"] {
       enter_in_2026(people, [(day, found(0))])
-      expect judged(people) == ["Losing", "−257.1 s/day", disagreeing]
+      tab = people.screen()
+      expect verdict(tab) == "Losing" and rate(tab) == "−257.1 s/day" and advice(tab) == disagreeing
     }
 
     enter_in_2026(people, [("12-28", found(0))])
-    expect judged(people) == ["Keeping time", "0.0 s/day", ""]
+    tab = people.screen()
+    expect verdict(tab) == "Keeping time" and rate(tab) == "0.0 s/day" and advice(tab) == ""
   })
 }
 
@@ -308,7 +299,8 @@ test "one stretch may change the rate by 20.0 s/day, and no more" {
       (-70, -632, "−30.1 s/day", disagreeing),
       (-1_400, -1_400, "−200.0 s/day", "Raise the bob by 4⅝ turns."),
     )
-    expect judged(cast_after_november(usual, last))[1..] == [shown, advised]
+    tab = cast_after_november(usual, last).screen()
+    expect rate(tab) == shown and advice(tab) == advised
   })
 }
 
@@ -316,7 +308,8 @@ test "striking out the wild figures brings the advice back" {
   play(() => {
     people = cast_after_november(70, 632)
     people.restorer.send(Server.readings.strike_out(people.telc, 5, :figures, "Misread"))
-    expect judged(people)[1..] == ["+10.0 s/day", "Lower the bob by ¼ of a turn."]
+    tab = people.screen()
+    expect rate(tab) == "+10.0 s/day" and advice(tab) == "Lower the bob by ¼ of a turn."
   })
 }
 
@@ -326,7 +319,8 @@ test "a wild reading is only caught with 120 other hours to compare" {
       each<(Str, Str)>(("09:00", disagreeing), ("08:59", "Raise the bob by 2¼ turns."))
     people = cast_in_2026([("11-02", found(0)), ("11-08", found(-600))])
     people.enter("2026-11-07T{time}", found(0))
-    expect judged(people) == ["Losing", "−100.0 s/day", advised]
+    tab = people.screen()
+    expect verdict(tab) == "Losing" and rate(tab) == "−100.0 s/day" and advice(tab) == advised
   })
 }
 

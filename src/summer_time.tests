@@ -9,20 +9,16 @@ import ./charts { current_spans, unreset_line }
 import ./main { play }
 import ./months
 import ./readings
-import ./regulating { cast_in_2026, enter_in_2026, judged, month_lines, rate_period }
+import ./regulating { cast_in_2026, enter_in_2026 }
 import ./runs
 import ./scenes { Cast, cast, found, local, reset }
+import ./screens { advice, month_lines, rate, rate_period, verdict }
 import ./visits { Book, Visit, day }
 
 // Enters a visit at which the clock was found this far out, and was put right.
 fn put_right(person: TestClient, clock_id: Str, when: Str, found: Offset) {
   report = Report { finding: :running(found), hands_set_to: 0 }
   person.send(Server.readings.check_in(clock_id, report, local(when)))
-}
-
-fn rate_and_verdict(person: TestClient, clock_id: Str) -> List<Text> {
-  tab = person.open_tab("/clocks/{clock_id}")
-  tab.texts(css(".stats dt + dd"))[..1] + tab.texts(css(".verdict .badge"))
 }
 
 test "a keeper who puts the hands back in the night, and says so later, has a good clock still"
@@ -33,7 +29,8 @@ test "a keeper who puts the hands back in the night, and says so later, has a go
     put_right(josef, telc, "2026-10-18T09:00", 7)
     put_right(josef, telc, "2026-10-25T02:10", 3_607)  // This was the second 02:10.
     put_right(josef, telc, "2026-11-01T09:00", 7)
-    expect rate_and_verdict(josef, telc) == ["+1.0 s/day", "Keeping time"]
+    tab = josef.open_tab("/clocks/{telc}")
+    expect verdict(tab) == "Keeping time" and rate(tab) == "+1.0 s/day"
   })
 }
 
@@ -48,7 +45,8 @@ test "correcting a reading from autumn's second hour doesn't turn that hour into
     restorer.send(Server.readings.check_in(telc, Report { finding: :running(6_307) }, none))
     restorer.send(Server.readings.strike_out(telc, 3, :figures, "Mistyped"))
     put_right(restorer, telc, "2027-10-31T02:10", 3_607)
-    expect rate_and_verdict(restorer, telc) == ["+1.0 s/day", "Keeping time"]
+    tab = restorer.open_tab("/clocks/{telc}")
+    expect verdict(tab) == "Keeping time" and rate(tab) == "+1.0 s/day"
   })
 }
 
@@ -59,7 +57,8 @@ test "a clock that gains five minutes a day isn't said to lose when summer time 
     put_right(josef, telc, "2026-03-21T09:00", 0)
     put_right(josef, telc, "2026-03-22T09:00", 300)
     put_right(josef, telc, "2026-03-29T10:00", 2_100 - 3_600)
-    expect rate_and_verdict(josef, telc) == ["+300.0 s/day", "Only looks right"]
+    tab = josef.open_tab("/clocks/{telc}")
+    expect verdict(tab) == "Only looks right" and rate(tab) == "+300.0 s/day"
   })
 }
 
@@ -68,20 +67,24 @@ test "nothing is measured across two changes, though both checks are in winter t
   play(() => {
     wound = Report { finding: :not_checked, is_wound: true }
     people = cast_in_2026([("03-20", found(0)), ("06-01", wound), ("10-26", reset(3_600))])
-    expect judged(people) == ["No rate yet", "—", ""] and month_lines(people).is_empty()
+    tab = people.screen()
+    expect verdict(tab) == "No rate yet" and rate(tab) == "—" and advice(tab) == ""
+    expect month_lines(tab).is_empty()
 
     enter_in_2026(people, [("11-02", found(70))])
-    expect judged(people)[1] == "+10.0 s/day"
-    expect rate_period(people) == "Over 7 days measured since 26 Oct 2026"
-    expect month_lines(people) == ["November 2026 7 days +70 s +10.0 s/day"]
+    tab.reload()
+    expect rate(tab) == "+10.0 s/day"
+      and rate_period(tab) == "Over 7 days measured since 26 Oct 2026"
+    expect month_lines(tab) == ["November 2026 7 days +70 s +10.0 s/day"]
   })
 }
 
 test "a whole summer can be measured in one stretch" with scenarios, test_tabs {
   play(() => {
     people = cast_in_2026([("03-30", found(0)), ("10-24", found(208))])
-    expect judged(people) == ["Keeping time", "+1.0 s/day", ""]
-    expect rate_period(people) == "Over 208 days measured since 30 Mar 2026"
+    tab = people.screen()
+    expect verdict(tab) == "Keeping time" and rate(tab) == "+1.0 s/day" and advice(tab) == ""
+    expect rate_period(tab) == "Over 208 days measured since 30 Mar 2026"
   })
 }
 
@@ -271,8 +274,8 @@ test "two checks are compared just if no change is between them, however far apa
   expect run.stretches.map(it => (log[it.from].at, log[it.to].at))
     == pairs.filter(((from, to)) => changes_between(from, to) == 0)
 
-  for rate in [run.rate(), run.recent().rate()] + months.lines(log).map(line => line.rate) {
-    expect rate is none or rate?.units == 10 * pace
+  for given in [run.rate(), run.recent().rate()] + months.lines(log).map(line => line.rate) {
+    expect given is none or given?.units == 10 * pace
   }
 }
 

@@ -1,6 +1,6 @@
 // A strike of just a reading's figures can be widened to all of it.
 import tasks
-import test_tabs { BrowserTab, css }
+import test_tabs { css }
 import server/scenarios { becomes_true, kill, start, wait }
 import ../share/report { Report, StrikeScope }
 import ./adjustments
@@ -12,6 +12,7 @@ import ./months
 import ./people { invited }
 import ./readings
 import ./scenes { Cast, cast, cast_on, enter, enter_weekly, local, strike, town_hall }
+import ./screens { dial, rate, rate_period, resets, verdict, winding }
 
 with scenarios, test_tabs
 
@@ -27,18 +28,17 @@ fn cast_with_false_stoppage() -> Cast {
   people
 }
 
-// The rate, the dial, the resets, the winding and the verdict.
-fn figures(tab: BrowserTab) -> List<Text> { tab.texts(css(".stats dt + dd, .verdict .badge")) }
-
 test "widening a strike takes away a false stoppage and winding" {
   play(() => {
     Cast { restorer, telc, .. } = cast_with_false_stoppage()
     tab = restorer.open_tab("/clocks/{telc}")
-    expect figures(tab) == ["—", "—", "0 times", "Due in 6 days", "Stopped"]
+    expect verdict(tab) == "Stopped" and rate(tab) == "—" and dial(tab) == "—"
+    expect resets(tab) == "0 times" and winding(tab) == "Due in 6 days"
 
     strike(restorer, telc, 3, :everything)
     tab.reload()
-    expect figures(tab) == ["+10.0 s/day", "exactly right", "1 time", "Due in 3 days", "Gaining"]
+    expect verdict(tab) == "Gaining" and rate(tab) == "+10.0 s/day" and dial(tab) == "exactly right"
+    expect resets(tab) == "1 time" and winding(tab) == "Due in 3 days"
     expect tab.is_visible("Over 7 days measured since 5 Apr 2027")
   })
 }
@@ -56,14 +56,14 @@ test "a correction outlives the reading that it corrected, but that reading's ad
 
     tab = josef.open_tab("/clocks/{telc}")
     expect josef.send(Server.charts.runs_of(telc)).size == 2
-    expect tab.texts(css(".stats dd"))[..2]
-      == ["+10.0 s/day", "Over 7 days measured since 12 Apr 2027"]
+    expect rate(tab) == "+10.0 s/day"
+    expect rate_period(tab) == "Over 7 days measured since 12 Apr 2027"
 
     strike(restorer, telc, 2, :everything)
     tab.reload()
     expect josef.send(Server.charts.runs_of(telc)).size == 1
-    expect tab.texts(css(".stats dd"))[..2]
-      == ["+10.0 s/day", "Over 14 days measured since 5 Apr 2027"]
+    expect rate(tab) == "+10.0 s/day"
+    expect rate_period(tab) == "Over 14 days measured since 5 Apr 2027"
     expect tab.count(css(".log tbody tr")) == 4
   })
 }
@@ -137,7 +137,9 @@ test "the restorer widens a strike from its line, and everyone sees both strikes
     expect becomes_true(5s, () => tower.is_visible("Gaining"))
 
     for tab in [office, tower] {
-      expect figures(tab) == ["+10.0 s/day", "exactly right", "1 time", "Due in 2 days", "Gaining"]
+      expect verdict(tab) == "Gaining" and rate(tab) == "+10.0 s/day"
+      expect dial(tab) == "exactly right" and resets(tab) == "1 time"
+      expect winding(tab) == "Due in 2 days"
       expect tab.texts(css("del")) == ["15 Apr 2027, 09:00", "Stopped", "Wound"]
       expect tab.texts(css(".strike")) == [
         "Figures struck out by Restorer on 16 Apr 2027: A mistake",
