@@ -1,11 +1,10 @@
 // All dates and times are Czech, wherever the reader is.
 import test_tabs { BrowserTab, css, open_blank_tab }
 import server/scenarios { wait }
-import ../share/report { Report }
 import ./account { sign_in_by_form }
 import ./main { play }
 import ./readings
-import ./scenes { Cast, cast, local }
+import ./scenes { Cast, cast, enter, found, local }
 
 with scenarios, test_tabs
 
@@ -27,8 +26,7 @@ fn search(tab: BrowserTab, words: Str) -> List<Text> {
 test "a reader in New York is given a check's Czech time, and finds it in the log by that" {
   play(() => {
     Cast { josef, telc, .. } = cast()
-    report = Report { finding: :running(5) }
-    josef.send(Server.readings.check_in(telc, report, local("2027-02-28T01:00")))
+    enter(josef, telc, "2027-02-28T01:00", found(5))
     tab = restorer_in("America/New_York", "/clocks/{telc}")
     expect search(tab, "28 Feb 01:00").size == 1
     expect tab.attribute(css("time"), "title") == "28 Feb 2027, 01:00"
@@ -47,7 +45,7 @@ test "the board and a clock's screen say the same in any zone as they do in Prag
   play(() => {
     Cast { josef, telc, .. } = cast()
     when = local(each("2027-02-14T00:05", "2027-02-14T23:55"))
-    josef.send(Server.readings.check_in(telc, Report { finding: :running(5) }, when))
+    josef.send(Server.readings.check_in(telc, found(5), when))
     for address in ["/", "/clocks/{telc}"] {
       at_home = all_that_is_told(restorer_in("Europe/Prague", address))
       for zone in ["America/Los_Angeles", "Pacific/Auckland"] {

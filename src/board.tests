@@ -7,7 +7,7 @@ import ./clocks { Setup }
 import ./main { play }
 import ./people { invited }
 import ./readings
-import ./scenes { Cast, cast, change_setup, enter, enter_weekly_resets, local, town_hall }
+import ./scenes { Cast, cast, change_setup, enter, enter_weekly_resets, february, found, town_hall }
 import ./screens { dial, rate, resets, verdict, winding }
 
 with scenarios, test_tabs
@@ -15,7 +15,7 @@ with scenarios, test_tabs
 // Adds a clock with no keeper, and a report for each of these days of February.
 fn add_clock(restorer: TestClient, town: Str, reports: [(Int, Report)]) -> Text {
   id = restorer.send(Server.clocks.add(town_hall(town, none)))
-  for (day, report) in reports { enter(restorer, id, day, report) }
+  for (day, report) in reports { enter(restorer, id, february(day), report) }
   id
 }
 
@@ -28,7 +28,7 @@ test "the board picks out the clocks that only look right, are overdue or have s
     wound = Report { finding: :running(0), is_wound: true }
     put_on = Report { finding: :running(-40), hands_set_to: 0 }
     _ = add_clock(restorer, "Třešť", [(22, wound), (23, put_on), (24, put_on)])
-    _ = add_clock(restorer, "Dačice", [(21, wound), (26, Report { finding: :running(10) })])
+    _ = add_clock(restorer, "Dačice", [(21, wound), (26, found(10))])
     _ = add_clock(restorer, "Jemnice", [(12, wound), (25, Report { finding: :stopped })])
     gone = add_clock(restorer, "Slavonice", [(1, wound), (2, put_on), (3, put_on)])
     change_setup(restorer, gone, setup => { setup.is_retired = true })
@@ -56,7 +56,7 @@ test "an open board follows the calendar, and the keepers' reports" {
   play(() => {
     Cast { restorer, josef, telc, .. } = cast()
     wound = Report { finding: :not_checked, is_wound: true }
-    enter(josef, telc, 22, wound)
+    enter(josef, telc, february(22), wound)
     wait(13h + 59m)
 
     tab = restorer.open_tab("/")
@@ -127,8 +127,8 @@ test "a losing clock's bob is to be raised, by as much as its pendulum needs" {
     Cast { restorer, .. } = cast()
     details = Details { town: "Dačice", building: "St Lawrence", pendulum_mm: 2_160 }
     id = restorer.send(Server.clocks.add(Setup { details, keeper_id: none }))
-    enter(restorer, id, 20, Report { finding: :running(0) })
-    enter(restorer, id, 25, Report { finding: :running(-150) })
+    enter(restorer, id, february(20), found(0))
+    enter(restorer, id, february(25), found(-150))
     expect restorer.open_tab("/clocks/{id}").texts(css(".verdict")) == [
       "Losing It has lost 2 min 30 s in 5 days. Raising the bob by about 1.50 mm should correct it.",
     ]
@@ -138,8 +138,8 @@ test "a losing clock's bob is to be raised, by as much as its pendulum needs" {
 test "a clock that keeps time gets no remedy and no red hand" {
   play(() => {
     Cast { josef, telc, .. } = cast()
-    enter(josef, telc, 20, Report { finding: :running(0) })
-    enter(josef, telc, 25, Report { finding: :running(10) })
+    enter(josef, telc, february(20), found(0))
+    enter(josef, telc, february(25), found(10))
     tab = josef.open_tab("/clocks/{telc}")
     expect tab.texts(css(".verdict"))
       == ["Keeping time It's within the 3 s a day that's allowed for it."]
@@ -163,9 +163,9 @@ test "a new clock shows no figures, and another keeper can't open it" {
 test "restarting a stopped clock the next day isn't a reset that hides its drift" {
   play(() => {
     Cast { josef, telc, .. } = cast()
-    enter(josef, telc, 1, Report { finding: :stopped })
-    enter(josef, telc, 2, Report { finding: :not_checked, hands_set_to: 0 })
-    enter(josef, telc, 9, Report { finding: :running(70), hands_set_to: 0 })
+    enter(josef, telc, february(1), Report { finding: :stopped })
+    enter(josef, telc, february(2), Report { finding: :not_checked, hands_set_to: 0 })
+    enter(josef, telc, february(9), Report { finding: :running(70), hands_set_to: 0 })
     tab = josef.open_tab("/clocks/{telc}")
     expect verdict(tab) == "Gaining" and rate(tab) == "+10.0 s/day" and dial(tab) == "exactly right"
     expect resets(tab) == "1 time"
@@ -175,7 +175,7 @@ test "restarting a stopped clock the next day isn't a reset that hides its drift
 test "an open screen keeps up with how long ago the clock was checked" {
   play(() => {
     Cast { josef, telc, .. } = cast()
-    josef.send(Server.readings.check_in(telc, Report { finding: :running(5) }, none))
+    josef.send(Server.readings.check_in(telc, found(5), none))
     tab = josef.open_tab("/clocks/{telc}")
     expect tab.texts(css("time")) == ["now"]
     wait(5m + 30s)
@@ -186,10 +186,7 @@ test "an open screen keeps up with how long ago the clock was checked" {
 test "a clock that's checked every four hours is told why it has no rate" {
   play(() => {
     Cast { josef, telc, .. } = cast()
-    for hour in ["08", "12", "16"] {
-      report = Report { finding: :running(5) }
-      josef.send(Server.readings.check_in(telc, report, local("2027-02-01T{hour}:00")))
-    }
+    for hour in ["08", "12", "16"] { enter(josef, telc, "2027-02-01T{hour}:00", found(5)) }
 
     expect josef.open_tab("/clocks/{telc}").has_text(css(".verdict"), "two time checks in a row")
   })

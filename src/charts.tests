@@ -3,8 +3,7 @@ import test_tabs { BrowserTab, css }
 import server/scenarios
 import ../share/report { Report }
 import ./main { play }
-import ./readings
-import ./scenes { Cast, cast, enter, enter_weekly_resets, local }
+import ./scenes { Cast, cast, enter, enter_weekly_resets, february, found }
 import ./screens { rate }
 import ./visits { checked, day, reset, summer, winter, wound }
 
@@ -31,12 +30,12 @@ pub fn rates_in_key(tab: BrowserTab) -> List<Text> { tab.texts(css("span.mean, s
 test "the chart goes back to the last adjustment, and no rate crosses its stoppage" {
   play(() => {
     Cast { josef, telc, .. } = cast()
-    enter(josef, telc, 1, Report { finding: :running(0), is_adjusted: true })
-    enter(josef, telc, 5, Report { finding: :running(200), hands_set_to: 0, is_adjusted: true })
-    enter(josef, telc, 7, Report { finding: :running(20) })
-    enter(josef, telc, 10, Report { finding: :running(35) })
-    enter(josef, telc, 15, Report { finding: :stopped, hands_set_to: 0 })
-    enter(josef, telc, 25, Report { finding: :running(-80) })
+    enter(josef, telc, february(1), Report { finding: :running(0), is_adjusted: true })
+    enter(josef, telc, february(5), Report { ..scenes.reset(200), is_adjusted: true })
+    enter(josef, telc, february(7), found(20))
+    enter(josef, telc, february(10), found(35))
+    enter(josef, telc, february(15), Report { finding: :stopped, hands_set_to: 0 })
+    enter(josef, telc, february(25), found(-80))
     tab = josef.open_tab("/clocks/{telc}")
 
     expect tab.is_visible("Since the adjustment on 5 Feb 2027")
@@ -69,7 +68,7 @@ test "after a stoppage, the old run's average is drawn, and no true rate" {
   play(() => {
     Cast { josef, telc, .. } = cast()
     enter_weekly_resets(josef, telc)
-    enter(josef, telc, 27, Report { finding: :stopped, hands_set_to: 0 })
+    enter(josef, telc, february(27), Report { finding: :stopped, hands_set_to: 0 })
     tab = josef.open_tab("/clocks/{telc}")
     expect tab.count(css("line.mean")) == 1 and tab.count(css(".true-rate")) == 0
   })
@@ -94,7 +93,7 @@ test "the dial's line has a gap where nothing could be measured" {
   play(() => {
     Cast { josef, telc, .. } = cast()
     enter_weekly_resets(josef, telc)
-    enter(josef, telc, 15, Report { finding: :not_checked, hands_set_to: 0 })
+    enter(josef, telc, february(15), Report { finding: :not_checked, hands_set_to: 0 })
     tab = josef.open_tab("/clocks/{telc}")
     expect tab.count(css("line.shown")) == 3 and tab.count(css("line.reset")) == 1
     expect tab.count(css(".bar[data-tip='15 Feb to 19 Feb: +21.0 s/day']")) == 1
@@ -104,9 +103,8 @@ test "the dial's line has a gap where nothing could be measured" {
 test "the two lines are one if nobody has reset the hands, however close some checks are" {
   play(() => {
     Cast { josef, telc, .. } = cast()
-    for (when, found) in [("1T13", 10), ("2T08", 48), ("2T13", 58), ("3T10", 100)] {
-      report = Report { finding: :running(found) }
-      josef.send(Server.readings.check_in(telc, report, local("2027-02-0{when}:00")))
+    for (when, offset) in [("1T13", 10), ("2T08", 48), ("2T13", 58), ("3T10", 100)] {
+      enter(josef, telc, "2027-02-0{when}:00", found(offset))
     }
 
     tab = josef.open_tab("/clocks/{telc}")
@@ -132,7 +130,7 @@ test "no screen has a tooltip for the mouse alone, unless a table has a row for 
   play(() => {
     Cast { restorer, josef, telc, .. } = cast()
     enter_weekly_resets(josef, telc)
-    enter(josef, telc, 15, Report { finding: :stopped, hands_set_to: 0 })
+    enter(josef, telc, february(15), Report { finding: :stopped, hands_set_to: 0 })
     for address in ["/", "/people", "/clocks/{telc}", "/clocks/{telc}/check-in"] {
       tab = restorer.open_tab(address)
       if tab.count(css("summary")) > 0 { tab.press_in(css("summary"), "enter") }
@@ -145,7 +143,8 @@ test "there's nothing to chart straight after an adjustment, even one made at a 
   play(() => {
     Cast { josef, telc, .. } = cast()
     enter_weekly_resets(josef, telc)
-    enter(josef, telc, 27, Report { finding: :stopped, hands_set_to: 0, is_adjusted: true })
+    restart = Report { finding: :stopped, hands_set_to: 0, is_adjusted: true }
+    enter(josef, telc, february(27), restart)
     tab = josef.open_tab("/clocks/{telc}")
     expect tab.is_visible("The charts begin once there are two time checks to compare.")
     expect tab.texts(css(".runs tbody tr")) == ["5 Feb 2027 First reading 21 days +12.0 s/day"]

@@ -8,15 +8,15 @@ import ./account { signed_in }
 import ./charts
 import ./main { play }
 import ./readings
-import ./scenes { Cast, cast, enter, found, local, reset, strike }
+import ./scenes { Cast, cast, enter, february, found, local, reset, strike }
 import ./screens { dial, rate, resets, verdict }
 
 with scenarios, test_tabs
 
 fn strike_mistyped_second_week(restorer: TestClient, clock_id: Str) {
-  enter(restorer, clock_id, 1, found(0))
-  enter(restorer, clock_id, 8, reset(70))
-  enter(restorer, clock_id, 15, reset(700))
+  enter(restorer, clock_id, february(1), found(0))
+  enter(restorer, clock_id, february(8), reset(70))
+  enter(restorer, clock_id, february(15), reset(700))
   strike(restorer, clock_id, 3, :figures)
 }
 
@@ -24,7 +24,7 @@ test "a correction brings back the dial, the verdict and the clock's place on th
   play(() => {
     Cast { restorer, josef, telc, .. } = cast()
     strike_mistyped_second_week(restorer, telc)
-    enter(josef, telc, 15, reset(70))
+    enter(josef, telc, february(15), reset(70))
 
     tab = restorer.open_tab("/clocks/{telc}")
     expect verdict(tab) == "Only looks right" and rate(tab) == "+10.0 s/day"
@@ -39,8 +39,8 @@ test "the week after a correction is measured, and a correction can be corrected
   play(() => {
     Cast { restorer, josef, telc, .. } = cast()
     strike_mistyped_second_week(restorer, telc)
-    enter(josef, telc, 15, reset(70))
-    enter(josef, telc, 22, reset(133))
+    enter(josef, telc, february(15), reset(70))
+    enter(josef, telc, february(22), reset(133))
 
     tab = josef.open_tab("/clocks/{telc}")
     expect verdict(tab) == "Only looks right" and rate(tab) == "+13.0 s/day"
@@ -51,7 +51,7 @@ test "the week after a correction is measured, and a correction can be corrected
     }
 
     strike(restorer, telc, 4, :figures)
-    enter(josef, telc, 15, reset(49))
+    enter(josef, telc, february(15), reset(49))
     tab.reload()
     expect verdict(tab) == "Only looks right" and rate(tab) == "+12.0 s/day"
     expect dial(tab) == "exactly right" and resets(tab) == "3 times"
@@ -62,11 +62,11 @@ test "the week after a correction is measured, and a correction can be corrected
 test "a corrected adjustment begins one run, whether or not the correction notes it" {
   play(() => {
     Cast { restorer, josef, telc, .. } = cast()
-    enter(josef, telc, 1, found(0))
-    enter(josef, telc, 8, Report { ..found(700), is_adjusted: true })
+    enter(josef, telc, february(1), found(0))
+    enter(josef, telc, february(8), Report { ..found(700), is_adjusted: true })
     strike(restorer, telc, 2, :figures)
-    enter(josef, telc, 8, Report { ..found(70), is_adjusted: each(true, false) })
-    enter(josef, telc, 15, found(77))
+    enter(josef, telc, february(8), Report { ..found(70), is_adjusted: each(true, false) })
+    enter(josef, telc, february(15), found(77))
 
     expect josef.send(Server.charts.runs_of(telc)).size == 2
     tab = josef.open_tab("/clocks/{telc}")
@@ -80,10 +80,10 @@ test "a corrected adjustment begins one run, whether or not the correction notes
 test "a corrected restart is one stoppage, and the rate is measured from it" {
   play(() => {
     Cast { restorer, josef, telc, .. } = cast()
-    enter(josef, telc, 8, Report { finding: :stopped, hands_set_to: 500 })
+    enter(josef, telc, february(8), Report { finding: :stopped, hands_set_to: 500 })
     strike(restorer, telc, 1, :figures)
-    enter(josef, telc, 8, Report { finding: :stopped, hands_set_to: 5 })
-    enter(josef, telc, 15, found(19))
+    enter(josef, telc, february(8), Report { finding: :stopped, hands_set_to: 5 })
+    enter(josef, telc, february(15), found(19))
 
     tab = josef.open_tab("/clocks/{telc}")
     expect verdict(tab) == "Keeping time" and rate(tab) == "+2.0 s/day" and dial(tab) == "19 s fast"
@@ -95,11 +95,11 @@ test "a corrected restart is one stoppage, and the rate is measured from it" {
 test "a reading that was made just now is corrected by the minute that the log shows" {
   play(() => {
     Cast { restorer, josef, telc, .. } = cast()
-    josef.send(Server.readings.check_in(telc, found(0), local("2027-02-22T10:00")))
+    enter(josef, telc, "2027-02-22T10:00", found(0))
     wait(20s)
     josef.send(Server.readings.check_in(telc, reset(700), none))
     strike(restorer, telc, 2, :figures)
-    josef.send(Server.readings.check_in(telc, reset(70), local("2027-03-01T10:00")))
+    enter(josef, telc, "2027-03-01T10:00", reset(70))
 
     tab = josef.open_tab("/clocks/{telc}")
     expect verdict(tab) == "Gaining" and rate(tab) == "+10.0 s/day" and dial(tab) == "exactly right"
@@ -111,8 +111,8 @@ test "if a correction leaves a reset out, the reset counts and the next week can
   play(() => {
     Cast { restorer, josef, telc, .. } = cast()
     strike_mistyped_second_week(restorer, telc)
-    enter(josef, telc, 15, found(70))
-    enter(josef, telc, 22, reset(133))
+    enter(josef, telc, february(15), found(70))
+    enter(josef, telc, february(22), reset(133))
 
     tab = josef.open_tab("/clocks/{telc}")
     expect verdict(tab) == "Only looks right" and rate(tab) == "+10.0 s/day"
@@ -128,7 +128,7 @@ const taken = "The log already has a reading for that time."
 test "a typed time is refused in the minute of a reading that was made just now" {
   play(() => {
     Cast { restorer, josef, telc, .. } = cast()
-    josef.send(Server.readings.check_in(telc, found(0), local("2027-02-22T10:00")))
+    enter(josef, telc, "2027-02-22T10:00", found(0))
     wait(20s)
     josef.send(Server.readings.check_in(telc, reset(70), none))
     same_minute = Server.readings.check_in(telc, found(0), local("2027-03-01T10:00"))
@@ -185,9 +185,7 @@ test "a reading in autumn's second hour takes the minute that it shows, and no o
       restorer.send(Server.readings.check_in(telc, found(0), none))
     }
 
-    for minute in [29, 31] {
-      restorer.send(Server.readings.check_in(telc, found(0), local("2027-10-31T02:{minute}")))
-    }
+    for minute in [29, 31] { enter(restorer, telc, "2027-10-31T02:{minute}", found(0)) }
 
     // Both of the readings that share the minute have to be struck.
     typing = Server.readings.check_in(telc, found(0), local("2027-10-31T02:30"))

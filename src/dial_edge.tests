@@ -5,7 +5,7 @@ import server/scenarios
 import ../share/report { Offset }
 import ./charts { current_spans, unreset_line }
 import ./main { play }
-import ./regulating { cast_in_2026, enter_in_2026 }
+import ./regulating { cast_in_2026 }
 import ./scenes { found }
 import ./screens { advice, month_lines, rate, rate_period, verdict }
 import ./visits { Visit, checked, day, wound }
@@ -17,7 +17,7 @@ test "the week in which a dial passes six hours out isn't measured" with scenari
     expect verdict(tab) == "No rate yet" and rate(tab) == "—" and advice(tab) == ""
     expect month_lines(tab).is_empty()
 
-    enter_in_2026(people, [("10-26", found(-21_490)), ("11-16", found(21_500))])
+    people.enter_days(2026, [("10-26", found(-21_490)), ("11-16", found(21_500))])
     tab.reload()
     expect verdict(tab) == "Losing" and rate(tab) == "−10.0 s/day"
     expect advice(tab) == "Raise the bob by ¼ of a turn."

@@ -2,23 +2,18 @@
 import test_tabs { BrowserTab, css, open_blank_tab }
 import time
 import server/scenarios { anonymous, becomes_true, wait }
-import ../share/report { Offset, Report }
+import ../share/report { Report }
 import ./account { sign_in_by_form, signed_in }
 import ./clocks
 import ./main { play }
 import ./months
 import ./people { invited }
 import ./readings
-import ./scenes { Cast, cast_on, change_setup, enter_weekly, found, local, reset, town_hall }
+import ./scenes { Cast, cast_on, change_setup, enter, enter_weekly, found, reset, town_hall }
 import ./screens { month_lines, rate }
 import ./visits { lowered }
 
 with scenarios, test_tabs
-
-// Each is a day in 2027, and what a check found at 09:00 before it reset the hands.
-fn Cast.check(self, checks: [(Str, Offset)]) {
-  for (day, offset) in checks { @enter("2027-{day}T09:00", reset(offset)) }
-}
 
 // The clock had these reports on the Mondays from 5 April.
 fn cast_after(reports: [Report]) -> Cast {
@@ -69,11 +64,11 @@ test "a month ends at Czech midnight, for a reader in New York too" {
 test "a rate is marked rough until it's firm" {
   play(() => {
     people = cast_after([])
-    people.check([("06-01", 0), ("06-02", 10), ("06-05", -9)])
+    people.enter_days(2027, [("06-01", reset(0)), ("06-02", reset(10)), ("06-05", reset(-9))])
     tab = people.screen()
     expect month_lines(tab) == ["June 2027 4 days +1 s +0.3 s/day rough"]
 
-    people.check([("06-06", 0)])
+    people.enter_days(2027, [("06-06", reset(0))])
     expect becomes_true(5s, () => month_lines(tab) == ["June 2027 5 days +1 s +0.2 s/day"])
   })
 }
@@ -83,7 +78,7 @@ test "there's no table without a stretch, and a month in which none ends has das
     people = cast_after([reset(0)])
     expect people.screen().count(css(".months")) == 0
 
-    people.check([("04-12", 70), ("06-14", -126)])
+    people.enter_days(2027, [("04-12", reset(70)), ("06-14", reset(-126))])
     people.enter("2027-07-05T09:00", Report { finding: :not_checked, is_wound: true })
     tab = people.screen()
     expect footnotes(tab).is_empty()
@@ -101,7 +96,7 @@ test "struck figures leave the table, and their correction enters it" {
     people.restorer.send(Server.readings.strike_out(people.telc, 5, :figures, "Misread"))
     expect month_lines(people.screen()) == [april]
 
-    people.check([("05-03", -49)])
+    people.enter_days(2027, [("05-03", reset(-49))])
     expect month_lines(people.screen()) == ["May 2027 14 days −84 s −6.0 s/day", april]
   })
 }
@@ -109,7 +104,9 @@ test "struck figures leave the table, and their correction enters it" {
 test "the hour of summer time counts in no month" {
   play(() => {
     people = cast_after([])
-    people.check([("10-18", 0), ("10-25", 70), ("11-01", 3_670), ("11-08", 56)])
+    people.enter_days(2027, [
+      ("10-18", reset(0)), ("10-25", reset(70)), ("11-01", reset(3_670)), ("11-08", reset(56)),
+    ])
     expect month_lines(people.screen())
       == ["November 2027 7 days +56 s +8.0 s/day", "October 2027 7 days +70 s +10.0 s/day"]
   })
@@ -151,9 +148,7 @@ test "the newest 24 months are shown, even once it's retired, and never to anoth
       month = (first.plus_months(count) else panic("that's a date")).year_month()
       wait(month.last_day().start_of_day() - Clock.now())
       keeper = signed_in("Josef")
-      for day in [10, 17] {
-        keeper.send(Server.readings.check_in(telc, reset(0), local("{month}-{day}T09:00")))
-      }
+      for day in [10, 17] { enter(keeper, telc, "{month}-{day}T09:00", reset(0)) }
     }
 
     (restorer, josef) = (signed_in("restorer"), signed_in("Josef"))
@@ -178,7 +173,9 @@ test "every figure is in view on a phone, even with a long name and a large drif
   set_time_limit(120s)
   play(() => {
     people = cast_after([])
-    people.check([("05-10", 0), ("09-01", -20_000), ("11-01", 0), ("11-02", 29)])
+    people.enter_days(2027, [
+      ("05-10", reset(0)), ("09-01", reset(-20_000)), ("11-01", reset(0)), ("11-02", reset(29)),
+    ])
     tab = people.screen()
     for width in [320, 390, 490] {
       tab.resize(width, 800)

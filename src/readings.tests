@@ -5,7 +5,7 @@ import server/scenarios { anonymous, becomes_true, kill, start }
 import ../share/report { Finding, Offset }
 import ./main { play }
 import ./people { invited }
-import ./scenes { Cast, cast, enter, enter_weekly_resets, local }
+import ./scenes { Cast, cast, enter, enter_weekly_resets, february, local }
 import ./screens { dial, rate, resets, winding }
 import ./visits { lowered, raised }
 
@@ -17,8 +17,8 @@ test "a late report takes its place in the log by when it was made, in Czech tim
   play(() => {
     Cast { restorer, josef, telc, .. } = cast()
     josef.send(Server.readings.check_in(telc, on_time, none))
-    restorer.send(Server.readings.check_in(telc, on_time, local("2026-07-01T12:00")))
-    josef.send(Server.readings.check_in(telc, on_time, local("2027-02-01T12:00")))
+    enter(restorer, telc, "2026-07-01T12:00", on_time)
+    enter(josef, telc, "2027-02-01T12:00", on_time)
 
     lines = josef.send(Server.readings.log(telc))
     expect lines.map(line => "{line.number} {line.author}") == ["1 Josef", "3 Josef", "2 Restorer"]
@@ -41,7 +41,7 @@ test "another keeper or a stranger can neither report on a clock nor read its lo
 test "a time that can't be right is refused, with the reason" {
   play(() => {
     Cast { josef, telc, .. } = cast()
-    josef.send(Server.readings.check_in(telc, on_time, local("2026-03-01T10:05")))
+    enter(josef, telc, "2026-03-01T10:05", on_time)
     for (typed, reason) in [
       ("2027-03-01T10:05", "That time hasn't come yet."),
       ("9999-12-31T23:59", "That time hasn't come yet."),
@@ -165,9 +165,19 @@ test "the log says what was found and done, newest first" with test_tabs {
   play(() => {
     Cast { restorer, josef, telc, .. } = cast()
     expect josef.open_tab("/clocks/{telc}").is_visible("Nobody has checked in yet.")
-    enter(josef, telc, 3, Report { finding: :stopped, hands_set_to: 0, note: "Ice on the hands" })
-    enter(josef, telc, 1, Report { finding: :running(-75), hands_set_to: 5, is_wound: true })
-    enter(restorer, telc, 2, Report { finding: :not_checked, is_adjusted: true })
+    enter(josef, telc, february(3), Report {
+      finding: :stopped,
+      hands_set_to: 0,
+      note: "Ice on the hands",
+    })
+
+    enter(josef, telc, february(1), Report {
+      finding: :running(-75),
+      hands_set_to: 5,
+      is_wound: true,
+    })
+
+    enter(restorer, telc, february(2), Report { finding: :not_checked, is_adjusted: true })
     josef.send(Server.readings.check_in(telc, on_time, none))
 
     expect josef.open_tab("/clocks/{telc}").texts(css(".log tbody tr")) == [
@@ -198,7 +208,7 @@ test "striking out a figure doesn't turn its reset into drift, and the keeper se
 
     // The correction leaves the reset out. It brings back the first week, of 56 seconds, and no
     // more.
-    enter(josef, telc, 12, Report { finding: :running(61) })
+    enter(josef, telc, february(12), Report { finding: :running(61) })
     expect becomes_true(5s, () => office.is_visible("+11.0 s/day"))
   })
 }
@@ -207,7 +217,12 @@ test "a reading that's struck out whole counts for nothing" with test_tabs {
   play(() => {
     Cast { restorer, josef, telc, .. } = cast()
     enter_weekly_resets(josef, telc)
-    enter(josef, telc, 28, Report { finding: :stopped, is_adjusted: true, is_wound: true })
+    enter(josef, telc, february(28), Report {
+      finding: :stopped,
+      is_adjusted: true,
+      is_wound: true,
+    })
+
     tab = restorer.open_tab("/clocks/{telc}")
     expect rate(tab) == "—" and dial(tab) == "—" and resets(tab) == "0 times"
     expect winding(tab) == "Due in 6 days"
@@ -225,9 +240,9 @@ test "a reading that's struck out whole counts for nothing" with test_tabs {
 test "a struck restart has a line through its figure, and not through the stoppage" with test_tabs {
   play(() => {
     Cast { restorer, josef, telc, .. } = cast()
-    enter(josef, telc, 8, Report { finding: :stopped, hands_set_to: 500 })
+    enter(josef, telc, february(8), Report { finding: :stopped, hands_set_to: 500 })
     restorer.send(Server.readings.strike_out(telc, 1, :figures, "Mistyped"))
-    enter(josef, telc, 8, Report { finding: :stopped, hands_set_to: 5 })
+    enter(josef, telc, february(8), Report { finding: :stopped, hands_set_to: 5 })
     expect josef.open_tab("/clocks/{telc}").texts(css("del")) == ["8 min 20 s fast"]
   })
 }
@@ -236,8 +251,8 @@ test "struck turns have a line through them, and the adjustment doesn't" with te
   play(() => {
     Cast { restorer, josef, telc, .. } = cast()
     work = Report { finding: :not_checked, is_adjusted: true, move: raised(4), is_wound: true }
-    enter(josef, telc, 8, Report { ..work, hands_set_to: 5 })
-    enter(josef, telc, 9, Report { ..work, move: lowered(9) })
+    enter(josef, telc, february(8), Report { ..work, hands_set_to: 5 })
+    enter(josef, telc, february(9), Report { ..work, move: lowered(9) })
     for number in [1, 2] {
       restorer.send(Server.readings.strike_out(telc, number, :figures, "Mistyped"))
     }
@@ -268,7 +283,7 @@ test "whatever a reading says, the line goes through just what its strike takes 
     ]
     (hands_set_to, work) = hands[each(0..3)]
     for day in 1..=3 {
-      enter(josef, telc, day, Report { finding, hands_set_to, is_wound: true })
+      enter(josef, telc, february(day), Report { finding, hands_set_to, is_wound: true })
     }
 
     restorer.send(Server.readings.strike_out(telc, 3, :everything, "Misread"))

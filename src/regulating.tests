@@ -21,7 +21,7 @@ with scenarios, test_tabs
 fn cast_after(reports: [Report]) -> Cast {
   people = cast_on("2027-08-01T12:00")
   people.change_details(details => { details.pitch_mm = 1.00 })
-  enter_weekly(people.josef, people.telc, [Report { finding: :running(0) }] + reports)
+  enter_weekly(people.josef, people.telc, [found(0)] + reports)
   people
 }
 
@@ -29,13 +29,8 @@ fn cast_after(reports: [Report]) -> Cast {
 pub fn cast_in_2026(reports: [(Str, Report)]) -> Cast {
   people = cast()
   people.change_details(details => { (details.pendulum_mm, details.pitch_mm) = (994, 1.00) })
-  enter_in_2026(people, reports)
+  people.enter_days(2026, reports)
   people
-}
-
-// Each is for 09:00 on a day such as "11-02".
-pub fn enter_in_2026(people: Cast, reports: [(Str, Report)]) {
-  for (day, report) in reports { people.enter("2026-{day}T09:00", report) }
 }
 
 fn listed(tab: BrowserTab) -> List<Text> { tab.texts(css(".adjustments tbody tr")) }
@@ -273,12 +268,12 @@ test "the checks disagree for as long as the wild reading is recent" {
   play(() => {
     people = cast_with_wild_reading()
     for day in ["12-07", "12-14", "12-21"] {
-      enter_in_2026(people, [(day, found(0))])
+      people.enter_days(2026, [(day, found(0))])
       tab = people.screen()
       expect verdict(tab) == "Losing" and rate(tab) == "−257.1 s/day" and advice(tab) == disagreeing
     }
 
-    enter_in_2026(people, [("12-28", found(0))])
+    people.enter_days(2026, [("12-28", found(0))])
     tab = people.screen()
     expect verdict(tab) == "Keeping time" and rate(tab) == "0.0 s/day" and advice(tab) == ""
   })

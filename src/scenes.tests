@@ -68,14 +68,20 @@ pub fn turned(offset: Offset, move: Move?) -> Report {
 
 pub fn local(text: Str) -> LocalTime { LocalTime.read(text) else panic("that isn't a time") }
 
-// Reports a visit at 09:00 on a day of February 2027.
-pub fn enter(person: TestClient, clock_id: Str, day: Int, report: Report) {
-  person.send(Server.readings.check_in(clock_id, report, local("2027-02-{day.zero_pad(2)}T09:00")))
+// Gives 09:00 on a day of the month before `cast` begins.
+pub fn february(day: Int) -> Text { "2027-02-{day.zero_pad(2)}T09:00" }
+
+// Reports a visit at a Czech time, such as "2027-02-08T09:00".
+pub fn enter(person: TestClient, clock_id: Str, when: Str, report: Report) {
+  person.send(Server.readings.check_in(clock_id, report, local(when)))
 }
 
-// Josef reports a visit to Telč.
-pub fn Cast.enter(self, when: Str, report: Report) {
-  @josef.send(Server.readings.check_in(@telc, report, local(when)))
+// The same, for Josef and Telč.
+pub fn Cast.enter(self, when: Str, report: Report) { enter(@josef, @telc, when, report) }
+
+// Each of these is for 09:00 on a day such as "11-02".
+pub fn Cast.enter_days(self, year: Int, reports: [(Str, Report)]) {
+  for (day, report) in reports { @enter("{year}-{day}T09:00", report) }
 }
 
 // Reports a visit at 09:00 on each Monday from 5 April 2027.
@@ -88,11 +94,11 @@ pub fn enter_weekly(person: TestClient, clock_id: Str, reports: [Report]) {
 
 // The clock gains 70, 84 and then 98 seconds in a week, and is put back each time that it's wound.
 pub fn enter_weekly_resets(person: TestClient, clock_id: Str) {
-  wound = Report { finding: :running(5), is_wound: true }
-  enter(person, clock_id, 5, wound)
-  enter(person, clock_id, 12, Report { ..wound, finding: :running(75), hands_set_to: 0 })
-  enter(person, clock_id, 19, Report { ..wound, finding: :running(84), hands_set_to: -30 })
-  enter(person, clock_id, 26, Report { ..wound, finding: :running(68), hands_set_to: -12 })
+  weeks: [(Int, Offset, Offset?)] = [(5, 5, none), (12, 75, 0), (19, 84, -30), (26, 68, -12)]
+  for (day, offset, left) in weeks {
+    report = Report { ..found(offset), hands_set_to: left, is_wound: true }
+    enter(person, clock_id, february(day), report)
+  }
 }
 
 pub fn strike(restorer: TestClient, clock_id: Str, number: Int, scope: StrikeScope) {

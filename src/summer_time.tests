@@ -1,34 +1,28 @@
 // A dial is read against Czech time, so it seems to jump by an hour twice a year. That isn't drift.
 import test_tabs { css }
 import time
-import server/scenarios { TestClient, wait }
+import server/scenarios { wait }
 import ../share/czech_time { change_in }
-import ../share/report { Offset, Report }
+import ../share/report { Report }
 import ./account { signed_in }
 import ./charts { current_spans, unreset_line }
 import ./main { play }
 import ./months
 import ./readings
-import ./regulating { cast_in_2026, enter_in_2026 }
+import ./regulating { cast_in_2026 }
 import ./runs
-import ./scenes { Cast, cast, found, local, reset }
+import ./scenes { Cast, cast, enter, found, reset }
 import ./screens { advice, month_lines, rate, rate_period, verdict }
 import ./visits { Book, Visit, day }
-
-// Enters a visit at which the clock was found this far out, and was put right.
-fn put_right(person: TestClient, clock_id: Str, when: Str, found: Offset) {
-  report = Report { finding: :running(found), hands_set_to: 0 }
-  person.send(Server.readings.check_in(clock_id, report, local(when)))
-}
 
 test "a keeper who puts the hands back in the night, and says so later, has a good clock still"
     with scenarios, test_tabs {
   play(() => {
     Cast { josef, telc, .. } = cast()
-    put_right(josef, telc, "2026-10-11T09:00", 0)
-    put_right(josef, telc, "2026-10-18T09:00", 7)
-    put_right(josef, telc, "2026-10-25T02:10", 3_607)  // This was the second 02:10.
-    put_right(josef, telc, "2026-11-01T09:00", 7)
+    enter(josef, telc, "2026-10-11T09:00", reset(0))
+    enter(josef, telc, "2026-10-18T09:00", reset(7))
+    enter(josef, telc, "2026-10-25T02:10", reset(3_607))  // This was the second 02:10.
+    enter(josef, telc, "2026-11-01T09:00", reset(7))
     tab = josef.open_tab("/clocks/{telc}")
     expect verdict(tab) == "Keeping time" and rate(tab) == "+1.0 s/day"
   })
@@ -40,11 +34,11 @@ test "correcting a reading from autumn's second hour doesn't turn that hour into
     telc = cast().telc
     wait((time.parse("2027-10-31T01:10:20Z") else panic("that's a time")) - Clock.now())
     restorer = signed_in("restorer")
-    put_right(restorer, telc, "2027-10-17T09:00", 0)
-    put_right(restorer, telc, "2027-10-24T09:00", 7)
-    restorer.send(Server.readings.check_in(telc, Report { finding: :running(6_307) }, none))
+    enter(restorer, telc, "2027-10-17T09:00", reset(0))
+    enter(restorer, telc, "2027-10-24T09:00", reset(7))
+    restorer.send(Server.readings.check_in(telc, found(6_307), none))
     restorer.send(Server.readings.strike_out(telc, 3, :figures, "Mistyped"))
-    put_right(restorer, telc, "2027-10-31T02:10", 3_607)
+    enter(restorer, telc, "2027-10-31T02:10", reset(3_607))
     tab = restorer.open_tab("/clocks/{telc}")
     expect verdict(tab) == "Keeping time" and rate(tab) == "+1.0 s/day"
   })
@@ -54,9 +48,9 @@ test "a clock that gains five minutes a day isn't said to lose when summer time 
     with scenarios, test_tabs {
   play(() => {
     Cast { josef, telc, .. } = cast()
-    put_right(josef, telc, "2026-03-21T09:00", 0)
-    put_right(josef, telc, "2026-03-22T09:00", 300)
-    put_right(josef, telc, "2026-03-29T10:00", 2_100 - 3_600)
+    enter(josef, telc, "2026-03-21T09:00", reset(0))
+    enter(josef, telc, "2026-03-22T09:00", reset(300))
+    enter(josef, telc, "2026-03-29T10:00", reset(2_100 - 3_600))
     tab = josef.open_tab("/clocks/{telc}")
     expect verdict(tab) == "Only looks right" and rate(tab) == "+300.0 s/day"
   })
@@ -71,7 +65,7 @@ test "nothing is measured across two changes, though both checks are in winter t
     expect verdict(tab) == "No rate yet" and rate(tab) == "—" and advice(tab) == ""
     expect month_lines(tab).is_empty()
 
-    enter_in_2026(people, [("11-02", found(70))])
+    people.enter_days(2026, [("11-02", found(70))])
     tab.reload()
     expect rate(tab) == "+10.0 s/day"
       and rate_period(tab) == "Over 7 days measured since 26 Oct 2026"

@@ -11,7 +11,7 @@ import ./main { play }
 import ./months
 import ./people { invited }
 import ./readings
-import ./scenes { Cast, cast, cast_on, enter, enter_weekly, local, strike, town_hall }
+import ./scenes { Cast, cast, cast_on, enter, enter_weekly, february, found, strike, town_hall }
 import ./screens { dial, rate, rate_period, resets, verdict, winding }
 
 with scenarios, test_tabs
@@ -21,9 +21,9 @@ fn cast_with_false_stoppage() -> Cast {
   people = cast_on("2027-04-16T12:00")
   Cast { restorer, josef, telc, .. } = people
   put_back = Report { finding: :running(70), hands_set_to: 0, is_wound: true }
-  enter_weekly(josef, telc, [Report { finding: :running(0) }, put_back])
+  enter_weekly(josef, telc, [found(0), put_back])
   stray = Report { finding: :stopped, is_wound: true }
-  josef.send(Server.readings.check_in(telc, stray, local("2027-04-15T09:00")))
+  enter(josef, telc, "2027-04-15T09:00", stray)
   strike(restorer, telc, 3, :figures)
   people
 }
@@ -47,11 +47,10 @@ test "a correction outlives the reading that it corrected, but that reading's ad
   play(() => {
     Cast { restorer, josef, telc, .. } = cast_on("2027-04-20T12:00")
     adjusted = Report { finding: :running(700), is_adjusted: true }
-    enter_weekly(josef, telc, [Report { finding: :running(0) }, adjusted])
+    enter_weekly(josef, telc, [found(0), adjusted])
     strike(restorer, telc, 2, :figures)
     for (day, offset) in [(12, 70), (19, 140)] {
-      report = Report { finding: :running(offset) }
-      josef.send(Server.readings.check_in(telc, report, local("2027-04-{day}T09:00")))
+      enter(josef, telc, "2027-04-{day}T09:00", found(offset))
     }
 
     tab = josef.open_tab("/clocks/{telc}")
@@ -222,7 +221,7 @@ test "however a log was struck, its answers are those of the widest strikes, mad
     twin = restorer.send(Server.clocks.add(town_hall("Twin", none)))
     lines = acceptable(drawn)
     for i, line in lines {
-      enter(restorer, telc, line.day, line.report)
+      enter(restorer, telc, february(line.day), line.report)
       if line.first is some(scope) { strike(restorer, telc, i + 1, scope) }
     }
 
@@ -237,7 +236,7 @@ test "however a log was struck, its answers are those of the widest strikes, mad
         }
       }
 
-      enter(restorer, twin, line.day, line.report)
+      enter(restorer, twin, february(line.day), line.report)
       if widest is some(scope) { strike(restorer, twin, i + 1, scope) }
     }
 
