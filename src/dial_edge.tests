@@ -5,8 +5,7 @@ import server/scenarios
 import ../share/report { Offset }
 import ./charts { current_spans, unreset_line }
 import ./main { play }
-import ./regulating { cast_in_2026 }
-import ./scenes { found }
+import ./scenes { cast_in_2026, found }
 import ./screens { advice, month_lines, rate, rate_period, verdict }
 import ./visits { Visit, checked, day, wound }
 

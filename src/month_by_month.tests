@@ -9,18 +9,11 @@ import ./main { play }
 import ./months
 import ./people { invited }
 import ./readings
-import ./scenes { Cast, cast_on, change_setup, enter, enter_weekly, found, reset, town_hall }
+import ./scenes { Cast, cast_after, cast_on, change_setup, enter, found, reset, town_hall }
 import ./screens { month_lines, rate }
 import ./visits { lowered }
 
 with scenarios, test_tabs
-
-// The clock had these reports on the Mondays from 5 April.
-fn cast_after(reports: [Report]) -> Cast {
-  people = cast_on("2027-12-01T12:00")
-  enter_weekly(people.josef, people.telc, reports)
-  people
-}
 
 fn footnotes(tab: BrowserTab) -> List<Text> { tab.texts(css(".months > p")) }
 

@@ -10,28 +10,13 @@ import ./clocks { Setup }
 import ./main { play }
 import ./people { invited }
 import ./readings
-import ./scenes { Cast, cast, cast_on, change_setup, enter_weekly, found, reset, town_hall, turned }
+import ./scenes {
+  Cast, cast_after, cast_in_2026, change_setup, enter_weekly, found, reset, town_hall, turned,
+}
 import ./screens { advice, rate, verdict }
 import ./visits { lowered, raised }
 
 with scenarios, test_tabs
-
-// The clock has a pendulum of 994 mm and a pitch of 1 mm. It was exactly right on 5 April, and then
-// had these weekly reports.
-fn cast_after(reports: [Report]) -> Cast {
-  people = cast_on("2027-08-01T12:00")
-  people.change_details(details => { details.pitch_mm = 1.00 })
-  enter_weekly(people.josef, people.telc, [found(0)] + reports)
-  people
-}
-
-// The same clock, with just these reports.
-pub fn cast_in_2026(reports: [(Str, Report)]) -> Cast {
-  people = cast()
-  people.change_details(details => { (details.pendulum_mm, details.pitch_mm) = (994, 1.00) })
-  people.enter_days(2026, reports)
-  people
-}
 
 fn listed(tab: BrowserTab) -> List<Text> { tab.texts(css(".adjustments tbody tr")) }
 
@@ -45,7 +30,7 @@ const estimate = "43.5 s/day, estimated from the thread pitch and the pendulum's
 
 test "until a turn's worth is learned, it's estimated from the pitch" {
   play(() => {
-    people = cast_after([reset(-140)])
+    people = cast_after([found(0), reset(-140)])
     expect rate(people.screen()) == "−20.0 s/day" and worth(people.screen()) == estimate
     expect advice(people.screen()) == "Raise the bob by ½ a turn."
 
@@ -57,7 +42,7 @@ test "until a turn's worth is learned, it's estimated from the pitch" {
 
 test "a coarser thread makes a turn worth more" {
   play(() => {
-    people = cast_after([reset(-35)])
+    people = cast_after([found(0), reset(-35)])
     people.change_details(details => { details.pitch_mm = 2.00 })
     expect worth(people.screen()).starts_with("86.9 s/day, estimated")
     expect advice(people.screen()) == "Less than an eighth of a turn is needed."
@@ -68,7 +53,7 @@ test "a coarser thread makes a turn worth more" {
 
 test "no more than ten turns are advised" {
   play(() => {
-    expect advice(cast_after([reset(-3_500)]).screen())
+    expect advice(cast_after([found(0), reset(-3_500)]).screen())
       == "Raise the bob by 10 turns. More may be needed."
   })
 }
@@ -83,7 +68,7 @@ test "the nut is left alone until the rate is firm" {
       ("2027-04-10T08:59", -25, check_again),
       ("2027-04-10T09:00", -25, "Raise the bob by ⅛ of a turn."),
     )
-    people = cast_after([])
+    people = cast_after([found(0)])
     people.enter(when, reset(offset))
     tab = people.screen()
     expect verdict(tab) == "Losing" and advice(tab) == expected
@@ -93,7 +78,7 @@ test "the nut is left alone until the rate is firm" {
 
 test "an adjustment is measured by the check that follows it, with or without the pitch and length" {
   play(() => {
-    people = cast_after([turned(-140, raised(4))])
+    people = cast_after([found(0), turned(-140, raised(4))])
     if each(false, true) {
       people.change_details(details => { (details.pitch_mm, details.pendulum_mm) = (none, none) })
     }
@@ -110,7 +95,8 @@ test "an adjustment is measured by the check that follows it, with or without th
 
 test "a second adjustment puts the clock right, and adds to what's learned" {
   play(() => {
-    tab = cast_after([turned(-140, raised(4)), turned(-56, raised(3)), reset(14)]).screen()
+    tab = cast_after([found(0), turned(-140, raised(4)), turned(-56, raised(3)), reset(14)])
+      .screen()
     expect rate(tab) == "+2.0 s/day" and worth(tab) == "25.1 s/day, learned from 2 adjustments."
     expect verdict(tab) == "Keeping time" and advice(tab) == ""
   })
@@ -128,7 +114,7 @@ test "an adjustment may go the wrong way, or have no clear effect" {
         "1 turn. More may be needed.",
       ),
     )
-    tab = cast_after([turned(-140, raised(4)), reset(offset)]).screen()
+    tab = cast_after([found(0), turned(-140, raised(4)), reset(offset)]).screen()
     expect listed(tab) == ["12 Apr 2027 Raised ½ −20.0 s/day {outcome}"]
     expect worth(tab) == per_turn and advice(tab) == "Raise the bob by {turns}"
   })
@@ -137,6 +123,7 @@ test "an adjustment may go the wrong way, or have no clear effect" {
 test "every adjustment is listed, newest first, and the last three give the worth" {
   play(() => {
     tab = cast_after([
+      found(0),
       turned(-700, raised(8)),
       turned(-350, raised(4)),
       turned(-210, raised(8)),
@@ -158,7 +145,7 @@ test "an adjustment is judged by the four weeks on each side of it" {
   play(() => {
     (right, slow) = (List.filled(4, reset(0)), List.filled(3, reset(-140)))
     fast = [reset(52), reset(53), reset(52), reset(53)]
-    tab = cast_after(right + slow + [turned(-140, raised(4))] + right + fast).screen()
+    tab = cast_after([found(0)] + right + slow + [turned(-140, raised(4))] + right + fast).screen()
     expect listed(tab) == ["31 May 2027 Raised ½ −20.0 s/day 0.0 s/day As expected"]
     expect rate(tab) == "+7.5 s/day" and worth(tab) == "40.0 s/day, learned from 1 adjustment."
     expect advice(tab) == "Lower the bob by ⅛ of a turn."
@@ -166,7 +153,7 @@ test "an adjustment is judged by the four weeks on each side of it" {
 }
 
 fn cast_with_struck_turns() -> Cast {
-  people = cast_after([turned(-140, raised(4)), reset(-56)])
+  people = cast_after([found(0), turned(-140, raised(4)), reset(-56)])
   people.restorer.send(Server.readings.strike_out(people.telc, 2, :figures, "Mistyped"))
   people
 }
@@ -203,14 +190,15 @@ test "a correction with no adjustment leaves one of unknown size, until the stri
 test "an adjustment that's made to a stopped clock isn't measured" {
   play(() => {
     restart = Report { ..turned(0, raised(4)), finding: :stopped }
-    tab = cast_after([reset(-140), restart, reset(-56)]).screen()
+    tab = cast_after([found(0), reset(-140), restart, reset(-56)]).screen()
     expect listed(tab) == ["19 Apr 2027 Raised ½ −20.0 s/day −8.0 s/day Not measured"]
   })
 }
 
 test "another clock's keeper can't ask for the adjustments or the worth" {
   play(() => {
-    (Cast { telc, .. }, (marie, _)) = (cast_after([turned(-140, raised(4))]), invited("Marie"))
+    (Cast { telc, .. }, (marie, _)) =
+      (cast_after([found(0), turned(-140, raised(4))]), invited("Marie"))
     expect marie.send(Server.adjustments.newest_first(telc)) fails e and e.kind is :not_found
     expect marie.send(Server.board.one(telc)) fails e and e.kind is :not_found
   })
@@ -218,7 +206,7 @@ test "another clock's keeper can't ask for the adjustments or the worth" {
 
 test "a keeper can't set the pitch" {
   play(() => {
-    Cast { restorer, josef, telc, .. } = cast_after([])
+    Cast { restorer, josef, telc, .. } = cast_after([found(0)])
     saved = restorer.send(Server.clocks.setup_of(telc))
     coarser = Setup { ..saved, details: Details { ..saved.details, pitch_mm: 2.00 } }
     expect josef.send(Server.clocks.update(telc, Edit.of(saved, coarser))) fails e
@@ -229,7 +217,8 @@ test "a keeper can't set the pitch" {
 
 test "a clock learns nothing from its keeper's other clock" {
   play(() => {
-    Cast { restorer, josef, josef_id, .. } = cast_after([turned(-140, raised(4)), reset(-56)])
+    Cast { restorer, josef, josef_id, .. } =
+      cast_after([found(0), turned(-140, raised(4)), reset(-56)])
     dacice = restorer.send(Server.clocks.add(town_hall("Dačice", josef_id)))
     enter_weekly(josef, dacice, [reset(0), reset(-140), reset(-56)])
     expect josef.send(Server.board.list()).map(it => it.worth?.per_turn) == [24.0, none]
@@ -323,7 +312,7 @@ test "a wild reading is only caught with 120 other hours to compare" {
 
 test "the advice is on the keeper's card, the check-in form and the board, until it's followed" {
   play(() => {
-    Cast { restorer, josef, telc, .. } = cast_after([reset(-140)])
+    Cast { restorer, josef, telc, .. } = cast_after([found(0), reset(-140)])
     (office, tower) = (restorer.open_tab("/"), josef.open_tab("/"))
     expect to_regulate(office) == ["Telč, Town hall Josef Raise the bob by ½ a turn. −20.0 s/day"]
     expect advice(tower) == "Raise the bob by ½ a turn."
@@ -345,7 +334,7 @@ test "the advice is on the keeper's card, the check-in form and the board, until
 
 test "the board lists the clocks to regulate, furthest from zero first and then by name" {
   play(() => {
-    restorer = cast_after([reset(-140)]).restorer
+    restorer = cast_after([found(0), reset(-140)]).restorer
     for (town, offset) in [
       ("Znojmo", -700), ("Třešť", -140), ("Čáslav", 140), ("Brno", 28), ("Cheb", 7),
     ] {
@@ -365,7 +354,7 @@ test "the board lists the clocks to regulate, furthest from zero first and then 
 
 test "a retired clock gets no advice anywhere" {
   play(() => {
-    Cast { restorer, telc, .. } = cast_after([reset(-140)])
+    Cast { restorer, telc, .. } = cast_after([found(0), reset(-140)])
     change_setup(restorer, telc, setup => { setup.is_retired = true })
     for address in ["/", "/clocks/{telc}", "/clocks/{telc}/check-in"] {
       expect advice(restorer.open_tab(address)) == ""

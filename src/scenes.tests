@@ -33,6 +33,23 @@ pub fn cast_on(when: Str) -> Cast {
   people
 }
 
+// Telč has a seconds pendulum with a pitch of 1 mm, and just these reports, which were made on the
+// Mondays from 5 April 2027. It's now 1 December.
+pub fn cast_after(reports: [Report]) -> Cast {
+  people = cast_on("2027-12-01T12:00")
+  people.change_details(details => { details.pitch_mm = 1.00 })
+  enter_weekly(people.josef, people.telc, reports)
+  people
+}
+
+// The same clock on 1 March 2027, with just these reports, each for 09:00 on a day such as "11-02".
+pub fn cast_in_2026(reports: [(Str, Report)]) -> Cast {
+  people = cast()
+  people.change_details(details => { (details.pendulum_mm, details.pitch_mm) = (994, 1.00) })
+  people.enter_days(2026, reports)
+  people
+}
+
 pub fn town_hall(town: Str, keeper_id: Text?) -> Setup {
   Setup { details: Details { town, building: "Town hall" }, keeper_id }
 }

@@ -9,9 +9,8 @@ import ./charts { current_spans, unreset_line }
 import ./main { play }
 import ./months
 import ./readings
-import ./regulating { cast_in_2026 }
 import ./runs
-import ./scenes { Cast, cast, enter, found, reset }
+import ./scenes { Cast, cast, cast_in_2026, enter, found, reset }
 import ./screens { advice, month_lines, rate, rate_period, verdict }
 import ./visits { Book, Visit, day }
 
