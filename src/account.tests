@@ -1,7 +1,7 @@
 // Scenes get their users from `joined` and `signed_in`, and from people.tests.
 import test_tabs { BrowserTab, open_tab }
 import server/scenarios {
-  Checkpoint, Reply, TestClient, anonymous, as_user, becomes_true, checkpoint, last_as_reply,
+  Checkpoint, Reply, TestClient, anonymous, as_user, becomes_true, checkpoint, last_as_reply, wait,
 }
 import ./main { play }
 import ./people { invited }
@@ -62,5 +62,20 @@ test "nobody joins without the code that was mailed to their address" with scena
     refusal = if anyone_may_join { "That code is wrong" } else { "You need an invitation" }
     expect post_join("bo", code).contains(refusal)
     expect anonymous().send(Server.account.sign_in("bo@example.com", "a-password")) fails _
+  })
+}
+
+test "a call to join is refused, and no mail is sent" with scenarios {
+  play(() => {
+    since = checkpoint()
+    code = each<Text?>(none, "", "k7qm-2x9d-ht4b")
+    expect anonymous()
+        .send(Server.account.join("Ann", "ann@example.com", "a-password", code)) fails e
+      and e.kind is :forbidden
+      and e.message == "You need an invitation to join."
+
+    wait(1m)
+    expect since.outgoing_calls("MAIL ann@example.com").is_empty()
+    expect anonymous().send(Server.account.sign_in("ann@example.com", "a-password")) fails _
   })
 }

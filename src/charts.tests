@@ -3,7 +3,7 @@ import test_tabs { BrowserTab, css }
 import server/scenarios
 import ../share/report { Report }
 import ./main { play }
-import ./scenes { Cast, cast, enter, enter_weekly_resets, february, found }
+import ./scenes { Cast, cast, cast_in_2026, enter, enter_weekly_resets, february, found }
 import ./screens { rate }
 import ./visits { checked, day, reset, summer, winter, wound }
 
@@ -148,6 +148,21 @@ test "there's nothing to chart straight after an adjustment, even one made at a 
     tab = josef.open_tab("/clocks/{telc}")
     expect tab.is_visible("The charts begin once there are two time checks to compare.")
     expect tab.texts(css(".runs tbody tr")) == ["5 Feb 2027 First reading 21 days +12.0 s/day"]
+  })
+}
+
+test "the line has a gap's drift past a winding, but not past a reset with no time check" {
+  play(() => {
+    (at_ten, second_week) = each<(Report, (Int, Int))>(
+      (Report { finding: :not_checked, is_wound: true }, (75, 145)),
+      (Report { finding: :not_checked, hands_set_to: 0 }, (70, 140)),
+    )
+    people = cast_in_2026([("11-02", found(0)), ("11-09", found(70))])
+    people.enter("2026-11-09T10:00", at_ten)
+    people.enter("2026-11-09T12:00", scenes.reset(75))
+    people.enter("2026-11-16T12:00", found(70))
+    expect rate(people.screen()) == "+10.0 s/day"
+    expect unreset_line(people) == [(0, 70), second_week]
   })
 }
 

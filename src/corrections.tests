@@ -8,7 +8,7 @@ import ./account { signed_in }
 import ./charts
 import ./main { play }
 import ./readings
-import ./scenes { Cast, cast, enter, february, found, local, reset, strike }
+import ./scenes { Cast, cast, cast_in_2026, enter, february, found, local, reset, strike }
 import ./screens { dial, rate, resets, verdict }
 
 with scenarios, test_tabs
@@ -56,6 +56,25 @@ test "the week after a correction is measured, and a correction can be corrected
     expect verdict(tab) == "Only looks right" and rate(tab) == "+12.0 s/day"
     expect dial(tab) == "exactly right" and resets(tab) == "3 times"
     expect tab.is_visible("Over 21 days measured since 1 Feb 2027")
+  })
+}
+
+test "the log lists struck readings above their correction, and the later of them first" {
+  play(() => {
+    people = cast_in_2026([("11-02", found(0)), ("11-09", reset(700))])
+    strike(people.restorer, people.telc, 2, :figures)
+    people.enter("2026-11-09T09:00", reset(77))
+    tab = people.screen()
+    as_found = css(".log tbody td:nth-child(2)")
+    expect tab.texts(as_found) == ["11 min 40 s fast", "1 min 17 s fast", "Exactly right"]
+    expect rate(tab) == "+11.0 s/day"
+
+    strike(people.restorer, people.telc, 3, :figures)
+    people.enter("2026-11-09T09:00", reset(70))
+    tab.reload()
+    expect tab.texts(as_found)
+      == ["1 min 17 s fast", "11 min 40 s fast", "1 min 10 s fast", "Exactly right"]
+    expect rate(tab) == "+10.0 s/day" and resets(tab) == "1 time"
   })
 }
 

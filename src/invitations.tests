@@ -1,4 +1,5 @@
 // What becomes of the invitations that a restorer sent, once they're disabled or made a keeper.
+import calls { Edit }
 import tasks
 import server/scenarios { TestClient, anonymous, checkpoint, kill, start }
 import ./account { mailed_code, signed_in }
@@ -75,6 +76,24 @@ test "a restorer's open invitations end with their powers, and don't come back" 
     expect not accept(jan) and not accept(karel)
     expect listed(restorer) == ["Eva", "Marie", "Petr", "Restorer"]
     expect accept(invite(restorer, "Jan", :restorer))
+  })
+}
+
+test "changing an invited person's name or role doesn't make you their sender" {
+  play(() => {
+    (restorer, (eva, eva_id)) = (signed_in("restorer"), invited("Eva", :restorer))
+    (jan, petr) = (invite(eva, "Jan", :keeper), invite(restorer, "Petr", :keeper))
+    for (changer, name) in [(copy restorer, "Jan"), (eva, "Petr")] {
+      id = id_of(changer, name)
+      _ = changer.send(Server.people.rename(id, Edit.of(name, "{name} Novák")))
+      changer.send(Server.people.set_role(id, :restorer))
+    }
+
+    remove(restorer, eva_id, :disabled)
+    expect not accept(jan) and listed(restorer) == ["Eva", "Petr Novák", "Restorer"]
+    expect accept(petr)
+    expect signed_in("Petr").send(Server.account.is_restorer())
+    expect signed_in("Petr").send(Server.account.my_name()) == "Petr Novák"
   })
 }
 

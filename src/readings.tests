@@ -1,11 +1,11 @@
 import tasks
 import test_tabs { BrowserTab, css }
 import time
-import server/scenarios { anonymous, becomes_true, kill, start }
+import server/scenarios { anonymous, becomes_true, kill, start, wait }
 import ../share/report { Finding, Offset }
 import ./main { play }
 import ./people { invited }
-import ./scenes { Cast, cast, enter, enter_weekly_resets, february, local }
+import ./scenes { Cast, cast, cast_in_2026, enter, enter_weekly_resets, february, local, strike }
 import ./screens { dial, rate, resets, winding }
 import ./visits { lowered, raised }
 
@@ -263,6 +263,35 @@ test "struck turns have a line through them, and the adjustment doesn't" with te
       css(".log tbody"),
       "Hands reset, left 5 s fast · Pendulum adjusted · Raised ½ · Wound",
     )
+  })
+}
+
+test "the line leaves a note that repeats a figure alone, and struck work can be searched for"
+    with test_tabs {
+  play(() => {
+    report = Report {
+      finding: :running(-12),
+      hands_set_to: -12,
+      is_adjusted: true,
+      move: lowered(9),
+      is_wound: true,
+      note: "12 s slow again",
+    }
+
+    people = cast_in_2026([("11-02", report)])
+    strike(people.restorer, people.telc, 1, :figures)
+    tab = people.screen()
+    expect tab.texts(css(".log tbody td:nth-child(3)")) == [
+      "Hands reset, left 12 s slow · Pendulum adjusted · Lowered 1⅛ · Wound “12 s slow again” Figures struck out by Restorer on 1 Mar 2027: A mistake",
+    ]
+    expect tab.texts(css("del")) == ["12 s slow", "12 s slow", "Lowered 1⅛"]
+    expect tab.count(css(".written del")) == 0
+
+    for (words, count) in [("Lowered", 1), ("Raised", 0), ("reset, left 12", 1)] {
+      tab.type(css("input[type=search]"), words)
+      wait(1s)
+      expect tab.count(css(".log .strike")) == count
+    }
   })
 }
 

@@ -11,7 +11,8 @@ import ./main { play }
 import ./people { invited }
 import ./readings
 import ./scenes {
-  Cast, cast_after, cast_in_2026, change_setup, enter_weekly, found, reset, town_hall, turned,
+  Cast, cast_after, cast_in_2026, change_setup, enter, enter_weekly, found, reset, strike,
+  town_hall, turned,
 }
 import ./screens { advice, rate, verdict }
 import ./visits { lowered, raised }
@@ -297,6 +298,27 @@ test "striking out the wild figures brings the advice back" {
   })
 }
 
+test "a wild reading counts in an adjustment's outcome and a turn's worth until it's struck" {
+  play(() => {
+    people = cast_in_2026([
+      ("11-02", found(0)),
+      ("11-09", turned(-140, raised(4))),
+      ("11-16", reset(-56)),
+      ("11-23", reset(-56)),
+      ("11-30", reset(1_400)),
+    ])
+    tab = people.screen()
+    expect listed(tab) == ["9 Nov 2026 Raised ½ −20.0 s/day +61.3 s/day As expected"]
+    expect worth(tab) == "162.6 s/day, learned from 1 adjustment." and advice(tab) == disagreeing
+
+    strike(people.restorer, people.telc, 5, :figures)
+    tab.reload()
+    expect listed(tab) == ["9 Nov 2026 Raised ½ −20.0 s/day −8.0 s/day As expected"]
+    expect worth(tab) == "24.0 s/day, learned from 1 adjustment."
+    expect advice(tab) == "Raise the bob by ⅜ of a turn."
+  })
+}
+
 test "a wild reading is only caught with 120 other hours to compare" {
   play(() => {
     (time, advised) =
@@ -348,6 +370,29 @@ test "the board lists the clocks to regulate, furthest from zero first and then 
       "Telč, Town hall Josef Raise the bob by ½ a turn. −20.0 s/day",
       "Třešť, Town hall No keeper Raising the bob a little should correct it. −20.0 s/day",
       "Brno, Town hall No keeper Lowering the bob a little should correct it. +4.0 s/day",
+    ]
+  })
+}
+
+test "a clock whose checks disagree takes its place on the board by its rate" {
+  play(() => {
+    restorer = cast_after_november(70, 632).restorer
+    for (town, offset) in [("Cheb", 70), ("Brno", -280)] {
+      details = Details { town, building: "Town hall", pendulum_mm: 994, pitch_mm: 1.00 }
+      id = restorer.send(Server.clocks.add(Setup { details, keeper_id: none }))
+      enter(restorer, id, "2026-11-02T09:00", found(0))
+      for day in ["09", "16", "23", "30"] {
+        enter(restorer, id, "2026-11-{day}T09:00", reset(offset))
+      }
+    }
+
+    tab = restorer.open_tab("/")
+    expect tab.texts(css(".only-look-right a"))
+      == ["Brno, Town hall", "Telč, Town hall", "Cheb, Town hall"]
+    expect to_regulate(tab) == [
+      "Brno, Town hall No keeper Raise the bob by ⅞ of a turn. −40.0 s/day",
+      "Telč, Town hall Josef {disagreeing} +30.1 s/day",
+      "Cheb, Town hall No keeper Lower the bob by ¼ of a turn. +10.0 s/day",
     ]
   })
 }

@@ -117,6 +117,17 @@ test "after a change, the line goes on from where it stood" with scenarios, test
   })
 }
 
+test "the line begins where the dial stood, even with the hands an hour out"
+    with scenarios, test_tabs {
+  play(() => {
+    people = cast_in_2026([("03-22", found(0)), ("03-29", found(-3_600)), ("04-05", found(-3_530))])
+    tab = people.screen()
+    expect verdict(tab) == "Gaining" and rate(tab) == "+10.0 s/day"
+    expect rate_period(tab) == "Over 7 days measured since 29 Mar 2026"
+    expect unreset_line(people) == [(-3_600, -3_530)]
+  })
+}
+
 // ## A simulated clock, which is visited around a change
 
 table Change | at: Str                | summer_after: Bool {
