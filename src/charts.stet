@@ -5,7 +5,7 @@ import ../share/rate { is_rate_of, per_day }
 import ./access
 import ./runs { Run }
 import ./state { State }
-import ./stretches { Stretch, gain_from, is_passed_over }
+import ./stretches { Stretch, gain_between }
 import ./visits { Visit }
 
 // Gives the oldest run first.
@@ -46,7 +46,8 @@ fn spans(log: [Visit], stretches: [Stretch]) -> List<Span> {
     Stretch { from, to, gain, length } = stretch
     left = log[from].left() else panic("a stretch begins where the hands were known")
     unreset: Int = if found.last() is some(before) {
-      before.unreset + before.gain + (gain_between(log, stretches[i - 1].to, from) else 0)
+      // If the gap can't be measured, the line goes on from where it stood.
+      before.unreset + before.gain + (gain_between(log, stretches[i - 1], stretch) else 0)
     } else {
       left
     }
@@ -56,20 +57,6 @@ fn spans(log: [Visit], stretches: [Stretch]) -> List<Span> {
   }
 
   found
-}
-
-// How far the dial moved by itself between two stretches, which no rate counts. It's none if summer
-// time changed, the hands were reset by an unknown amount, or the dial passed six hours out.
-fn gain_between(log: [Visit], from: Size, to: Size) -> Int? {
-  if log[from].season != log[to].season { return none }
-  var gain = 0, left = try log[from].left()
-  for visit in log[from + 1..to + 1] {
-    if is_passed_over(visit) { continue }
-    gain += try gain_from(left, try visit.found())
-    left = try visit.left()
-  }
-
-  gain
 }
 
 // ## What's proved

@@ -1,11 +1,14 @@
 // Measuring drift. A stretch goes from how one visit left the hands to how the next time check
 // found them. A reset is always between two stretches and never inside one, so it can't count as
 // drift.
-import ../share/report { Offset }
 import ./visits { Visit }
 
 // Over less than this, misreading the dial by a second would swamp the rate.
 const shortest = 6h
+
+// Six hours, in seconds. A dial that passes six hours slow is next read as six hours fast, so one
+// that seems to have moved by more than this has more likely gone a little the other way.
+const most_gain = 21_600
 
 // `from` and `to` are positions in the log. `gain` is in seconds, and is negative for a loss.
 pub data Stretch { from: Size, to: Size, gain: Int, length: Duration }
@@ -25,23 +28,49 @@ pub fn ending_at(log: [Visit], to: Size) -> Stretch? {
       and stretch.gain == found - left
   }
 
-  found = try log[to].found()
-  from = try log[..to].find_last_where(visit => not is_passed_over(visit))
-  left = try log[from].left()
-  (gain, length) = (try gain_from(left, found), log[to].at - log[from].at)
-
-  // Across a change of summer time, nobody can tell the hour from drift.
-  is_one_season = log[from].season is not none and log[from].season == log[to].season
-  if length < shortest or not is_one_season { return none }
+  Leg { from, gain } = try leg_ending_at(log, to)
+  length = log[to].at - log[from].at
+  if length < shortest { return none }
   Stretch { from, to, gain, length }
 }
 
-// A dial that passes six hours slow is next read as six hours fast, so one that seems to have moved
-// by more than six hours has more likely gone a little the other way.
-pub fn gain_from(left: Offset, found: Offset) -> Offset? { Offset.of(Int(found) - left) }
+// How far the dial moved by itself between two stretches, in legs too short for a rate to count.
+// It's none if any part of that gap can't be measured.
+pub fn gain_between(log: [Visit], earlier: Stretch, later: Stretch) -> Int? {
+  require earlier.to <= later.from < log.size
 
-// A visit just to wind the clock doesn't interrupt a stretch.
-pub fn is_passed_over(visit: Visit) -> Bool {
+  var gain = 0, to = later.from
+  while to > earlier.to {
+    leg = try leg_ending_at(log, to)
+    gain += leg.gain
+    to = leg.from
+  }
+
+  gain
+}
+
+// From how one visit left the hands to how the next time check found them, however soon that was.
+data Leg { from: Size, gain: Int }
+
+// Whatever can spoil a measurement is ruled out here, both for a stretch and for a gap.
+fn leg_ending_at(log: [Visit], to: Size) -> Leg? {
+  require to < log.size
+
+  found = try log[to].found()
+  from = try log[..to].find_last_where(visit => not is_passed_over(visit))
+  left = try log[from].left()
+
+  // Across a change of summer time, nobody can tell the hour from drift. A check with no season
+  // could be on either side of one.
+  if log[from].season is none or log[from].season != log[to].season { return none }
+
+  gain = Int(found) - left
+  if gain.abs() > most_gain { return none }
+  Leg { from, gain }
+}
+
+// A visit just to wind the clock doesn't interrupt a leg.
+fn is_passed_over(visit: Visit) -> Bool {
   visit.finding is :not_checked and visit.hands is :untouched and not visit.is_adjusted
 }
 
