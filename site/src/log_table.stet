@@ -15,9 +15,7 @@ pub data Line {
   entered_at: Moment,
   found: Text,
   is_found_a_figure: Bool,
-  work: Text,
-  left: Text?,  // how the hands were left, which `work` gives unless it's exactly right
-  move: Text?,  // which `work` gives too
+  work: List<Phrase>,
   author: Text,
   note: Text,
   struck: StrikeScope?,
@@ -25,6 +23,9 @@ pub data Line {
 }
 
 pub Line is fields.Fields
+
+// One piece of work, as words and then any figure, which is kept apart so that it can be struck.
+pub data Phrase { words: Text, figure: Text = "" }
 
 pub view LogTable(clock_id: Text, rows: List<LogRow>, may_strike: Bool) {
   live lines = rows.map(in_words)
@@ -106,25 +107,14 @@ view Cell(line: Line, field: Str) {
 // If only the figures are struck, the work around them still stands.
 view Work(line: Line) {
   if line.struck == :figures {
-    for i, piece in pieces(line) key i { <Struck is_struck={piece.is_figure} text={piece.text}/> }
+    for i, phrase in line.work key i {
+      {phrase.words}
+      if not phrase.figure.is_empty() { <del>{phrase.figure}</del> }
+    }
   } else {
-    <Struck is_struck={line.struck == :everything} text={line.work}/>
+    text = line.work.map(phrase => phrase.words + phrase.figure).join("")
+    <Struck is_struck={line.struck == :everything} text={text}/>
   }
-}
-
-data Piece { text: Text, is_figure: Bool = false }
-
-// Cuts the work at each of its figures.
-fn pieces(line: Line) -> List<Piece> {
-  var found = List<Piece>(), rest: Str = line.work
-  for figure in [line.left, line.move] {
-    text = figure else continue
-    (before, some(after)) = rest.cut_text(text) else continue
-    found.extend([Piece { text: before }, Piece { text, is_figure: true }])
-    rest = after
-  }
-
-  found + [Piece { text: rest }]
 }
 
 view Struck(is_struck: Bool, text: Str) {
@@ -140,8 +130,6 @@ fn in_words(row: LogRow) -> Line {
     found: found(row.report.finding),
     is_found_a_figure: row.report.finding is :running(_),
     work: work(row.report),
-    left: row.report.hands_set_to.map(offset => words.offset(offset)),
-    move: row.report.move.map(move => words.move(move)),
     author: row.author,
     note: row.report.note,
     struck: row.strikes.last()?.scope,
@@ -158,17 +146,20 @@ fn found(finding: Finding) -> Text {
   }
 }
 
-fn work(report: Report) -> Text {
-  var done = List<Text>()
+// Read one after another, the phrases make a line such as "Hands reset, left 5 s fast · Wound".
+fn work(report: Report) -> List<Phrase> {
+  var done = List<Phrase>()
   if report.hands_set_to is some(offset) {
     verb = if report.finding is :stopped { "Restarted" } else { "Hands reset" }
-    done.push(if offset == 0 { "{verb}" } else { "{verb}, left {words.offset(offset)}" })
+    left = Phrase { words: "{verb}, left ", figure: words.offset(offset) }
+    done.push(if offset == 0 { Phrase { words: verb } } else { left })
   }
 
-  if report.is_adjusted { done.push("Pendulum adjusted") }
-  if report.move is some(move) { done.push(words.move(move)) }
-  if report.is_wound { done.push("Wound") }
-  done.join(" · ")
+  if report.is_adjusted { done.push(Phrase { words: "Pendulum adjusted" }) }
+  if report.move is some(move) { done.push(Phrase { words: "", figure: words.move(move) }) }
+  if report.is_wound { done.push(Phrase { words: "Wound" }) }
+  for i in 1..done.size { done[i].words = " · {done[i].words}" }
+  done
 }
 
 fn strike_note(strike: readings.ShownStrike) -> Text {
