@@ -2,7 +2,7 @@ import server/access_test { Customer }
 import server/scenarios { anonymous }
 import server/two_worlds
 import ../share/report { Report }
-import ./account { joined, signed_in }
+import ./account { signed_in }
 import ./clocks
 import ./main { play }
 import ./people { invited }
@@ -67,7 +67,7 @@ fn set_up_users(name: Str) -> Customer {
   adjustment = Report { ..report, is_adjusted: true, move: raised(4) }
   keeper.send(Server.readings.check_in(id, adjustment, none))
 
-  (signed_out, (leaver, leaver_id)) = (joined("old-{name}"), invited("left-{name}", :restorer))
+  (signed_out, (leaver, leaver_id)) = (invited("old-{name}").0, invited("left-{name}", :restorer))
   expect signed_out.post("/_calls/sign_out", "").status() == 204
   Customer {
     people: [keeper],

@@ -1,8 +1,6 @@
-// Joining, signing in, and a user's own account.
+// Signing in, and a user's own account. The only way to get one is an invitation, in people.stet.
 import calls
 import server/backend { Password, Session, User }
-import ../share/joining { anyone_may_join }
-import ./account_mail
 import ./roles
 import ./state { database, State }
 
@@ -14,10 +12,8 @@ export query my_name(user: User, db: State) -> Text { name_of(db, user.id) }
 
 export query is_restorer(user: User) -> Bool { roles.is_restorer(user.role) }
 
-// The page calls this twice: the first call mails a code, and the second brings it. Without that, a
-// stranger could take someone's address, and be given their clock by a restorer who goes by it. The
-// function that's passed last runs in the transaction that adds the user. It can refuse them or
-// save rows.
+// This always refuses, and the page doesn't call it. It's kept so that a caller is told why.
+// allow(unread): The parameters stay as they were, so that the same calls get this refusal.
 export mutation join(
   edit session: Session,
   name: UserName,
@@ -27,11 +23,7 @@ export mutation join(
 ) by anyone {
   safe to repeat
 
-  if not anyone_may_join { fail calls.forbidden("You need an invitation to join.") }
-  account_mail.check_can_send()
-  backend.sign_up_with_code(edit session, email, password, code, database, (draft, user) => {
-    draft.state.names.insert(user.id, name)
-  })
+  fail calls.forbidden("You need an invitation to join.")
 }
 
 export mutation sign_in(edit session: Session, email: Text, password: Password) by anyone {

@@ -1,7 +1,7 @@
 // Scenes run the real main on a simulated network, disk and clock.
 import test_tabs { open_tab }
 import server/scenarios
-import ./account { joined }  // so that stet eval has it
+import ./people { invited }  // so that stet eval has it
 
 // Starts the server and runs a scene.
 pub fn play(scene: fn()) {

@@ -1,5 +1,8 @@
 // What the scenes share: their people and clocks, the reports that those people make, and the ways
 // to enter them. To test a rule with no server, build its log from the visits in visits.tests.
+//
+// `Server.FILE.NAME(…)` makes the call that the page would. A client's `send` sends it and returns
+// the result, or fails as it would on the page. `post_call` returns the whole reply.
 import calls { Edit }
 import test_tabs { BrowserTab }
 import zone { LocalTime }
