@@ -10,7 +10,7 @@ import ./corrections {
 }
 import ./stretches { ending_at, is_measurable }
 
-part proofs/accounts
+part proofs/placed_visits
 part proofs/log
 
 pub type Hands = untouched | set_to(Offset) | set_to_unknown
@@ -49,15 +49,16 @@ pub fn Visit.left(self) -> Offset? {
 // When a reading was made, and its number, which settles a tie.
 pub type Place = (Moment, Int)
 
-// What stands of a reading and of any that it corrects. A correction takes their places, from
-// `first` to `last`, since its typed minute could put it ahead of a reset that really came first.
-// `latest` is the last of them to be entered, which only the proofs need.
-data Account { visit: Visit, first: Place, last: Place, latest: ProofOnly<Entry> }
+// A visit, and where it goes in the log. It's what stands of a reading and of any that it corrects.
+// A correction takes their places, from `first` to `last`, since its typed minute could put it
+// ahead of a reset that really came first. `latest` is the last to be entered, which only the
+// proofs need.
+data PlacedVisit { visit: Visit, first: Place, last: Place, latest: ProofOnly<Entry> }
 
 // The visits are in the order that they were made.
 pub fn from_log(entries: [Entry]) -> List<Visit> {
   proved require are_numbered_apart(entries)
-  claim is_log_of(entries, accounts_in_order(entries), result)
+  claim is_log_of(entries, placed_in_order(entries), result)
 
   // These don't rest on the rules for corrections, so they would catch a mistake in those.
   claim loses_no_work(entries, result) and invents_no_work(entries, result)
@@ -65,39 +66,39 @@ pub fn from_log(entries: [Entry]) -> List<Visit> {
   claim is_in_time_order(entries, result)
   claim every visit in result { visit.season == czech_time.season(visit.at) }
 
-  in_order = accounts_in_order(entries)
+  placed = placed_in_order(entries)
   var log = List<Visit>(), reached: Place? = none
-  for at, account in in_order {
-    invariant log.size == at and every i in 0..at { log[i] == visit_at(in_order, i) }
-    invariant every i in 0..at { reached is some(end) and in_order[i].last <= end }
-    invariant reached is none or any i in 0..at { in_order[i].last == reached }
+  for at, current in placed {
+    invariant log.size == at and every i in 0..at { log[i] == visit_at(placed, i) }
+    invariant every i in 0..at { reached is some(end) and placed[i].last <= end }
+    invariant reached is none or any i in 0..at { placed[i].last == reached }
 
     // Nobody can say where a figure belongs that was read in the middle of another visit.
-    is_inside = reached is some(end) and account.first < end
-    log.push(if is_inside { account.visit.without_figures() } else { account.visit })
-    reached = max(reached else account.last, account.last)
+    is_inside = reached is some(end) and current.first < end
+    log.push(if is_inside { current.visit.without_figures() } else { current.visit })
+    reached = max(reached else current.last, current.last)
   }
 
-  proof log_does_no_harm(entries, in_order, log)
+  proof log_does_no_harm(entries, placed, log)
   log
 }
 
-fn accounts_in_order(entries: [Entry]) -> List<Account> {
+fn placed_in_order(entries: [Entry]) -> List<PlacedVisit> {
   proved require are_numbered_apart(entries)
-  claim are_accounts_of(entries, result) and are_in_order(result)
+  claim are_visits_of(entries, result) and are_in_order(result)
 
-  accounts(entries).sorted_by(it => it.first)
+  placed_visits(entries).sorted_by(it => it.first)
 }
 
 // A typed reading corrects those entered before it for the same minute whose figures are struck.
-fn accounts(entries: [Entry]) -> List<Account> {
+fn placed_visits(entries: [Entry]) -> List<PlacedVisit> {
   proved require are_numbered_apart(entries)
-  claim are_accounts_of(entries, result)
+  claim are_visits_of(entries, result)
 
   as_entered = entries.sorted_by(it => it.number)
   proof reordering_keeps_entries(entries, as_entered)
 
-  var standing = List<Account>(), uncorrected = Map<LocalTime, List<Account>>()
+  var standing = List<PlacedVisit>(), uncorrected = Map<LocalTime, List<PlacedVisit>>()
   spec var next = -(1 << 63)  // The readings with lower numbers have been dealt with.
   for at, entry in as_entered {
     invariant every i in 0..as_entered.size { (as_entered[i].number < next) == (i < at) }
@@ -111,28 +112,28 @@ fn accounts(entries: [Entry]) -> List<Account> {
     visit = what_stands(entry) else continue
     minute = czech_time.minute(visit.at)
     struck = if entry.reading.is_typed() { uncorrected.swap_remove(minute) else [] } else { [] }
-    account = joined(struck, entry, visit)
+    newest = joined(struck, entry, visit)
     proof takes_what_it_corrects(entries, before.next, entry, struck)
-    proof joins_work(entries, struck, entry, visit, account)
-    proof joins_places(entries, struck, entry, visit, account)
+    proof joins_work(entries, struck, entry, visit, newest)
+    proof joins_places(entries, struck, entry, visit, newest)
 
     if entry.strike is none {
-      standing.push(account)
+      standing.push(newest)
     } else {
-      uncorrected.get_or_insert(minute, []).push(account)
+      uncorrected.get_or_insert(minute, []).push(newest)
     }
 
-    proof adding_keeps_piles(entries, before, account, standing, uncorrected)
+    proof adding_keeps_piles(entries, before, newest, standing, uncorrected)
   }
 
   proof piles_are_complete(entries, next, standing, uncorrected)
   standing + uncorrected.values().flat_map(it => it)
 }
 
-// `visit` is what stands of `entry`, which corrects the accounts in `struck`, if there are any.
-fn joined(struck: [Account], entry: Entry, visit: Visit) -> Account {
+// `visit` is what stands of `entry`, which corrects the visits in `struck`, if there are any.
+fn joined(struck: [PlacedVisit], entry: Entry, visit: Visit) -> PlacedVisit {
   place = (visit.at, entry.number)
-  Account {
+  PlacedVisit {
     visit: corrected(struck.map(it => it.visit), visit),
     first: struck.map(it => it.first).min() else place,
     last: struck.map(it => it.last).max() else place,
@@ -232,49 +233,49 @@ fn Visit.without_figures(self) -> Visit {
 
 // ## What's proved
 
-spec fn is_true_account(entries: [Entry], account: Account) -> Bool {
-  is_among(entries, account.latest)
-    and is_visit_of(entries, account.latest, account.visit)
-    and is_extent_of(entries, account.latest, account.first, account.last)
+spec fn is_true_visit(entries: [Entry], it: PlacedVisit) -> Bool {
+  is_among(entries, it.latest)
+    and is_visit_of(entries, it.latest, it.visit)
+    and is_extent_of(entries, it.latest, it.first, it.last)
 }
 
-spec fn are_apart(accounts: [Account]) -> Bool {
-  every j in 0..accounts.size {
-    every i in 0..j { accounts[i].latest.number != accounts[j].latest.number }
+spec fn are_apart(placed: [PlacedVisit]) -> Bool {
+  every j in 0..placed.size {
+    every i in 0..j { placed[i].latest.number != placed[j].latest.number }
   }
 }
 
-// There's exactly one account of each visit, and it's what the rules in corrections.stet give.
-spec fn are_accounts_of(entries: [Entry], accounts: [Account]) -> Bool {
-  (every it in accounts {
-    is_true_account(entries, it) and is_last_word(entries, it.latest)
+// Each visit is there exactly once, and is what the rules in corrections.stet give.
+spec fn are_visits_of(entries: [Entry], placed: [PlacedVisit]) -> Bool {
+  (every it in placed {
+    is_true_visit(entries, it) and is_last_word(entries, it.latest)
   })
     and (every entry in entries {
       if is_last_word(entries, entry) {
-        any it in accounts { it.latest.number == entry.number }
+        any it in placed { it.latest.number == entry.number }
       }
     })
-    and are_apart(accounts)
+    and are_apart(placed)
 }
 
-spec fn are_in_order(told: [Account]) -> Bool {
-  every j in 0..told.size {
-    every i in 0..j { told[i].first <= told[j].first }
+spec fn are_in_order(placed: [PlacedVisit]) -> Bool {
+  every j in 0..placed.size {
+    every i in 0..j { placed[i].first <= placed[j].first }
   }
 }
 
 // Whether an earlier visit was still going on when this one began.
-spec fn is_inside_another(told: [Account], position: Int) -> Bool {
-  require 0 <= position < told.size
+spec fn is_inside_another(placed: [PlacedVisit], position: Int) -> Bool {
+  require 0 <= position < placed.size
 
-  any i in 0..position { told[position].first < told[i].last }
+  any i in 0..position { placed[position].first < placed[i].last }
 }
 
-spec fn visit_at(told: [Account], position: Int) -> Visit {
-  require 0 <= position < told.size
+spec fn visit_at(placed: [PlacedVisit], position: Int) -> Visit {
+  require 0 <= position < placed.size
 
-  visit = told[position].visit
-  if not is_inside_another(told, position) { return visit }
+  visit = placed[position].visit
+  if not is_inside_another(placed, position) { return visit }
   Visit {
     ..visit,
     finding: if visit.finding is :stopped { :stopped } else { :not_checked },
@@ -284,11 +285,11 @@ spec fn visit_at(told: [Account], position: Int) -> Visit {
 }
 
 // The log has just the visits that the readings tell of, in the order of their first readings.
-spec fn is_log_of(entries: [Entry], told: [Account], log: [Visit]) -> Bool {
-  are_accounts_of(entries, told)
-    and are_in_order(told)
-    and log.size == told.size
-    and every i in 0..log.size { log[i] == visit_at(told, i) }
+spec fn is_log_of(entries: [Entry], placed: [PlacedVisit], log: [Visit]) -> Bool {
+  are_visits_of(entries, placed)
+    and are_in_order(placed)
+    and log.size == placed.size
+    and every i in 0..log.size { log[i] == visit_at(placed, i) }
 }
 
 spec fn Visit.shows(self, event: Event) -> Bool {
@@ -366,11 +367,11 @@ pub proof fn nothing_is_measured_across(
   require are_numbered_apart(entries) and is_among(entries, entry) and is_original(entries, entry)
   require entry.strike?.scope != :everything and event is not :winding and notes(entry, event)
   claim if is_measurable(from_log(entries), from, to) {
-    told = accounts_in_order(entries)
-    not (told[from].last < place_of(entry) < told[to].first)
+    placed = placed_in_order(entries)
+    not (placed[from].last < place_of(entry) < placed[to].first)
   }
 
-  work_interrupts(entries, accounts_in_order(entries), from_log(entries), entry, event, from, to)
+  work_interrupts(entries, placed_in_order(entries), from_log(entries), entry, event, from, to)
 }
 
 // Summer time is kept all through a stretch or not at all, so no change falls inside one.

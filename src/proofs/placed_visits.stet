@@ -1,4 +1,4 @@
-// The proof that `accounts` follows the rules in corrections.stet.
+// The proof that `placed_visits` follows the rules in corrections.stet.
 part of visits
 
 // A reading's number is enough to say which it is.
@@ -19,9 +19,13 @@ proof fn reordering_keeps_entries(entries: [Entry], reordered: [Entry]) {
 
 // ## What the loop keeps true
 
-// The loop has dealt with the readings whose numbers are below `next`. Their accounts lie in piles:
+// The loop has dealt with the readings whose numbers are below `next`. Their visits lie in piles:
 // one of those that stand, which has no label, and one for each minute that awaits a correction.
-spec data Piles { next: Int, standing: List<Account>, uncorrected: Map<LocalTime, List<Account>> }
+spec data Piles {
+  next: Int,
+  standing: List<PlacedVisit>,
+  uncorrected: Map<LocalTime, List<PlacedVisit>>,
+}
 
 spec fn is_next(entries: [Entry], next: Int, entry: Entry) -> Bool {
   is_among(entries, entry)
@@ -40,14 +44,17 @@ spec fn pile_of(entry: Entry) -> LocalTime? {
   if entry.strike is none { none } else { minute_of(entry) }
 }
 
-spec fn waiting(uncorrected: Map<LocalTime, List<Account>>, minute: LocalTime) -> [Account] {
+spec fn waiting(
+  uncorrected: Map<LocalTime, List<PlacedVisit>>,
+  minute: LocalTime,
+) -> [PlacedVisit] {
   uncorrected.get(minute) else []
 }
 
-// Whether a pile has a true account of each visit so far that belongs under its label, and no more.
-spec fn is_pile(entries: [Entry], next: Int, label: LocalTime?, pile: [Account]) -> Bool {
+// Whether a pile has each visit so far that belongs under its label, rightly, and no more.
+spec fn is_pile(entries: [Entry], next: Int, label: LocalTime?, pile: [PlacedVisit]) -> Bool {
   (every it in pile {
-    is_true_account(entries, it)
+    is_true_visit(entries, it)
       and is_last_word_before(entries, next, it.latest)
       and pile_of(it.latest) == label
   })
@@ -62,8 +69,8 @@ spec fn is_pile(entries: [Entry], next: Int, label: LocalTime?, pile: [Account])
 spec fn are_piled(
   entries: [Entry],
   next: Int,
-  standing: [Account],
-  uncorrected: Map<LocalTime, List<Account>>,
+  standing: [PlacedVisit],
+  uncorrected: Map<LocalTime, List<PlacedVisit>>,
 ) -> Bool {
   is_pile(entries, next, none, standing)
     and every minute: LocalTime { is_pile(entries, next, minute, waiting(uncorrected, minute)) }
@@ -81,17 +88,20 @@ proof fn skipping_keeps_piles(entries: [Entry], before: Piles, entry: Entry) {
 
 // ## Joining a reading to those that it corrects
 
-spec fn are_corrected_by(entries: [Entry], correction: Entry, struck: [Account]) -> Bool {
-  (every it in struck {
-    is_true_account(entries, it) and it.latest.strike is not none
-  })
+spec fn are_corrected_by(entries: [Entry], correction: Entry, struck: [PlacedVisit]) -> Bool {
+  (every it in struck { is_true_visit(entries, it) and it.latest.strike is not none })
     and every entry in entries {
       corrects(entries, correction, entry)
         == any it in struck { speaks_for(entries, it.latest, entry) }
     }
 }
 
-proof fn takes_what_it_corrects(entries: [Entry], next: Int, correction: Entry, struck: [Account]) {
+proof fn takes_what_it_corrects(
+  entries: [Entry],
+  next: Int,
+  correction: Entry,
+  struck: [PlacedVisit],
+) {
   require are_identified(entries) and is_next(entries, next, correction) and counts(correction)
   require if correction.reading.is_typed() {
     is_pile(entries, next, minute_of(correction), struck)
@@ -163,16 +173,16 @@ proof fn follows_corrections(entries: [Entry], next: Int, entry: Entry, later: E
 
 proof fn joins_work(
   entries: [Entry],
-  struck: [Account],
+  struck: [PlacedVisit],
   entry: Entry,
   visit: Visit,
-  account: Account,
+  newest: PlacedVisit,
 ) {
   require are_identified(entries)
     and is_among(entries, entry)
     and are_corrected_by(entries, entry, struck)
-  require what_stands(entry) == visit and identical(joined(struck, entry, visit), account)
-  claim is_visit_of(entries, entry, account.visit)
+  require what_stands(entry) == visit and identical(joined(struck, entry, visit), newest)
+  claim is_visit_of(entries, entry, newest.visit)
 
   prove every event: Event {
     is_noted(entries, entry, event)
@@ -195,23 +205,23 @@ proof fn joins_work(
     == (notes(entry, :adjustment) or visits.any(it => it.is_adjusted))
   prove is_noted(entries, entry, :winding)
     == (notes(entry, :winding) or visits.any(it => it.is_wound))
-  prove account.visit.is_wound == is_noted(entries, entry, :winding)
-  prove account.visit.is_adjusted == is_noted(entries, entry, :adjustment)
-  prove (account.visit.finding is :stopped) == is_noted(entries, entry, :stoppage)
+  prove newest.visit.is_wound == is_noted(entries, entry, :winding)
+  prove newest.visit.is_adjusted == is_noted(entries, entry, :adjustment)
+  prove (newest.visit.finding is :stopped) == is_noted(entries, entry, :stoppage)
 }
 
 proof fn joins_places(
   entries: [Entry],
-  struck: [Account],
+  struck: [PlacedVisit],
   entry: Entry,
   visit: Visit,
-  account: Account,
+  newest: PlacedVisit,
 ) {
   require are_identified(entries)
     and is_among(entries, entry)
     and are_corrected_by(entries, entry, struck)
-  require visit.at == entry.reading.made_at and identical(joined(struck, entry, visit), account)
-  claim is_extent_of(entries, entry, account.first, account.last)
+  require visit.at == entry.reading.made_at and identical(joined(struck, entry, visit), newest)
+  claim is_extent_of(entries, entry, newest.first, newest.last)
 
   if struck.is_empty() {
     prove gives_place(entries, entry, entry)
@@ -222,48 +232,47 @@ proof fn joins_places(
         == any it in struck { gives_place(entries, it.latest, original) }
     }
 
-    prove any it in struck { it.first == account.first }
-    prove any it in struck { it.last == account.last }
-    prove every it in struck { account.first <= it.first and it.last <= account.last }
+    prove any it in struck { it.first == newest.first }
+    prove any it in struck { it.last == newest.last }
+    prove every it in struck { newest.first <= it.first and it.last <= newest.last }
   }
 }
 
-// ## Putting the account on its pile
+// ## Putting the visit on its pile
 
-spec fn updated(pile: [Account], label: LocalTime?, account: Account) -> [Account] {
-  is_taken = account.latest.reading.is_typed() and label == minute_of(account.latest)
-  (if is_taken { [] } else { pile })
-    + (if label == pile_of(account.latest) { [account] } else { [] })
+spec fn updated(pile: [PlacedVisit], label: LocalTime?, newest: PlacedVisit) -> [PlacedVisit] {
+  is_taken = newest.latest.reading.is_typed() and label == minute_of(newest.latest)
+  (if is_taken { [] } else { pile }) + (if label == pile_of(newest.latest) { [newest] } else { [] })
 }
 
 proof fn adding_keeps_piles(
   entries: [Entry],
   before: Piles,
-  account: Account,
-  standing: [Account],
-  uncorrected: Map<LocalTime, List<Account>>,
+  newest: PlacedVisit,
+  standing: [PlacedVisit],
+  uncorrected: Map<LocalTime, List<PlacedVisit>>,
 ) {
-  require are_identified(entries) and is_next(entries, before.next, account.latest)
+  require are_identified(entries) and is_next(entries, before.next, newest.latest)
   require are_piled(entries, before.next, before.standing, before.uncorrected)
-  require counts(account.latest) and is_true_account(entries, account)
-  require identical(standing, updated(before.standing, none, account))
+  require counts(newest.latest) and is_true_visit(entries, newest)
+  require identical(standing, updated(before.standing, none, newest))
   require every minute: LocalTime {
     identical(
       waiting(uncorrected, minute),
-      updated(waiting(before.uncorrected, minute), minute, account),
+      updated(waiting(before.uncorrected, minute), minute, newest),
     )
   }
 
-  claim are_piled(entries, account.latest.number + 1, standing, uncorrected)
+  claim are_piled(entries, newest.latest.number + 1, standing, uncorrected)
 
-  pile_is_updated(entries, before.next, account, none, before.standing, standing)
+  pile_is_updated(entries, before.next, newest, none, before.standing, standing)
   prove every minute: LocalTime {
-    is_pile(entries, account.latest.number + 1, minute, waiting(uncorrected, minute))
+    is_pile(entries, newest.latest.number + 1, minute, waiting(uncorrected, minute))
   } by {
     pile_is_updated(
       entries,
       before.next,
-      account,
+      newest,
       minute,
       waiting(before.uncorrected, minute),
       waiting(uncorrected, minute),
@@ -274,17 +283,17 @@ proof fn adding_keeps_piles(
 proof fn pile_is_updated(
   entries: [Entry],
   next: Int,
-  account: Account,
+  newest: PlacedVisit,
   label: LocalTime?,
-  before: [Account],
-  after: [Account],
+  before: [PlacedVisit],
+  after: [PlacedVisit],
 ) {
   require are_identified(entries)
-    and is_next(entries, next, account.latest)
+    and is_next(entries, next, newest.latest)
     and is_pile(entries, next, label, before)
-  require counts(account.latest) and is_true_account(entries, account)
-  require identical(after, updated(before, label, account))
-  claim is_pile(entries, account.latest.number + 1, label, after)
+  require counts(newest.latest) and is_true_visit(entries, newest)
+  require identical(after, updated(before, label, newest))
+  claim is_pile(entries, newest.latest.number + 1, label, after)
 }
 
 // ## Gathering the piles
@@ -292,13 +301,13 @@ proof fn pile_is_updated(
 proof fn piles_are_complete(
   entries: [Entry],
   next: Int,
-  standing: [Account],
-  uncorrected: Map<LocalTime, List<Account>>,
+  standing: [PlacedVisit],
+  uncorrected: Map<LocalTime, List<PlacedVisit>>,
 ) {
   require are_identified(entries) and every it in entries { it.number < next }
   require is_pile(entries, next, none, standing)
   require every minute: LocalTime { is_pile(entries, next, minute, waiting(uncorrected, minute)) }
-  claim are_accounts_of(entries, standing + uncorrected.values().flat_map(it => it))
+  claim are_visits_of(entries, standing + uncorrected.values().flat_map(it => it))
 
   piles = uncorrected.values()
   minutes = uncorrected.keys()
@@ -337,7 +346,7 @@ proof fn piles_stay_apart(
   entries: [Entry],
   next: Int,
   minutes: [LocalTime],
-  piles: [List<Account>],
+  piles: [List<PlacedVisit>],
 ) {
   require are_identified(entries) and minutes.size == piles.size
   require every j in 0..minutes.size {
@@ -346,9 +355,8 @@ proof fn piles_stay_apart(
 
   require every i in 0..piles.size { is_pile(entries, next, minutes[i], piles[i]) }
   claim are_apart(piles.flat_map(it => it))
-  claim every account in piles.flat_map(it => it) {
-    is_among(entries, account.latest)
-      and any minute in minutes { pile_of(account.latest) == minute }
+  claim every it in piles.flat_map(pile => pile) {
+    is_among(entries, it.latest) and any minute in minutes { pile_of(it.latest) == minute }
   }
 
   if piles.size > 0 {
