@@ -81,8 +81,9 @@ pub fn Tower.entries(self, db: State) -> List<Entry> {
     entries.push(Entry { number, reading: @open(row.value()), strike })
   }
 
-  // A correction goes before the reading that it replaces, as it does anyway if that was made some
-  // seconds past the minute.
+  // The tie only settles the order of the log's rows, where a struck reading shows above its
+  // correction, as it does anyway if it was made some seconds past the minute. No figure depends on
+  // it, since visits.stet sorts the entries again by number.
   entries.sort_by(entry => (entry.reading.made_at, entry.strike is not none))
   entries
 }

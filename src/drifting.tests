@@ -1,5 +1,6 @@
 // A simulated clock that really drifts, whose keeper reports late, mistypes and corrects. What the
-// app should say is worked out from the clock itself, with none of the app's code.
+// app should say is worked out from the clock itself. The only code of the app's that it shares is
+// czech_time, for dates and seasons, which share/czech_time.tests compares with the law.
 import time { YearMonth }
 import server/scenarios { wait }
 import ../share/clock_details { Details, Tolerance }
