@@ -5,7 +5,7 @@ import ../share/czech_time
 import ../share/month { MonthLine }
 import ../share/rate { is_firm, per_day }
 import ./access
-import ./runs { breaks_run }
+import ./runs { breaks_run, cross_no_break }
 import ./state { State }
 import ./stretches { Stretch, ending_at }
 import ./visits { Visit }
@@ -162,15 +162,4 @@ spec fn has_figures_of(log: [Visit], own: [Stretch], shown: MonthLine) -> Bool {
       shown.rate is none
     })
     and shown.is_rough == (shown.rate is not none and length < 120h and -60 <= gain <= 60)
-}
-
-// Nothing was found stopped or adjusted from the start of any of them to the end of any other.
-spec fn cross_no_break(log: [Visit], own: [Stretch]) -> Bool {
-  every first in own {
-    every last in own {
-      last.to < log.size
-        and (every i in first.from + 1..=last.to { log[i].finding is not :stopped })
-        and (every i in first.from + 1..last.to { not log[i].is_adjusted })
-    }
-  }
 }

@@ -153,7 +153,7 @@ pub spec fn Run.is_true_to(self, log: [Visit]) -> Bool {
   @closer <= log.size
     and @opens_at_last_break(log)
     and @has_only_true_stretches(log)
-    and @crosses_no_break(log)
+    and cross_no_break(log, @stretches)
     and @leaves_no_stretch_out(log)
 }
 
@@ -177,10 +177,11 @@ spec fn Run.has_only_true_stretches(self, log: [Visit]) -> Bool {
   }) and every i in 1..@stretches.size { @stretches[i - 1].to < @stretches[i].to }
 }
 
-// No rate is calculated across a stoppage or a pendulum adjustment.
-spec fn Run.crosses_no_break(self, log: [Visit]) -> Bool {
-  every first in @stretches {
-    every last in @stretches {
+// No rate is calculated across a stoppage or a pendulum adjustment, whether it's a run's or a
+// month's. So there's none from the start of any of its stretches to the end of any other.
+pub spec fn cross_no_break(log: [Visit], stretches: [Stretch]) -> Bool {
+  every first in stretches {
+    every last in stretches {
       last.to < log.size
         and (every i in first.from + 1..=last.to { log[i].finding is not :stopped })
         and (every i in first.from + 1..last.to { not log[i].is_adjusted })
