@@ -54,7 +54,8 @@ data Leg { from: Size, gain: Int }
 
 // Whatever can spoil a measurement is ruled out here, both for a stretch and for a gap.
 fn leg_ending_at(log: [Visit], to: Size) -> Leg? {
-  require to < log.size
+  proved require to < log.size
+  claim if result is some(leg) { leg.from < to }
 
   found = try log[to].found()
   from = try log[..to].find_last_where(visit => not is_passed_over(visit))
