@@ -7,7 +7,7 @@ Who may do what:
 - The restorer sees every clock and may report on any. Only the restorer adds, edits or retires a clock, chooses its keeper, invites people, changes a name, or strikes out a reading.
 - A keeper sees only the clocks that they keep now, and reports only on those. A clock's instructions may say where the tower's key is kept.
 - Someone who isn't signed in sees nothing, and nobody joins without an invitation.
-- Disabling a restorer, or making them a keeper, withdraws for good every open invitation that they were the last to send, for either role, just as if by hand. Changing an invited person's name or role isn't sending.
+- Disabling a restorer, or making them a keeper, withdraws for good every open invitation that they were the last to send, for either role, just as if by hand, unless it's from before senders were saved. Changing an invited person's name or role isn't sending.
 
 The log:
 - No clock is ever deleted, and no reading or strike is ever changed or removed. A reading that's struck out stays visible, and so does each strike, with who made it, when and why.
