@@ -15,7 +15,7 @@ pub data Line {
   entered_at: Moment,
   found: Text,
   is_found_a_figure: Bool,
-  work: List<Phrase>,
+  work: Text,
   author: Text,
   note: Text,
   struck: StrikeScope?,
@@ -23,9 +23,6 @@ pub data Line {
 }
 
 pub Line is fields.Fields
-
-// One piece of work, as words and then any figure, which is kept apart so that it can be struck.
-pub data Phrase { words: Text, figure: Text = "" }
 
 pub view LogTable(clock_id: Text, rows: List<LogRow>, may_strike: Bool) {
   live lines = rows.map(in_words)
@@ -39,7 +36,7 @@ pub view LogTable(clock_id: Text, rows: List<LogRow>, may_strike: Bool) {
   <data_table.Table table={@table} label="Log" empty="Nobody has checked in yet." class="log">
     view cell(line, field) {
       if field != "actions" {
-        <Cell line={line} field={field}/>
+        <Cell line={line} field={field} rows={rows}/>
       } else if line.struck is none {
         <button
           class="ghost small"
@@ -79,7 +76,7 @@ fn columns(may_strike: Bool) -> List<data_table.Column> {
   shown
 }
 
-view Cell(line: Line, field: Str) {
+view Cell(line: Line, field: Str, rows: List<LogRow>) {
   live is_void = line.struck == :everything
 
   match field {
@@ -95,7 +92,7 @@ view Cell(line: Line, field: Str) {
     }
     "work" => {
       <div>
-        <Work line={line}/>
+        <Work line={line} rows={rows}/>
         if not line.note.is_blank() { <small class="written">"“{line.note.trim()}”"</small> }
         for i, note in line.strike_notes key i { <small class="strike written">{note}</small> }
       </div>
@@ -104,16 +101,17 @@ view Cell(line: Line, field: Str) {
   }
 }
 
-// If only the figures are struck, the work around them still stands.
-view Work(line: Line) {
-  if line.struck == :figures {
-    for i, phrase in line.work key i {
+// If only the figures are struck, the work around them still stands. The phrases come from the
+// reading's row, since keeping them in each Line would slow the table's search.
+view Work(line: Line, rows: List<LogRow>) {
+  if line.struck == :figures and rows.first_where(it => it.number == line.number) is some(row) {
+    for i, phrase in work(row.report) key i {
+      if i > 0 { {separator} }
       {phrase.words}
       if not phrase.figure.is_empty() { <del>{phrase.figure}</del> }
     }
   } else {
-    text = line.work.map(phrase => phrase.words + phrase.figure).join("")
-    <Struck is_struck={line.struck == :everything} text={text}/>
+    <Struck is_struck={line.struck == :everything} text={line.work}/>
   }
 }
 
@@ -129,7 +127,7 @@ fn in_words(row: LogRow) -> Line {
     entered_at: row.entered_at,
     found: found(row.report.finding),
     is_found_a_figure: row.report.finding is :running(_),
-    work: work(row.report),
+    work: sentence(work(row.report)),
     author: row.author,
     note: row.report.note,
     struck: row.strikes.last()?.scope,
@@ -146,7 +144,9 @@ fn found(finding: Finding) -> Text {
   }
 }
 
-// Read one after another, the phrases make a line such as "Hands reset, left 5 s fast · Wound".
+// One piece of work, as words and then any figure, which is kept apart so that it can be struck.
+data Phrase { words: Text, figure: Text = "" }
+
 fn work(report: Report) -> List<Phrase> {
   var done = List<Phrase>()
   if report.hands_set_to is some(offset) {
@@ -158,9 +158,12 @@ fn work(report: Report) -> List<Phrase> {
   if report.is_adjusted { done.push(Phrase { words: "Pendulum adjusted" }) }
   if report.move is some(move) { done.push(Phrase { words: "", figure: words.move(move) }) }
   if report.is_wound { done.push(Phrase { words: "Wound" }) }
-  for i in 1..done.size { done[i].words = " · {done[i].words}" }
   done
 }
+
+const separator = " · "
+
+fn sentence(phrases: [Phrase]) -> Text { phrases.map(it => it.words + it.figure).join(separator) }
 
 fn strike_note(strike: readings.ShownStrike) -> Text {
   what = if strike.scope is :figures { "Figures struck out" } else { "Struck out" }
